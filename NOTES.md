@@ -1,0 +1,48 @@
+# Notes
+
+## Open questions
+The spec leaves these open. Each says what the app does today.
+
+1. **Where does a vote from an old screen go when the merge is undone?** To the idea that the customer pressed, since that's the one they asked for. Votes placed on the combined idea itself stay there.
+2. **What if a merge is undone after the combined idea was finished?** Two of the spec's rules pull apart here: the votes were given back, and may have been spent again. The allowance wins. The idea comes back with no votes, and its backers' pages invite them to vote again.
+3. **Can a duplicate be merged into a finished idea?** No, since that would give its votes back, and undoing the merge couldn't restore them. Staff mark the duplicate as finished instead.
+4. **Do votes still count once their owner is disabled, or joins the staff?** Yes. Someone who joins the staff can take theirs back, but can't place more.
+
+## Rules that always hold
+
+### Who may do what
+- A visitor sees nothing until they sign in. Anyone with an email address can join, as a customer.
+- Everyone who is signed in can read every idea, post ideas and comment, under their own name only.
+- Only customers vote. Nobody else can spend your votes.
+- Only you and the staff can see what you backed, and how many votes you have. Other customers see only totals.
+- Only staff merge ideas, undo merges, change an idea's status and set allowances.
+- Only staff can read or write the team's notes, or see email addresses.
+- Only its author or the staff can reword an idea or remove a comment.
+- Admins can do all that staff can, and also give roles.
+
+### Votes
+- Your placed and spare votes always add up to your allowance, and neither is ever below zero.
+- An idea's total is the votes placed on it, and on everything that's merged into it. Each vote counts once.
+- A finished or declined idea holds no votes: they all go back to the people who placed them.
+- A vote always remembers the idea that it was placed on, and nothing that you backed ever leaves your page.
+
+### Merges
+- Merging, and undoing a merge, never spends, returns or loses anyone's vote.
+- Undoing a merge returns votes to the ideas that they were placed on.
+- A vote for an idea that has been merged counts toward the combined idea.
+- Only open and planned ideas are merged, and an idea never ends up inside itself.
+- No idea is ever deleted, and its history is never rewritten.
+
+## Other rules
+- A customer starts with 10 votes, and may put any number of them on one idea.
+- Staff can set a customer's allowance from 0 to 100, but not below what that customer has placed.
+- Posting an idea is free, so a customer with no spare votes can still post.
+- A planned idea keeps its votes, and takes more.
+- Staff can also decline an idea, which gives its votes back as finishing does.
+- An idea that's reopened starts with no votes.
+- Ideas with equal votes share a rank, and the older one is listed first.
+- A merged idea shows the status of the combined idea, and gets its own back if the merge is undone.
+- Merges can be undone in any order. An idea that leaves takes along whatever was merged into it, and its comments.
+- Taking a vote back from a combined idea takes one that you placed on that very idea, or else one from the part of it that you backed most recently.
+- An author can reword their idea until someone else backs it, or staff merge it or change its status. Staff always can.
+- A merge, an undo or a change of status is refused if the idea has changed since the person saw it. New votes and comments don't count as a change.
