@@ -1,0 +1,10 @@
+// The words of an idea. A form shows the message that follows each `where`.
+import unicode
+
+pub type Title = Text
+  where not unicode.trim(it).is_empty() and it.char_count() <= 100,
+    "Give the idea a title of up to 100 characters."
+
+pub type Details = Text where it.char_count() <= 2_000, "Keep the details to 2,000 characters."
+
+pub data Wording { title: Title, details: Details = "" }
