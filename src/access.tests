@@ -13,7 +13,8 @@ test "each route keeps users apart" with scenarios {
     :shared("/_calls/account/join"),
     :shared("/_calls/reset/*"),
     :shared("/_calls/ideas/titles"),
-    :shared_reply("/_calls/ideas/post"),  // Ideas are numbered in one sequence.
+    :shared_reply("/_calls/ideas/post"),         // Ideas are numbered in one sequence.
+    :shared_input("/_calls/votes/place", "id"),  // Anyone's idea can be backed.
   ])
 }
 

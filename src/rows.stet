@@ -1,7 +1,33 @@
 // The rows that the server saves. None of these is sent to the page as it is.
+import server/store
+import ../share/allowance { Allowance, starting_allowance }
 import ../share/wording { Wording }
 
 pub type UserName = Text
   where not it.is_blank() and it.char_count() <= 100, "Enter a name of up to 100 characters."
 
 pub data Idea { wording: Wording, author_id: Text, posted_at: Moment }
+
+// One customer's votes on one idea. The row stays when its votes have gone, so that their page can
+// say what became of everything that they backed.
+pub data Backing { customer_id: Text, idea_id: Int, votes: Size, backed_at: Moment }
+
+pub data BackingIndexes {
+  customer: store.Index<Text>,
+  idea: store.Index<Int>,
+  pair: store.Index<(Text, Int)>,
+}
+
+pub BackingIndexes is store.Indexes<Text, Backing> {
+  fn add_keys(edit self, _id: Text, backing: Backing) {
+    @customer.add(backing.customer_id)
+    @idea.add(backing.idea_id)
+    @pair.add_unique((backing.customer_id, backing.idea_id))
+  }
+}
+
+// A customer who has no saved wallet has one with these defaults.
+pub data Wallet { allowance: Allowance = starting_allowance, spare: Size = starting_allowance }
+  where spare <= allowance
+
+pub fn Wallet.placed(self) -> Int { @allowance - @spare }

@@ -1,17 +1,25 @@
 // What the server saves, and the rules that every change has to follow.
 part access
+part ledger
 
+import calls
+import server/backend { User }
 import server/members
 import server/saved_state { Tx }
 import server/store
 import ../share/wording { Wording }
 import ./roles { Role }
-import ./rows { Idea, UserName }
+import ./rows { Backing, BackingIndexes, Idea, UserName, Wallet }
 
 pub type State {
   // By user id. Show these to others, and not email addresses.
   pub names: store.Table<Text, UserName> = store.Table(),
   pub readonly ideas: store.Table<Int, Idea> = store.Table(),  // numbered from 1
+
+  // Who backed what is private, so other modules can only get these rows from access.stet.
+  backings: store.Table<Text, Backing, store.InMemory, BackingIndexes> = store.Table(),
+  wallets: store.Table<Text, Wallet> = store.Table(),  // by user id
+  totals: store.Table<Int, Size> = store.Table(),      // the votes placed on each idea
 }
 
 pub State is store.Tables
@@ -36,7 +44,7 @@ pub State is saved_state.Stored {
   // saved.
   fn rules(before: State, after: State, edit tx: Tx) {
     // A new table won't compile until it's listed here.
-    State { names, ideas } = after
+    State { names, ideas, backings, wallets: _, totals: _ } = after
     is_staff = tx.role >= Role.staff.rank()
 
     only_own_name = names.all_changes(before.names, (id, _, _) => id == tx.user_id)
@@ -47,6 +55,43 @@ pub State is saved_state.Stored {
     })
 
     tx.guard_rule("an idea stays on the board, in the name of whoever posted it", are_signed)
+
+    are_remembered = backings.all_changes(before.backings, (_, was, now) => {
+      earlier = was else return true
+      now?.customer_id == earlier.customer_id and now?.idea_id == earlier.idea_id
+    })
+
+    tx.guard_rule("a vote remembers who placed it, and on which idea", are_remembered)
+
+    are_own_votes = backings.all_changes(before.backings, (_, was, now) => {
+      is_placing = (now?.votes else 0) > (was?.votes else 0)
+      now?.customer_id == tx.user_id and not (is_placing and is_staff)
+    })
+
+    tx.guard_rule("only customers vote, and nobody else spends their votes", are_own_votes)
+  }
+
+  // These run after every change too, and a new release tests them on the rows that it starts with.
+  fn invariants(before: State, after: State, edit checks: saved_state.Checks) {
+    wallets_add_up = after.backings.totals_match(
+      before.backings,
+      key: backing => backing.customer_id,
+      amount: backing => backing.votes,
+      totals: after.wallets,
+      totals_before: before.wallets,
+      total: wallet => wallet.allowance - wallet.spare,
+    )
+    checks.guard_rule("placed and spare votes add up to the allowance", wallets_add_up)
+
+    totals_add_up = after.backings.totals_match(
+      before.backings,
+      key: backing => backing.idea_id,
+      amount: backing => backing.votes,
+      totals: after.totals,
+      totals_before: before.totals,
+      total: total => total,
+    )
+    checks.guard_rule("an idea's total is the votes placed on it", totals_add_up)
   }
 }
 

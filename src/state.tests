@@ -36,3 +36,45 @@ test "an idea stays on the board, in the name of whoever posted it" {
   expect not allows(three_ideas(), each("ann", "sam"), db => db.ideas.remove(3))
   expect not allows_edit(three_ideas(), "sam", 1, idea => { idea.author_id = "sam" })
 }
+
+fn place(edit db: State, customer_id: Str, id: Int) {
+  var tx = tx_of(customer_id)
+  db.place_vote(edit tx, id) catch e { panic("{e}") }
+}
+
+// Bo has two votes on idea 1.
+fn backed_by_bo() -> State {
+  var db = three_ideas()
+  for _ in 0..2 { place(edit db, "bo", 1) }
+  db
+}
+
+fn edit_backings(edit db: State, change: fn(edit Backing)) {
+  for id in db.backings.all().keys() { _ = db.backings.update(id, backing => change(edit backing)) }
+}
+
+test "a vote remembers who placed it, and on which idea" {
+  expect not allows(backed_by_bo(), "bo", db => {
+    edit_backings(edit db, backing => { backing.idea_id = 2 })
+    db.totals.put(1, 0)
+    db.totals.put(2, 2)
+  })
+}
+
+test "only customers vote, and nobody else spends their votes" {
+  expect allows(three_ideas(), "bo", db => place(edit db, "bo", 1))
+  expect not allows(three_ideas(), each("ann", "sam"), db => place(edit db, "bo", 1))
+  expect not allows(three_ideas(), "sam", db => place(edit db, "sam", 1))
+  expect not allows(backed_by_bo(), each("ann", "sam"), db => {
+    db.take_back_vote(tx_of("bo"), 1) catch e { panic("{e}") }
+  })
+}
+
+test "placed and spare votes add up to the allowance" {
+  wallet = Wallet { spare: each(7, 9) }
+  expect not allows(backed_by_bo(), each("bo", "sam"), db => db.wallets.put("bo", wallet))
+}
+
+test "an idea's total is the votes placed on it" {
+  expect not allows(backed_by_bo(), each("bo", "sam"), db => db.totals.put(1, 3))
+}

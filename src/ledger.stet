@@ -1,0 +1,42 @@
+// Every change to votes. A vote is always in one of two places: among a wallet's spare votes, or in
+// a backing. access.stet says who may ask for each change.
+part of state
+
+fn State.wallet_of(self, customer_id: Str) -> Wallet { @wallets.get(customer_id) else Wallet {} }
+
+// The votes that are placed on this very idea.
+pub fn State.votes_on(self, idea_id: Int) -> Size { @totals.get(idea_id) else 0 }
+
+// Puts one of the caller's spare votes on an idea.
+pub fn State.place_vote(edit self, edit tx: Tx, idea_id: Int) {
+  _ = @idea(idea_id)
+  wallet = @wallet_of(tx.user_id)
+  if wallet.spare == 0 {
+    fail calls.invalid("You have no spare votes. Take one back from another idea first.")
+  }
+
+  (backing_id, backing) = @backings.find(it => it.pair, (tx.user_id, idea_id))
+    else (tx.new_id(), Backing { customer_id: tx.user_id, idea_id, votes: 0, backed_at: tx.now })
+
+  @backings.put(backing_id, Backing { ..backing, votes: backing.votes + 1, backed_at: tx.now })
+  @wallets.put(tx.user_id, Wallet { ..wallet, spare: wallet.spare - 1 })
+  @totals.put(idea_id, @votes_on(idea_id) + 1)
+}
+
+// Makes one of the caller's votes on an idea spare again.
+pub fn State.take_back_vote(edit self, tx: Tx, idea_id: Int) {
+  if @backings.find(it => it.pair, (tx.user_id, idea_id)) is some((backing_id, backing))
+      and backing.votes > 0 {
+    @backings.put(backing_id, Backing { ..backing, votes: backing.votes - 1 })
+    @make_spare(backing, 1)
+  } else {
+    fail calls.invalid("You have no votes on this idea any more.")
+  }
+}
+
+// Accounts for votes that have just left a backing.
+fn State.make_spare(edit self, backing: Backing, votes: Size) {
+  wallet = @wallet_of(backing.customer_id)
+  @wallets.put(backing.customer_id, Wallet { ..wallet, spare: wallet.spare + votes })
+  @totals.put(backing.idea_id, @votes_on(backing.idea_id) - votes)
+}

@@ -1,0 +1,72 @@
+import tasks
+import server/scenarios { anonymous, kill, start }
+import ./account { joined, signed_in }
+import ./main { play }
+import ./people { invited }
+import ./scenes { post, spare, vote }
+
+with scenarios
+
+test "a customer spreads their allowance, and has to take a vote back to place another" {
+  play(() => {
+    ann = joined("ann")
+    (dark, csv) = (post(ann, "Dark mode"), post(ann, "CSV export"))
+    vote(ann, dark, 7)
+    vote(ann, csv, 3)
+    expect vote(ann, csv) fails e and e.message.starts_with("You have no spare votes.")
+    ann.send(Server.votes.take_back(dark))
+    expect ann.send(Server.votes.balance())
+      == Balance { allowance: 10, placed: 9, spare: 1, may_vote: true }
+    vote(ann, csv)
+  })
+}
+
+test "nobody votes as a visitor, as staff or for a missing idea, or takes back another's vote" {
+  play(() => {
+    (ann, bo) = (joined("ann"), joined("bo"))
+    dark = post(ann, "Dark mode")
+    vote(ann, dark)
+    expect vote(anonymous(), dark) fails e and e.kind is :signed_out
+    expect vote(signed_in("admin"), dark) fails e and e.message == "Only customers can vote."
+    expect vote(bo, 99) fails e and e.kind is :not_found
+    expect bo.send(Server.votes.take_back(dark)) fails e and e.message.contains("no votes on this")
+    expect (spare(ann), spare(bo)) == (9, 10)
+  })
+}
+
+test "someone who joins the staff can take their votes back, but can't place more" {
+  play(() => {
+    (ann, ann_id) = invited("ann")
+    dark = post(ann, "Dark mode")
+    vote(ann, dark, 2)
+    signed_in("admin").send(Server.people.set_role(ann_id, :staff))
+    expect vote(ann, dark) fails e and e.kind is :forbidden
+    ann.send(Server.votes.take_back(dark))
+    expect spare(ann) == 9
+  })
+}
+
+test "of five votes that race for the last two, exactly two are placed" {
+  play(() => {
+    ann = joined("ann")
+    dark = post(ann, "Dark mode")
+    vote(ann, dark, 8)
+    replies =
+      simulate(only: [], () => tasks.map_index(5, _ => ann.post_call(Server.votes.place(dark))))
+    expect replies.count(reply => reply.status() == 200) == 2 and spare(ann) == 0
+  })
+}
+
+test "a vote is placed once, even if the server crashes or its disk fails" {
+  play(() => {
+    ann = joined("ann")
+    dark = post(ann, "Dark mode")
+    same_call = ann.with_header("idempotency-key", "first-vote")
+    _ = simulate(() => same_call.post_call(Server.votes.place(dark)))
+    vote(same_call, dark)
+    kill()
+    start([])
+    vote(same_call, dark)
+    expect spare(ann) == 9
+  })
+}
