@@ -14,3 +14,7 @@ pub fn State.idea(self, id: Int) -> Idea {
 pub fn may_vote(user: User) -> Bool { user.role < Role.staff.rank() }
 
 pub fn State.own_wallet(self, user: User) -> Wallet { @wallet_of(user.id) }
+
+pub fn State.own_votes_on(self, user: User, idea_id: Int) -> Int {
+  @backings.find(it => it.pair, (user.id, idea_id))?.1.votes else 0
+}

@@ -12,7 +12,7 @@ test "each route keeps users apart" with scenarios {
   access_test.run(play, set_up_users, [
     :shared("/_calls/account/join"),
     :shared("/_calls/reset/*"),
-    :shared("/_calls/ideas/titles"),
+    :shared("/_calls/board/*"),
     :shared_reply("/_calls/ideas/post"),         // Ideas are numbered in one sequence.
     :shared_input("/_calls/votes/place", "id"),  // Anyone's idea can be backed.
   ])

@@ -13,6 +13,6 @@ test "a newcomer joins and posts an idea, but not a blank one" with scenarios, t
     expect tab.is_visible("Give the idea a title of up to 100 characters.")
     tab.type("Title", "Dark mode")
     tab.click("Post idea")
-    expect tab.texts(css("main li")) == ["Dark mode"]
+    expect tab.texts(css(".idea .title")) == ["Dark mode"]
   })
 }

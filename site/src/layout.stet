@@ -3,6 +3,7 @@ import avatar { Avatar }
 import icons { Icon }
 import router
 import widgets/menus
+import widgets/tooltips
 import ../../src/account
 import ./sign_in { SignInAgain }
 
@@ -43,6 +44,7 @@ pub view Shell(children: view()) in Layout {
       </div>
     </header>
     children()
+    <tooltips.Tooltips/>
   </div>
 }
 

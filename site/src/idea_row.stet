@@ -1,0 +1,24 @@
+// An idea in a list.
+import widgets/relative_time { RelativeTime }
+import ../../src/cards { Card }
+import ./voting { VoteTotal }
+
+// The children go at the end of the row, and are usually its buttons.
+pub view IdeaRow(card: Card, rank: Int? = none, children: view()) {
+  <li class="idea">
+    if rank is some(position) { <span class="rank">"{position}"</span> }
+    <VoteTotal votes={card.votes}/>
+    <div class="words">
+      <a class="title" href="/ideas/{card.id}">{card.title}</a>
+      if not card.details.is_blank() { <p class="summary">{card.details}</p> }
+      <Byline card={card}/>
+    </div>
+    children()
+  </li>
+}
+
+pub view Byline(card: Card) {
+  <p class="byline">
+    <span>"{card.author} · " <RelativeTime at={card.posted_at} is_past={true}/></span>
+  </p>
+}

@@ -1,0 +1,16 @@
+// The ranked list of ideas.
+import server/backend { User }
+import ./cards { Card, card }
+import ./ranking { Tally }
+import ./state { State }
+
+pub data Row { rank: Int, card: Card }
+pub data Listing { rows: List<Row> }
+
+export query list(user: User, db: State) -> Listing {
+  tallies = db.ideas.all().keys().map(id => Tally { id, votes: db.votes_on(id) })
+  rows = ranking.most_votes_first(tallies)
+    .map(tally => Row { rank: ranking.rank(tallies, tally.votes), card: card(db, user, tally.id) })
+
+  Listing { rows }
+}
