@@ -9,9 +9,26 @@ pub fn State.idea(self, id: Int) -> Idea {
   @ideas.get(id) else fail calls.not_found("There's no such idea.")
 }
 
+// Returns why the user may not reword this idea, or none if they may. Its author has to stop once
+// others rely on it, or their votes could end up on something that they never asked for.
+pub fn State.reword_refusal(self, user: User, id: Int) -> Text? {
+  idea = @idea(id)
+  if user.role >= Role.staff.rank() { return none }
+  if idea.author_id != user.id { return "Only its author or the staff can edit an idea." }
+  if @backings_of_idea(id).any(backing => backing.customer_id != user.id) {
+    return "Others have backed this idea as it stands, so only the staff can edit it now."
+  }
+
+  none
+}
+
 // ## Votes
 
 pub fn may_vote(user: User) -> Bool { user.role < Role.staff.rank() }
+
+pub fn check_may_vote(user: User) {
+  if not may_vote(user) { fail calls.forbidden("Only customers can vote.") }
+}
 
 pub fn State.own_wallet(self, user: User) -> Wallet { @wallet_of(user.id) }
 

@@ -1,18 +1,87 @@
 import test_tabs { css, open_tab }
-import server/scenarios
-import ./account { join_by_form }
+import server/scenarios { TestClient, wait }
+import ./account { join_by_form, joined, signed_in }
+import ./board { listed }
 import ./main { play }
+import ./scenes { spare, vote }
 
-test "a newcomer joins and posts an idea, but not a blank one" with scenarios, test_tabs {
+with scenarios
+
+test "a newcomer joins and posts an idea with a vote, but not a blank one" with test_tabs {
   play(() => {
     tab = open_tab("/")
     join_by_form(tab, "ann")
     tab.click("Post an idea")
     tab.type("Title", "\u{a0} ")
+    tab.type("Details", "For night shifts.")
     tab.click("Post idea")
     expect tab.is_visible("Give the idea a title of up to 100 characters.")
+
     tab.type("Title", "Dark mode")
+    tab.set_network(:lost_reply(1))
     tab.click("Post idea")
-    expect tab.texts(css(".idea .title")) == ["Dark mode"]
+    wait(45s)
+    expect tab.address() == "/ideas/1" and tab.is_visible("For night shifts.")
+    tab.click("All ideas")
+    expect listed(tab) == ["Dark mode: 1"]
+  })
+}
+
+test "posting takes no vote from someone who declines, or has none to give" with test_tabs {
+  play(() => {
+    (ann, bo) = (joined("ann"), joined("bo"))
+    vote(bo, scenes.post(bo, "Dark mode"), 10)
+    for i, author in [copy ann, bo, signed_in("admin")] {
+      tab = author.open_tab("/new")
+      if i == 0 { tab.click("Put one of my votes on it") }
+      tab.type("Title", "Idea {i}")
+      tab.click("Post idea")
+    }
+
+    expect listed(ann.open_tab("/")) == ["Dark mode: 10", "Idea 0: 0", "Idea 1: 0", "Idea 2: 0"]
+    expect spare(ann) == 10
+    expect signed_in("admin").send(Server.ideas.post(Wording { title: "Ours" }, true)) fails e
+      and e.kind is :forbidden
+  })
+}
+
+pub fn retitle(person: TestClient, id: Int, title: Str) {
+  seen = person.send(Server.ideas.one(id)).wording
+  _ = person.send(Server.ideas.reword(id, Edit.of(seen, Wording { title })))
+}
+
+test "an author can reword their idea until someone else backs it" with test_tabs {
+  play(() => {
+    (ann, bo) = (joined("ann"), joined("bo"))
+    id = scenes.post(ann, "Drak mode")
+    vote(ann, id)
+    tab = ann.open_tab("/ideas/{id}")
+    tab.click("Edit")
+    tab.type("Title", "Dark mode")
+    tab.click("Save")
+    expect tab.texts(css("h1")) == ["Dark mode"]
+    expect retitle(bo, id, "Mine") fails e and e.kind is :forbidden
+
+    vote(bo, id)
+    expect retitle(ann, id, "Free lunch") fails e and e.message.contains("Others have backed")
+    retitle(signed_in("admin"), id, "Dark theme")
+    tab.reload()
+    expect tab.texts(css("h1")) == ["Dark theme"] and not tab.is_visible("Edit")
+  })
+}
+
+test "a rewording doesn't overwrite one that the person hasn't seen" {
+  play(() => {
+    ann = joined("ann")
+    id = scenes.post(ann, "Dark mode")
+    retitle(signed_in("admin"), id, "Dark theme")
+    late = Edit.of(Wording { title: "Dark mode" }, Wording { title: "Night mode" })
+    expect ann.send(Server.ideas.reword(id, late)) fails e and e.code == "changed_elsewhere"
+  })
+}
+
+test "a link to an idea that doesn't exist says so" with test_tabs {
+  play(() => {
+    expect joined("ann").open_tab("/ideas/7").is_visible("There's no such idea.")
   })
 }

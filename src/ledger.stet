@@ -4,6 +4,10 @@ part of state
 
 fn State.wallet_of(self, customer_id: Str) -> Wallet { @wallets.get(customer_id) else Wallet {} }
 
+fn State.backings_of_idea(self, idea_id: Int) -> List<Backing> {
+  @backings.all_with_key(it => it.idea, idea_id).values()
+}
+
 // The votes that are placed on this very idea.
 pub fn State.votes_on(self, idea_id: Int) -> Size { @totals.get(idea_id) else 0 }
 

@@ -56,6 +56,9 @@ pub State is saved_state.Stored {
 
     tx.guard_rule("an idea stays on the board, in the name of whoever posted it", are_signed)
 
+    are_own_ideas = ideas.all_old_rows(before.ideas, idea => idea.author_id == tx.user_id)
+    tx.guard_rule("only its author or the staff can change an idea", are_own_ideas or is_staff)
+
     are_remembered = backings.all_changes(before.backings, (_, was, now) => {
       earlier = was else return true
       now?.customer_id == earlier.customer_id and now?.idea_id == earlier.idea_id
@@ -100,4 +103,8 @@ pub fn State.post(edit self, tx: Tx, wording: Wording) -> Int {
   id = @ideas.size() + 1
   @ideas.insert(id, Idea { wording, author_id: tx.user_id, posted_at: tx.now })
   id
+}
+
+pub fn State.reword(edit self, id: Int, wording: Wording) {
+  @ideas.put(id, Idea { ..@idea(id), wording })
 }

@@ -37,6 +37,12 @@ test "an idea stays on the board, in the name of whoever posted it" {
   expect not allows_edit(three_ideas(), "sam", 1, idea => { idea.author_id = "sam" })
 }
 
+test "only its author or the staff can change an idea" {
+  wording = Wording { title: "Export" }
+  expect allows_edit(three_ideas(), each("ann", "sam"), 1, idea => { idea.wording = wording })
+  expect not allows_edit(three_ideas(), "bo", 1, idea => { idea.wording = wording })
+}
+
 fn place(edit db: State, customer_id: Str, id: Int) {
   var tx = tx_of(customer_id)
   db.place_vote(edit tx, id) catch e { panic("{e}") }

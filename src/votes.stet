@@ -1,6 +1,5 @@
 // Placing votes and taking them back. Each call moves one vote, and doesn't set a number, so calls
 // from a screen that's behind, or from two devices at once, add up to what the person pressed.
-import calls
 import server/backend { Tx, User }
 import ./state { State }
 
@@ -17,7 +16,7 @@ export query balance(user: User, db: State) -> Balance {
 }
 
 export mutation place(user: User, edit db: State, edit tx: Tx, id: Int) {
-  if not state.may_vote(user) { fail calls.forbidden("Only customers can vote.") }
+  state.check_may_vote(user)
   db.place_vote(edit tx, id)
 }
 

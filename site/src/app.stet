@@ -5,6 +5,7 @@ import site
 import ./layout { Layout }
 import ./account_screen
 import ./board_screen
+import ./idea_screen
 import ./new_idea_screen
 import ./people_screen
 import ./reset_screens

@@ -1,0 +1,75 @@
+// One idea, with all that's known about it.
+import editing { Draft }
+import icons { Icon }
+import ../../src/ideas { IdeaPage }
+import ../../src/votes
+import ./idea_row { Byline }
+import ./layout { Field, Shell }
+import ./voting { BalanceCard, VoteButtons, VoteTotal }
+
+view IdeaScreen(id: Int) at "/ideas/{id}" in Shell {
+  live idea = await Server.ideas.one(id)
+  live balance = await Server.votes.balance()
+  var is_editing = false
+
+  <title>{@idea.card.title}</title>
+  <main class="flow">
+    <a class="back" href="/"><Icon name={icons.arrow_left}/>"All ideas"</a>
+    <div class="with-sidebar">
+      <div class="stack sections">
+        if @is_editing {
+          <WordingEditor idea={@idea} on.close={@is_editing = false}/>
+        } else {
+          <Proposal idea={@idea} on.reword={@is_editing = true}>
+            <VoteButtons card={@idea.card} balance={@balance}/>
+          </Proposal>
+        }
+      </div>
+      <aside class="stack">
+        if @balance.may_vote { <BalanceCard balance={@balance}/> }
+      </aside>
+    </div>
+  </main>
+}
+
+view Proposal(idea: IdeaPage, on.reword, children: view()) {
+  live card = idea.card
+
+  <article class="card stack">
+    <div class="heading">
+      <VoteTotal votes={@card.votes}/>
+      <div>
+        <h1>{@card.title}</h1>
+        <Byline card={@card}/>
+      </div>
+    </div>
+    if not @card.details.is_blank() { <p class="written">{@card.details}</p> }
+    <div class="row">
+      children()
+      if idea.may_reword {
+        <button class="ghost end" on.click={on.reword()}><Icon name={icons.pencil}/>"Edit"</button>
+      }
+    </div>
+  </article>
+}
+
+view WordingEditor(idea: IdeaPage, on.close) {
+  var draft = Draft.of(idea.wording)
+
+  <form
+    class="card"
+    edits={edit @draft}
+    key={idea.card.id}
+    on.submit={
+      await Server.ideas.reword(idea.card.id, form)
+      on.close()
+    }
+  >
+    <Field label="Title" value={edit @draft.title} required autofocus/>
+    <div><label>"Details" <textarea value={edit @draft.details}></textarea></label></div>
+    <footer>
+      <button type="button" on.click={on.close()}>"Cancel"</button>
+      <button class="primary">"Save"</button>
+    </footer>
+  </form>
+}
