@@ -19,6 +19,10 @@ pub fn State.reword_refusal(self, user: User, id: Int) -> Text? {
     return "Others have backed this idea as it stands, so only the staff can edit it now."
   }
 
+  if idea.decided_at is not none {
+    return "The staff have acted on this idea as it stands, so only they can edit it now."
+  }
+
   none
 }
 

@@ -13,7 +13,11 @@ pub fn State.votes_on(self, idea_id: Int) -> Size { @totals.get(idea_id) else 0 
 
 // Puts one of the caller's spare votes on an idea.
 pub fn State.place_vote(edit self, edit tx: Tx, idea_id: Int) {
-  _ = @idea(idea_id)
+  idea = @idea(idea_id)
+  if not idea.status.is_active {
+    fail calls.invalid("“{idea.wording.title}” has been {idea.status.name}, so you keep your vote.")
+  }
+
   wallet = @wallet_of(tx.user_id)
   if wallet.spare == 0 {
     fail calls.invalid("You have no spare votes. Take one back from another idea first.")
@@ -22,7 +26,8 @@ pub fn State.place_vote(edit self, edit tx: Tx, idea_id: Int) {
   (backing_id, backing) = @backings.find(it => it.pair, (tx.user_id, idea_id))
     else (tx.new_id(), Backing { customer_id: tx.user_id, idea_id, votes: 0, backed_at: tx.now })
 
-  @backings.put(backing_id, Backing { ..backing, votes: backing.votes + 1, backed_at: tx.now })
+  votes = backing.votes + 1
+  @backings.put(backing_id, Backing { ..backing, votes, backed_at: tx.now, refund: none })
   @wallets.put(tx.user_id, Wallet { ..wallet, spare: wallet.spare - 1 })
   @totals.put(idea_id, @votes_on(idea_id) + 1)
 }
@@ -35,6 +40,17 @@ pub fn State.take_back_vote(edit self, tx: Tx, idea_id: Int) {
     @make_spare(backing, 1)
   } else {
     fail calls.invalid("You have no votes on this idea any more.")
+  }
+}
+
+// Makes every vote on an idea spare again, because it's being given this status.
+fn State.give_back_votes(edit self, idea_id: Int, status: Status, now: Moment) {
+  for backing_id in @backings.all_with_key(it => it.idea, idea_id).keys() {
+    backing = @backings.get(backing_id) else panic("the index has just listed it")
+    if backing.votes == 0 { continue }
+    refund = Refund { votes: backing.votes, at: now, status }
+    @backings.put(backing_id, Backing { ..backing, votes: 0, refund })
+    @make_spare(backing, backing.votes)
   }
 }
 

@@ -8,6 +8,7 @@ import ./ideas
 import ./people
 import ./reset
 import ./state { database }
+import ./triage
 import ./votes
 
 // To keep one user from filling the server, add `calls_per_tenant` (`stet doc OVERLOAD`).
@@ -24,6 +25,7 @@ pub fn add(edit router: backend.Router) {
   ideas.add_routes(edit router)
   people.add_routes(edit router)
   reset.add_routes(edit router)
+  triage.add_routes(edit router)
   votes.add_routes(edit router)
   backend.add_sign_out(edit router, database)
   router.background(() => account_mail.send_codes(database))

@@ -1,16 +1,34 @@
 // The rows that the server saves. None of these is sent to the page as it is.
 import server/store
 import ../share/allowance { Allowance, starting_allowance }
+import ../share/status { Status }
 import ../share/wording { Wording }
 
 pub type UserName = Text
   where not it.is_blank() and it.char_count() <= 100, "Enter a name of up to 100 characters."
 
-pub data Idea { wording: Wording, author_id: Text, posted_at: Moment }
+pub data Idea {
+  wording: Wording,
+  author_id: Text,
+  posted_at: Moment,
+  status: Status = :open,
+  decided_at: Moment? = none,  // when staff last set its status
+  final_votes: Size = 0,  // what it gave back when it was last finished or declined
+  revision: Int = 1,  // This goes up with each change that staff should see before they decide.
+}
 
 // One customer's votes on one idea. The row stays when its votes have gone, so that their page can
 // say what became of everything that they backed.
-pub data Backing { customer_id: Text, idea_id: Int, votes: Size, backed_at: Moment }
+pub data Backing {
+  customer_id: Text,
+  idea_id: Int,
+  votes: Size,
+  backed_at: Moment,
+  refund: Refund? = none,  // This is cleared if they vote for the idea again.
+}
+
+// Votes that were given back, and the status that was the reason.
+pub data Refund { votes: Size, at: Moment, status: Status }
 
 pub data BackingIndexes {
   customer: store.Index<Text>,

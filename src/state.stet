@@ -7,9 +7,10 @@ import server/backend { User }
 import server/members
 import server/saved_state { Tx }
 import server/store
+import ../share/status { Status }
 import ../share/wording { Wording }
 import ./roles { Role }
-import ./rows { Backing, BackingIndexes, Idea, UserName, Wallet }
+import ./rows { Backing, BackingIndexes, Idea, Refund, UserName, Wallet }
 
 pub type State {
   // By user id. Show these to others, and not email addresses.
@@ -59,6 +60,10 @@ pub State is saved_state.Stored {
     are_own_ideas = ideas.all_old_rows(before.ideas, idea => idea.author_id == tx.user_id)
     tx.guard_rule("only its author or the staff can change an idea", are_own_ideas or is_staff)
 
+    are_undecided =
+      ideas.all_changes(before.ideas, (_, was, now) => { now?.status == (was?.status else :open) })
+    tx.guard_rule("only staff decide about ideas", are_undecided or is_staff)
+
     are_remembered = backings.all_changes(before.backings, (_, was, now) => {
       earlier = was else return true
       now?.customer_id == earlier.customer_id and now?.idea_id == earlier.idea_id
@@ -67,11 +72,18 @@ pub State is saved_state.Stored {
     tx.guard_rule("a vote remembers who placed it, and on which idea", are_remembered)
 
     are_own_votes = backings.all_changes(before.backings, (_, was, now) => {
+      is_own = now?.customer_id == tx.user_id
       is_placing = (now?.votes else 0) > (was?.votes else 0)
-      now?.customer_id == tx.user_id and not (is_placing and is_staff)
+      if is_placing { is_own and not is_staff } else { is_own or is_staff }
     })
 
     tx.guard_rule("only customers vote, and nobody else spends their votes", are_own_votes)
+
+    are_refunds = backings.all_old_rows(before.backings, backing => {
+      backing.customer_id == tx.user_id or not after.is_active(backing.idea_id)
+    })
+
+    tx.guard_rule("votes stay until they're taken back, or their idea is closed", are_refunds)
   }
 
   // These run after every change too, and a new release tests them on the rows that it starts with.
@@ -95,8 +107,18 @@ pub State is saved_state.Stored {
       total: total => total,
     )
     checks.guard_rule("an idea's total is the votes placed on it", totals_add_up)
+
+    closed_are_empty = after.totals.all_changes(
+      before.totals,
+      (id, _, _) => after.may_hold_its_votes(id),
+    ) and after.ideas.all_changes(before.ideas, (id, _, _) => after.may_hold_its_votes(id))
+    checks.guard_rule("a finished or declined idea holds no votes", closed_are_empty)
   }
 }
+
+fn State.is_active(self, id: Int) -> Bool { @ideas.get(id)?.status.is_active == true }
+
+fn State.may_hold_its_votes(self, id: Int) -> Bool { @is_active(id) or @votes_on(id) == 0 }
 
 // Returns the new idea's number.
 pub fn State.post(edit self, tx: Tx, wording: Wording) -> Int {
@@ -106,5 +128,17 @@ pub fn State.post(edit self, tx: Tx, wording: Wording) -> Int {
 }
 
 pub fn State.reword(edit self, id: Int, wording: Wording) {
-  @ideas.put(id, Idea { ..@idea(id), wording })
+  idea = @idea(id)
+  @ideas.put(id, Idea { ..idea, wording, revision: idea.revision + 1 })
+}
+
+pub fn State.set_status(edit self, tx: Tx, id: Int, status: Status) {
+  var idea = @idea(id)
+  if idea.status == status { fail calls.invalid("This idea is already {status.name}.") }
+  if idea.status.is_active and not status.is_active {
+    idea.final_votes = @votes_on(id)
+    @give_back_votes(id, status, tx.now)
+  }
+
+  @ideas.put(id, Idea { ..idea, status, decided_at: tx.now, revision: idea.revision + 1 })
 }

@@ -84,3 +84,18 @@ test "placed and spare votes add up to the allowance" {
 test "an idea's total is the votes placed on it" {
   expect not allows(backed_by_bo(), each("bo", "sam"), db => db.totals.put(1, 3))
 }
+
+test "only staff decide about ideas" {
+  expect allows_edit(three_ideas(), "sam", 1, idea => { idea.status = :planned })
+  expect not allows_edit(three_ideas(), "ann", 1, idea => { idea.status = :planned })
+}
+
+fn finish(edit db: State, id: Int) {
+  db.set_status(tx_of("sam"), id, :finished) catch e { panic("{e}") }
+}
+
+test "a finished or declined idea holds no votes" {
+  closed = each(Status.finished, Status.declined)
+  expect allows(backed_by_bo(), "sam", db => finish(edit db, 1))
+  expect not allows_edit(backed_by_bo(), "sam", 1, idea => { idea.status = closed })
+}

@@ -1,13 +1,14 @@
 // An idea in a list.
 import widgets/relative_time { RelativeTime }
 import ../../src/cards { Card }
+import ./status_badge { StatusBadge }
 import ./voting { VoteTotal }
 
 // The children go at the end of the row, and are usually its buttons.
 pub view IdeaRow(card: Card, rank: Int? = none, children: view()) {
   <li class="idea">
     if rank is some(position) { <span class="rank">"{position}"</span> }
-    <VoteTotal votes={card.votes}/>
+    <VoteTotal card={card}/>
     <div class="words">
       <a class="title" href="/ideas/{card.id}">{card.title}</a>
       if not card.details.is_blank() { <p class="summary">{card.details}</p> }
@@ -19,6 +20,7 @@ pub view IdeaRow(card: Card, rank: Int? = none, children: view()) {
 
 pub view Byline(card: Card) {
   <p class="byline">
+    if card.status is not :open { <StatusBadge status={card.status}/> }
     <span>"{card.author} · " <RelativeTime at={card.posted_at} is_past={true}/></span>
   </p>
 }

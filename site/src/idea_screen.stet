@@ -1,15 +1,18 @@
 // One idea, with all that's known about it.
 import editing { Draft }
 import icons { Icon }
+import ../../src/account
 import ../../src/ideas { IdeaPage }
 import ../../src/votes
 import ./idea_row { Byline }
 import ./layout { Field, Shell }
+import ./status_controls { StatusControls }
 import ./voting { BalanceCard, VoteButtons, VoteTotal }
 
 view IdeaScreen(id: Int) at "/ideas/{id}" in Shell {
   live idea = await Server.ideas.one(id)
   live balance = await Server.votes.balance()
+  live me = await Server.account.me()
   var is_editing = false
 
   <title>{@idea.card.title}</title>
@@ -27,6 +30,12 @@ view IdeaScreen(id: Int) at "/ideas/{id}" in Shell {
       </div>
       <aside class="stack">
         if @balance.may_vote { <BalanceCard balance={@balance}/> }
+        if @me.is_staff {
+          <div class="card stack">
+            <h2>"Manage"</h2>
+            <StatusControls card={@idea.card}/>
+          </div>
+        }
       </aside>
     </div>
   </main>
@@ -37,13 +46,19 @@ view Proposal(idea: IdeaPage, on.reword, children: view()) {
 
   <article class="card stack">
     <div class="heading">
-      <VoteTotal votes={@card.votes}/>
+      <VoteTotal card={@card}/>
       <div>
         <h1>{@card.title}</h1>
         <Byline card={@card}/>
       </div>
     </div>
     if not @card.details.is_blank() { <p class="written">{@card.details}</p> }
+    if not @card.status.is_active and @card.votes > 0 {
+      returned = @card.votes.with_noun("vote", "votes")
+      <p class="alert" class.success={@card.status is :finished}>
+        "This idea was {@card.status.name}, and its {returned} went back to be spent again."
+      </p>
+    }
     <div class="row">
       children()
       if idea.may_reword {

@@ -11,6 +11,7 @@
   line-height: 1.1;
   text-align: center;
 }
+.vote-total.closed { background: var(--muted); color: var(--muted-foreground) }
 .vote-total b { font-size: 1.25rem; font-variant-numeric: tabular-nums }
 .vote-total small { color: inherit; font-size: 0.7rem }
 

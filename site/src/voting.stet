@@ -19,7 +19,7 @@ pub view VoteButtons(card: Card, balance: Balance) {
       </button>
       <span class="mine">"{card.my_votes} yours"</span>
     }
-    if balance.may_vote {
+    if balance.may_vote and card.status.is_active {
       <button
         type="button"
         class="place"
@@ -34,11 +34,17 @@ pub view VoteButtons(card: Card, balance: Balance) {
   </div>
 }
 
-pub view VoteTotal(votes: Int) {
-  <div class="vote-total">
-    <b>{votes.with_commas()}</b>
+pub view VoteTotal(card: Card) {
+  <div class="vote-total" class.closed={not card.status.is_active}>
+    <b>{card.votes.with_commas()}</b>
     <small>
-      {if votes == 1 { "vote" } else { "votes" }}
+      if not card.status.is_active {
+        "returned"
+      } else if card.votes == 1 {
+        "vote"
+      } else {
+        "votes"
+      }
     </small>
   </div>
 }

@@ -1,0 +1,84 @@
+import tasks
+import test_tabs { css }
+import server/scenarios { becomes_true }
+import ./account { joined, signed_in }
+import ./ideas { retitle }
+import ./main { play }
+import ./scenes { card_of, mark, post, seen, spare, vote }
+import ./votes
+
+with scenarios
+
+test "a planned idea keeps its votes, and a finished one gives them back" with test_tabs {
+  play(() => {
+    (ann, bo) = (joined("ann"), joined("bo"))
+    (dark, csv) = (post(ann, "Dark mode"), post(ann, "CSV export"))
+    vote(ann, dark, 3)
+    vote(ann, csv, 1)
+    office = signed_in("admin").open_tab("/ideas/{dark}")
+    office.click("Planned")
+    office.click("Mark as planned")
+    vote(bo, dark, 2)
+    expect (spare(ann), spare(bo)) == (6, 8)
+
+    office.click("Finished")
+    expect becomes_true(
+      15s,
+      () => office.has_text(css("dialog"), "Its 5 votes will be given back."),
+    )
+    office.click("Mark as finished")
+    expect (spare(ann), spare(bo)) == (9, 10)
+
+    tab = ann.open_tab("/ideas/{dark}")
+    expect tab.is_visible("This idea was finished, and its 5 votes went back to be spent again.")
+    expect not tab.is_visible("Vote for Dark mode") and not tab.is_visible("Declined")
+  })
+}
+
+test "a closed idea takes no votes, and starts from none if it's reopened" {
+  play(() => {
+    (ann, admin) = (joined("ann"), signed_in("admin"))
+    dark = post(ann, "Dark mode")
+    vote(ann, dark, 3)
+    closed = each(Status.finished, Status.declined)
+    mark(admin, dark, closed)
+    expect vote(ann, dark) fails e and e.message.contains("“Dark mode” has been {closed.name}")
+    mark(admin, dark, :open)
+    vote(ann, dark)
+    expect card_of(ann, dark).votes == 1 and spare(ann) == 9
+  })
+}
+
+test "a customer can't set a status, or reword an idea that staff have planned" {
+  play(() => {
+    ann = joined("ann")
+    dark = post(ann, "Dark mode")
+    expect mark(ann, dark, :planned) fails e and e.kind is :forbidden
+    mark(signed_in("admin"), dark, :planned)
+    expect retitle(ann, dark, "Free lunch") fails e and e.kind is :forbidden
+  })
+}
+
+test "a late Finish is refused, even if the status has been changed and changed back" {
+  play(() => {
+    admin = signed_in("admin")
+    dark = post(admin, "Dark mode")
+    late = Server.triage.set_status(seen(admin, dark), :finished)
+    mark(admin, dark, :finished)
+    mark(admin, dark, :open)
+    expect admin.send(late) fails e and e.message.starts_with("“Dark mode” has changed since")
+  })
+}
+
+test "votes that race with Finish are each refused or given back" {
+  play(() => {
+    (ann, admin) = (joined("ann"), signed_in("admin"))
+    dark = post(ann, "Dark mode")
+    finish = Server.triage.set_status(seen(admin, dark), :finished)
+    _ = simulate(only: [], () => tasks.map_index(5, i => {
+      if i == 2 { admin.post_call(finish) } else { ann.post_call(Server.votes.place(dark)) }
+    }))
+
+    expect card_of(ann, dark).status is :finished and spare(ann) == 10
+  })
+}
