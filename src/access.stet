@@ -19,7 +19,7 @@ pub fn State.reword_refusal(self, user: User, id: Int) -> Text? {
     return "Others have backed this idea as it stands, so only the staff can edit it now."
   }
 
-  if idea.decided_at is not none {
+  if idea.decided_at is not none or idea.merge is not none or @family_of(id).size > 1 {
     return "The staff have acted on this idea as it stands, so only they can edit it now."
   }
 
@@ -36,6 +36,7 @@ pub fn check_may_vote(user: User) {
 
 pub fn State.own_wallet(self, user: User) -> Wallet { @wallet_of(user.id) }
 
+// The user's votes on this idea, and on everything that's merged into it.
 pub fn State.own_votes_on(self, user: User, idea_id: Int) -> Int {
-  @backings.find(it => it.pair, (user.id, idea_id))?.1.votes else 0
+  @family_of(idea_id).sum(id => @backings.find(it => it.pair, (user.id, id))?.1.votes else 0)
 }

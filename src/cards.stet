@@ -1,4 +1,5 @@
 // An idea as every list shows it.
+import calls { Seen }
 import server/backend { User }
 import ../share/status { Status }
 import ./state { State }
@@ -10,15 +11,18 @@ pub data Card {
   author: Text,
   posted_at: Moment,
   status: Status,
+  merged_count: Int,
   votes: Int,  // For an idea that isn't active, these are the votes that it gave back.
   my_votes: Int,
   version: Version,
 }
 
 // What a decision about an idea depends on. Votes and comments don't change it.
-pub data Version { id: Int, revision: Int }
+pub data Version { id: Int, revision: Int, status: Status, family: List<Int> }
 
-pub fn version(db: State, id: Int) -> Version { Version { id, revision: db.idea(id).revision } }
+pub fn version(db: State, id: Int) -> Version {
+  Version { id, revision: db.idea(id).revision, status: db.status_of(id), family: db.family_of(id) }
+}
 
 pub fn card(db: State, user: User, id: Int) -> Card {
   idea = db.idea(id)
@@ -28,9 +32,18 @@ pub fn card(db: State, user: User, id: Int) -> Card {
     details: idea.wording.details,
     author: db.name_of(idea.author_id),
     posted_at: idea.posted_at,
-    status: idea.status,
-    votes: if idea.status.is_active { db.votes_on(id) } else { idea.final_votes },
+    status: db.status_of(id),
+    merged_count: db.family_of(id).size - 1,
+    votes: if idea.status.is_active { db.combined_votes(id) } else { idea.final_votes },
     my_votes: db.own_votes_on(user, id),
     version: version(db, id),
   }
+}
+
+// Returns the id of the idea that a decision is about, or refuses if the idea has changed since.
+pub fn unchanged_id(db: State, seen: Seen<Version>) -> Int {
+  id = seen.value.id
+  message = "“{db.idea(id).wording.title}” has changed since you saw it. Check it, and try again."
+  seen.check_unchanged(version(db, id), message)
+  id
 }

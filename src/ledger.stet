@@ -11,9 +11,10 @@ fn State.backings_of_idea(self, idea_id: Int) -> List<Backing> {
 // The votes that are placed on this very idea.
 pub fn State.votes_on(self, idea_id: Int) -> Size { @totals.get(idea_id) else 0 }
 
-// Puts one of the caller's spare votes on an idea.
+// Puts one of the caller's spare votes on an idea. If that has been merged, the vote is still kept
+// under it, and so counts toward the combined idea for as long as the merge lasts.
 pub fn State.place_vote(edit self, edit tx: Tx, idea_id: Int) {
-  idea = @idea(idea_id)
+  idea = @idea(@home_of(idea_id))
   if not idea.status.is_active {
     fail calls.invalid("“{idea.wording.title}” has been {idea.status.name}, so you keep your vote.")
   }
@@ -32,15 +33,18 @@ pub fn State.place_vote(edit self, edit tx: Tx, idea_id: Int) {
   @totals.put(idea_id, @votes_on(idea_id) + 1)
 }
 
-// Makes one of the caller's votes on an idea spare again.
+// Makes one of the caller's votes on a combined idea spare again. It's one that they placed on this
+// very idea, or else one from the part that they backed most recently.
 pub fn State.take_back_vote(edit self, tx: Tx, idea_id: Int) {
-  if @backings.find(it => it.pair, (tx.user_id, idea_id)) is some((backing_id, backing))
-      and backing.votes > 0 {
-    @backings.put(backing_id, Backing { ..backing, votes: backing.votes - 1 })
-    @make_spare(backing, 1)
-  } else {
-    fail calls.invalid("You have no votes on this idea any more.")
-  }
+  home = @home_of(idea_id)
+  own = @backings.all_with_key(it => it.customer, tx.user_id).to_list()
+  held = own.filter(((_, backing)) => backing.votes > 0 and @home_of(backing.idea_id) == home)
+  (backing_id, chosen) = held.max_by(
+    ((_, backing)) => (backing.idea_id == idea_id, backing.backed_at)
+  ) else fail calls.invalid("You have no votes on this idea any more.")
+
+  @backings.put(backing_id, Backing { ..chosen, votes: chosen.votes - 1 })
+  @make_spare(chosen, 1)
 }
 
 // Makes every vote on an idea spare again, because it's being given this status.

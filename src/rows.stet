@@ -11,10 +11,21 @@ pub data Idea {
   wording: Wording,
   author_id: Text,
   posted_at: Moment,
-  status: Status = :open,
+  status: Status = :open,  // While it's merged, this waits unused for an undo.
+  merge: Merge? = none,
   decided_at: Moment? = none,  // when staff last set its status
   final_votes: Size = 0,  // what it gave back when it was last finished or declined
   revision: Int = 1,  // This goes up with each change that staff should see before they decide.
+} where merge is none or status.is_active
+
+pub data Merge { into: Int, at: Moment }
+
+pub data IdeaIndexes { merged_into: store.Index<Int> }
+
+pub IdeaIndexes is store.Indexes<Int, Idea> {
+  fn add_keys(edit self, _id: Int, idea: Idea) {
+    if idea.merge is some(merge) { @merged_into.add(merge.into) }
+  }
 }
 
 // One customer's votes on one idea. The row stays when its votes have gone, so that their page can

@@ -3,8 +3,10 @@ import calls { Seen }
 import server/scenarios { TestClient }
 import ../share/status { Status }
 import ../share/wording { Wording }
+import ./board
 import ./cards { Card, Version }
 import ./ideas
+import ./merges
 import ./triage
 import ./votes
 
@@ -24,4 +26,15 @@ pub fn seen(staff: TestClient, id: Int) -> Seen<Version> { Seen.of(card_of(staff
 
 pub fn mark(staff: TestClient, id: Int, status: Status) {
   staff.send(Server.triage.set_status(seen(staff, id), status))
+}
+
+pub fn merge_into(staff: TestClient, id: Int, into: Int) {
+  staff.send(Server.merges.merge(seen(staff, id), seen(staff, into)))
+}
+
+pub fn undo_merge(staff: TestClient, id: Int) { staff.send(Server.merges.undo(seen(staff, id))) }
+
+// Each idea on the board, as "TITLE: VOTES".
+pub fn board_of(person: TestClient) -> List<Text> {
+  person.send(Server.board.list()).rows.map(row => "{row.card.title}: {row.card.votes}")
 }

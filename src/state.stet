@@ -1,6 +1,7 @@
 // What the server saves, and the rules that every change has to follow.
 part access
 part ledger
+part merging
 
 import calls
 import server/backend { User }
@@ -10,12 +11,13 @@ import server/store
 import ../share/status { Status }
 import ../share/wording { Wording }
 import ./roles { Role }
-import ./rows { Backing, BackingIndexes, Idea, Refund, UserName, Wallet }
+import ./rows { Backing, BackingIndexes, Idea, IdeaIndexes, Merge, Refund, UserName, Wallet }
 
 pub type State {
   // By user id. Show these to others, and not email addresses.
   pub names: store.Table<Text, UserName> = store.Table(),
-  pub readonly ideas: store.Table<Int, Idea> = store.Table(),  // numbered from 1
+  // numbered from 1
+  pub readonly ideas: store.Table<Int, Idea, store.InMemory, IdeaIndexes> = store.Table(),
 
   // Who backed what is private, so other modules can only get these rows from access.stet.
   backings: store.Table<Text, Backing, store.InMemory, BackingIndexes> = store.Table(),
@@ -60,8 +62,10 @@ pub State is saved_state.Stored {
     are_own_ideas = ideas.all_old_rows(before.ideas, idea => idea.author_id == tx.user_id)
     tx.guard_rule("only its author or the staff can change an idea", are_own_ideas or is_staff)
 
-    are_undecided =
-      ideas.all_changes(before.ideas, (_, was, now) => { now?.status == (was?.status else :open) })
+    are_undecided = ideas.all_changes(before.ideas, (_, was, now) => {
+      now?.status == (was?.status else :open) and now?.merge == was?.merge
+    })
+
     tx.guard_rule("only staff decide about ideas", are_undecided or is_staff)
 
     are_remembered = backings.all_changes(before.backings, (_, was, now) => {
@@ -108,6 +112,11 @@ pub State is saved_state.Stored {
     )
     checks.guard_rule("an idea's total is the votes placed on it", totals_add_up)
 
+    have_homes =
+      after.ideas.all_changes(before.ideas, (id, _, _) => after.find_home(id) is not none)
+    checks.guard_rule("an idea never ends up inside itself", have_homes)
+    if not have_homes { return }  // Adding up a family would never end.
+
     closed_are_empty = after.totals.all_changes(
       before.totals,
       (id, _, _) => after.may_hold_its_votes(id),
@@ -116,9 +125,7 @@ pub State is saved_state.Stored {
   }
 }
 
-fn State.is_active(self, id: Int) -> Bool { @ideas.get(id)?.status.is_active == true }
-
-fn State.may_hold_its_votes(self, id: Int) -> Bool { @is_active(id) or @votes_on(id) == 0 }
+fn State.may_hold_its_votes(self, id: Int) -> Bool { @is_active(id) or @combined_votes(id) == 0 }
 
 // Returns the new idea's number.
 pub fn State.post(edit self, tx: Tx, wording: Wording) -> Int {
@@ -135,9 +142,13 @@ pub fn State.reword(edit self, id: Int, wording: Wording) {
 pub fn State.set_status(edit self, tx: Tx, id: Int, status: Status) {
   var idea = @idea(id)
   if idea.status == status { fail calls.invalid("This idea is already {status.name}.") }
+  if idea.merge is not none {
+    fail calls.invalid("This idea is merged, so set the status of the combined idea instead.")
+  }
+
   if idea.status.is_active and not status.is_active {
-    idea.final_votes = @votes_on(id)
-    @give_back_votes(id, status, tx.now)
+    idea.final_votes = @combined_votes(id)
+    for member in @family_of(id) { @give_back_votes(member, status, tx.now) }
   }
 
   @ideas.put(id, Idea { ..idea, status, decided_at: tx.now, revision: idea.revision + 1 })

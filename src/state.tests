@@ -88,6 +88,8 @@ test "an idea's total is the votes placed on it" {
 test "only staff decide about ideas" {
   expect allows_edit(three_ideas(), "sam", 1, idea => { idea.status = :planned })
   expect not allows_edit(three_ideas(), "ann", 1, idea => { idea.status = :planned })
+  expect allows(three_ideas(), "sam", db => force_merge(edit db, 1, 2))
+  expect not allows(three_ideas(), "ann", db => force_merge(edit db, 1, 2))
 }
 
 fn finish(edit db: State, id: Int) {
@@ -98,4 +100,23 @@ test "a finished or declined idea holds no votes" {
   closed = each(Status.finished, Status.declined)
   expect allows(backed_by_bo(), "sam", db => finish(edit db, 1))
   expect not allows_edit(backed_by_bo(), "sam", 1, idea => { idea.status = closed })
+  expect not allows(backed_by_bo(), "sam", db => {
+    finish(edit db, 2)
+    force_merge(edit db, 1, 2)
+  })
+
+  var merged = backed_by_bo()
+  force_merge(edit merged, 1, 2)
+  expect not allows_edit(merged, "sam", 2, idea => { idea.status = closed })
+}
+
+fn force_merge(edit db: State, id: Int, into: Int) {
+  _ = db.ideas.update(id, idea => { idea.merge = Merge { into, at: Moment.epoch() } })
+}
+
+test "an idea never ends up inside itself" {
+  expect not allows(three_ideas(), "sam", db => force_merge(edit db, 1, 1))
+  expect not allows(three_ideas(), "sam", db => {
+    for id in 1..=3 { force_merge(edit db, id, id % 3 + 1) }
+  })
 }

@@ -3,7 +3,7 @@
 import calls { Seen }
 import server/backend { Staff, Tx }
 import ../share/status { Status }
-import ./cards { Version }
+import ./cards { Version, unchanged_id }
 import ./state { State }
 
 export mutation set_status(
@@ -14,11 +14,4 @@ export mutation set_status(
   status: Status,
 ) {
   db.set_status(tx, unchanged_id(db, seen), status)
-}
-
-fn unchanged_id(db: State, seen: Seen<Version>) -> Int {
-  id = seen.value.id
-  message = "“{db.idea(id).wording.title}” has changed since you saw it. Check it, and try again."
-  seen.check_unchanged(cards.version(db, id), message)
-  id
 }

@@ -1,0 +1,72 @@
+// Merging ideas, and undoing that. A merge only points one idea at another, and moves no votes.
+// Totals are added up along those pointers when they're read, so an undo has nothing to put back,
+// and merges can be undone in any order.
+part of state
+
+// The combined idea that this one belongs to, which is itself if it isn't merged.
+pub fn State.home_of(self, id: Int) -> Int {
+  @find_home(id) else panic("an invariant rules out a circle of merges")
+}
+
+// Returns none if the merges go round in a circle.
+fn State.find_home(self, id: Int) -> Int? {
+  var current = id
+  for _ in 0..=@ideas.size() { current = @merged_into(current) else return current }
+  none
+}
+
+fn State.merged_into(self, id: Int) -> Int? { try @ideas.read(id, idea => idea.merge?.into) }
+
+// This idea, and then everything that's merged into it, directly or through another.
+pub fn State.family_of(self, id: Int) -> List<Int> {
+  var family = List<Int>(), waiting: List<Int> = [id]
+  while waiting.pop() is some(member) {
+    family.push(member)
+    waiting.append(@ideas.all_with_key(it => it.merged_into, member).reversed().keys())
+  }
+
+  family
+}
+
+pub fn State.combined_votes(self, id: Int) -> Size {
+  @family_of(id).sum(member => @votes_on(member))
+}
+
+// A merged idea goes by the status of the combined one.
+pub fn State.status_of(self, id: Int) -> Status { @idea(@home_of(id)).status }
+
+fn State.is_active(self, id: Int) -> Bool {
+  @find_home(id) is some(home) and @ideas.read(home, idea => idea.status.is_active) == true
+}
+
+pub fn State.merge(edit self, tx: Tx, id: Int, into: Int) {
+  if id == into { fail calls.invalid("An idea can't be merged into itself.") }
+  duplicate = @idea(id)
+  check_can_merge(duplicate)
+  check_can_merge(@idea(into))
+  merge = Merge { into, at: tx.now }
+  @ideas.put(id, Idea { ..duplicate, merge, revision: duplicate.revision + 1 })
+}
+
+// Merging into a closed idea would give votes back, and then the merge couldn't be undone.
+fn check_can_merge(idea: Idea) {
+  title = idea.wording.title
+  if idea.merge is not none {
+    fail calls.invalid("“{title}” is already merged into another idea.")
+  }
+
+  if not idea.status.is_active {
+    fail calls.invalid(
+      "“{title}” is {idea.status.name}. Only open and planned ideas can be merged."
+    )
+  }
+}
+
+pub fn State.undo_merge(edit self, id: Int) {
+  idea = @idea(id)
+  if idea.merge is none {
+    fail calls.invalid("“{idea.wording.title}” isn't merged into anything.")
+  }
+
+  @ideas.put(id, Idea { ..idea, merge: none, revision: idea.revision + 1 })
+}
