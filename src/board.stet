@@ -1,17 +1,63 @@
-// The ranked list of ideas.
+// The lists of ideas on the first screen.
 import server/backend { User }
+import ../share/shelf { Shelf }
+import ../share/status { Status }
 import ./cards { Card, card }
 import ./ranking { Tally }
+import ./search
 import ./state { State }
 
-pub data Row { rank: Int, card: Card }
-pub data Listing { rows: List<Row> }
+// `rank` is the idea's place among all the open and planned ideas, whichever list it's shown in.
+pub data Row { rank: Int?, card: Card }
 
-export query list(user: User, db: State) -> Listing {
-  active = db.ideas.all().keys().filter(id => db.home_of(id) == id and db.status_of(id).is_active)
-  tallies = active.map(id => Tally { id, votes: db.combined_votes(id) })
-  rows = ranking.most_votes_first(tallies)
-    .map(tally => Row { rank: ranking.rank(tallies, tally.votes), card: card(db, user, tally.id) })
+pub data Listing { rows: List<Row>, total: Size, page: Size, page_count: Size }
 
-  Listing { rows }
+const page_size = 20
+
+// A page number that's out of range, as from an old link, gives the nearest page.
+export query list(
+  user: User,
+  db: State,
+  shelf: Shelf = :top,
+  words: Text = "",
+  page: Int = 1,
+) -> Listing {
+  tallies = active_tallies(db)
+  var ids = ids_on(db, shelf, tallies)
+  if not words.is_blank() {
+    found = search.matching(db, words)
+    ids.retain(id => found.has(id))
+  }
+
+  page_count = max(1, ids.size.ceil_div(page_size))
+  shown_page = page.clamp(1, page_count)
+  start = (shown_page - 1) * page_size
+  rows = ids[start..min(start + page_size, ids.size)].map(id => ranked(card(db, user, id), tallies))
+  Listing { rows, total: ids.size, page: shown_page, page_count }
+}
+
+fn ranked(shown: Card, tallies: [Tally]) -> Row {
+  rank = if shown.status.is_active { some(ranking.rank(tallies, shown.votes)) } else { none }
+  Row { rank, card: shown }
+}
+
+fn active_tallies(db: State) -> List<Tally> {
+  active = db.ideas_that_are(:open) + db.ideas_that_are(:planned)
+  ranking.most_votes_first(active.map(id => Tally { id, votes: db.combined_votes(id) }))
+}
+
+fn ids_on(db: State, shelf: Shelf, tallies: [Tally]) -> List<Int> {
+  active = tallies.map(tally => tally.id)
+  match shelf {
+    :top => active
+    :newest => active.sorted().reversed()
+    :planned => active.filter(id => db.status_of(id) is :planned)
+    :finished => latest_first(db, :finished)
+    :declined => latest_first(db, :declined)
+  }
+}
+
+fn latest_first(db: State, status: Status) -> List<Int> {
+  dated = db.ideas_that_are(status).map(id => (db.idea(id).decided_at else Moment.epoch(), id))
+  dated.sorted().reversed().map(((_, id)) => id)
 }

@@ -2,7 +2,7 @@ import test_tabs { BrowserTab, css }
 import server/scenarios { becomes_true, wait }
 import ./account { joined, signed_in }
 import ./main { play }
-import ./scenes { post, spare, vote }
+import ./scenes { mark, merge_into, post, spare, vote }
 
 with scenarios
 
@@ -65,5 +65,51 @@ test "staff see the totals, but have no votes to place" with test_tabs {
     tab = signed_in("admin").open_tab("/")
     expect listed(tab) == ["Dark mode: 1"]
     expect not tab.is_visible("Vote for Dark mode") and tab.count(css(".token")) == 0
+  })
+}
+
+test "each tab lists its own ideas, in its own order" with test_tabs {
+  play(() => {
+    (ann, admin) = (joined("ann"), signed_in("admin"))
+    ids = ["Emoji", "Dark", "Night", "Export", "Search", "Fax", "Tags"].map(
+      title => post(ann, title)
+    )
+    for i in 1..=4 { vote(ann, ids[i], i) }
+    merge_into(admin, ids[2], ids[1])
+    mark(admin, ids[1], :planned)
+    mark(admin, ids[4], :finished)
+    mark(admin, ids[3], :finished)
+    mark(admin, ids[5], :declined)
+
+    tab = ann.open_tab("/")
+    expect listed(tab) == ["Dark: 3", "Emoji: 0", "Tags: 0"]
+    tab.click("Newest")
+    expect listed(tab) == ["Tags: 0", "Dark: 3", "Emoji: 0"]
+    expect tab.texts(css(".rank")) == ["2", "1", "2"]
+    tab.click("Planned")
+    expect listed(tab) == ["Dark: 3"]
+    tab.click("Finished")
+    expect listed(tab) == ["Export: 3", "Search: 4"] and tab.count(css(".rank, .idea button")) == 0
+    tab.click("Declined")
+    tab.reload()
+    expect listed(tab) == ["Fax: 0"]
+  })
+}
+
+test "a long board has pages, and a search finds a combined idea by any part's words"
+    with test_tabs {
+  play(() => {
+    admin = signed_in("admin")
+    for number in 1..=21 { _ = post(admin, "Idea {number}") }
+    merge_into(admin, post(admin, "Night theme", "For the Café."), 3)
+    tab = admin.open_tab("/?page=9")
+    expect listed(tab) == ["Idea 21: 0"] and tab.is_visible("21 ideas")
+    tab.click(css("nav button", text: "1"))
+    expect listed(tab).size == 20 and listed(tab)[19] == "Idea 20: 0"
+
+    tab.type("Search ideas", "cafe  NIGHT")
+    expect becomes_true(5s, () => listed(tab) == ["Idea 3: 0"])
+    tab.type("Search ideas", "cafe day")
+    expect becomes_true(5s, () => tab.has_text(css("main"), "No ideas in this list match that."))
   })
 }

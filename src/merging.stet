@@ -35,6 +35,11 @@ pub fn State.combined_votes(self, id: Int) -> Size {
 // A merged idea goes by the status of the combined one.
 pub fn State.status_of(self, id: Int) -> Status { @idea(@home_of(id)).status }
 
+// The ideas that have this status, apart from those that are merged into another.
+pub fn State.ideas_that_are(self, status: Status) -> List<Int> {
+  @ideas.all_with_key(it => it.status, status.name).keys()
+}
+
 fn State.is_active(self, id: Int) -> Bool {
   @find_home(id) is some(home) and @ideas.read(home, idea => idea.status.is_active) == true
 }

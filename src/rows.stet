@@ -20,11 +20,18 @@ pub data Idea {
 
 pub data Merge { into: Int, at: Moment }
 
-pub data IdeaIndexes { merged_into: store.Index<Int> }
+pub data IdeaIndexes {
+  merged_into: store.Index<Int>,
+  status: store.Index<Text>,  // This leaves out the ideas that are merged.
+}
 
 pub IdeaIndexes is store.Indexes<Int, Idea> {
   fn add_keys(edit self, _id: Int, idea: Idea) {
-    if idea.merge is some(merge) { @merged_into.add(merge.into) }
+    if idea.merge is some(merge) {
+      @merged_into.add(merge.into)
+    } else {
+      @status.add(idea.status.name)
+    }
   }
 }
 

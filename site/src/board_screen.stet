@@ -1,13 +1,20 @@
 // The first screen, which ranks the ideas.
 import icons { Icon }
-import ../../src/board
-import ../../src/votes
+import extra/data_table/pagination { Pagination }
+import widgets/tabs
+import ../../share/shelf { Shelf }
+import ../../src/board { Listing }
+import ../../src/votes { Balance }
 import ./idea_row { IdeaRow }
 import ./layout { Shell }
 import ./voting { BalanceCard, VoteButtons }
 
-view BoardScreen() at "/" in Shell {
-  live listing = await Server.board.list()
+view BoardScreen(
+  edit show: Shelf = :top,
+  edit search: Text = "",
+  edit page: Int = 1,
+) at "/" in Shell {
+  live listing = await Server.board.list(@show, @search, @page)
   live balance = await Server.votes.balance()
 
   <main class="flow">
@@ -20,17 +27,31 @@ view BoardScreen() at "/" in Shell {
     </header>
     <div class="with-sidebar">
       <div class="stack">
-        if @listing.rows.is_empty() {
-          <p class="empty">"There's nothing to vote on yet. Post the first idea!"</p>
-        } else {
-          <ol class="panel">
-            for row in @listing.rows key row.card.id {
-              <IdeaRow card={row.card} rank={row.rank}>
-                <VoteButtons card={row.card} balance={@balance}/>
-              </IdeaRow>
-            }
-          </ol>
-        }
+        <div class="filters">
+          <tabs.Tabs
+            id="shelves"
+            aria-label="Lists"
+            items={Shelf.all}
+            selected={@show}
+            on.select={(@show, @page) = (value, 1)}
+          >
+            view label(shelf) { {shelf.label} }
+          </tabs.Tabs>
+          <input
+            type="search"
+            aria-label="Search ideas"
+            placeholder="Search ideas"
+            value={edit @search}
+            on.input={@page = 1}
+          />
+        </div>
+        <tabs.Panel id="shelves">
+          if @listing.total == 0 {
+            <p class="empty">{why_empty(@show, is_searching: not @search.is_blank())}</p>
+          } else {
+            <Ranking listing={@listing} balance={@balance} on.turn={@page = value}/>
+          }
+        </tabs.Panel>
       </div>
       <aside class="stack">
         if @balance.may_vote { <BalanceCard balance={@balance}/> }
@@ -38,6 +59,30 @@ view BoardScreen() at "/" in Shell {
       </aside>
     </div>
   </main>
+}
+
+table why_empty(shelf: Shelf, is_searching: Bool) -> Str {
+  _               | true => "No ideas in this list match that. Try other words, or another list."
+  :top or :newest | _    => "There's nothing to vote on yet. Post the first idea!"
+  :planned        | _    => "Nothing is planned right now."
+  :finished       | _    => "Nothing has been finished yet."
+  :declined       | _    => "Nothing has been declined."
+}
+
+view Ranking(listing: Listing, balance: Balance, on.turn: Int) {
+  <ol class="panel">
+    for row in listing.rows key row.card.id {
+      <IdeaRow card={row.card} rank={row.rank}>
+        <VoteButtons card={row.card} balance={balance}/>
+      </IdeaRow>
+    }
+  </ol>
+  <div class="row paging">
+    <p class="muted" role="status">{listing.total.with_noun("idea", "ideas")}</p>
+    if listing.page_count > 1 {
+      <Pagination page={listing.page} page_count={listing.page_count} on.change={on.turn(value)}/>
+    }
+  </div>
 }
 
 view HowItWorks() {
