@@ -34,6 +34,11 @@ aside h2 { font-size: 0.95rem }
 .panel > li { margin: 0 }
 .panel > li + li { border-top: 1px solid var(--border) }
 
+/* A panel's row that begins with a few lines of text, and ends with figures or buttons. */
+.line { display: flex; flex-wrap: wrap; align-items: center; justify-content: end; gap: 0.5rem 1rem; padding: 0.75rem 1rem }
+.line > div:first-of-type { display: grid; flex: 1 1 12rem; gap: 0.125rem; overflow-wrap: anywhere }
+.line small { color: var(--muted-foreground) }
+
 a.title { min-width: 0; color: var(--foreground); font-size: 1rem; font-weight: 600; text-decoration: none }
 a.title:hover { color: var(--primary-text); text-decoration: underline }
 

@@ -5,15 +5,35 @@ import ../share/wording { Wording }
 import ./cards { Card, card }
 import ./state { State }
 
-pub data IdeaPage { card: Card, wording: Wording, may_reword: Bool }
+pub data IdeaPage {
+  card: Card,
+  wording: Wording,
+  may_reword: Bool,
+  home: Card?,        // the combined idea, if this one has been merged
+  parts: List<Part>,  // this idea, and then everything that's merged into it
+}
+
+// `by_way_of` is the title of the idea that it was merged into, unless that's the one on the page.
+pub data Part { card: Card, own_votes: Int, by_way_of: Text? }
 
 export query one(user: User, db: State, id: Int) -> IdeaPage {
-  idea = db.idea(id)
+  (idea, home) = (db.idea(id), db.home_of(id))
   IdeaPage {
     card: card(db, user, id),
     wording: idea.wording,
     may_reword: db.reword_refusal(user, id) is none,
+    home: if home == id { none } else { card(db, user, home) },
+    parts: db.family_of(id).map(member => part_of(db, user, id, member)),
   }
+}
+
+fn part_of(db: State, user: User, whole: Int, id: Int) -> Part {
+  var piece = Part { card: card(db, user, id), own_votes: db.votes_on(id), by_way_of: none }
+  if id != whole and db.idea(id).merge is some(merge) and merge.into != whole {
+    piece.by_way_of = db.idea(merge.into).wording.title
+  }
+
+  piece
 }
 
 export mutation post(

@@ -1,6 +1,8 @@
 import tasks
-import server/scenarios { TestClient, kill, start }
+import test_tabs { css, role }
+import server/scenarios { TestClient, becomes_true, kill, start, wait }
 import ./account { joined, signed_in }
+import ./board { listed }
 import ./ideas { retitle }
 import ./main { play }
 import ./scenes { board_of, mark, merge_into, post, seen, spare, undo_merge, vote }
@@ -125,5 +127,81 @@ test "when two opposite merges race with a vote, one merge wins and the vote cou
     expect replies[..2].count(reply => reply.status() == 200) == 1
     winner = if replies[0].status() == 200 { "Night" } else { "Dark" }
     expect board_of(ann) == ["{winner}: 7", "Black: 1"]
+  })
+}
+
+// ## Through the page
+
+test "staff find a duplicate, choose which idea to keep, and merge them" with test_tabs {
+  play(() => {
+    (ann, _, admin) = set_up()
+    mark(admin, post(admin, "Nightly backups"), :finished)
+    tab = admin.open_tab("/ideas/{dark}")
+    tab.click("Merge with a duplicate")
+    expect tab.texts(role(:option)) == ["Night · 2 votes", "Black · 1 vote"]
+    tab.type("Find the other idea", "nig")
+    expect becomes_true(5s, () => tab.texts(role(:option)) == ["Night · 2 votes"])
+    tab.click(role(:option))
+    expect tab.texts(css("dialog b")) == ["Night", "Dark"]
+    expect tab.has_text(css("dialog"), "The combined idea will have 6 votes, and will be open.")
+
+    swaps = each(false, true)
+    if swaps { tab.click("Swap") }
+    tab.click("Merge ideas")
+    kept = if swaps { "Night" } else { "Dark" }
+    expect tab.texts(css("h1")) == [kept] and tab.count(css("dialog")) == 0
+    expect board_of(ann) == ["{kept}: 6", "Black: 1"]
+  })
+}
+
+test "a combined idea shows where its votes came from, and staff can undo a part" with test_tabs {
+  play(() => {
+    (ann, _, admin) = set_up()
+    merge_into(admin, black, night)
+    merge_into(admin, night, dark)
+    tab = ann.open_tab("/ideas/{dark}")
+    expect tab.texts(css(".part .title")) == ["Dark", "Night", "Black"]
+    expect tab.texts(css(".share")) == ["4 votes", "2 votes", "1 vote"]
+    expect tab.is_visible("Posted by bo, and merged by way of “Night”")
+    expect tab.is_visible("2 merged") and tab.is_visible("5 yours")
+    expect not tab.is_visible("Undo merge of Night")
+
+    office = admin.open_tab("/ideas/{dark}")
+    office.click("Undo merge of Night")
+    expect office.is_visible("It will leave with 3 votes, and the 1 idea merged into it.")
+    office.click("Separate it")
+    expect board_of(ann) == ["Dark: 4", "Night: 3"]
+  })
+}
+
+test "a vote from an old screen, or by an old link, goes to the combined idea" with test_tabs {
+  play(() => {
+    (ann, _, admin) = set_up()
+    tab = ann.open_tab("/")
+    tab.set_network(:late_request(5s))
+    tab.click("Vote for Black")
+    merge_into(admin, black, dark)
+    expect board_of(ann) == ["Dark: 5", "Night: 2"]
+    tab.set_network(:ok)
+    wait(30s)
+    expect listed(tab) == ["Dark: 6", "Night: 2"]
+
+    tab.visit("/ideas/{black}")
+    expect tab.is_visible("This idea has been merged. Its votes count toward:")
+    expect listed(tab) == ["Dark: 6"]
+  })
+}
+
+test "Finish is stopped once if a colleague has just merged something in" with test_tabs {
+  play(() => {
+    (ann, _, admin) = set_up()
+    tab = admin.open_tab("/ideas/{dark}")
+    tab.click("Finished")
+    merge_into(admin, night, dark)
+    wait(5s)
+    tab.click("Mark as finished")
+    expect tab.has_text(css("body"), "has changed since") and spare(ann) == 5
+    tab.click("Mark as finished")
+    expect spare(ann) == 10
   })
 }

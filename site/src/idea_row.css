@@ -19,6 +19,8 @@
   font-size: 0.8rem;
 }
 
+.count { display: flex; align-items: center; gap: 0.25rem }
+
 @media (max-width: 40rem) {
   .idea { align-items: start; column-gap: 0.75rem }
   .rank { display: none }

@@ -1,4 +1,5 @@
 // An idea in a list.
+import icons { Icon }
 import widgets/relative_time { RelativeTime }
 import ../../src/cards { Card }
 import ./status_badge { StatusBadge }
@@ -22,5 +23,8 @@ pub view Byline(card: Card) {
   <p class="byline">
     if card.status is not :open { <StatusBadge status={card.status}/> }
     <span>"{card.author} · " <RelativeTime at={card.posted_at} is_past={true}/></span>
+    if card.merged_count > 0 {
+      <span class="count"><Icon name={icons.git_merge}/>"{card.merged_count} merged"</span>
+    }
   </p>
 }

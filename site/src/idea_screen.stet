@@ -2,11 +2,13 @@
 import editing { Draft }
 import icons { Icon }
 import ../../src/account
+import ../../src/cards { Card }
 import ../../src/ideas { IdeaPage }
-import ../../src/votes
-import ./idea_row { Byline }
+import ../../src/votes { Balance }
+import ./idea_row { Byline, IdeaRow }
 import ./layout { Field, Shell }
-import ./status_controls { StatusControls }
+import ./merged_parts { MergedParts }
+import ./staff_panel { StaffPanel }
 import ./voting { BalanceCard, VoteButtons, VoteTotal }
 
 view IdeaScreen(id: Int) at "/ideas/{id}" in Shell {
@@ -20,25 +22,33 @@ view IdeaScreen(id: Int) at "/ideas/{id}" in Shell {
     <a class="back" href="/"><Icon name={icons.arrow_left}/>"All ideas"</a>
     <div class="with-sidebar">
       <div class="stack sections">
+        if @idea.home is some(home) { <MergedNotice home={home} balance={@balance}/> }
         if @is_editing {
           <WordingEditor idea={@idea} on.close={@is_editing = false}/>
         } else {
           <Proposal idea={@idea} on.reword={@is_editing = true}>
-            <VoteButtons card={@idea.card} balance={@balance}/>
+            if @idea.home is none { <VoteButtons card={@idea.card} balance={@balance}/> }
           </Proposal>
+        }
+        if @idea.parts.size > 1 {
+          <MergedParts whole={@idea.card} parts={@idea.parts} may_undo={@me.is_staff}/>
         }
       </div>
       <aside class="stack">
         if @balance.may_vote { <BalanceCard balance={@balance}/> }
-        if @me.is_staff {
-          <div class="card stack">
-            <h2>"Manage"</h2>
-            <StatusControls card={@idea.card}/>
-          </div>
-        }
+        if @me.is_staff { <StaffPanel idea={@idea}/> }
       </aside>
     </div>
   </main>
+}
+
+view MergedNotice(home: Card, balance: Balance) {
+  <ul class="panel">
+    <li class="notice">
+      <Icon name={icons.git_merge}/>"This idea has been merged. Its votes count toward:"
+    </li>
+    <IdeaRow card={home}><VoteButtons card={home} balance={balance}/></IdeaRow>
+  </ul>
 }
 
 view Proposal(idea: IdeaPage, on.reword, children: view()) {
@@ -46,7 +56,7 @@ view Proposal(idea: IdeaPage, on.reword, children: view()) {
 
   <article class="card stack">
     <div class="heading">
-      <VoteTotal card={@card}/>
+      if idea.home is none { <VoteTotal card={@card}/> }
       <div>
         <h1>{@card.title}</h1>
         <Byline card={@card}/>

@@ -1,0 +1,110 @@
+// Where staff pick an idea's duplicate, see what the merge would make, and confirm it.
+import calls { Seen }
+import icons { Icon }
+import router
+import widgets/combobox { Combobox }
+import widgets/dialog
+import widgets/toasts
+import ../../src/cards { Card, Version }
+import ../../src/duplicates
+import ../../src/ideas
+import ../../src/merges
+import ./status_badge { StatusBadge }
+
+pub view MergeDialog(card: Card, seen: Seen<Version>, on.close) {
+  var other_id: Int? = none
+
+  <dialog.Dialog aria-label="Merge ideas" on.close={on.close()}>
+    <div class="stack">
+      <h2>"Merge “{card.title}” with a duplicate"</h2>
+      if @other_id is some(id) {
+        <PickedMerge card={card} seen={seen} other_id={id} on.close={on.close()}/>
+      } else {
+        <Picker id={card.id} on.pick={@other_id = value}/>
+      }
+    </div>
+  </dialog.Dialog>
+}
+
+view Picker(id: Int, on.pick: Int) {
+  var typed = ""
+  live latest = Server.duplicates.candidates(id, @typed)
+  live candidates = calls.keep_previous(@latest)
+
+  <Combobox
+    aria-label="Find the other idea"
+    placeholder="Search open and planned ideas"
+    mode={:always_open}
+    text={@typed}
+    options={@candidates.value else []}
+    on.input={@typed = value}
+    on.pick={on.pick(value.id)}
+    autofocus
+  >
+    view row(candidate) {
+      "{candidate.title} · {candidate.votes.with_noun("vote", "votes")}"
+    }
+  </Combobox>
+}
+
+// This asks for the other idea again, so that the preview follows any change to it.
+view PickedMerge(card: Card, seen: Seen<Version>, other_id: Int, on.close) {
+  live other = Server.ideas.one(other_id)
+
+  if @other is some(page) {
+    <MergePreview
+      key={(card.id, other_id)}
+      card={card}
+      seen={seen}
+      other={page.card}
+      on.close={on.close()}
+      on.merge={router.push("/ideas/{value}")}
+    />
+  }
+}
+
+// `on.merge` is given the combined idea's id. The one with more votes is kept, unless they swap.
+pub view MergePreview(card: Card, seen: Seen<Version>, other: Card, on.merge: Int, on.close) {
+  var keeps_other = other.votes >= card.votes
+  live other_decision = calls.deciding_on(other.version)
+  live kept = if @keeps_other { other } else { card }
+  live duplicate = if @keeps_other { card } else { other }
+
+  fn merge() {
+    kept_id = @kept.id
+    if @keeps_other {
+      await Server.merges.merge(seen, @other_decision.seen)
+    } else {
+      await Server.merges.merge(@other_decision.seen, seen)
+    }
+
+    toasts.show("Merged. Their votes now count together.", kind: :success)
+    await on.merge(kept_id)
+    await on.close()
+  }
+
+  <form on.submit={await merge()}>
+    <ul class="panel">
+      <Side label="The duplicate" card={@duplicate}/>
+      <Side label="Becomes part of" card={@kept}/>
+    </ul>
+    <p>
+      "The combined idea will have {(card.votes + other.votes).with_noun("vote", "votes")}, and will be {@kept.status.name}. You can undo this later."
+    </p>
+    <footer>
+      <button type="button" class="ghost" on.click={@keeps_other = not @keeps_other}>
+        <Icon name={icons.arrow_up_down}/>"Swap"
+      </button>
+      <button type="button" on.click={on.close()}>"Cancel"</button>
+      <button class="primary">"Merge ideas"</button>
+    </footer>
+  </form>
+}
+
+view Side(label: Str, card: Card) {
+  <li class="line">
+    <div><small>{label}</small><b>{card.title}</b></div>
+    <StatusBadge status={card.status}/>
+    <span>{card.votes.with_noun("vote", "votes")}</span>
+  </li>
+}
