@@ -13,7 +13,18 @@
 
 body { background: color-mix(in srgb, var(--primary) 3%, var(--background)) }
 main { overflow-wrap: break-word }
-main.flow:not(.narrow) { max-width: 72rem }
+main.flow:where(:not(.narrow)) { max-width: 72rem }
+main.flow.medium { max-width: 56rem }
+.spare-votes {
+  padding: 0.2rem 0.75rem;
+  border: 1px solid var(--gold);
+  border-radius: 2rem;
+  background: var(--gold-tint);
+  color: var(--foreground);
+  font-weight: 600;
+  text-decoration: none;
+  white-space: nowrap;
+}
 .account-menu .name { max-width: 10rem; overflow: hidden; text-overflow: ellipsis }
 
 .with-sidebar { display: grid; grid-template-columns: minmax(0, 1fr); align-items: start; gap: 1.5rem }

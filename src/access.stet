@@ -36,6 +36,13 @@ pub fn check_may_vote(user: User) {
 
 pub fn State.own_wallet(self, user: User) -> Wallet { @wallet_of(user.id) }
 
+// Everything that the user has ever backed, oldest first.
+pub fn State.own_backings(self, user: User) -> List<Backing> {
+  claim every backing in result { backing.customer_id == user.id }
+
+  @backings.all_with_key(it => it.customer, user.id).values()
+}
+
 // The user's votes on this idea, and on everything that's merged into it.
 pub fn State.own_votes_on(self, user: User, idea_id: Int) -> Int {
   @family_of(idea_id).sum(id => @backings.find(it => it.pair, (user.id, id))?.1.votes else 0)

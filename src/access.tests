@@ -4,6 +4,8 @@ import server/two_worlds
 import ./account { joined, signed_in }
 import ./main { play }
 import ./people { invited }
+import ./scenes { post }
+import ./votes
 
 // This fails if a user can see or change what's another's, or use what's only for staff. It finds
 // each export by itself, and the list has those that are meant to share something.
@@ -31,6 +33,27 @@ test "only staff can tell what a member's email address is" with scenarios {
       outsiders: [bo, anonymous()],
       () => admin.post_call(Server.people.invite("Ann", "ann@example.com", :customer)),
       () => admin.post_call(Server.people.invite("Ann", "amy@example.com", :customer)),
+    )
+  })
+}
+
+// Ann and Cy back one idea each. The two worlds swap who backs which, so the totals are the same.
+test "a customer can't tell who backed an idea" with scenarios {
+  set_time_limit(5m)
+  two_worlds.run(play, worlds => {
+    (ann, bo, cy) = (joined("ann"), joined("bo"), joined("cy"))
+    (dark, csv) = (post(bo, "Dark mode"), post(bo, "CSV export"))
+    _ = worlds.secretly_either(
+      owner: ann,
+      outsiders: [bo, anonymous()],
+      () => {
+        cy.send(Server.votes.place(csv))
+        ann.post_call(Server.votes.place(dark))
+      },
+      () => {
+        cy.send(Server.votes.place(dark))
+        ann.post_call(Server.votes.place(csv))
+      },
     )
   })
 }

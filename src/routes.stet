@@ -3,6 +3,7 @@ import server/backend
 import server/http
 import ./account
 import ./account_mail
+import ./backed
 import ./board
 import ./duplicates
 import ./ideas
@@ -23,6 +24,7 @@ pub fn config() -> http.Config {
 // A file's add_routes serves its queries and mutations.
 pub fn add(edit router: backend.Router) {
   account.add_routes(edit router)
+  backed.add_routes(edit router)
   board.add_routes(edit router)
   duplicates.add_routes(edit router)
   ideas.add_routes(edit router)

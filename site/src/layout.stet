@@ -7,6 +7,7 @@ import widgets/menus
 import widgets/toasts
 import widgets/tooltips
 import ../../src/account
+import ../../src/votes
 import ./sign_in { SignInAgain }
 
 // Goes around every screen, including the sign-in form.
@@ -24,7 +25,7 @@ pub view Layout(children: view()) {
 // Goes around the screens that need an account.
 pub view Shell(children: view()) in Layout {
   live me = await Server.account.me()
-  live section = Text(router.segments().first() else "ideas")
+  live balance = await Server.votes.balance()
 
   task live { await Server.follow_changes() }
 
@@ -32,16 +33,20 @@ pub view Shell(children: view()) in Layout {
     <header>
       <a class="brand" href="/"><Icon name={icons.lightbulb}/>"Feature Requests"</a>
       <nav aria-label="Main">
-        <a href="/" aria-current={if @section == "ideas" { "page" }}>
-          <Icon name={icons.list_ordered}/>"Board"
-        </a>
+        <NavLink href="/" section="ideas"><Icon name={icons.list_ordered}/>"Board"</NavLink>
+        if @balance.may_vote or @balance.placed > 0 {
+          <NavLink href="/my-votes" section="my-votes">
+            <Icon name={icons.coins}/>"My votes"
+          </NavLink>
+        }
         if @me.is_staff {
-          <a href="/people" aria-current={if @section == "people" { "page" }}>
-            <Icon name={icons.users}/>"People"
-          </a>
+          <NavLink href="/people" section="people"><Icon name={icons.users}/>"People"</NavLink>
         }
       </nav>
       <div class="row">
+        if @balance.may_vote {
+          <a class="spare-votes" href="/my-votes">"{@balance.spare} spare"</a>
+        }
         <AccountMenu name={@me.name}/>
       </div>
     </header>
@@ -50,6 +55,15 @@ pub view Shell(children: view()) in Layout {
     <toasts.ToastList/>
     <tooltips.Tooltips/>
   </div>
+}
+
+// The link is marked as current on every screen whose address begins with `section`.
+view NavLink(section: Str, children: view(), ...a) {
+  live is_current = (router.segments().first() else "ideas") == section
+
+  <a aria-current={if @is_current { "page" }} ...>
+    children()
+  </a>
 }
 
 view AccountMenu(name: Str) {
