@@ -36,6 +36,10 @@ pub fn check_may_vote(user: User) {
 
 pub fn State.own_wallet(self, user: User) -> Wallet { @wallet_of(user.id) }
 
+pub fn State.wallet_for_staff(self, _staff: Staff, customer_id: Str) -> Wallet {
+  @wallet_of(customer_id)
+}
+
 // Everything that the user has ever backed, oldest first.
 pub fn State.own_backings(self, user: User) -> List<Backing> {
   claim every backing in result { backing.customer_id == user.id }

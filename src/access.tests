@@ -1,9 +1,10 @@
+import calls { Edit }
 import server/access_test { Customer }
 import server/scenarios { anonymous }
 import server/two_worlds
 import ./account { joined, signed_in }
 import ./main { play }
-import ./people { invited }
+import ./people { id_of, invited }
 import ./scenes { post }
 import ./votes
 
@@ -41,7 +42,7 @@ test "only staff can tell what a member's email address is" with scenarios {
 test "a customer can't tell who backed an idea" with scenarios {
   set_time_limit(5m)
   two_worlds.run(play, worlds => {
-    (ann, bo, cy) = (joined("ann"), joined("bo"), joined("cy"))
+    (ann, (bo, _), cy) = (joined("ann"), invited("bo"), joined("cy"))
     (dark, csv) = (post(bo, "Dark mode"), post(bo, "CSV export"))
     _ = worlds.secretly_either(
       owner: ann,
@@ -61,7 +62,7 @@ test "a customer can't tell who backed an idea" with scenarios {
 // List what a lower role may use after `except`, so that a route that's added later is refused too.
 const only_for_admins = """
   /_calls/people/* except /_calls/people/list /_calls/people/invite /_calls/people/withdraw
-  /_calls/people/set_disabled
+  /_calls/people/set_disabled /_calls/people/set_allowance
   """
 
 // This is called for each of two users, on one server. If the test can't make an export work, it
@@ -71,6 +72,7 @@ fn set_up_users(name: Str) -> Customer {
   expect signed_out.post("/_calls/sign_out", "").status() == 204
   ((clerk, _), (leaver, leaver_id)) =
     (invited("clerk-{name}", :staff), invited("left-{name}", :staff))
+  _ = admin.send(Server.people.set_allowance(id_of(admin, name), Edit.of(10, 10)))
   Customer {
     people: [user],
     staff: [copy admin, copy clerk],  // They may see every user's data.

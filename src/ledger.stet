@@ -64,3 +64,12 @@ fn State.make_spare(edit self, backing: Backing, votes: Size) {
   @wallets.put(backing.customer_id, Wallet { ..wallet, spare: wallet.spare + votes })
   @totals.put(backing.idea_id, @votes_on(backing.idea_id) - votes)
 }
+
+pub fn State.set_allowance(edit self, customer_id: Str, allowance: Allowance) {
+  placed = @wallet_of(customer_id).placed()
+  if allowance < placed {
+    fail calls.invalid("They've already placed {placed}, so their allowance can't be {allowance}.")
+  }
+
+  @wallets.put(customer_id, Wallet { allowance, spare: allowance - placed })
+}

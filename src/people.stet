@@ -4,9 +4,12 @@
 //
 // Nothing here sets a password or an address, since whoever can do that can sign in as anyone, and
 // read what's private to them. People choose their own passwords, by a link that's mailed to them.
+import calls { Edit }
+import fields
 import server/backend { After, Staff, Tx }
 import server/members
 import server/password_reset
+import ../share/allowance { Allowance }
 import ./account { UserName }
 import ./account_mail
 import ./roles
@@ -33,19 +36,45 @@ pub data Person {
   is_invited: Bool,
   is_disabled: Bool,
   may_change: Bool,
+  allowance: Allowance?,  // Only customers have this and `placed`.
+  placed: Int?,
 }
 
+pub Person is fields.Fields
+
 export query list(staff: Staff) -> List<Person> {
-  database.members().list().items.map(member => Person {
-    id: member.id,
-    name: database.state().name_of(member.id),
-    email: member.name,
-    role: roles.with_rank(member.role),
-    is_invited: member.invited,
-    is_disabled: member.disabled,
-    may_change: member.role < staff.role
-      or (member.role == staff.role and staff.role >= Role.admin.rank() and member.id != staff.id),
+  db = database.state()
+  database.members().list().items.map(member => {
+    (role, wallet) = (roles.with_rank(member.role), db.wallet_for_staff(staff, member.id))
+    Person {
+      id: member.id,
+      name: db.name_of(member.id),
+      email: member.name,
+      role,
+      is_invited: member.invited,
+      is_disabled: member.disabled,
+      may_change: member.role < staff.role
+        or (member.role == staff.role
+          and staff.role >= Role.admin.rank()
+          and member.id != staff.id),
+      allowance: if role is :customer { wallet.allowance } else { none },
+      placed: if role is :customer { wallet.placed() } else { none },
+    }
   })
+}
+
+export mutation set_allowance(
+  staff: Staff,
+  edit db: State,
+  edit tx: Tx,
+  id: Text,
+  change: Edit<Allowance>,
+) -> Allowance {
+  member = tx.members.get(id) else fail calls.not_found("That account no longer exists.")
+  if member.role >= Role.staff.rank() { fail calls.invalid("Only customers have an allowance.") }
+  allowance = change.over(db.wallet_for_staff(staff, id).allowance)
+  db.set_allowance(id, allowance)
+  allowance
 }
 
 // Adds a member, and mails them a link. Until they've used it, inviting them again sends a new one.

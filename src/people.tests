@@ -1,10 +1,11 @@
-import test_tabs { open_tab }
+import test_tabs { css }
 import server/scenarios { TestClient, anonymous, checkpoint }
 import ./account { mailed_code, signed_in }
 import ./main { play }
 import ./people
 import ./reset
 import ./roles { Role }
+import ./scenes { post, spare, vote }
 
 // Returns someone whom the admin has invited, and their account's id.
 pub fn invited(name: Str, role: Role = :customer) -> (TestClient, Text) {
@@ -14,7 +15,7 @@ pub fn invited(name: Str, role: Role = :customer) -> (TestClient, Text) {
   (signed_in(name), id_of(admin, name))
 }
 
-fn id_of(staff: TestClient, name: Str) -> Text {
+pub fn id_of(staff: TestClient, name: Str) -> Text {
   everyone = staff.send(Server.people.list())
   copy (everyone.first_where(it => it.email == "{name}@example.com") else panic("not listed")).id
 }
@@ -24,6 +25,7 @@ test "an admin invites someone as staff, demotes them, and disables them"
   play(() => {
     (office, since) = (signed_in("admin").open_tab("/account"), checkpoint())
     office.click("People")
+    office.click("Invite someone")
     office.type("Their name", "ann")
     office.type("Their email", "ann@example.com")
     office.type("Their role", "staff")
@@ -32,9 +34,11 @@ test "an admin invites someone as staff, demotes them, and disables them"
 
     ann = signed_in("ann")
     expect ann.send(Server.people.list()).size == 2
-    office.click("Make ann@example.com customer")
+    office.click("Change ann@example.com")
+    office.click("Make customer")
     expect ann.send(Server.people.list()) fails e and e.kind is :forbidden
-    office.click("Disable ann@example.com")
+    office.click("Change ann@example.com")
+    office.click("Disable")
     expect ann.send(Server.people.list()) fails e and e.kind is :signed_out
   })
 }
@@ -56,5 +60,26 @@ test "an admin can disable another, even the first, but not themselves" with sce
     ann.send(Server.people.set_disabled(id_of(ann, "admin"), true))
     expect first.send(Server.people.list()) fails e and e.kind is :signed_out
     expect ann.send(Server.people.set_disabled(ann_id, true)) fails e and e.kind is :forbidden
+  })
+}
+
+test "staff change an allowance, but not to less than is placed" with scenarios, test_tabs {
+  play(() => {
+    (ann, ann_id) = invited("ann")
+    vote(ann, post(ann, "Dark mode"), 4)
+    office = signed_in("admin").open_tab("/people")
+    office.click("Change ann@example.com")
+    office.click("Set allowance")
+    office.type("Votes in all", "3")
+    office.click("Save")
+    expect office.is_visible("They've already placed 4, so their allowance can't be 3.")
+    office.type("Votes in all", "25")
+    office.click("Save")
+    expect office.texts(css("tbody tr:last-child > *"))[..5]
+      == ["ann", "ann@example.com", "Customer", "4", "25"]
+    expect spare(ann) == 21
+
+    raising = Server.people.set_allowance(ann_id, Edit.of(25, 100))
+    expect ann.send(raising) fails e and e.kind is :forbidden
   })
 }

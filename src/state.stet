@@ -4,10 +4,11 @@ part ledger
 part merging
 
 import calls
-import server/backend { User }
+import server/backend { Staff, User }
 import server/members
 import server/saved_state { Tx }
 import server/store
+import ../share/allowance { Allowance }
 import ../share/status { Status }
 import ../share/wording { Wording }
 import ./roles { Role }
@@ -47,7 +48,7 @@ pub State is saved_state.Stored {
   // saved.
   fn rules(before: State, after: State, edit tx: Tx) {
     // A new table won't compile until it's listed here.
-    State { names, ideas, backings, wallets: _, totals: _ } = after
+    State { names, ideas, backings, wallets, totals: _ } = after
     is_staff = tx.role >= Role.staff.rank()
 
     only_own_name = names.all_changes(before.names, (id, _, _) => id == tx.user_id)
@@ -88,6 +89,12 @@ pub State is saved_state.Stored {
     })
 
     tx.guard_rule("votes stay until they're taken back, or their idea is closed", are_refunds)
+
+    allowances_stay = wallets.all_changes(before.wallets, (id, _, _) => {
+      after.wallet_of(id).allowance == before.wallet_of(id).allowance
+    })
+
+    tx.guard_rule("only staff set an allowance", allowances_stay or is_staff)
   }
 
   // These run after every change too, and a new release tests them on the rows that it starts with.

@@ -120,3 +120,9 @@ test "an idea never ends up inside itself" {
     for id in 1..=3 { force_merge(edit db, id, id % 3 + 1) }
   })
 }
+
+test "only staff set an allowance" {
+  bigger = Wallet { allowance: 20, spare: 20 }
+  expect allows(State {}, "sam", db => db.wallets.put("bo", bigger))
+  expect not allows(State {}, "bo", db => db.wallets.put("bo", bigger))
+}

@@ -1,78 +1,88 @@
 // The staff's list of accounts. For anyone else the query is refused, and they get the error page.
+import icons { Icon }
+import extra/data_table { DataTable, column }
+import widgets/menus
 import ../../src/account
 import ../../src/people { Person }
 import ../../src/roles { Role }
-import ./layout { Field, Shell }
+import ./layout { Shell }
+import ./people_dialogs { AllowanceDialog, InviteDialog }
 
 view PeopleScreen() at "/people" in Shell {
   live everyone = await Server.people.list()
   live me = await Server.account.me()
+  live columns = [
+    column("name", "Name"),
+    column("email", "Email"),
+    column("role", "Role", filter: true),
+    column("placed", "Placed", numeric: true),
+    column("allowance", "Allowance", numeric: true),
+    data_table.actions_column("Actions"),
+  ]
+  live table = data_table.table(@everyone, person => person.id, @columns, default_sort: "name")
+  var is_inviting = false
 
   <title>"People"</title>
-  <main class="flow narrow">
-    <h1>"People"</h1>
-    <ul class="list">
-      for person in @everyone { <PersonRow person={person} is_admin={@me.is_admin}/> }
-    </ul>
-    <h2>"Invite someone"</h2>
-    <form
-      class="card"
-      on.submit={
-        await Server.people.invite(form)
-        form.reset()
-      }
-    >
-      <Field label="Their name" name="name" required autocomplete="off"/>
-      <Field label="Their email" name="email" type="email" required autocomplete="off"/>
-      <label>
-        "Their role"
-        <select name="role">
-          for role in Role.all.filter(it => @me.is_admin or it is :customer) key role {
-            <option value={role}>{role.name}</option>
+  <main class="flow">
+    <header>
+      <hgroup>
+        <h1>"People"</h1>
+        <p>"Who can use the board, and how many votes each customer has."</p>
+      </hgroup>
+      <button class="primary" on.click={@is_inviting = true}>
+        <Icon name={icons.user_plus}/>"Invite someone"
+      </button>
+    </header>
+    <div class="card">
+      <DataTable table={@table} label="People">
+        view cell(person, field) {
+          match field {
+            "name" => <Name person={person}/>
+            "actions" => if person.may_change { <Actions person={person} is_admin={@me.is_admin}/> }
+            else => "{@table.cell_text(person, field)}"
           }
-        </select>
-      </label>
-      if @me.is_admin {
-        <p class="muted">"An admin can demote or disable any other admin, including you."</p>
-      }
-      <button class="primary">"Invite"</button>
-    </form>
+        }
+      </DataTable>
+    </div>
+    if @is_inviting {
+      <InviteDialog is_admin={@me.is_admin} on.close={@is_inviting = false}/>
+    }
   </main>
 }
 
-view PersonRow(person: Person, is_admin: Bool) {
-  <li tabindex="-1">
-    <div>
-      "{person.name} ({person.email})"
-      <small>
-        {person.role.name}
-        if person.is_invited { ", invited" }
-      </small>
-    </div>
-    if person.may_change {
-      for role in Role.all.filter(it => is_admin and it != person.role) key role {
-        <button
-          aria-label="Make {person.email} {role.name}"
-          on.click={await Server.people.set_role(person.id, role)}
-        >
-          "Make {role.name}"
-        </button>
-      }
-      verb = if person.is_disabled { "Enable" } else { "Disable" }
-      <button
-        aria-label="{verb} {person.email}"
-        on.click={await Server.people.set_disabled(person.id, not person.is_disabled)}
-      >
-        {verb}
-      </button>
-      if person.is_invited {
-        <button
-          aria-label="Delete {person.email}"
-          on.click={await Server.people.withdraw(person.id)}
-        >
-          "Delete"
-        </button>
-      }
+view Name(person: Person) {
+  <b>{person.name}</b>
+  if person.is_invited { " " <span class="badge">"Invited"</span> }
+  if person.is_disabled { " " <span class="badge danger">"Disabled"</span> }
+}
+
+view Actions(person: Person, is_admin: Bool) {
+  var is_setting_allowance = false
+
+  <menus.Menu class="ghost icon" aria-label="Change {person.email}">
+    view label() { <Icon name={icons.ellipsis}/> }
+    if person.allowance is not none {
+      <menus.MenuItem on.click={@is_setting_allowance = true}>"Set allowance"</menus.MenuItem>
     }
-  </li>
+    for role in Role.all.filter(it => is_admin and it != person.role) key role {
+      <menus.MenuItem on.click={await Server.people.set_role(person.id, role)}>
+        "Make {role.name}"
+      </menus.MenuItem>
+    }
+    <menus.MenuItem on.click={await Server.people.set_disabled(person.id, not person.is_disabled)}>
+      if person.is_disabled { "Enable" } else { "Disable" }
+    </menus.MenuItem>
+    if person.is_invited {
+      <menus.MenuItem on.click={await Server.people.withdraw(person.id)}>
+        "Withdraw invitation"
+      </menus.MenuItem>
+    }
+  </menus.Menu>
+  if @is_setting_allowance and person.allowance is some(allowance) {
+    <AllowanceDialog
+      person={person}
+      allowance={allowance}
+      on.close={@is_setting_allowance = false}
+    />
+  }
 }
