@@ -50,6 +50,9 @@ aside h2 { font-size: 0.95rem }
 .line > div:first-of-type { display: grid; flex: 1 1 12rem; gap: 0.125rem; overflow-wrap: anywhere }
 .line small { color: var(--muted-foreground) }
 
+/* Text that someone typed keeps its line breaks. */
+.written { white-space: pre-wrap; overflow-wrap: anywhere }
+
 a.title { min-width: 0; color: var(--foreground); font-size: 1rem; font-weight: 600; text-decoration: none }
 a.title:hover { color: var(--primary-text); text-decoration: underline }
 

@@ -17,6 +17,7 @@ test "each route keeps users apart" with scenarios {
     :shared("/_calls/reset/*"),
     :shared("/_calls/board/*"),
     :shared("/_calls/duplicates/similar"),
+    :shared("/_calls/history/of_idea"),
     :shared("/_calls/ideas/one"),
     :shared_reply("/_calls/ideas/post"),         // Ideas are numbered in one sequence.
     :shared_input("/_calls/votes/place", "id"),  // Anyone's idea can be backed.

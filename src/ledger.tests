@@ -83,9 +83,9 @@ fn take_step(edit db: State, edit tx: Tx, step: Step) -> Bool {
     match step {
       :place(_, id) => db.place_vote(edit tx, id)
       :take_back(_, id) => db.take_back_vote(tx, id)
-      :merge(id, into) => db.merge(tx, id, into)
-      :undo(id) => db.undo_merge(id)
-      :mark(id, status) => db.set_status(tx, id, status)
+      :merge(id, into) => db.merge(edit tx, id, into)
+      :undo(id) => db.undo_merge(edit tx, id)
+      :mark(id, status) => db.set_status(edit tx, id, status)
       :allow(customer, allowance) => db.set_allowance(customer.name, allowance)
     }
   } catch _ {

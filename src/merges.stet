@@ -11,9 +11,9 @@ export mutation merge(
   duplicate: Seen<Version>,
   into: Seen<Version>,
 ) {
-  db.merge(tx, unchanged_id(db, duplicate), unchanged_id(db, into))
+  db.merge(edit tx, unchanged_id(db, duplicate), unchanged_id(db, into))
 }
 
-export mutation undo(_: Staff, edit db: State, merged: Seen<Version>) {
-  db.undo_merge(unchanged_id(db, merged))
+export mutation undo(_: Staff, edit db: State, edit tx: Tx, merged: Seen<Version>) {
+  db.undo_merge(edit tx, unchanged_id(db, merged))
 }

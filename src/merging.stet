@@ -44,13 +44,14 @@ fn State.is_active(self, id: Int) -> Bool {
   @find_home(id) is some(home) and @ideas.read(home, idea => idea.status.is_active) == true
 }
 
-pub fn State.merge(edit self, tx: Tx, id: Int, into: Int) {
+pub fn State.merge(edit self, edit tx: Tx, id: Int, into: Int) {
   if id == into { fail calls.invalid("An idea can't be merged into itself.") }
   duplicate = @idea(id)
   check_can_merge(duplicate)
   check_can_merge(@idea(into))
   merge = Merge { into, at: tx.now }
   @ideas.put(id, Idea { ..duplicate, merge, revision: duplicate.revision + 1 })
+  @record(edit tx, id, :merged(into))
 }
 
 // Merging into a closed idea would give votes back, and then the merge couldn't be undone.
@@ -67,11 +68,10 @@ fn check_can_merge(idea: Idea) {
   }
 }
 
-pub fn State.undo_merge(edit self, id: Int) {
+pub fn State.undo_merge(edit self, edit tx: Tx, id: Int) {
   idea = @idea(id)
-  if idea.merge is none {
-    fail calls.invalid("“{idea.wording.title}” isn't merged into anything.")
-  }
+  merge = idea.merge else fail calls.invalid("“{idea.wording.title}” isn't merged into anything.")
 
   @ideas.put(id, Idea { ..idea, merge: none, revision: idea.revision + 1 })
+  @record(edit tx, id, :separated(merge.into))
 }

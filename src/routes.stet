@@ -6,6 +6,7 @@ import ./account_mail
 import ./backed
 import ./board
 import ./duplicates
+import ./history
 import ./ideas
 import ./merges
 import ./people
@@ -27,6 +28,7 @@ pub fn add(edit router: backend.Router) {
   backed.add_routes(edit router)
   board.add_routes(edit router)
   duplicates.add_routes(edit router)
+  history.add_routes(edit router)
   ideas.add_routes(edit router)
   merges.add_routes(edit router)
   people.add_routes(edit router)

@@ -2,7 +2,7 @@
 import server/store
 import ../share/allowance { Allowance, starting_allowance }
 import ../share/status { Status }
-import ../share/wording { Wording }
+import ../share/wording { Details, Wording }
 
 pub type UserName = Text
   where not it.is_blank() and it.char_count() <= 100, "Enter a name of up to 100 characters."
@@ -67,3 +67,17 @@ pub data Wallet { allowance: Allowance = starting_allowance, spare: Size = start
   where spare <= allowance
 
 pub fn Wallet.placed(self) -> Int { @allowance - @spare }
+
+// A line of the history.
+pub data Decision { idea_id: Int, staff_id: Text, at: Moment, ruling: Ruling }
+
+pub type Ruling = marked(status: Status, reason: Details) | merged(into: Int) | separated(from: Int)
+
+pub data DecisionIndexes { idea: store.Index<Int> }
+
+pub DecisionIndexes is store.Indexes<Text, Decision> {
+  fn add_keys(edit self, _id: Text, decision: Decision) {
+    @idea.add(decision.idea_id)
+    if decision.ruling is :merged(other) | :separated(other) { @idea.add(other) }
+  }
+}

@@ -10,14 +10,19 @@ import server/saved_state { Tx }
 import server/store
 import ../share/allowance { Allowance }
 import ../share/status { Status }
-import ../share/wording { Wording }
+import ../share/wording { Details, Wording }
 import ./roles { Role }
-import ./rows { Backing, BackingIndexes, Idea, IdeaIndexes, Merge, Refund, UserName, Wallet }
+import ./rows {
+  Backing, BackingIndexes, Decision, DecisionIndexes, Idea, IdeaIndexes, Merge, Refund, Ruling,
+  UserName, Wallet,
+}
 
 pub type State {
   // By user id. Show these to others, and not email addresses.
   pub names: store.Table<Text, UserName> = store.Table(),
   // numbered from 1
+  pub readonly decisions: store.Table<Text, Decision, store.InMemory, DecisionIndexes> =
+    store.Table(),
   pub readonly ideas: store.Table<Int, Idea, store.InMemory, IdeaIndexes> = store.Table(),
 
   // Who backed what is private, so other modules can only get these rows from access.stet.
@@ -48,7 +53,7 @@ pub State is saved_state.Stored {
   // saved.
   fn rules(before: State, after: State, edit tx: Tx) {
     // A new table won't compile until it's listed here.
-    State { names, ideas, backings, wallets, totals: _ } = after
+    State { names, ideas, decisions, backings, wallets, totals: _ } = after
     is_staff = tx.role >= Role.staff.rank()
 
     only_own_name = names.all_changes(before.names, (id, _, _) => id == tx.user_id)
@@ -68,6 +73,12 @@ pub State is saved_state.Stored {
     })
 
     tx.guard_rule("only staff decide about ideas", are_undecided or is_staff)
+
+    history_stays = decisions.all_changes(before.decisions, (_, was, now) => {
+      was is none and now?.staff_id == tx.user_id and is_staff
+    })
+
+    tx.guard_rule("only staff add to the history, and nobody rewrites it", history_stays)
 
     are_remembered = backings.all_changes(before.backings, (_, was, now) => {
       earlier = was else return true
@@ -146,7 +157,7 @@ pub fn State.reword(edit self, id: Int, wording: Wording) {
   @ideas.put(id, Idea { ..idea, wording, revision: idea.revision + 1 })
 }
 
-pub fn State.set_status(edit self, tx: Tx, id: Int, status: Status) {
+pub fn State.set_status(edit self, edit tx: Tx, id: Int, status: Status, reason: Details = "") {
   var idea = @idea(id)
   if idea.status == status { fail calls.invalid("This idea is already {status.name}.") }
   if idea.merge is not none {
@@ -159,4 +170,9 @@ pub fn State.set_status(edit self, tx: Tx, id: Int, status: Status) {
   }
 
   @ideas.put(id, Idea { ..idea, status, decided_at: tx.now, revision: idea.revision + 1 })
+  @record(edit tx, id, :marked(status, reason))
+}
+
+fn State.record(edit self, edit tx: Tx, idea_id: Int, ruling: Ruling) {
+  @decisions.insert(tx.new_id(), Decision { idea_id, staff_id: tx.user_id, at: tx.now, ruling })
 }

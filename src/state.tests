@@ -93,7 +93,8 @@ test "only staff decide about ideas" {
 }
 
 fn finish(edit db: State, id: Int) {
-  db.set_status(tx_of("sam"), id, :finished) catch e { panic("{e}") }
+  var tx = tx_of("sam")
+  db.set_status(edit tx, id, :finished) catch e { panic("{e}") }
 }
 
 test "a finished or declined idea holds no votes" {
@@ -125,4 +126,13 @@ test "only staff set an allowance" {
   bigger = Wallet { allowance: 20, spare: 20 }
   expect allows(State {}, "sam", db => db.wallets.put("bo", bigger))
   expect not allows(State {}, "bo", db => db.wallets.put("bo", bigger))
+}
+
+test "only staff add to the history, and nobody rewrites it" {
+  forged = Decision { idea_id: 1, staff_id: "ann", at: Moment.epoch(), ruling: :merged(2) }
+  expect not allows(three_ideas(), each("ann", "sam"), db => db.decisions.put("1", forged))
+
+  var finished = three_ideas()
+  finish(edit finished, 1)
+  expect not allows(finished, "sam", db => db.decisions.remove(finished.decisions.all().keys()[0]))
 }

@@ -3,6 +3,7 @@
 import calls { Seen }
 import server/backend { Staff, Tx }
 import ../share/status { Status }
+import ../share/wording { Details }
 import ./cards { Version, unchanged_id }
 import ./state { State }
 
@@ -12,6 +13,7 @@ export mutation set_status(
   edit tx: Tx,
   seen: Seen<Version>,
   status: Status,
+  reason: Details = "",
 ) {
-  db.set_status(tx, unchanged_id(db, seen), status)
+  db.set_status(edit tx, unchanged_id(db, seen), status, reason)
 }

@@ -3,8 +3,10 @@ import editing { Draft }
 import icons { Icon }
 import ../../src/account
 import ../../src/cards { Card }
+import ../../src/history
 import ../../src/ideas { IdeaPage }
 import ../../src/votes { Balance }
+import ./activity { Activity }
 import ./idea_row { Byline, IdeaRow }
 import ./layout { Field, Shell }
 import ./merged_parts { MergedParts }
@@ -13,6 +15,7 @@ import ./voting { BalanceCard, VoteButtons, VoteTotal }
 
 view IdeaScreen(id: Int) at "/ideas/{id}" in Shell {
   live idea = await Server.ideas.one(id)
+  live events = await Server.history.of_idea(id)
   live balance = await Server.votes.balance()
   live me = await Server.account.me()
   var is_editing = false
@@ -33,6 +36,7 @@ view IdeaScreen(id: Int) at "/ideas/{id}" in Shell {
         if @idea.parts.size > 1 {
           <MergedParts whole={@idea.card} parts={@idea.parts} may_undo={@me.is_staff}/>
         }
+        <Activity id={id} events={@events}/>
       </div>
       <aside class="stack">
         if @balance.may_vote { <BalanceCard balance={@balance}/> }

@@ -25,12 +25,16 @@ pub view StatusControls(card: Card) {
     <dialog.Dialog aria-label="Change the status" on.close={@proposed = none}>
       <form
         on.submit={
-          await Server.triage.set_status(@decision.seen, status)
+          await Server.triage.set_status(@decision.seen, status, form)
+          form.reset()
           @proposed = none
         }
       >
         <h2>"Mark “{card.title}” as {status.name}?"</h2>
         <p>{consequence(card, status)}</p>
+        <div>
+          <label>"Message to customers (optional)" <textarea name="reason"></textarea></label>
+        </div>
         <footer>
           <button type="button" on.click={@proposed = none}>"Cancel"</button>
           <button class="primary">"Mark as {status.name}"</button>
@@ -44,6 +48,7 @@ fn consequence(card: Card, status: Status) -> Text {
   votes = card.votes.with_noun("vote", "votes")
   match (card.status.is_active, status.is_active) {
     (true, true) => "It keeps its {votes}, and can get more."
+    (true, false) if card.votes == 0 => "It will stop taking votes."
     (true, false) => "Its {votes} will be given back. Reopening it later won't restore them."
     (false, true) => "It will return to the board with no votes, since those were given back."
     (false, false) => "Its votes have already been given back."

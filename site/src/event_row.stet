@@ -1,0 +1,48 @@
+// One thing that staff did, as a sentence.
+import icons { Icon }
+import widgets/relative_time { RelativeTime }
+import ../../src/history { Event, Link }
+import ./status_badge { StatusIcon }
+
+// The idea whose id is `current` is called "this idea". The children go at the end of the row.
+pub view EventRow(entry: Event, current: Int? = none, children: view()) {
+  <li class="line event">
+    <span class="mark">
+      match entry.happening {
+        :marked(status, _) => <StatusIcon status={status}/>
+        :merged(_) => <Icon name={icons.git_merge}/>
+        :separated(_) => <Icon name={icons.undo_2}/>
+      }
+    </span>
+    <div>
+      <p class="sentence">
+        <Sentence entry={entry} current={current}/> " "
+        <RelativeTime at={entry.at} is_past={true}/>
+      </p>
+      if entry.happening is :marked(_, reason) and not reason.is_blank() {
+        <p class="written reason">{reason}</p>
+      }
+    </div>
+    children()
+  </li>
+}
+
+view Sentence(entry: Event, current: Int?) {
+  match entry.happening {
+    :marked(status, _) => {
+      "{entry.actor} marked " <Mention idea={entry.idea} current={current}/> " as {status.name}"
+    }
+    :merged(into) => {
+      "{entry.actor} merged " <Mention idea={entry.idea} current={current}/>
+      " into " <Mention idea={into} current={current}/>
+    }
+    :separated(from) => {
+      "{entry.actor} separated " <Mention idea={entry.idea} current={current}/>
+      " from " <Mention idea={from} current={current}/>
+    }
+  }
+}
+
+view Mention(idea: Link, current: Int?) {
+  if current == idea.id { "this idea" } else { <a href="/ideas/{idea.id}">{idea.title}</a> }
+}
