@@ -2,6 +2,8 @@
 // test the user themselves.
 part of state
 
+pub fn is_staff(user: User) -> Bool { user.role >= Role.staff.rank() }
+
 pub fn State.name_of(self, user_id: Str) -> Text { @names.get(user_id) else "" }
 
 // Everyone who is signed in may read every idea.
@@ -13,7 +15,7 @@ pub fn State.idea(self, id: Int) -> Idea {
 // others rely on it, or their votes could end up on something that they never asked for.
 pub fn State.reword_refusal(self, user: User, id: Int) -> Text? {
   idea = @idea(id)
-  if user.role >= Role.staff.rank() { return none }
+  if is_staff(user) { return none }
   if idea.author_id != user.id { return "Only its author or the staff can edit an idea." }
   if @backings_of_idea(id).any(backing => backing.customer_id != user.id) {
     return "Others have backed this idea as it stands, so only the staff can edit it now."
@@ -26,9 +28,13 @@ pub fn State.reword_refusal(self, user: User, id: Int) -> Text? {
   none
 }
 
+pub fn may_remove(user: User, comment: Comment) -> Bool {
+  comment.author_id == user.id or is_staff(user)
+}
+
 // ## Votes
 
-pub fn may_vote(user: User) -> Bool { user.role < Role.staff.rank() }
+pub fn may_vote(user: User) -> Bool { not is_staff(user) }
 
 pub fn check_may_vote(user: User) {
   if not may_vote(user) { fail calls.forbidden("Only customers can vote.") }

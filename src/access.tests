@@ -16,6 +16,8 @@ test "each route keeps users apart" with scenarios {
     :shared("/_calls/account/join"),
     :shared("/_calls/reset/*"),
     :shared("/_calls/board/*"),
+    :shared("/_calls/comments/of_idea"),
+    :shared_input("/_calls/comments/add", "id"),
     :shared("/_calls/duplicates/similar"),
     :shared("/_calls/history/of_idea"),
     :shared("/_calls/ideas/one"),

@@ -14,7 +14,7 @@ pub data Me { name: Text, is_staff: Bool, is_admin: Bool }
 export query me(user: User, db: State) -> Me {
   Me {
     name: db.name_of(user.id),
-    is_staff: user.role >= Role.staff.rank(),
+    is_staff: state.is_staff(user),
     is_admin: user.role >= Role.admin.rank(),
   }
 }

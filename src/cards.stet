@@ -12,6 +12,7 @@ pub data Card {
   posted_at: Moment,
   status: Status,
   merged_count: Int,
+  comment_count: Int,
   votes: Int,  // For an idea that isn't active, these are the votes that it gave back.
   my_votes: Int,
   version: Version,
@@ -25,7 +26,7 @@ pub fn version(db: State, id: Int) -> Version {
 }
 
 pub fn card(db: State, user: User, id: Int) -> Card {
-  idea = db.idea(id)
+  (idea, family) = (db.idea(id), db.family_of(id))
   Card {
     id,
     title: idea.wording.title,
@@ -33,7 +34,8 @@ pub fn card(db: State, user: User, id: Int) -> Card {
     author: db.name_of(idea.author_id),
     posted_at: idea.posted_at,
     status: db.status_of(id),
-    merged_count: db.family_of(id).size - 1,
+    merged_count: family.size - 1,
+    comment_count: family.sum(member => db.comments.count_by(it => it.idea, member)),
     votes: if idea.status.is_active { db.combined_votes(id) } else { idea.final_votes },
     my_votes: db.own_votes_on(user, id),
     version: version(db, id),

@@ -5,6 +5,7 @@ import ./account
 import ./account_mail
 import ./backed
 import ./board
+import ./comments
 import ./duplicates
 import ./history
 import ./ideas
@@ -27,6 +28,7 @@ pub fn add(edit router: backend.Router) {
   account.add_routes(edit router)
   backed.add_routes(edit router)
   board.add_routes(edit router)
+  comments.add_routes(edit router)
   duplicates.add_routes(edit router)
   history.add_routes(edit router)
   ideas.add_routes(edit router)

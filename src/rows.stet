@@ -2,7 +2,7 @@
 import server/store
 import ../share/allowance { Allowance, starting_allowance }
 import ../share/status { Status }
-import ../share/wording { Details, Wording }
+import ../share/wording { Details, Message, Wording }
 
 pub type UserName = Text
   where not it.is_blank() and it.char_count() <= 100, "Enter a name of up to 100 characters."
@@ -80,4 +80,12 @@ pub DecisionIndexes is store.Indexes<Text, Decision> {
     @idea.add(decision.idea_id)
     if decision.ruling is :merged(other) | :separated(other) { @idea.add(other) }
   }
+}
+
+pub data Comment { idea_id: Int, author_id: Text, is_from_staff: Bool, at: Moment, text: Message }
+
+pub data CommentIndexes { idea: store.Index<Int> }
+
+pub CommentIndexes is store.Indexes<Text, Comment> {
+  fn add_keys(edit self, _id: Text, comment: Comment) { @idea.add(comment.idea_id) }
 }

@@ -13,8 +13,8 @@ import ../share/status { Status }
 import ../share/wording { Details, Wording }
 import ./roles { Role }
 import ./rows {
-  Backing, BackingIndexes, Decision, DecisionIndexes, Idea, IdeaIndexes, Merge, Refund, Ruling,
-  UserName, Wallet,
+  Backing, BackingIndexes, Comment, CommentIndexes, Decision, DecisionIndexes, Idea, IdeaIndexes,
+  Merge, Refund, Ruling, UserName, Wallet,
 }
 
 pub type State {
@@ -23,6 +23,7 @@ pub type State {
   // numbered from 1
   pub readonly decisions: store.Table<Text, Decision, store.InMemory, DecisionIndexes> =
     store.Table(),
+  pub comments: store.Table<Text, Comment, store.InMemory, CommentIndexes> = store.Table(),
   pub readonly ideas: store.Table<Int, Idea, store.InMemory, IdeaIndexes> = store.Table(),
 
   // Who backed what is private, so other modules can only get these rows from access.stet.
@@ -53,11 +54,11 @@ pub State is saved_state.Stored {
   // saved.
   fn rules(before: State, after: State, edit tx: Tx) {
     // A new table won't compile until it's listed here.
-    State { names, ideas, decisions, backings, wallets, totals: _ } = after
-    is_staff = tx.role >= Role.staff.rank()
+    State { names, ideas, decisions, comments, backings, wallets, totals: _ } = after
+    by_staff = tx.role >= Role.staff.rank()
 
     only_own_name = names.all_changes(before.names, (id, _, _) => id == tx.user_id)
-    tx.guard_rule("only staff can set someone else's name", only_own_name or is_staff)
+    tx.guard_rule("only staff can set someone else's name", only_own_name or by_staff)
 
     are_signed = ideas.all_changes(before.ideas, (_, was, now) => {
       now is some(idea) and idea.author_id == (was?.author_id else tx.user_id)
@@ -66,19 +67,27 @@ pub State is saved_state.Stored {
     tx.guard_rule("an idea stays on the board, in the name of whoever posted it", are_signed)
 
     are_own_ideas = ideas.all_old_rows(before.ideas, idea => idea.author_id == tx.user_id)
-    tx.guard_rule("only its author or the staff can change an idea", are_own_ideas or is_staff)
+    tx.guard_rule("only its author or the staff can change an idea", are_own_ideas or by_staff)
 
     are_undecided = ideas.all_changes(before.ideas, (_, was, now) => {
       now?.status == (was?.status else :open) and now?.merge == was?.merge
     })
 
-    tx.guard_rule("only staff decide about ideas", are_undecided or is_staff)
+    tx.guard_rule("only staff decide about ideas", are_undecided or by_staff)
 
     history_stays = decisions.all_changes(before.decisions, (_, was, now) => {
-      was is none and now?.staff_id == tx.user_id and is_staff
+      was is none and now?.staff_id == tx.user_id and by_staff
     })
 
     tx.guard_rule("only staff add to the history, and nobody rewrites it", history_stays)
+
+    are_own_comments = comments.all_changes(before.comments, (_, was, now) => match (was, now) {
+      (none, some(added)) => added.author_id == tx.user_id and added.is_from_staff == by_staff
+      (some(removed), none) => removed.author_id == tx.user_id or by_staff
+      else => false
+    })
+
+    tx.guard_rule("a comment is its author's, and only they or staff remove it", are_own_comments)
 
     are_remembered = backings.all_changes(before.backings, (_, was, now) => {
       earlier = was else return true
@@ -90,7 +99,7 @@ pub State is saved_state.Stored {
     are_own_votes = backings.all_changes(before.backings, (_, was, now) => {
       is_own = now?.customer_id == tx.user_id
       is_placing = (now?.votes else 0) > (was?.votes else 0)
-      if is_placing { is_own and not is_staff } else { is_own or is_staff }
+      if is_placing { is_own and not by_staff } else { is_own or by_staff }
     })
 
     tx.guard_rule("only customers vote, and nobody else spends their votes", are_own_votes)
@@ -105,7 +114,7 @@ pub State is saved_state.Stored {
       after.wallet_of(id).allowance == before.wallet_of(id).allowance
     })
 
-    tx.guard_rule("only staff set an allowance", allowances_stay or is_staff)
+    tx.guard_rule("only staff set an allowance", allowances_stay or by_staff)
   }
 
   // These run after every change too, and a new release tests them on the rows that it starts with.

@@ -26,5 +26,10 @@ pub view Byline(card: Card) {
     if card.merged_count > 0 {
       <span class="count"><Icon name={icons.git_merge}/>"{card.merged_count} merged"</span>
     }
+    if card.comment_count > 0 {
+      <span class="count">
+        <Icon name={icons.message_square}/>{card.comment_count.with_noun("comment", "comments")}
+      </span>
+    }
   </p>
 }

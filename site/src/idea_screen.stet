@@ -3,6 +3,7 @@ import editing { Draft }
 import icons { Icon }
 import ../../src/account
 import ../../src/cards { Card }
+import ../../src/comments
 import ../../src/history
 import ../../src/ideas { IdeaPage }
 import ../../src/votes { Balance }
@@ -16,6 +17,7 @@ import ./voting { BalanceCard, VoteButtons, VoteTotal }
 view IdeaScreen(id: Int) at "/ideas/{id}" in Shell {
   live idea = await Server.ideas.one(id)
   live events = await Server.history.of_idea(id)
+  live remarks = await Server.comments.of_idea(id)
   live balance = await Server.votes.balance()
   live me = await Server.account.me()
   var is_editing = false
@@ -36,7 +38,7 @@ view IdeaScreen(id: Int) at "/ideas/{id}" in Shell {
         if @idea.parts.size > 1 {
           <MergedParts whole={@idea.card} parts={@idea.parts} may_undo={@me.is_staff}/>
         }
-        <Activity id={id} events={@events}/>
+        <Activity id={id} events={@events} remarks={@remarks}/>
       </div>
       <aside class="stack">
         if @balance.may_vote { <BalanceCard balance={@balance}/> }
