@@ -57,3 +57,19 @@ pub fn State.own_backings(self, user: User) -> List<Backing> {
 pub fn State.own_votes_on(self, user: User, idea_id: Int) -> Int {
   @family_of(idea_id).sum(id => @backings.find(it => it.pair, (user.id, id))?.1.votes else 0)
 }
+
+// Everyone's backings of this idea, and of everything that's merged into it.
+pub fn State.backings_for_staff(self, _staff: Staff, idea_id: Int) -> List<Backing> {
+  @family_of(idea_id).flat_map(id => @backings_of_idea(id))
+}
+
+// ## The team's notes
+
+// This owns every note, since all the staff share them.
+pub const the_team = "the team"
+
+pub fn read_note(_staff: Staff, stored: Private<Note>) -> read Note? {
+  from stored
+
+  stored.read(private_rows.read_as(the_team))
+}

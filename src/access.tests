@@ -6,6 +6,7 @@ import ./account { joined, signed_in }
 import ./main { play }
 import ./people { id_of, invited }
 import ./scenes { post }
+import ./team
 import ./votes
 
 // This fails if a user can see or change what's another's, or use what's only for staff. It finds
@@ -42,19 +43,22 @@ test "only staff can tell what a member's email address is" with scenarios {
 }
 
 // Ann and Cy back one idea each. The two worlds swap who backs which, so the totals are the same.
-test "a customer can't tell who backed an idea" with scenarios {
+test "a customer can't tell who backed an idea, or what the team has noted" with scenarios {
   set_time_limit(5m)
   two_worlds.run(play, worlds => {
     (ann, (bo, _), cy) = (joined("ann"), invited("bo"), joined("cy"))
+    admin = signed_in("admin")
     (dark, csv) = (post(bo, "Dark mode"), post(bo, "CSV export"))
     _ = worlds.secretly_either(
       owner: ann,
       outsiders: [bo, anonymous()],
       () => {
+        admin.send(Server.team.add_note(dark, "Worth doing"))
         cy.send(Server.votes.place(csv))
         ann.post_call(Server.votes.place(dark))
       },
       () => {
+        admin.send(Server.team.add_note(dark, "Never"))
         cy.send(Server.votes.place(dark))
         ann.post_call(Server.votes.place(csv))
       },
@@ -80,7 +84,8 @@ fn set_up_users(name: Str) -> Customer {
     people: [user],
     staff: [copy admin, copy clerk],  // They may see every user's data.
     staff_only: [
-      "/_calls/duplicates/candidates", "/_calls/merges/*", "/_calls/people/*", "/_calls/triage/*",
+      "/_calls/duplicates/candidates", "/_calls/merges/*", "/_calls/people/*", "/_calls/team/*",
+      "/_calls/triage/*",
     ],
     refused: [(signed_out, "/_calls/account/me"), (clerk, only_for_admins)],
     leavers: [(leaver, admin.new_call(Server.people.set_disabled(leaver_id, true)))],

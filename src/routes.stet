@@ -13,6 +13,7 @@ import ./merges
 import ./people
 import ./reset
 import ./state { database }
+import ./team
 import ./triage
 import ./votes
 
@@ -35,6 +36,7 @@ pub fn add(edit router: backend.Router) {
   merges.add_routes(edit router)
   people.add_routes(edit router)
   reset.add_routes(edit router)
+  team.add_routes(edit router)
   triage.add_routes(edit router)
   votes.add_routes(edit router)
   backend.add_sign_out(edit router, database)

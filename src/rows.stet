@@ -89,3 +89,5 @@ pub data CommentIndexes { idea: store.Index<Int> }
 pub CommentIndexes is store.Indexes<Text, Comment> {
   fn add_keys(edit self, _id: Text, comment: Comment) { @idea.add(comment.idea_id) }
 }
+
+pub data Note { author_id: Text, at: Moment, text: Message }

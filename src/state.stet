@@ -6,6 +6,7 @@ part merging
 import calls
 import server/backend { Staff, User }
 import server/members
+import server/private_rows { Private }
 import server/saved_state { Tx }
 import server/store
 import ../share/allowance { Allowance }
@@ -14,17 +15,17 @@ import ../share/wording { Details, Wording }
 import ./roles { Role }
 import ./rows {
   Backing, BackingIndexes, Comment, CommentIndexes, Decision, DecisionIndexes, Idea, IdeaIndexes,
-  Merge, Refund, Ruling, UserName, Wallet,
+  Merge, Note, Refund, Ruling, UserName, Wallet,
 }
 
 pub type State {
   // By user id. Show these to others, and not email addresses.
   pub names: store.Table<Text, UserName> = store.Table(),
-  // numbered from 1
+  pub readonly ideas: store.Table<Int, Idea, store.InMemory, IdeaIndexes> = store.Table(),
   pub readonly decisions: store.Table<Text, Decision, store.InMemory, DecisionIndexes> =
     store.Table(),
   pub comments: store.Table<Text, Comment, store.InMemory, CommentIndexes> = store.Table(),
-  pub readonly ideas: store.Table<Int, Idea, store.InMemory, IdeaIndexes> = store.Table(),
+  pub notes: store.Table<(Int, Text), Private<Note>> = store.Table(),  // by idea, and then by id
 
   // Who backed what is private, so other modules can only get these rows from access.stet.
   backings: store.Table<Text, Backing, store.InMemory, BackingIndexes> = store.Table(),
@@ -54,7 +55,7 @@ pub State is saved_state.Stored {
   // saved.
   fn rules(before: State, after: State, edit tx: Tx) {
     // A new table won't compile until it's listed here.
-    State { names, ideas, decisions, comments, backings, wallets, totals: _ } = after
+    State { names, ideas, decisions, comments, notes, backings, wallets, totals: _ } = after
     by_staff = tx.role >= Role.staff.rank()
 
     only_own_name = names.all_changes(before.names, (id, _, _) => id == tx.user_id)
@@ -88,6 +89,11 @@ pub State is saved_state.Stored {
     })
 
     tx.guard_rule("a comment is its author's, and only they or staff remove it", are_own_comments)
+
+    tx.guard_rule(
+      "only staff write the team's notes",
+      notes.all_changes(before.notes, (_, _, _) => by_staff),
+    )
 
     are_remembered = backings.all_changes(before.backings, (_, was, now) => {
       earlier = was else return true

@@ -136,3 +136,32 @@ test "only staff add to the history, and nobody rewrites it" {
   finish(edit finished, 1)
   expect not allows(finished, "sam", db => db.decisions.remove(finished.decisions.all().keys()[0]))
 }
+
+test "a comment is its author's, and only they or staff remove it" {
+  comment = Comment {
+    idea_id: 1,
+    author_id: "bo",
+    is_from_staff: false,
+    at: Moment.epoch(),
+    text: "Yes",
+  }
+
+  expect allows(three_ideas(), "bo", db => db.comments.put("1", comment))
+  expect not allows(three_ideas(), "ann", db => db.comments.put("1", comment))
+  expect not allows(three_ideas(), "bo", db => db.comments.put("1", Comment {
+    ..comment,
+    is_from_staff: true,
+  }))
+
+  var discussed = three_ideas()
+  discussed.comments.put("1", comment)
+  expect allows(discussed, each("bo", "sam"), db => db.comments.remove("1"))
+  expect not allows(discussed, "ann", db => db.comments.remove("1"))
+  expect not allows(discussed, "sam", db => db.comments.put("1", Comment { ..comment, text: "No" }))
+}
+
+test "only staff write the team's notes" {
+  note = Private(the_team, Note { author_id: "sam", at: Moment.epoch(), text: "Hard" })
+  expect allows(three_ideas(), "sam", db => db.notes.put((1, "1"), note))
+  expect not allows(three_ideas(), "ann", db => db.notes.put((1, "1"), note))
+}

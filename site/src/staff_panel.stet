@@ -5,6 +5,7 @@ import ../../src/ideas { IdeaPage }
 import ./merge_dialog { MergeDialog }
 import ./merged_parts { UndoButton }
 import ./status_controls { StatusControls }
+import ./team_panel { Backers, TeamNotes }
 
 pub view StaffPanel(idea: IdeaPage) {
   live decision = calls.deciding_on(idea.card.version)
@@ -23,6 +24,8 @@ pub view StaffPanel(idea: IdeaPage) {
       }
     }
   </div>
+  <Backers id={idea.card.id}/>
+  <TeamNotes id={idea.card.id}/>
   if @is_merging {
     <MergeDialog card={idea.card} seen={@decision.seen} on.close={@is_merging = false}/>
   }
