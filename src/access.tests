@@ -79,13 +79,14 @@ fn set_up_users(name: Str) -> Customer {
   expect signed_out.post("/_calls/sign_out", "").status() == 204
   ((clerk, _), (leaver, leaver_id)) =
     (invited("clerk-{name}", :staff), invited("left-{name}", :staff))
+  admin.send(Server.team.add_note(post(user, "An idea"), "A note"))
   _ = admin.send(Server.people.set_allowance(id_of(admin, name), Edit.of(10, 10)))
   Customer {
     people: [user],
     staff: [copy admin, copy clerk],  // They may see every user's data.
     staff_only: [
-      "/_calls/duplicates/candidates", "/_calls/merges/*", "/_calls/people/*", "/_calls/team/*",
-      "/_calls/triage/*",
+      "/_calls/duplicates/candidates", "/_calls/duplicates/keep_apart", "/_calls/duplicates/pairs",
+      "/_calls/merges/*", "/_calls/people/*", "/_calls/team/*", "/_calls/triage/*",
     ],
     refused: [(signed_out, "/_calls/account/me"), (clerk, only_for_admins)],
     leavers: [(leaver, admin.new_call(Server.people.set_disabled(leaver_id, true)))],

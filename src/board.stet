@@ -42,8 +42,7 @@ fn ranked(shown: Card, tallies: [Tally]) -> Row {
 }
 
 fn active_tallies(db: State) -> List<Tally> {
-  active = db.ideas_that_are(:open) + db.ideas_that_are(:planned)
-  ranking.most_votes_first(active.map(id => Tally { id, votes: db.combined_votes(id) }))
+  ranking.most_votes_first(db.active_ideas().map(id => Tally { id, votes: db.combined_votes(id) }))
 }
 
 fn ids_on(db: State, shelf: Shelf, tallies: [Tally]) -> List<Int> {

@@ -1,5 +1,5 @@
 // Finding the ideas that may be the same request in other words.
-import server/backend { Staff, User }
+import server/backend { Staff, Tx, User }
 import ./cards { Card, card }
 import ./likeness
 import ./search
@@ -45,4 +45,48 @@ fn most_like(db: State, title: Str) -> List<Int> {
   }
 
   scores.map((id, score) => (-score, id)).sorted().map(((_, id)) => id)
+}
+
+// ## Pairs for staff to look at
+
+pub data Pair { older: Card, newer: Card }
+
+const max_pairs = 10
+const least_pair_score = 50
+
+// Only the newest ideas are compared with the rest, which keeps this quick on a large board.
+const max_compared = 100
+
+data Keyed { id: Int, words: Set<Text> }
+
+export query pairs(staff: Staff, db: State) -> List<Pair> {
+  user = User.of_staff(staff)
+  active =
+    db.active_ideas().map(id => Keyed { id, words: likeness.keywords(db.idea(id).wording.title) })
+  var found = List<Pair>()
+  for position in reverse max(0, active.size - max_compared)..active.size {
+    newer = active[position]
+    older_id = closest(db, newer, active[..position]) else continue
+    found.push(Pair { older: card(db, user, older_id), newer: card(db, user, newer.id) })
+    if found.size == max_pairs { break }
+  }
+
+  found
+}
+
+fn closest(db: State, newer: Keyed, older_ideas: [Keyed]) -> Int? {
+  var best_id: Int? = none, best_score = least_pair_score - 1
+  for older in older_ideas {
+    score = likeness.score(older.words, newer.words)
+    if score > best_score and not db.kept_apart.has((older.id, newer.id)) {
+      (best_id, best_score) = (some(older.id), score)
+    }
+  }
+
+  best_id
+}
+
+export mutation keep_apart(_: Staff, edit db: State, edit tx: Tx, id: Int, other_id: Int) {
+  _ = (db.idea(id), db.idea(other_id))
+  db.keep_apart(id, other_id, tx.now)
 }

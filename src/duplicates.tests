@@ -1,9 +1,9 @@
-import test_tabs
+import test_tabs { css }
 import server/scenarios { becomes_true }
 import ./account { joined, signed_in }
 import ./board { listed }
 import ./main { play }
-import ./scenes { board_of, merge_into, post }
+import ./scenes { board_of, mark, merge_into, post, vote }
 
 with scenarios
 
@@ -23,5 +23,32 @@ test "someone who is posting sees similar ideas, and can back one instead" with 
     )
     tab.click("Vote for Dark mode")
     expect board_of(ann) == ["Dark mode: 1", "Shift planner with a calendar: 0", "Webhooks: 0"]
+  })
+}
+
+test "staff merge one suggested pair and dismiss another, and an undone one isn't suggested again"
+    with test_tabs {
+  play(() => {
+    (ann, admin) = (joined("ann"), signed_in("admin"))
+    for title in ["Dark mode", "CSV export", "Offline mode", "Export to CSV", "Webhooks"] {
+      vote(ann, post(ann, title))
+    }
+
+    mark(admin, post(ann, "A webhook"), :declined)
+    tab = admin.open_tab("/merges")
+    expect tab.texts(css(".pair a")) == ["CSV export", "Export to CSV", "Dark mode", "Offline mode"]
+    tab.click("Keep Offline mode apart")
+    tab.click("Merge Export to CSV")
+    tab.click("Merge ideas")
+    expect board_of(ann)[0] == "CSV export: 2"
+
+    tab.click("Undo merge of Export to CSV")
+    tab.click("Separate it")
+    expect board_of(ann).size == 5 and tab.count(css(".pair, .event button")) == 0
+
+    merge_into(admin, 4, 5)
+    expect becomes_true(5s, () => tab.count(css(".event")) == 3)
+    expect tab.count(css(".event button")) == 1 and tab.count(css(".event:first-child button")) == 1
+    expect ann.send(Server.duplicates.pairs()) fails e and e.kind is :forbidden
   })
 }

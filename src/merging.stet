@@ -40,6 +40,11 @@ pub fn State.ideas_that_are(self, status: Status) -> List<Int> {
   @ideas.all_with_key(it => it.status, status.name).keys()
 }
 
+// The ideas that are on the board, oldest first.
+pub fn State.active_ideas(self) -> List<Int> {
+  Status.all.filter(status => status.is_active).flat_map(status => @ideas_that_are(status)).sorted()
+}
+
 fn State.is_active(self, id: Int) -> Bool {
   @find_home(id) is some(home) and @ideas.read(home, idea => idea.status.is_active) == true
 }
@@ -74,4 +79,10 @@ pub fn State.undo_merge(edit self, edit tx: Tx, id: Int) {
 
   @ideas.put(id, Idea { ..idea, merge: none, revision: idea.revision + 1 })
   @record(edit tx, id, :separated(merge.into))
+  @keep_apart(id, merge.into, tx.now)
+}
+
+// Stops two ideas from being suggested as duplicates. Staff can still merge them.
+pub fn State.keep_apart(edit self, first: Int, second: Int, now: Moment) {
+  @kept_apart.put((min(first, second), max(first, second)), now)
 }

@@ -27,6 +27,9 @@ pub type State {
   pub comments: store.Table<Text, Comment, store.InMemory, CommentIndexes> = store.Table(),
   pub notes: store.Table<(Int, Text), Private<Note>> = store.Table(),  // by idea, and then by id
 
+  // Pairs that staff have said aren't duplicates, with the older idea first, and when they said so.
+  pub readonly kept_apart: store.Table<(Int, Int), Moment> = store.Table(),
+
   // Who backed what is private, so other modules can only get these rows from access.stet.
   backings: store.Table<Text, Backing, store.InMemory, BackingIndexes> = store.Table(),
   wallets: store.Table<Text, Wallet> = store.Table(),  // by user id
@@ -55,7 +58,8 @@ pub State is saved_state.Stored {
   // saved.
   fn rules(before: State, after: State, edit tx: Tx) {
     // A new table won't compile until it's listed here.
-    State { names, ideas, decisions, comments, notes, backings, wallets, totals: _ } = after
+    State { names, ideas, decisions, comments, notes, kept_apart, backings, wallets, totals: _ } =
+      after
     by_staff = tx.role >= Role.staff.rank()
 
     only_own_name = names.all_changes(before.names, (id, _, _) => id == tx.user_id)
@@ -72,7 +76,7 @@ pub State is saved_state.Stored {
 
     are_undecided = ideas.all_changes(before.ideas, (_, was, now) => {
       now?.status == (was?.status else :open) and now?.merge == was?.merge
-    })
+    }) and kept_apart.all_changes(before.kept_apart, (_, _, _) => false)
 
     tx.guard_rule("only staff decide about ideas", are_undecided or by_staff)
 

@@ -6,6 +6,7 @@ import ./layout { Layout }
 import ./account_screen
 import ./board_screen
 import ./idea_screen
+import ./merges_screen
 import ./my_votes_screen
 import ./new_idea_screen
 import ./people_screen

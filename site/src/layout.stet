@@ -40,6 +40,7 @@ pub view Shell(children: view()) in Layout {
           </NavLink>
         }
         if @me.is_staff {
+          <NavLink href="/merges" section="merges"><Icon name={icons.git_merge}/>"Merges"</NavLink>
           <NavLink href="/people" section="people"><Icon name={icons.users}/>"People"</NavLink>
         }
       </nav>
