@@ -5,7 +5,7 @@ import server/two_worlds
 import ./account { joined, signed_in }
 import ./main { play }
 import ./people { id_of, invited }
-import ./scenes { post }
+import ./scenes { post, vote }
 import ./team
 import ./votes
 
@@ -79,7 +79,10 @@ fn set_up_users(name: Str) -> Customer {
   expect signed_out.post("/_calls/sign_out", "").status() == 204
   ((clerk, _), (leaver, leaver_id)) =
     (invited("clerk-{name}", :staff), invited("left-{name}", :staff))
-  admin.send(Server.team.add_note(post(user, "An idea"), "A note"))
+  idea = post(user, "An idea")
+  vote(user, idea, 5)
+  user.send(Server.votes.take_back(idea))
+  admin.send(Server.team.add_note(idea, "A note"))
   _ = admin.send(Server.people.set_allowance(id_of(admin, name), Edit.of(10, 10)))
   Customer {
     people: [user],

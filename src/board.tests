@@ -113,3 +113,15 @@ test "a long board has pages, and a search finds a combined idea by any part's w
     expect becomes_true(5s, () => tab.has_text(css("main"), "No ideas in this list match that."))
   })
 }
+
+test "a row stays under the pointer while it's being voted for, and then moves up" with test_tabs {
+  play(() => {
+    ann = joined("ann")
+    for title in ["Emoji", "Dark"] { _ = post(ann, title) }
+    tab = ann.open_tab("/")
+    tab.click("Vote for Dark")
+    expect listed(tab) == ["Emoji: 0", "Dark: 1"]
+    wait(4s)
+    expect listed(tab) == ["Dark: 1", "Emoji: 0"]
+  })
+}

@@ -49,7 +49,12 @@ view BoardScreen(
           if @listing.total == 0 {
             <p class="empty">{why_empty(@show, is_searching: not @search.is_blank())}</p>
           } else {
-            <Ranking listing={@listing} balance={@balance} on.turn={@page = value}/>
+            <Ranking
+              key={(@show, @page)}
+              listing={@listing}
+              balance={@balance}
+              on.turn={@page = value}
+            />
           }
         </tabs.Panel>
       </div>
@@ -70,8 +75,20 @@ table why_empty(shelf: Shelf, is_searching: Bool) -> Str {
 }
 
 view Ranking(listing: Listing, balance: Balance, on.turn: Int) {
-  <ol class="panel">
-    for row in listing.rows key row.card.id {
+  var held_order = List<Int>()
+  live rows = listing.rows.sorted_by(row => @held_order.find(row.card.id) else @held_order.size)
+
+  // A vote can change the ranking. If the row moved at once, a second press would hit another idea.
+  action hold_order() {
+    restart if running
+
+    @held_order = @rows.map(row => row.card.id)
+    await sleep(3s)
+    @held_order.clear()
+  }
+
+  <ol class="panel" on.pointerdown={hold_order()}>
+    for row in @rows key row.card.id {
       <IdeaRow card={row.card} rank={row.rank}>
         <VoteButtons card={row.card} balance={balance}/>
       </IdeaRow>
