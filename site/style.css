@@ -32,6 +32,10 @@ main.flow.medium { max-width: 56rem }
   .with-sidebar { grid-template-columns: minmax(0, 1fr) 18rem }
 }
 aside h2 { font-size: 0.95rem }
+:is(.stack, form) > p, .panel p { margin-block: 0 }
+
+/* A heading, and what it heads. */
+.group { gap: 0.75rem; padding-top: 1rem }
 
 /* A list whose rows share one card. */
 .panel {

@@ -22,7 +22,7 @@ pub view Activity(id: Int, events: List<Event>, remarks: List<ShownComment>) {
     events.map(it => Entry.decided(it)) + remarks.map(it => Entry.said(it))
   ).sorted_by(it => it.id())
 
-  <div class="stack">
+  <div class="stack group">
     <h2>"Discussion"</h2>
     <ul class="panel">
       for entry in @entries key entry.id() {

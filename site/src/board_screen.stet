@@ -8,6 +8,7 @@ import ../../src/votes { Balance }
 import ./idea_row { IdeaRow }
 import ./layout { Shell }
 import ./voting { BalanceCard, VoteButtons }
+import ./welcome { Tips }
 
 view BoardScreen(
   edit show: Shelf = :top,
@@ -60,7 +61,10 @@ view BoardScreen(
       </div>
       <aside class="stack">
         if @balance.may_vote { <BalanceCard balance={@balance}/> }
-        <HowItWorks/>
+        <div class="card stack">
+          <h2>"How voting works"</h2>
+          <Tips/>
+        </div>
       </aside>
     </div>
   </main>
@@ -99,22 +103,5 @@ view Ranking(listing: Listing, balance: Balance, on.turn: Int) {
     if listing.page_count > 1 {
       <Pagination page={listing.page} page_count={listing.page_count} on.change={on.turn(value)}/>
     }
-  </div>
-}
-
-view HowItWorks() {
-  <div class="card stack">
-    <h2>"How voting works"</h2>
-    <p class="tip">
-      <Icon name={icons.coins}/>
-      "Customers spread their votes, or stack them on one idea, and can move them at any time."
-    </p>
-    <p class="tip">
-      <Icon name={icons.git_merge}/>"When duplicates are merged, their votes count together."
-    </p>
-    <p class="tip">
-      <Icon name={icons.circle_check}/>
-      "When an idea is finished, its votes come back to be spent again."
-    </p>
   </div>
 }

@@ -15,6 +15,7 @@
   flex-wrap: wrap;
   align-items: center;
   gap: 0.25rem 0.875rem;
+  margin: 0;
   color: var(--muted-foreground);
   font-size: 0.8rem;
 }

@@ -26,7 +26,7 @@ view IdeaScreen(id: Int) at "/ideas/{id}" in Shell {
   <main class="flow">
     <a class="back" href="/"><Icon name={icons.arrow_left}/>"All ideas"</a>
     <div class="with-sidebar">
-      <div class="stack sections">
+      <div class="stack">
         if @idea.home is some(home) { <MergedNotice home={home} balance={@balance}/> }
         if @is_editing {
           <WordingEditor idea={@idea} on.close={@is_editing = false}/>
@@ -67,6 +67,10 @@ view Proposal(idea: IdeaPage, on.reword, children: view()) {
         <h1>{@card.title}</h1>
         <Byline card={@card}/>
       </div>
+      if idea.may_reword {
+        <button class="ghost" on.click={on.reword()}><Icon name={icons.pencil}/>"Edit"</button>
+      }
+      children()
     </div>
     if not @card.details.is_blank() { <p class="written">{@card.details}</p> }
     if not @card.status.is_active and @card.votes > 0 {
@@ -75,12 +79,6 @@ view Proposal(idea: IdeaPage, on.reword, children: view()) {
         "This idea was {@card.status.name}, and its {returned} went back to be spent again."
       </p>
     }
-    <div class="row">
-      children()
-      if idea.may_reword {
-        <button class="ghost end" on.click={on.reword()}><Icon name={icons.pencil}/>"Edit"</button>
-      }
-    </div>
   </article>
 }
 

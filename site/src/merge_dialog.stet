@@ -21,6 +21,7 @@ pub view MergeDialog(card: Card, seen: Seen<Version>, on.close) {
         <PickedMerge card={card} seen={seen} other_id={id} on.close={on.close()}/>
       } else {
         <Picker id={card.id} on.pick={@other_id = value}/>
+        <div class="row"><button class="end" on.click={on.close()}>"Cancel"</button></div>
       }
     </div>
   </dialog.Dialog>

@@ -9,7 +9,7 @@ import ../../src/merges
 
 // The first part is the idea itself.
 pub view MergedParts(whole: Card, parts: List<Part>, may_undo: Bool) {
-  <div class="stack">
+  <div class="stack group">
     <h2>"{parts.size} requests, counted as one"</h2>
     <ul class="panel">
       for piece in parts key piece.card.id {

@@ -20,7 +20,7 @@ view MergesScreen() at "/merges" in Shell {
       <h1>"Merges"</h1>
       <p>"Put duplicates together so that their votes add up. Any merge can be undone."</p>
     </hgroup>
-    <div class="stack">
+    <div class="stack group">
       <h2>"Possible duplicates"</h2>
       if @pairs.is_empty() {
         <p class="empty">
@@ -32,7 +32,7 @@ view MergesScreen() at "/merges" in Shell {
         </ul>
       }
     </div>
-    <div class="stack">
+    <div class="stack group">
       <h2>"Recent merges"</h2>
       if @recent.is_empty() {
         <p class="empty">"Nothing has been merged yet."</p>
@@ -58,16 +58,18 @@ view PairRow(pair: Pair) {
       <Suspect card={pair.older}/>
       <Suspect card={pair.newer}/>
     </div>
-    <button
-      class="ghost"
-      aria-label="Keep {pair.newer.title} apart"
-      on.click={await Server.duplicates.keep_apart(pair.older.id, pair.newer.id)}
-    >
-      "Keep apart"
-    </button>
-    <button aria-label="Merge {pair.newer.title}" on.click={@is_merging = true}>
-      <Icon name={icons.git_merge}/>"Merge"
-    </button>
+    <div class="row">
+      <button
+        class="ghost"
+        aria-label="Keep {pair.newer.title} apart"
+        on.click={await Server.duplicates.keep_apart(pair.older.id, pair.newer.id)}
+      >
+        "Keep apart"
+      </button>
+      <button aria-label="Merge {pair.newer.title}" on.click={@is_merging = true}>
+        <Icon name={icons.git_merge}/>"Merge"
+      </button>
+    </div>
     if @is_merging {
       <dialog.Dialog aria-label="Merge duplicates" on.close={@is_merging = false}>
         <div class="stack">

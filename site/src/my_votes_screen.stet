@@ -40,7 +40,7 @@ view MyVotesScreen() at "/my-votes" in Shell {
 
 view Outcomes(heading: Str, outcomes: List<Outcome>, balance: Balance) {
   if not outcomes.is_empty() {
-    <div class="stack">
+    <div class="stack group">
       <h2>{heading}</h2>
       for outcome in outcomes key outcome.card.id {
         <ul class="panel">

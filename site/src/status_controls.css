@@ -1,3 +1,3 @@
 .statuses { display: grid; grid-template-columns: 1fr 1fr; gap: 0.5rem }
 .statuses button { justify-content: start }
-.statuses [aria-pressed=true] { border-color: var(--primary); background: var(--tint); color: var(--primary-text) }
+.statuses [aria-pressed=true] { background: var(--primary); color: var(--primary-foreground) }
