@@ -1,0 +1,93 @@
+#!/usr/bin/env python3
+"""Fills the built server with a large board, checks its answers, and prints how long they take."""
+import http.client
+import json
+import os
+import random
+import re
+import subprocess
+import time
+
+IDEAS = 3000
+CHAIN = 200  # This many ideas are merged, each into the next.
+PASSWORD = "a-long-password"
+
+
+class Client:
+    def __init__(self):
+        self.connection = http.client.HTTPConnection("127.0.0.1", os.environ["PORT"], timeout=60)
+        self.headers = {"content-type": "application/json", "origin": os.environ["URL"]}
+
+    def call(self, export, **arguments):
+        self.connection.request("POST", f"/_calls/{export}", json.dumps(arguments), self.headers)
+        reply = self.connection.getresponse()
+        body = reply.read()
+        assert reply.status == 200, (export, reply.status, body)
+        if cookie := reply.getheader("set-cookie"):
+            self.headers["cookie"] = cookie.split(";")[0]
+        return json.loads(body)
+
+    def timed(self, export, **arguments):
+        start = time.monotonic()
+        result = self.call(export, **arguments)
+        print(f"{export}: {(time.monotonic() - start) * 1000:.0f} ms")
+        return result
+
+    def seen(self, id):
+        return self.call("ideas/one", id=id)["card"]["version"]
+
+
+def wait_for_log(pattern):
+    for _ in range(300):
+        with open("server.log") as log:
+            if found := re.search(pattern, log.read()):
+                return found[0]
+        time.sleep(0.1)
+    raise TimeoutError(pattern)
+
+
+def join():
+    customer = Client()
+    details = {"name": "Ann", "email": "ann@example.com", "password": PASSWORD}
+    customer.call("account/join", code=None, **details)
+    customer.call("account/join", code=wait_for_log(r"\b\w{4}-\w{4}-\w{4}\b"), **details)
+    return customer
+
+
+def fill(admin):
+    words = random.Random(1)
+
+    def text(size):
+        return " ".join(f"word{words.randrange(5000)}" for _ in range(size // 6))[:size]
+
+    for _ in range(IDEAS):
+        admin.call("ideas/post", wording={"title": text(100), "details": text(2000)})
+    for id in range(1, CHAIN):
+        admin.call("merges/merge", duplicate=admin.seen(id), into=admin.seen(id + 1))
+
+
+def check(admin, customer):
+    customer.timed("votes/place", id=1)
+    board = customer.timed("board/list")
+    assert board["total"] == IDEAS - CHAIN + 1
+    assert (board["rows"][0]["card"]["id"], board["rows"][0]["card"]["votes"]) == (CHAIN, 1)
+    assert len(customer.timed("ideas/one", id=CHAIN)["parts"]) == CHAIN
+    assert customer.timed("board/list", words="missing")["total"] == 0
+    assert len(customer.timed("duplicates/similar", title="word1 word2 word3")) == 4
+    assert admin.timed("duplicates/pairs") == []
+    admin.timed("triage/set_status", seen=admin.seen(CHAIN), status="finished")
+    assert customer.call("votes/balance")["spare"] == 10
+
+
+settings = {"ADMIN_EMAIL": "admin@example.com", "ADMIN_PASSWORD": PASSWORD, "SMTP": "log"}
+with open("server.log", "w") as log:
+    server = subprocess.Popen(os.environ["PROGRAM"], env=os.environ | settings, stdout=log, stderr=log)
+try:
+    wait_for_log(f":{os.environ['PORT']}")
+    admin = Client()
+    admin.call("account/sign_in", email="admin@example.com", password=PASSWORD)
+    fill(admin)
+    check(admin, join())
+finally:
+    server.terminate()
+    server.wait()
