@@ -1,8 +1,8 @@
 // The staff's buttons for changing an idea's status.
-import calls
+import calls { Seen }
 import widgets/dialog
 import ../../share/status { Status }
-import ../../src/cards { Card }
+import ../../src/cards { Card, Version }
 import ../../src/triage
 import ./status_badge { StatusIcon }
 
@@ -22,26 +22,30 @@ pub view StatusControls(card: Card) {
     }
   </div>
   if @proposed is some(status) {
-    <dialog.Dialog aria-label="Change the status" on.close={@proposed = none}>
-      <form
-        on.submit={
-          await Server.triage.set_status(@decision.seen, status, form)
-          form.reset()
-          @proposed = none
-        }
-      >
-        <h2>"Mark “{card.title}” as {status.name}?"</h2>
-        <p>{consequence(card, status)}</p>
-        <div>
-          <label>"Message to customers (optional)" <textarea name="reason"></textarea></label>
-        </div>
-        <footer>
-          <button type="button" on.click={@proposed = none}>"Cancel"</button>
-          <button class="primary">"Mark as {status.name}"</button>
-        </footer>
-      </form>
-    </dialog.Dialog>
+    <StatusDialog card={card} seen={@decision.seen} status={status} on.close={@proposed = none}/>
   }
+}
+
+view StatusDialog(card: Card, seen: Seen<Version>, status: Status, on.close) {
+  <dialog.Dialog aria-label="Change the status" on.close={on.close()}>
+    <form
+      on.submit={
+        await Server.triage.set_status(seen, status, form)
+        form.reset()
+        on.close()
+      }
+    >
+      <h2>"Mark “{card.title}” as {status.name}?"</h2>
+      <p>{consequence(card, status)}</p>
+      <div>
+        <label>"Message to customers (optional)" <textarea name="reason"></textarea></label>
+      </div>
+      <footer>
+        <button type="button" on.click={on.close()}>"Cancel"</button>
+        <button class="primary">"Mark as {status.name}"</button>
+      </footer>
+    </form>
+  </dialog.Dialog>
 }
 
 fn consequence(card: Card, status: Status) -> Text {
