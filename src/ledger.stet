@@ -24,11 +24,12 @@ pub fn State.place_vote(edit self, edit tx: Tx, idea_id: Int) {
     fail calls.invalid("You have no spare votes. Take one back from another idea first.")
   }
 
-  (backing_id, backing) = @backings.find(it => it.pair, (tx.user_id, idea_id))
-    else (tx.new_id(), Backing { customer_id: tx.user_id, idea_id, votes: 0, backed_at: tx.now })
+  fresh = Backing { customer_id: tx.user_id, idea_id, votes: 1, backed_at: tx.now }
+  match @backings.find(it => it.pair, (tx.user_id, idea_id)) {
+    some((id, earlier)) => @backings.put(id, Backing { ..fresh, votes: earlier.votes + 1 })
+    none => @backings.insert(tx.new_id(), fresh)
+  }
 
-  votes = backing.votes + 1
-  @backings.put(backing_id, Backing { ..backing, votes, backed_at: tx.now, refund: none })
   @wallets.put(tx.user_id, Wallet { ..wallet, spare: wallet.spare - 1 })
   @totals.put(idea_id, @votes_on(idea_id) + 1)
 }

@@ -165,3 +165,18 @@ test "only staff write the team's notes" {
   expect allows(three_ideas(), "sam", db => db.notes.put((1, "1"), note))
   expect not allows(three_ideas(), "ann", db => db.notes.put((1, "1"), note))
 }
+
+test "a merge joins two separate ideas that are open or planned" {
+  var before = three_ideas()
+  force_merge(edit before, 2, 3)
+  expect not allows(before, "sam", db => force_merge(edit db, 1, each(2, 99)))
+  finish(edit before, 3)
+  expect not allows(before, "sam", db => force_merge(edit db, 1, 3))
+}
+
+test "merging and undoing move no votes" {
+  expect not allows(backed_by_bo(), "sam", db => {
+    force_merge(edit db, 2, 3)
+    finish(edit db, 1)
+  })
+}

@@ -1,0 +1,227 @@
+// The rules that every change has to follow, whichever mutation makes it. A change that breaks one
+// saves nothing. Those with a `proved require` are also proved, so no mutation can break them.
+part of state
+
+pub State is saved_state.Stored {
+  keeps_members = true
+  keeps_jobs = true
+  staff_role = Role.staff.rank()  // The lowest rank for an export that takes `Staff`.
+
+  fn rules(before: State, after: State, edit tx: Tx) {
+    (me, by_staff) = (copy tx.user_id, tx.role >= Role.staff.rank())
+
+    kept_names = tx.keeps_rule(
+      "only staff can set someone else's name",
+      by_staff or sets_own_name(before, after, me),
+    )
+    proved require kept_names
+
+    kept_ideas =
+      tx.keeps_rule("an idea stays, in its author's name", ideas_are_signed(before, after, me))
+    proved require kept_ideas
+
+    kept_edits = tx.keeps_rule(
+      "only its author or the staff can change an idea",
+      by_staff or edits_own_ideas(before, after, me),
+    )
+    proved require kept_edits
+
+    kept_decisions =
+      tx.keeps_rule("only staff decide about ideas", by_staff or decides_nothing(before, after))
+    proved require kept_decisions
+
+    kept_allowances =
+      tx.keeps_rule("only staff set an allowance", by_staff or allowances_stay(before, after))
+    proved require kept_allowances
+
+    kept_notes =
+      tx.keeps_rule("only staff write the team's notes", by_staff or notes_stay(before, after))
+    proved require kept_notes
+
+    kept_history = tx.keeps_rule(
+      "the history is signed, and never rewritten",
+      history_only_grows(before, after, me),
+    )
+    proved require kept_history
+
+    kept_comments = tx.keeps_rule(
+      "a comment is its author's, and only they or staff remove it",
+      comments_are_own(before, after, me, by_staff),
+    )
+    proved require kept_comments
+
+    kept_origins = tx.keeps_rule(
+      "a vote remembers who placed it, and on which idea",
+      votes_remember(before, after),
+    )
+    proved require kept_origins
+
+    kept_voters = tx.keeps_rule(
+      "only customers vote, and nobody else spends their votes",
+      votes_are_own(before, after, me, by_staff),
+    )
+    proved require kept_voters
+
+    kept_merges = tx.keeps_rule(
+      "a merge joins two separate ideas that are open or planned",
+      merges_are_sound(before, after),
+    )
+    proved require kept_merges
+
+    kept_votes = tx.keeps_rule(
+      "merging and undoing move no votes",
+      merges_stay(before, after) or votes_stay(before, after),
+    )
+    proved require kept_votes
+
+    tx.guard_rule(
+      "votes stay until they're taken back, or their idea is closed",
+      refunds_are_due(before, after, me),
+    )
+  }
+
+  // A new release also tests these on all the rows that it starts with.
+  fn invariants(before: State, after: State, edit checks: saved_state.Checks) {
+    kept_wallets = checks.keeps_rule(
+      "placed and spare votes add up to the allowance",
+      wallets_add_up(before, after),
+    )
+    proved require kept_wallets
+
+    kept_totals =
+      checks.keeps_rule("an idea's total is the votes placed on it", totals_add_up(before, after))
+    proved require kept_totals
+
+    has_no_circle = ideas_have_homes(before, after)
+    checks.guard_rule("an idea never ends up inside itself", has_no_circle)
+    if not has_no_circle { return }  // Adding up a family would never end.
+
+    checks.guard_rule("a finished or declined idea holds no votes", closed_are_empty(before, after))
+  }
+}
+
+// ## Who may change what
+
+fn sets_own_name(before: State, after: State, me: Str) -> Bool {
+  after.names.all_changes(before.names, (id, _, _) => id == me)
+}
+
+fn ideas_are_signed(before: State, after: State, me: Str) -> Bool {
+  after.ideas.all_changes(before.ideas, (_, was, now) => {
+    now is some(idea) and idea.author_id == (was?.author_id else me)
+  })
+}
+
+fn edits_own_ideas(before: State, after: State, me: Str) -> Bool {
+  after.ideas.all_old_rows(before.ideas, idea => idea.author_id == me)
+}
+
+fn decides_nothing(before: State, after: State) -> Bool {
+  after.ideas.all_changes(before.ideas, (_, was, now) => now?.status == (was?.status else :open))
+    and merges_stay(before, after)
+    and after.decisions.all_changes(before.decisions, (_, _, _) => false)
+    and after.kept_apart.all_changes(before.kept_apart, (_, _, _) => false)
+}
+
+fn notes_stay(before: State, after: State) -> Bool {
+  after.notes.all_changes(before.notes, (_, _, _) => false)
+}
+
+fn history_only_grows(before: State, after: State, me: Str) -> Bool {
+  after.decisions.all_changes(
+    before.decisions,
+    (_, was, now) => was is none and now?.staff_id == me,
+  )
+}
+
+fn comments_are_own(before: State, after: State, me: Str, by_staff: Bool) -> Bool {
+  after.comments.all_changes(before.comments, (_, was, now) => match (was, now) {
+    (none, some(added)) => added.author_id == me and added.is_from_staff == by_staff
+    (some(removed), none) => removed.author_id == me or by_staff
+    else => false
+  })
+}
+
+// ## Votes
+
+fn allowances_stay(before: State, after: State) -> Bool {
+  after.wallets.all_changes(before.wallets, (id, _, _) => {
+    after.wallet_of(id).allowance == before.wallet_of(id).allowance
+  })
+}
+
+fn votes_stay(before: State, after: State) -> Bool {
+  after.backings.all_changes(before.backings, (_, _, _) => false)
+}
+
+fn votes_remember(before: State, after: State) -> Bool {
+  after.backings.all_changes(before.backings, (_, was, now) => {
+    earlier = was else return true
+    now?.customer_id == earlier.customer_id and now?.idea_id == earlier.idea_id
+  })
+}
+
+fn votes_are_own(before: State, after: State, me: Str, by_staff: Bool) -> Bool {
+  after.backings.all_changes(before.backings, (_, was, now) => {
+    is_own = now?.customer_id == me
+    is_placing = (now?.votes else 0) > (was?.votes else 0)
+    if is_placing { is_own and not by_staff } else { is_own or by_staff }
+  })
+}
+
+fn refunds_are_due(before: State, after: State, me: Str) -> Bool {
+  after.backings.all_old_rows(before.backings, backing => {
+    backing.customer_id == me or not after.is_active(backing.idea_id)
+  })
+}
+
+fn wallets_add_up(before: State, after: State) -> Bool {
+  after.backings.totals_match(
+    before.backings,
+    key: backing => backing.customer_id,
+    amount: backing => backing.votes,
+    totals: after.wallets,
+    totals_before: before.wallets,
+    total: wallet => wallet.allowance - wallet.spare,
+  )
+}
+
+fn totals_add_up(before: State, after: State) -> Bool {
+  after.backings.totals_match(
+    before.backings,
+    key: backing => backing.idea_id,
+    amount: backing => backing.votes,
+    totals: after.totals,
+    totals_before: before.totals,
+    total: total => total,
+  )
+}
+
+fn closed_are_empty(before: State, after: State) -> Bool {
+  after.totals.all_changes(before.totals, (id, _, _) => after.may_hold_its_votes(id))
+    and after.ideas.all_changes(before.ideas, (id, _, _) => after.may_hold_its_votes(id))
+}
+
+fn State.may_hold_its_votes(self, id: Int) -> Bool { @is_active(id) or @combined_votes(id) == 0 }
+
+// ## Merges
+
+fn merges_stay(before: State, after: State) -> Bool {
+  after.ideas.all_changes(before.ideas, (_, was, now) => now?.merge == was?.merge)
+}
+
+// Each new merge points at an idea that isn't merged, so it can't close a circle.
+fn merges_are_sound(before: State, after: State) -> Bool {
+  after.ideas.all_new_values(
+    before.ideas,
+    idea => idea.merge?.into,
+    into => {
+      id = into else return true
+      after.ideas.get(id) is some(target) and target.merge is none and target.status.is_active
+    },
+  )
+}
+
+fn ideas_have_homes(before: State, after: State) -> Bool {
+  after.ideas.all_changes(before.ideas, (id, _, _) => after.find_home(id) is not none)
+}
