@@ -14,6 +14,14 @@ pub fn State.votes_on(self, idea_id: Int) -> Size { @totals.get(idea_id) else 0 
 // Puts one of the caller's spare votes on an idea. If that has been merged, the vote is still kept
 // under it, and so counts toward the combined idea for as long as the merge lasts.
 pub fn State.place_vote(edit self, edit tx: Tx, idea_id: Int) {
+  claim succeeds
+    == (old @wallet_of(tx.user_id).spare > 0
+      and old @ideas.get(@home_of(idea_id))?.status.is_active == true)
+  claim if succeeds {
+    @votes_on(idea_id) == old @votes_on(idea_id) + 1
+      and @wallet_of(tx.user_id).spare == old @wallet_of(tx.user_id).spare - 1
+  }
+
   idea = @idea(@home_of(idea_id))
   if not idea.status.is_active {
     fail calls.invalid("“{idea.wording.title}” has been {idea.status.name}, so you keep your vote.")
@@ -37,6 +45,10 @@ pub fn State.place_vote(edit self, edit tx: Tx, idea_id: Int) {
 // Makes one of the caller's votes on a combined idea spare again. It's one that they placed on this
 // very idea, or else one from the part that they backed most recently.
 pub fn State.take_back_vote(edit self, tx: Tx, idea_id: Int) {
+  claim if succeeds {
+    @wallet_of(tx.user_id).spare == old @wallet_of(tx.user_id).spare + 1
+  }
+
   home = @home_of(idea_id)
   own = @backings.all_with_key(it => it.customer, tx.user_id).to_list()
   held = own.filter(((_, backing)) => backing.votes > 0 and @home_of(backing.idea_id) == home)

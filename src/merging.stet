@@ -50,6 +50,9 @@ fn State.is_active(self, id: Int) -> Bool {
 }
 
 pub fn State.merge(edit self, edit tx: Tx, id: Int, into: Int) {
+  claim if succeeds { @ideas.get(id)?.merge?.into == into }
+  claim @ideas.differs_only_at(old @ideas, id)
+
   if id == into { fail calls.invalid("An idea can't be merged into itself.") }
   duplicate = @idea(id)
   check_can_merge(duplicate)
@@ -74,6 +77,11 @@ fn check_can_merge(idea: Idea) {
 }
 
 pub fn State.undo_merge(edit self, edit tx: Tx, id: Int) {
+  // A mistaken merge can always be undone, whatever has happened since.
+  claim succeeds == (old @ideas.get(id)?.merge is not none)
+  claim @ideas.get(id)?.merge is none
+  claim @ideas.differs_only_at(old @ideas, id)
+
   idea = @idea(id)
   merge = idea.merge else fail calls.invalid("“{idea.wording.title}” isn't merged into anything.")
 
