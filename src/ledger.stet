@@ -62,12 +62,34 @@ pub fn State.take_back_vote(edit self, tx: Tx, idea_id: Int) {
 
 // Makes every vote on an idea spare again, because it's being given this status.
 fn State.give_back_votes(edit self, idea_id: Int, status: Status, now: Moment) {
-  for backing_id in @backings.all_with_key(it => it.idea, idea_id).keys() {
+  claim @has_no_votes_on(idea_id)
+  claim every other: Int {
+    if (old self).has_no_votes_on(other) { @has_no_votes_on(other) }
+  }
+
+  backing_ids = @backings.all_with_key(it => it.idea, idea_id).keys()
+  for done, backing_id in backing_ids {
+    invariant every other: Int {
+      if (old self).has_no_votes_on(other) { @has_no_votes_on(other) }
+    }
+
+    invariant every id: Text {
+      if @backings.row(id) is some(held) and held.idea_id == idea_id and held.votes > 0 {
+        backing_ids[done..].has(id)
+      }
+    }
+
     backing = @backings.get(backing_id) else panic("the index has just listed it")
     if backing.votes == 0 { continue }
     refund = Refund { votes: backing.votes, at: now, status }
     @backings.put(backing_id, Backing { ..backing, votes: 0, refund })
     @make_spare(backing, backing.votes)
+  }
+}
+
+spec fn State.has_no_votes_on(self, idea_id: Int) -> Bool {
+  every id: Text {
+    if @backings.row(id) is some(backing) and backing.idea_id == idea_id { backing.votes == 0 }
   }
 }
 

@@ -66,6 +66,12 @@ pub fn State.reword(edit self, id: Int, wording: Wording) {
 }
 
 pub fn State.set_status(edit self, edit tx: Tx, id: Int, status: Status, reason: Details = "") {
+  claim if succeeds
+      and old @ideas.get(id)?.status.is_active == true
+      and status is :finished | :declined {
+    every member in old @family_of(id) { @has_no_votes_on(member) }
+  }
+
   var idea = @idea(id)
   if idea.status == status { fail calls.invalid("This idea is already {status.name}.") }
   if idea.merge is not none {
@@ -74,7 +80,12 @@ pub fn State.set_status(edit self, edit tx: Tx, id: Int, status: Status, reason:
 
   if idea.status.is_active and not status.is_active {
     idea.final_votes = @combined_votes(id)
-    for member in @family_of(id) { @give_back_votes(member, status, tx.now) }
+    family = @family_of(id)
+    for done, member in family {
+      invariant every earlier in family[..done] { @has_no_votes_on(earlier) }
+
+      @give_back_votes(member, status, tx.now)
+    }
   }
 
   @ideas.put(id, Idea { ..idea, status, decided_at: tx.now, revision: idea.revision + 1 })
