@@ -87,7 +87,7 @@ test "each tab lists its own ideas, in its own order" with test_tabs {
     expect listed(tab) == ["Tags: 0", "Dark: 3", "Emoji: 0"]
     expect tab.texts(css(".rank")) == ["2", "1", "2"]
     tab.click("Planned")
-    expect listed(tab) == ["Dark: 3"]
+    expect listed(tab) == ["Dark: 3"] and tab.texts(css(".idea .badge")) == ["Planned"]
     tab.click("Finished")
     expect listed(tab) == ["Export: 3", "Search: 4"] and tab.count(css(".rank, .idea button")) == 0
     tab.click("Declined")

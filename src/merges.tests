@@ -162,6 +162,8 @@ test "a combined idea shows where its votes came from, and staff can undo a part
     tab = ann.open_tab("/ideas/{dark}")
     expect tab.texts(css(".part .title")) == ["Dark", "Night", "Black"]
     expect tab.texts(css(".share")) == ["4 votes", "2 votes", "1 vote"]
+    bar = css(".part:nth-child(2) progress")
+    expect tab.attribute(bar, "value") == "2" and tab.attribute(bar, "max") == "7"
     expect tab.is_visible("Posted by bo, and merged by way of “Night”")
     expect tab.is_visible("2 merged") and tab.is_visible("5 yours")
     expect not tab.is_visible("Undo merge of Night")
