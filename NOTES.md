@@ -24,6 +24,7 @@ The spec leaves these open. Each says what the app does today.
 - Your placed and spare votes always add up to your allowance, and neither is ever below zero.
 - An idea's total is the votes placed on it, and on everything that's merged into it. Each vote counts once.
 - A finished or declined idea holds no votes: they all go back to the people who placed them.
+- A closed idea's count of returned votes is the sum of what staff see under Backers.
 - A vote always remembers the idea that it was placed on, and nothing that you backed ever leaves your page.
 
 ### Merges
@@ -40,6 +41,7 @@ The spec leaves these open. Each says what the app does today.
 - A planned idea keeps its votes, and takes more.
 - Staff can also decline an idea, which gives its votes back as finishing does.
 - An idea that's reopened starts with no votes.
+- A closed idea counts and lists only what it gave back the last time that it was closed, from the parts that it still has. A customer's own page still shows an earlier refund.
 - Ideas with equal votes share a rank, and the older one is listed first.
 - A merged idea shows the status of the combined idea, and gets its own back if the merge is undone.
 - Merges can be undone in any order. An idea that leaves takes along whatever was merged into it, and its comments.

@@ -26,17 +26,17 @@ pub fn version(db: State, id: Int) -> Version {
 }
 
 pub fn card(db: State, user: User, id: Int) -> Card {
-  (idea, family) = (db.idea(id), db.family_of(id))
+  (idea, family, status) = (db.idea(id), db.family_of(id), db.status_of(id))
   Card {
     id,
     title: idea.wording.title,
     details: idea.wording.details,
     author: db.name_of(idea.author_id),
     posted_at: idea.posted_at,
-    status: db.status_of(id),
+    status,
     merged_count: family.size - 1,
     comment_count: family.sum(member => db.comments.count_by(it => it.idea, member)),
-    votes: if idea.status.is_active { db.combined_votes(id) } else { idea.final_votes },
+    votes: if status.is_active { db.combined_votes(id) } else { db.returned_votes(id) },
     my_votes: db.own_votes_on(user, id),
     version: version(db, id),
   }

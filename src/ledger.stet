@@ -80,10 +80,14 @@ fn State.give_back_votes(edit self, idea_id: Int, status: Status, now: Moment) {
     }
 
     backing = @backings.get(backing_id) else panic("the index has just listed it")
-    if backing.votes == 0 { continue }
-    refund = Refund { votes: backing.votes, at: now, status }
-    @backings.put(backing_id, Backing { ..backing, votes: 0, refund })
-    @make_spare(backing, backing.votes)
+    if backing.votes > 0 {
+      refund = Refund { votes: backing.votes, at: now, status }
+      @backings.put(backing_id, Backing { ..backing, votes: 0, refund })
+      @make_spare(backing, backing.votes)
+    } else if backing.refund is some(earlier) {
+      refund = Refund { ..earlier, is_superseded: true }
+      @backings.put(backing_id, Backing { ..backing, refund })
+    }
   }
 }
 

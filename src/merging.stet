@@ -32,6 +32,11 @@ pub fn State.combined_votes(self, id: Int) -> Size {
   @family_of(id).sum(member => @votes_on(member))
 }
 
+// For an idea that's closed, the votes that were given back from the parts that it has now.
+pub fn State.returned_votes(self, id: Int) -> Size {
+  @family_of(id).sum(member => @backings.sum_by(it => it.returned, member))
+}
+
 // A merged idea goes by the status of the combined one.
 pub fn State.status_of(self, id: Int) -> Status { @idea(@home_of(id)).status }
 

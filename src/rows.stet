@@ -14,9 +14,10 @@ pub data Idea {
   status: Status = :open,  // While it's merged, this waits unused for an undo.
   merge: Merge? = none,
   decided_at: Moment? = none,  // when staff last set its status
-  final_votes: Size = 0,  // what it gave back when it was last finished or declined
   revision: Int = 1,  // This goes up with each change that staff should see before they decide.
 } where merge is none or status.is_active
+
+pub Idea is store.Row { removed = ["final_votes"] }
 
 pub data Merge { into: Int, at: Moment }
 
@@ -46,12 +47,24 @@ pub data Backing {
 }
 
 // Votes that were given back, and the status that was the reason.
-pub data Refund { votes: Size, at: Moment, status: Status }
+pub data Refund {
+  votes: Size,
+  at: Moment,
+  status: Status,
+  is_superseded: Bool = false,  // Its idea has since been back on the board, and closed again.
+}
+
+// The votes that this gave back the last time that its idea was closed. Both an idea's count of
+// returned votes and its list of backers come from here.
+pub fn Backing.returned(self) -> Size {
+  if @refund is some(refund) and not refund.is_superseded { refund.votes } else { 0 }
+}
 
 pub data BackingIndexes {
   customer: store.Index<Text>,
   idea: store.Index<Int>,
   pair: store.Index<(Text, Int)>,
+  returned: store.Index<Int>,  // This adds up what each idea gave back.
 }
 
 pub BackingIndexes is store.Indexes<Text, Backing> {
@@ -59,6 +72,7 @@ pub BackingIndexes is store.Indexes<Text, Backing> {
     @customer.add(backing.customer_id)
     @idea.add(backing.idea_id)
     @pair.add_unique((backing.customer_id, backing.idea_id))
+    @returned.add_amount(backing.idea_id, backing.returned())
   }
 }
 

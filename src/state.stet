@@ -72,14 +72,13 @@ pub fn State.set_status(edit self, edit tx: Tx, id: Int, status: Status, reason:
     every member in old @family_of(id) { @has_no_votes_on(member) }
   }
 
-  var idea = @idea(id)
+  idea = @idea(id)
   if idea.status == status { fail calls.invalid("This idea is already {status.name}.") }
   if idea.merge is not none {
     fail calls.invalid("This idea is merged, so set the status of the combined idea instead.")
   }
 
   if idea.status.is_active and not status.is_active {
-    idea.final_votes = @combined_votes(id)
     family = @family_of(id)
     for done, member in family {
       invariant every earlier in family[..done] { @has_no_votes_on(earlier) }

@@ -13,7 +13,7 @@ export query backers(staff: Staff, db: State, id: Int) -> List<Backer> {
   is_active = db.status_of(id).is_active
   var by_customer = Map<Text, Int>()
   for backing in db.backings_for_staff(staff, id) {
-    votes = if is_active { backing.votes } else { backing.refund?.votes else 0 }
+    votes = if is_active { backing.votes } else { backing.returned() }
     if votes > 0 { by_customer.get_or_insert(backing.customer_id, 0) += votes }
   }
 

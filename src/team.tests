@@ -1,8 +1,10 @@
 import test_tabs { css }
-import server/scenarios
+import server/scenarios { TestClient }
+import ../share/status { Status }
 import ./account { joined, signed_in }
+import ./backed
 import ./main { play }
-import ./scenes { mark, merge_into, post, vote }
+import ./scenes { card_of, mark, merge_into, post, undo_merge, vote }
 import ./votes
 
 with scenarios
@@ -19,6 +21,47 @@ test "staff see each backer of a combined idea once, even after it's finished" w
     mark(admin, dark, each(:planned, :finished))
     expect admin.open_tab("/ideas/{dark}").texts(css(".backers li > *")) == ["bo", "4", "ann", "3"]
     expect ann.send(Server.team.backers(dark)) fails e and e.kind is :forbidden
+  })
+}
+
+// What an idea says that it returned, and then whom the staff are told that went to.
+fn returned_by(admin: TestClient, id: Int) -> Text {
+  listed = admin.send(Server.team.backers(id)).map(backer => "{backer.name} {backer.votes}")
+  "{card_of(admin, id).votes}: {listed.join(", ")}"
+}
+
+test "an idea that's closed a second time counts and lists only what it gave back that time" {
+  play(() => {
+    (ann, bo, admin) = (joined("ann"), joined("bo"), signed_in("admin"))
+    dark = post(ann, "Dark")
+    vote(ann, dark, 3)
+    for status in [Status.declined, :finished] {
+      mark(admin, dark, status)
+      expect returned_by(admin, dark) == "3: ann 3"
+    }
+
+    mark(admin, dark, :open)
+    vote(bo, dark)
+    mark(admin, dark, :finished)
+    expect returned_by(admin, dark) == "1: bo 1"
+    expect ann.send(Server.backed.outcomes())[0].trails[0].fate is :given_back(3, :declined, _)
+  })
+}
+
+test "a part that leaves a finished idea takes its backers, and their share of the count" {
+  play(() => {
+    (ann, bo, admin) = (joined("ann"), joined("bo"), signed_in("admin"))
+    (dark, night) = (post(ann, "Dark"), post(bo, "Night"))
+    vote(ann, dark, 2)
+    vote(bo, night, 5)
+    merge_into(admin, night, dark)
+    mark(admin, dark, :finished)
+    expect returned_by(admin, dark) == "7: bo 5, ann 2"
+    expect returned_by(admin, night) == "5: bo 5"
+
+    undo_merge(admin, night)
+    expect returned_by(admin, dark) == "2: ann 2"
+    expect returned_by(admin, night) == "0: "
   })
 }
 
