@@ -1,178 +1,11 @@
-// Compares the State, and what each screen is sent, with a plain model, over generated histories of
-// a small board. The model keeps a list of single votes, and for each idea, every idea that it's
-// inside.
+// Compares the State, and what each screen is sent, with the model, over generated histories.
 import server/backend { fake_user }
 import ../share/shelf { Shelf }
-import ./backed { Outcome }
-import ./board { Listing }
-import ./cards { Card }
-import ./ideas { IdeaPage }
-import ./votes { Balance }
-
-const idea_count = 7
-const every_idea: List<Int> = List.filled_by(idea_count, i => i + 1)
-
-type Customer = ann | bo | cy
-type Number = Int where 1 <= it <= idea_count
-type Few = Int where 0 <= it <= 6
-
-type Step =
-  | place(Customer, Number)
-  | take_back(Customer, Number)
-  | merge(Number, Number)
-  | undo(Number)
-  | mark(Number, Status)
-  | allow(Customer, Few)
-
-data Vote { customer: Customer, idea: Int }
-data Returned { vote: Vote, reason: Status }
-
-type Model {
-  votes: List<Vote> = [],
-  ever_placed: List<Vote> = [],
-  inside: List<List<Int>> = List.filled_by(idea_count + 1, id => [id]),  // innermost first
-  statuses: List<Status> = List.filled(idea_count + 1, Status.open),
-  allowances: List<Int> = [10, 10, 10],
-  decided: List<Int> = [],  // the ideas that have been given a status, latest first
-  last_returned: List<Vote> = [],  // what each idea gave back the last time that it was closed
-  told: List<Returned> = [],  // what customers got back from ideas that they haven't backed since
-}
-
-fn Model.outermost(self, id: Int) -> Int { @inside[id].last() else never }
-fn Model.status(self, id: Int) -> Status { @statuses[@outermost(id)] }
-fn Model.takes_votes(self, id: Int) -> Bool { @status(id) is :open | :planned }
-fn Model.placed(self, customer: Customer) -> Int { @votes.count(it => it.customer == customer) }
-fn Model.spare(self, customer: Customer) -> Int { @allowances[Int(customer)] - @placed(customer) }
-
-// The votes that an idea's card counts.
-fn Model.shown(self, id: Int) -> List<Vote> {
-  (if @takes_votes(id) { @votes } else { @last_returned }).filter(it => @inside[it.idea].has(id))
-}
-
-fn Model.parts(self, id: Int) -> List<Int> { every_idea.filter(it => @inside[it].has(id)) }
-
-fn Model.listed(self, shelf: Shelf) -> List<Int> {
-  on_board = every_idea.filter(id => @outermost(id) == id and @takes_votes(id))
-  by_votes = on_board.sorted_by(id => -@shown(id).size)
-  match shelf {
-    :top => by_votes
-    :newest => on_board.reversed()
-    :planned => by_votes.filter(id => @statuses[id] is :planned)
-    :finished | :declined => @decided.filter(id => @statuses[id].name == shelf.name)
-  }
-}
-
-// Returns whether the step is accepted.
-fn Model.follow(edit self, step: Step) -> Bool {
-  match step {
-    :place(customer, idea) => {
-      if not @takes_votes(idea) or @spare(customer) == 0 { return false }
-      @votes.push(Vote { customer, idea })
-      @ever_placed.push(Vote { customer, idea })
-      @told.retain(it => it.vote != Vote { customer, idea })
-    }
-    :take_back(customer, idea) => {
-      preferred = @ever_placed + [Vote { customer, idea }]
-      chosen = preferred.last_where(it => {
-        it.customer == customer and @votes.has(it) and @outermost(it.idea) == @outermost(idea)
-      })
-
-      _ = @votes.remove(@votes.find(chosen else return false) else never)
-    }
-    :merge(id, into) => {
-      if id == into or [id, into].any(it => @outermost(it) != it or not @takes_votes(it)) {
-        return false
-      }
-
-      for edit chain in @inside {
-        if chain.has(id) { chain.push(into) }
-      }
-    }
-    :undo(id) => {
-      if @outermost(id) == id { return false }
-      for edit chain in @inside {
-        if chain.find(id) is some(position) { chain.truncate(position + 1) }
-      }
-    }
-    :mark(id, status) => {
-      if @outermost(id) != id or @statuses[id] == status { return false }
-      if @takes_votes(id) and status is :finished | :declined {
-        leaving = @votes.filter(it => @outermost(it.idea) == id)
-        @last_returned = @last_returned.filter(it => @outermost(it.idea) != id) + leaving
-        @told += leaving.map(vote => Returned { vote, reason: status })
-      }
-
-      @statuses[id] = status
-      @decided.retain(it => it != id)
-      @decided.insert(0, id)
-      @votes = @votes.filter(it => @takes_votes(it.idea))
-    }
-    :allow(customer, allowance) => {
-      if allowance < @placed(customer) { return false }
-      @allowances[Int(customer)] = allowance
-    }
-  }
-
-  true
-}
-
-// ## What each screen should be sent
-
-fn Model.expect_balance(self, viewer: Customer, balance: Balance) {
-  expect (balance.placed, balance.spare) == (@placed(viewer), @spare(viewer))
-  expect balance.allowance == @allowances[Int(viewer)]
-}
-
-fn Model.expect_card(self, viewer: Customer, card: Card) {
-  expect (card.votes, card.status) == (@shown(card.id).size, @status(card.id))
-  expect card.merged_count == @parts(card.id).size - 1
-  expect card.my_votes
-    == @votes.count(it => it.customer == viewer and @inside[it.idea].has(card.id))
-}
-
-fn Model.expect_listing(self, viewer: Customer, shelf: Shelf, listing: Listing) {
-  expect listing.rows.map(row => row.card.id) == @listed(shelf)
-  totals = @listed(:top).map(id => @shown(id).size)
-  for row in listing.rows {
-    @expect_card(viewer, row.card)
-    position = if @takes_votes(row.card.id) { totals.find(row.card.votes) } else { none }
-    expect row.rank == position.map(it => it + 1)
-  }
-}
-
-fn Model.expect_page(self, viewer: Customer, id: Int, page: IdeaPage) {
-  expect page.card.id == id and (page.home?.id else id) == @outermost(id)
-  @expect_card(viewer, page.card)
-  if page.home is some(home) { @expect_card(viewer, home) }
-  expect page.parts.map(piece => piece.card.id).sorted() == @parts(id)
-  for piece in page.parts {
-    @expect_card(viewer, piece.card)
-    expect piece.own_votes == @votes.count(it => it.idea == piece.card.id)
-  }
-}
-
-fn Model.expect_outcomes(self, viewer: Customer, outcomes: [Outcome]) {
-  expect outcomes.flat_map(outcome => outcome.trails.map(trail => trail.id)).sorted()
-    == every_idea.filter(idea => @ever_placed.has(Vote { customer: viewer, idea }))
-  for outcome in outcomes {
-    expect outcomes.count(other => other.card.id == outcome.card.id) == 1
-    @expect_card(viewer, outcome.card)
-    for trail in outcome.trails {
-      expect outcome.card.id == @outermost(trail.id)
-      expect (trail.merged_at is none) == (trail.id == outcome.card.id)
-      vote = Vote { customer: viewer, idea: trail.id }
-      held = @votes.count(it => it == vote)
-      reasons = @told.filter(it => it.vote == vote).map(it => it.reason)
-      expect match trail.fate {
-        :placed(count) => count == held and held > 0
-        :given_back(count, reason, _) => count > 0 and reasons == List.filled(count, reason)
-        :taken_back => held == 0 and reasons.is_empty()
-      }
-    }
-  }
-}
-
-// ## On the State itself
+import ./backed
+import ./board
+import ./ideas
+import ./model { Customer, Model, Opening, Step, every_idea }
+import ./votes
 
 fn actor(step: Step) -> Text {
   if step is :place(customer, _) | :take_back(customer, _) { customer.name } else { "sam" }
@@ -214,14 +47,6 @@ fn expect_same(db: State, model: Model) {
     expect db.votes_on(id) == model.votes.count(it => it.idea == id)
     expect db.combined_votes(id) == model.votes.count(it => model.inside[it.idea].has(id))
   }
-}
-
-// Steps that are drawn evenly close ideas before they can grow, so a history opens with these.
-data Opening { votes: [(Customer, Number); 10], merges: [(Number, Number); 10] }
-
-fn Opening.steps(self) -> List<Step> {
-  @votes.map(((customer, id)) => Step.place(customer, id))
-    + @merges.map(((id, into)) => Step.merge(id, into))
 }
 
 test "any history agrees with the model, and breaks no rule" (opening: Opening, steps: [Step; 60]) {

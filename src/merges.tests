@@ -118,14 +118,18 @@ test "when two opposite merges race with a vote, one merge wins and the vote cou
   play(() => {
     (ann, bo, admin) = set_up()
     (first, second) = (seen(admin, dark), seen(admin, night))
-    replies = simulate(only: [], () => tasks.map_index(3, i => match i {
-      0 => admin.post_call(Server.merges.merge(first, second))
-      1 => admin.post_call(Server.merges.merge(second, first))
-      else => bo.post_call(Server.votes.place(night))
+    (into_night, into_dark, voting) =
+      each((0, 1, 2), (0, 2, 1), (1, 0, 2), (1, 2, 0), (2, 0, 1), (2, 1, 0))
+    replies = simulate(only: [], () => tasks.map_index(3, turn => {
+      if turn == into_night { return admin.post_call(Server.merges.merge(first, second)) }
+      if turn == into_dark { return admin.post_call(Server.merges.merge(second, first)) }
+      bo.post_call(Server.votes.place(night))
     }))
 
-    expect replies[..2].count(reply => reply.status() == 200) == 1
-    winner = if replies[0].status() == 200 { "Night" } else { "Dark" }
+    statuses = replies.map(reply => reply.status())
+    expect statuses.sorted() == [200, 200, 400] and statuses[voting] == 200
+    expect replies.any(reply => reply.contains("changed_elsewhere"))
+    winner = if statuses[into_night] == 200 { "Night" } else { "Dark" }
     expect board_of(ann) == ["{winner}: 7", "Black: 1"]
   })
 }

@@ -75,10 +75,14 @@ test "votes that race with Finish are each refused or given back" {
     (ann, admin) = (joined("ann"), signed_in("admin"))
     dark = post(ann, "Dark mode")
     finish = Server.triage.set_status(seen(admin, dark), :finished)
-    _ = simulate(only: [], () => tasks.map_index(5, i => {
-      if i == 2 { admin.post_call(finish) } else { ann.post_call(Server.votes.place(dark)) }
+    turn = each(0..5)
+    replies = simulate(only: [], () => tasks.map_index(5, i => {
+      if i == turn { admin.post_call(finish) } else { ann.post_call(Server.votes.place(dark)) }
     }))
 
     expect card_of(ann, dark).status is :finished and spare(ann) == 10
+    refused = replies.count(reply => reply.contains("so you keep your vote"))
+    expect replies.count(reply => reply.status() == 200) == 5 - refused
+    expect card_of(ann, dark).votes == 4 - refused
   })
 }

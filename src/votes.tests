@@ -3,7 +3,7 @@ import server/scenarios { anonymous, kill, start }
 import ./account { joined, signed_in }
 import ./main { play }
 import ./people { invited }
-import ./scenes { post, spare, vote }
+import ./scenes { card_of, post, spare, vote }
 
 with scenarios
 
@@ -46,14 +46,17 @@ test "someone who joins the staff can take their votes back, but can't place mor
   })
 }
 
-test "of five votes that race for the last two, exactly two are placed" {
+test "of five votes that race for the last few, exactly that many are placed" {
   play(() => {
     ann = joined("ann")
     dark = post(ann, "Dark mode")
-    vote(ann, dark, 8)
+    left = each(1..=4)
+    vote(ann, dark, 10 - left)
     replies =
       simulate(only: [], () => tasks.map_index(5, _ => ann.post_call(Server.votes.place(dark))))
-    expect replies.count(reply => reply.status() == 200) == 2 and spare(ann) == 0
+    expect replies.count(reply => reply.status() == 200) == left and spare(ann) == 0
+    expect replies.count(reply => reply.contains("You have no spare votes.")) == 5 - left
+    expect card_of(ann, dark).votes == 10
   })
 }
 

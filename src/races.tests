@@ -1,0 +1,132 @@
+// Sends generated calls to the server at the same time. What comes of them has to be what the model
+// gives for the same calls, made one after another in some order.
+import calls { Edit }
+import tasks
+import server/scenarios { Reply, TestClient }
+import ../share/allowance { Allowance }
+import ../share/status { Status }
+import ./account { joined, signed_in }
+import ./ideas
+import ./main { play }
+import ./merges
+import ./model { Customer, Model, Opening, Step, every_idea }
+import ./people
+import ./scenes { post, seen }
+import ./team
+import ./triage
+import ./votes
+
+with scenarios
+
+data Everyone { admin: TestClient, customers: List<TestClient> }
+
+// Staff look before they decide, so in a race their screen may be old by the time that they press.
+fn Everyone.send(self, step: Step) -> Reply {
+  match step {
+    :place(customer, id) => @customers[Int(customer)].post_call(Server.votes.place(id))
+    :take_back(customer, id) => @customers[Int(customer)].post_call(Server.votes.take_back(id))
+    :merge(id, into) => @admin.post_call(Server.merges.merge(seen(@admin, id), seen(@admin, into)))
+    :undo(id) => @admin.post_call(Server.merges.undo(seen(@admin, id)))
+    :mark(id, status) => @admin.post_call(Server.triage.set_status(seen(@admin, id), status))
+    :allow(customer, allowance) => {
+      everyone = @admin.send(Server.people.list())
+      person = everyone.first_where(it => it.name == customer.name) else never
+      change: Edit<Allowance> = Edit.of(person.allowance else never, allowance)
+      @admin.post_call(Server.people.set_allowance(person.id, change))
+    }
+  }
+}
+
+type Answer = accepted | refused | out_of_date
+
+fn answer(reply: Reply) -> Answer {
+  match reply.status() {
+    200 => :accepted
+    400 if reply.contains("changed_elsewhere") => :out_of_date
+    400 => :refused
+    else => panic("{reply.status()} {reply.body}")
+  }
+}
+
+// `backers` and `balances` have an item for each customer. A balance is placed and spare votes.
+data IdeaSummary { home: Int, status: Status, votes: Int, backers: List<Int> }
+data Summary { ideas: List<IdeaSummary>, balances: List<(Int, Int)> }
+
+fn Everyone.summary(self) -> Summary {
+  Summary {
+    ideas: every_idea.map(id => {
+      (page, listed) = (@admin.send(Server.ideas.one(id)), @admin.send(Server.team.backers(id)))
+      IdeaSummary {
+        home: page.home?.id else id,
+        status: page.card.status,
+        votes: page.card.votes,
+        backers: Customer.all.map(
+          who => listed.filter(it => it.name == who.name).sum(it => it.votes)
+        ),
+      }
+    }),
+    balances: @customers.map(customer => {
+      balance = customer.send(Server.votes.balance())
+      (balance.placed, balance.spare)
+    }),
+  }
+}
+
+fn summary_of(model: Model) -> Summary {
+  Summary {
+    ideas: every_idea.map(id => IdeaSummary {
+      home: model.outermost(id),
+      status: model.status(id),
+      votes: model.shown(id).size,
+      backers: Customer.all.map(who => Int(model.shown(id).count(it => it.customer == who))),
+    }),
+    balances: Customer.all.map(who => (model.placed(who), model.spare(who))),
+  }
+}
+
+// How the board ends up, for each order of the calls that explains the answers that they got.
+fn endings(model: Model, calls_left: [(Step, Answer)], has_decided: Bool = false) -> List<Summary> {
+  if calls_left.is_empty() { return [summary_of(model)] }
+  var found = List<Summary>()
+  for position, (step, given) in calls_left {
+    var next = copy model
+    is_decision = step is not :place(_, _) | :take_back(_, _)
+    fits = match given {
+      :accepted => next.follow(step)
+      :refused => not next.follow(step)
+      :out_of_date => is_decision and has_decided
+    }
+
+    if not fits { continue }
+    others = calls_left[..position] + calls_left[position + 1..]
+    found += endings(next, others, has_decided or (is_decision and given is :accepted))
+  }
+
+  found
+}
+
+test "any five calls that race end as they would have in some order" (
+  opening: Opening,
+  earlier: [Step; 10],
+  racing: [Step; 5],
+) {
+  set_time_limit(2m)
+  play(() => {
+    everyone = Everyone {
+      admin: signed_in("admin"),
+      customers: Customer.all.map(it => joined(it.name)),
+    }
+
+    for _ in every_idea { _ = post(everyone.admin, "An idea") }
+    var model = Model {}
+    for step in opening.steps() + earlier {
+      expect answer(everyone.send(step)) == if model.follow(step) { :accepted } else { :refused }
+    }
+
+    answered = simulate(only: [], () => {
+      tasks.map_index(racing.size, i => (racing[i], answer(everyone.send(racing[i]))))
+    })
+
+    expect endings(model, answered).has(everyone.summary())
+  })
+}
