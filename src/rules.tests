@@ -1,5 +1,6 @@
 // These tests break each rule on purpose. The mutations never do, so nothing else would notice if a
-// rule were weakened or removed.
+// rule were weakened or removed. Each names the rule that has to object, since a bad change often
+// breaks several.
 
 // Sam is on the staff, and everyone else is a customer.
 fn tx_of(user_id: Str) -> Tx {
@@ -13,11 +14,23 @@ fn three_ideas() -> State {
   db
 }
 
-fn allows(before: State, user_id: Str, change: fn(edit State)) -> Bool {
+fn broken_by(before: State, user_id: Str, change: fn(edit State)) -> Text? {
   var after = copy before, tx = tx_of(user_id)
   change(edit after)
   saved_state.run_rules(before, after, edit tx)
-  tx.broken_rule is none
+  tx.broken_rule.map(broken => Text(broken.text()))
+}
+
+fn allows(before: State, user_id: Str, change: fn(edit State)) -> Bool {
+  broken_by(before, user_id, change) is none
+}
+
+fn breaks(rule: Str, before: State, user_id: Str, change: fn(edit State)) -> Bool {
+  broken_by(before, user_id, change) == rule
+}
+
+fn edit_breaks(rule: Str, before: State, user_id: Str, id: Int, change: fn(edit Idea)) -> Bool {
+  breaks(rule, before, user_id, db => { _ = db.ideas.update(id, idea => change(edit idea)) })
 }
 
 fn allows_edit(before: State, user_id: Str, id: Int, change: fn(edit Idea)) -> Bool {
@@ -25,22 +38,25 @@ fn allows_edit(before: State, user_id: Str, id: Int, change: fn(edit Idea)) -> B
 }
 
 test "only staff can set someone else's name" {
+  rule = "only staff can set someone else's name"
   expect allows(State {}, each("ann", "sam"), db => db.names.put("ann", "Ann"))
-  expect not allows(State {}, "bo", db => db.names.put("ann", "Ann"))
+  expect breaks(rule, State {}, "bo", db => db.names.put("ann", "Ann"))
 }
 
 test "an idea stays on the board, in the name of whoever posted it" {
+  rule = "an idea stays, in its author's name"
   wording = Wording { title: "Export" }
   expect allows(State {}, "bo", db => { _ = db.post(tx_of("bo"), wording) })
-  expect not allows(State {}, "bo", db => { _ = db.post(tx_of("ann"), wording) })
-  expect not allows(three_ideas(), each("ann", "sam"), db => db.ideas.remove(3))
-  expect not allows_edit(three_ideas(), "sam", 1, idea => { idea.author_id = "sam" })
+  expect breaks(rule, State {}, "bo", db => { _ = db.post(tx_of("ann"), wording) })
+  expect breaks(rule, three_ideas(), each("ann", "sam"), db => db.ideas.remove(3))
+  expect edit_breaks(rule, three_ideas(), "sam", 1, idea => { idea.author_id = "sam" })
 }
 
 test "only its author or the staff can change an idea" {
+  rule = "only its author or the staff can change an idea"
   wording = Wording { title: "Export" }
   expect allows_edit(three_ideas(), each("ann", "sam"), 1, idea => { idea.wording = wording })
-  expect not allows_edit(three_ideas(), "bo", 1, idea => { idea.wording = wording })
+  expect edit_breaks(rule, three_ideas(), "bo", 1, idea => { idea.wording = wording })
 }
 
 fn place(edit db: State, customer_id: Str, id: Int) {
@@ -60,36 +76,57 @@ fn edit_backings(edit db: State, change: fn(edit Backing)) {
 }
 
 test "a vote remembers who placed it, and on which idea" {
-  expect not allows(backed_by_bo(), "bo", db => {
+  rule = "a vote remembers who placed it, and on which idea"
+  expect breaks(rule, backed_by_bo(), "bo", db => {
     edit_backings(edit db, backing => { backing.idea_id = 2 })
     db.totals.put(1, 0)
     db.totals.put(2, 2)
   })
-}
 
-test "only customers vote, and nobody else spends their votes" {
-  expect allows(three_ideas(), "bo", db => place(edit db, "bo", 1))
-  expect not allows(three_ideas(), each("ann", "sam"), db => place(edit db, "bo", 1))
-  expect not allows(three_ideas(), "sam", db => place(edit db, "sam", 1))
-  expect not allows(backed_by_bo(), each("ann", "sam"), db => {
-    db.take_back_vote(tx_of("bo"), 1) catch e { panic("{e}") }
+  var emptied = backed_by_bo()
+  finish(edit emptied, 1)
+  expect breaks(rule, emptied, "sam", db => db.backings.clear())
+  expect breaks(rule, emptied, "sam", db => {
+    edit_backings(edit db, backing => { backing.customer_id = "ann" })
   })
 }
 
+test "only customers vote, and nobody else spends their votes" {
+  rule = "only customers vote, and nobody else spends their votes"
+  expect allows(three_ideas(), "bo", db => place(edit db, "bo", 1))
+  expect breaks(rule, three_ideas(), each("ann", "sam"), db => place(edit db, "bo", 1))
+  expect breaks(rule, three_ideas(), "sam", db => place(edit db, "sam", 1))
+  expect breaks(rule, backed_by_bo(), "ann", db => take_back(edit db, "bo", 1))
+}
+
+fn take_back(edit db: State, customer_id: Str, id: Int) {
+  db.take_back_vote(tx_of(customer_id), id) catch e { panic("{e}") }
+}
+
+test "votes stay until they're taken back, or their idea is closed" {
+  rule = "votes stay until they're taken back, or their idea is closed"
+  expect allows(backed_by_bo(), "bo", db => take_back(edit db, "bo", 1))
+  expect breaks(rule, backed_by_bo(), "sam", db => take_back(edit db, "bo", 1))
+}
+
 test "placed and spare votes add up to the allowance" {
+  rule = "placed and spare votes add up to the allowance"
   wallet = Wallet { spare: each(7, 9) }
-  expect not allows(backed_by_bo(), each("bo", "sam"), db => db.wallets.put("bo", wallet))
+  expect breaks(rule, backed_by_bo(), each("bo", "sam"), db => db.wallets.put("bo", wallet))
 }
 
 test "an idea's total is the votes placed on it" {
-  expect not allows(backed_by_bo(), each("bo", "sam"), db => db.totals.put(1, 3))
+  rule = "an idea's total is the votes placed on it"
+  expect breaks(rule, backed_by_bo(), each("bo", "sam"), db => db.totals.put(1, 3))
 }
 
 test "only staff decide about ideas" {
+  rule = "only staff decide about ideas"
   expect allows_edit(three_ideas(), "sam", 1, idea => { idea.status = :planned })
-  expect not allows_edit(three_ideas(), "ann", 1, idea => { idea.status = :planned })
+  expect edit_breaks(rule, three_ideas(), "ann", 1, idea => { idea.status = :planned })
   expect allows(three_ideas(), "sam", db => force_merge(edit db, 1, 2))
-  expect not allows(three_ideas(), "ann", db => force_merge(edit db, 1, 2))
+  expect breaks(rule, three_ideas(), "ann", db => force_merge(edit db, 1, 2))
+  expect breaks(rule, three_ideas(), "ann", db => db.keep_apart(1, 2, Moment.epoch()))
 }
 
 fn finish(edit db: State, id: Int) {
@@ -98,46 +135,73 @@ fn finish(edit db: State, id: Int) {
 }
 
 test "a finished or declined idea holds no votes" {
+  rule = "a finished or declined idea holds no votes"
   closed = each(Status.finished, Status.declined)
   expect allows(backed_by_bo(), "sam", db => finish(edit db, 1))
-  expect not allows_edit(backed_by_bo(), "sam", 1, idea => { idea.status = closed })
-  expect not allows(backed_by_bo(), "sam", db => {
+  expect edit_breaks(rule, backed_by_bo(), "sam", 1, idea => { idea.status = closed })
+  expect breaks(merge_rule, backed_by_bo(), "sam", db => {
     finish(edit db, 2)
     force_merge(edit db, 1, 2)
   })
 
   var merged = backed_by_bo()
   force_merge(edit merged, 1, 2)
-  expect not allows_edit(merged, "sam", 2, idea => { idea.status = closed })
+  expect edit_breaks(rule, merged, "sam", 2, idea => { idea.status = closed })
+
+  // This vote gets onto a part of a closed idea by way of a moment in which that's open.
+  finish(edit merged, 2)
+  expect breaks(rule, merged, "bo", db => {
+    _ = db.ideas.update(2, idea => { idea.status = :open })
+    place(edit db, "bo", 1)
+    _ = db.ideas.update(2, idea => { idea.status = :finished })
+  })
 }
+
+const merge_rule = "a merge joins two separate ideas that are open or planned"
 
 fn force_merge(edit db: State, id: Int, into: Int) {
   _ = db.ideas.update(id, idea => { idea.merge = Merge { into, at: Moment.epoch() } })
 }
 
 test "an idea never ends up inside itself" {
-  expect not allows(three_ideas(), "sam", db => force_merge(edit db, 1, 1))
-  expect not allows(three_ideas(), "sam", db => {
+  rule = "an idea never ends up inside itself"
+  expect breaks(merge_rule, three_ideas(), "sam", db => force_merge(edit db, 1, 1))
+  expect breaks(merge_rule, three_ideas(), "sam", db => {
     for id in 1..=3 { force_merge(edit db, id, id % 3 + 1) }
   })
+
+  // No change can make a circle, so the invariant is for rows that came from somewhere else.
+  var circular = three_ideas()
+  for id in 1..=3 { force_merge(edit circular, id, id % 3 + 1) }
+  expect edit_breaks(rule, circular, "sam", 1, idea => { idea.revision += 1 })
 }
 
 test "only staff set an allowance" {
+  rule = "only staff set an allowance"
   bigger = Wallet { allowance: 20, spare: 20 }
   expect allows(State {}, "sam", db => db.wallets.put("bo", bigger))
-  expect not allows(State {}, "bo", db => db.wallets.put("bo", bigger))
+  expect breaks(rule, State {}, "bo", db => db.wallets.put("bo", bigger))
 }
 
 test "only staff add to the history, and nobody rewrites it" {
+  rule = "the history is signed, and never rewritten"
   forged = Decision { idea_id: 1, staff_id: "ann", at: Moment.epoch(), ruling: :merged(2) }
-  expect not allows(three_ideas(), each("ann", "sam"), db => db.decisions.put("1", forged))
+  expect breaks(rule, three_ideas(), "sam", db => db.decisions.put("1", forged))
+  expect broken_by(three_ideas(), "ann", db => db.decisions.put("1", forged))
+    == "only staff decide about ideas"
 
   var finished = three_ideas()
   finish(edit finished, 1)
-  expect not allows(finished, "sam", db => db.decisions.remove(finished.decisions.all().keys()[0]))
+  expect breaks(
+    rule,
+    finished,
+    "sam",
+    db => db.decisions.remove(finished.decisions.all().keys()[0]),
+  )
 }
 
 test "a comment is its author's, and only they or staff remove it" {
+  rule = "a comment is its author's, and only they or staff remove it"
   comment = Comment {
     idea_id: 1,
     author_id: "bo",
@@ -147,8 +211,8 @@ test "a comment is its author's, and only they or staff remove it" {
   }
 
   expect allows(three_ideas(), "bo", db => db.comments.put("1", comment))
-  expect not allows(three_ideas(), "ann", db => db.comments.put("1", comment))
-  expect not allows(three_ideas(), "bo", db => db.comments.put("1", Comment {
+  expect breaks(rule, three_ideas(), "ann", db => db.comments.put("1", comment))
+  expect breaks(rule, three_ideas(), "bo", db => db.comments.put("1", Comment {
     ..comment,
     is_from_staff: true,
   }))
@@ -156,26 +220,32 @@ test "a comment is its author's, and only they or staff remove it" {
   var discussed = three_ideas()
   discussed.comments.put("1", comment)
   expect allows(discussed, each("bo", "sam"), db => db.comments.remove("1"))
-  expect not allows(discussed, "ann", db => db.comments.remove("1"))
-  expect not allows(discussed, "sam", db => db.comments.put("1", Comment { ..comment, text: "No" }))
+  expect breaks(rule, discussed, "ann", db => db.comments.remove("1"))
+  expect breaks(rule, discussed, "sam", db => db.comments.put("1", Comment {
+    ..comment,
+    text: "No",
+  }))
 }
 
 test "only staff write the team's notes" {
+  rule = "only staff write the team's notes"
   note = Private(the_team, Note { author_id: "sam", at: Moment.epoch(), text: "Hard" })
   expect allows(three_ideas(), "sam", db => db.notes.put((1, "1"), note))
-  expect not allows(three_ideas(), "ann", db => db.notes.put((1, "1"), note))
+  expect breaks(rule, three_ideas(), "ann", db => db.notes.put((1, "1"), note))
 }
 
 test "a merge joins two separate ideas that are open or planned" {
+  rule = merge_rule
   var before = three_ideas()
   force_merge(edit before, 2, 3)
-  expect not allows(before, "sam", db => force_merge(edit db, 1, each(2, 99)))
+  expect breaks(rule, before, "sam", db => force_merge(edit db, 1, each(2, 99)))
   finish(edit before, 3)
-  expect not allows(before, "sam", db => force_merge(edit db, 1, 3))
+  expect breaks(rule, before, "sam", db => force_merge(edit db, 1, 3))
 }
 
 test "merging and undoing move no votes" {
-  expect not allows(backed_by_bo(), "sam", db => {
+  rule = "merging and undoing move no votes"
+  expect breaks(rule, backed_by_bo(), "sam", db => {
     force_merge(edit db, 2, 3)
     finish(edit db, 1)
   })
