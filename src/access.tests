@@ -4,9 +4,11 @@ import server/scenarios { anonymous }
 import server/two_worlds
 import ./account { joined, signed_in }
 import ./main { play }
+import ./merges
 import ./people { id_of, invited }
-import ./scenes { post, vote }
+import ./scenes { mark, merge_into, post, seen, vote }
 import ./team
+import ./triage
 import ./votes
 
 // This fails if a user can see or change what's another's, or use what's only for staff. It finds
@@ -63,6 +65,46 @@ test "a customer can't tell who backed an idea, or what the team has noted" with
         ann.post_call(Server.votes.place(csv))
       },
     )
+  })
+}
+
+test "a customer can't tell that there's a team note, or what another's allowance is"
+    with scenarios {
+  set_time_limit(5m)
+  two_worlds.run(play, worlds => {
+    (admin, (_, ann_id), (bo, _)) = (signed_in("admin"), invited("ann"), invited("bo"))
+    dark = post(bo, "Dark mode")
+    _ = worlds.secretly(owner: admin, outsiders: [bo, anonymous()], () => {
+      _ = admin.send(Server.people.set_allowance(ann_id, Edit.of(10, 3)))
+      admin.post_call(Server.team.add_note(dark, "Never"))
+    })
+
+    shown = seen(bo, dark)
+    for outsider in [bo, anonymous()] {
+      _ = outsider.post_call(Server.triage.set_status(shown, :finished))
+      _ = outsider.post_call(Server.merges.merge(shown, shown))
+      _ = outsider.post_call(Server.merges.undo(shown))
+    }
+  })
+}
+
+test "a customer can't tell who got votes back from a combined idea" with scenarios {
+  set_time_limit(5m)
+  two_worlds.run(play, worlds => {
+    (ann, (bo, _), cy) = (joined("ann"), invited("bo"), joined("cy"))
+    admin = signed_in("admin")
+    (dark, night) = (post(bo, "Dark"), post(bo, "Night"))
+    _ = worlds.secretly_either(
+      owner: ann,
+      outsiders: [bo, anonymous()],
+      () => ann.post_call(Server.votes.place(night)),
+      () => cy.post_call(Server.votes.place(night)),
+    )
+
+    merge_into(admin, night, dark)
+    mark(admin, dark, :finished)
+    vote(bo, post(bo, "Export"), 5)  // so that he has votes to try taking back
+    for outsider in [bo, anonymous()] { _ = outsider.post_call(Server.votes.take_back(night)) }
   })
 }
 
