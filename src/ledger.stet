@@ -105,6 +105,16 @@ fn State.make_spare(edit self, backing: Backing, votes: Size) {
 }
 
 pub fn State.set_allowance(edit self, customer_id: Str, allowance: Allowance) {
+  spec was = (old self).wallet_of(customer_id)
+  claim succeeds == (allowance >= was.allowance - was.spare)
+  claim if succeeds {
+    @wallet_of(customer_id).allowance == allowance
+      and @wallet_of(customer_id).spare == was.spare + allowance - was.allowance
+  }
+
+  claim @wallets.differs_only_at(old @wallets, customer_id)
+  claim identical(@backings, old @backings)
+
   placed = @wallet_of(customer_id).placed()
   if allowance < placed {
     fail calls.invalid("They've already placed {placed}, so their allowance can't be {allowance}.")

@@ -54,8 +54,14 @@ fn State.is_active(self, id: Int) -> Bool {
   @find_home(id) is some(home) and @ideas.read(home, idea => idea.status.is_active) == true
 }
 
+spec fn State.is_on_board(self, id: Int) -> Bool {
+  @ideas.row(id) is some(idea) and idea.merge is none and idea.status is :open | :planned
+}
+
 pub fn State.merge(edit self, edit tx: Tx, id: Int, into: Int) {
+  claim succeeds == (id != into and (old self).is_on_board(id) and (old self).is_on_board(into))
   claim if succeeds { @ideas.get(id)?.merge?.into == into }
+  claim @ideas.get(id)?.status == old @ideas.get(id)?.status
   claim @ideas.differs_only_at(old @ideas, id)
 
   if id == into { fail calls.invalid("An idea can't be merged into itself.") }
@@ -85,6 +91,7 @@ pub fn State.undo_merge(edit self, edit tx: Tx, id: Int) {
   // A mistaken merge can always be undone, whatever has happened since.
   claim succeeds == (old @ideas.get(id)?.merge is not none)
   claim @ideas.get(id)?.merge is none
+  claim @ideas.get(id)?.status == old @ideas.get(id)?.status
   claim @ideas.differs_only_at(old @ideas, id)
 
   idea = @idea(id)

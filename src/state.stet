@@ -66,10 +66,18 @@ pub fn State.reword(edit self, id: Int, wording: Wording) {
 }
 
 pub fn State.set_status(edit self, edit tx: Tx, id: Int, status: Status, reason: Details = "") {
-  claim if succeeds
-      and old @ideas.get(id)?.status.is_active == true
-      and status is :finished | :declined {
+  spec closes = (old self).is_on_board(id) and status is :finished | :declined
+  claim succeeds
+    == ((old @ideas).row(id) is some(was) and was.merge is none and was.status != status)
+  claim if succeeds {
+    @ideas.row(id) is some(now) and now.merge is none and now.status == status
+  }
+
+  claim @ideas.differs_only_at(old @ideas, id)
+  claim if closes {
     every member in old @family_of(id) { @has_no_votes_on(member) }
+  } else {
+    identical(@backings, old @backings)
   }
 
   idea = @idea(id)
