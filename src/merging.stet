@@ -5,13 +5,24 @@ part of state
 
 // The combined idea that this one belongs to, which is itself if it isn't merged.
 pub fn State.home_of(self, id: Int) -> Int {
+  claim is_home_of(@ideas, id, result)
+
   @find_home(id) else panic("an invariant rules out a circle of merges")
 }
 
 // Returns none if the merges go round in a circle.
 fn State.find_home(self, id: Int) -> Int? {
+  claim if result is some(home) { is_home_of(@ideas, id, home) }
+
+  proof nesting.is_part_of_itself(@ideas, id)
   var current = id
-  for _ in 0..=@ideas.size() { current = @merged_into(current) else return current }
+  for _ in 0..=@ideas.size() {
+    invariant is_part_of(@ideas, id, current)
+
+    proof nesting.last_merge(@ideas, id, current)
+    current = @merged_into(current) else return current
+  }
+
   none
 }
 
@@ -19,13 +30,30 @@ fn State.merged_into(self, id: Int) -> Int? { try @ideas.read(id, idea => idea.m
 
 // This idea, and then everything that's merged into it, directly or through another.
 pub fn State.family_of(self, id: Int) -> List<Int> {
+  claim are_parts_of(@ideas, result, id)
+  claim if has_no_circle(@ideas) { result.all_distinct(member => member) }
+
   var family = List<Int>(), waiting: List<Int> = [id]
-  while waiting.pop() is some(member) {
+  proof nesting.walk_starts(@ideas, id, family, waiting)
+  loop {
+    invariant nesting.is_walk(@ideas, id, family, waiting)
+
+    member = waiting.pop() else break
+    merged_in = @merged_straight_into(member)
+    proof nesting.walk_goes_on(@ideas, id, family, waiting, member, merged_in)
     family.push(member)
-    waiting.append(@ideas.all_with_key(it => it.merged_into, member).reversed().keys())
+    waiting.append(merged_in)
   }
 
+  proof nesting.walk_ends(@ideas, id, family, waiting)
   family
+}
+
+fn State.merged_straight_into(self, id: Int) -> List<Int> {
+  claim every other: Int { result.has(other) == (parent(@ideas, other) == id) }
+  claim result.all_distinct(member => member)
+
+  @ideas.all_with_key(it => it.merged_into, id).reversed().keys()
 }
 
 pub fn State.combined_votes(self, id: Int) -> Size {

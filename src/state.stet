@@ -14,6 +14,7 @@ import server/store
 import ../share/allowance { Allowance }
 import ../share/status { Status }
 import ../share/wording { Details, Wording }
+import ./nesting { Ideas, are_parts_of, has_no_circle, is_home_of, is_part_of, parent }
 import ./roles { Role }
 import ./rows {
   Backing, BackingIndexes, Comment, CommentIndexes, Decision, DecisionIndexes, Idea, IdeaIndexes,

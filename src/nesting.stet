@@ -1,0 +1,43 @@
+// What it means for one idea to be inside another. The claims about combined ideas are written in
+// these terms, which share no code with the walks in merging.stet. None of this runs.
+part nesting_lemmas
+
+import server/store
+import ./rows { Idea, IdeaIndexes }
+
+pub type Ideas = store.Table<Int, Idea, store.InMemory, IdeaIndexes>
+
+// The idea that this one was merged straight into.
+pub spec fn parent(ideas: Ideas, id: Int) -> Int? { ideas.row(id)?.merge?.into }
+
+// Whether following merges from `id` comes to `whole`. Every idea is a part of itself.
+pub spec fn is_part_of(ideas: Ideas, id: Int, whole: Int) -> Bool {
+  opaque
+
+  any merges: Merges { leads_to(ideas, id, whole, merges.count) }
+}
+
+spec data Merges { count: Int }
+
+spec fn leads_to(ideas: Ideas, id: Int, whole: Int, merges: Int) -> Bool {
+  decreases max(merges, 0)
+
+  id == whole
+    or (merges > 0 and parent(ideas, id) is some(next) and leads_to(ideas, next, whole, merges - 1))
+}
+
+// Whether `home` is the combined idea that `id` belongs to.
+pub spec fn is_home_of(ideas: Ideas, id: Int, home: Int) -> Bool {
+  is_part_of(ideas, id, home) and parent(ideas, home) is none
+}
+
+// No idea is merged into one of its own parts.
+pub spec fn has_no_circle(ideas: Ideas) -> Bool {
+  every id: Int {
+    if parent(ideas, id) is some(next) { not is_part_of(ideas, next, id) }
+  }
+}
+
+pub spec fn are_parts_of(ideas: Ideas, parts: [Int], whole: Int) -> Bool {
+  every id: Int { parts.has(id) == is_part_of(ideas, id, whole) }
+}

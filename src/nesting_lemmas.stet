@@ -1,0 +1,161 @@
+// Facts about chains of merges, for the proofs in other files.
+part of nesting
+
+// ## One merge at a time
+
+pub proof fn is_part_of_itself(ideas: Ideas, id: Int) {
+  claim is_part_of(ideas, id, id)
+
+  spec none_at_all = Merges { count: 0 }
+  prove leads_to(ideas, id, id, none_at_all.count)
+}
+
+pub proof fn first_merge(ideas: Ideas, id: Int, whole: Int) {
+  claim is_part_of(ideas, id, whole)
+    == (id == whole or (parent(ideas, id) is some(next) and is_part_of(ideas, next, whole)))
+
+  is_part_of_itself(ideas, id)
+  if parent(ideas, id) is some(next) {
+    prove every merges: Merges {
+      if leads_to(ideas, next, whole, merges.count) { is_part_of(ideas, id, whole) }
+    } by {
+      counted(ideas, id, whole, Merges { count: max(merges.count, 0) + 1 })
+    }
+
+    prove every merges: Merges {
+      if id != whole and leads_to(ideas, id, whole, merges.count) { is_part_of(ideas, next, whole) }
+    } by {
+      counted(ideas, next, whole, Merges { count: merges.count - 1 })
+    }
+  }
+}
+
+proof fn counted(ideas: Ideas, id: Int, whole: Int, merges: Merges) {
+  require leads_to(ideas, id, whole, merges.count)
+  claim is_part_of(ideas, id, whole)
+}
+
+// Induction: what's true of an idea, and passes to whatever is merged in, is true of all its parts.
+pub proof fn passes_down(ideas: Ideas, whole: Int, holds: fn(Int) -> Bool) {
+  require holds(whole)
+  require every id: Int {
+    if parent(ideas, id) is some(next) and holds(next) { holds(id) }
+  }
+
+  claim every id: Int {
+    if is_part_of(ideas, id, whole) { holds(id) }
+  }
+
+  prove every id: Int {
+    if is_part_of(ideas, id, whole) { holds(id) }
+  } by {
+    prove every merges: Merges {
+      if leads_to(ideas, id, whole, merges.count) { holds(id) }
+    } by {
+      passes_down_to(ideas, id, whole, merges.count, holds)
+    }
+  }
+}
+
+proof fn passes_down_to(ideas: Ideas, id: Int, whole: Int, merges: Int, holds: fn(Int) -> Bool) {
+  require holds(whole) and leads_to(ideas, id, whole, merges)
+  require every other: Int {
+    if parent(ideas, other) is some(next) and holds(next) { holds(other) }
+  }
+
+  claim holds(id)
+  decreases max(merges, 0)
+
+  if id != whole and parent(ideas, id) is some(next) {
+    passes_down_to(ideas, next, whole, merges - 1, holds)
+  }
+}
+
+// ## Parts of parts
+
+pub proof fn parts_of_parts(ideas: Ideas, inner: Int, middle: Int, outer: Int) {
+  require is_part_of(ideas, inner, middle) and is_part_of(ideas, middle, outer)
+  claim is_part_of(ideas, inner, outer)
+
+  prove every id: Int {
+    if parent(ideas, id) is some(next) and is_part_of(ideas, next, outer) {
+      is_part_of(ideas, id, outer)
+    }
+  } by {
+    first_merge(ideas, id, outer)
+  }
+
+  passes_down(ideas, middle, id => is_part_of(ideas, id, outer))
+}
+
+pub proof fn last_merge(ideas: Ideas, id: Int, middle: Int) {
+  require is_part_of(ideas, id, middle)
+  claim if parent(ideas, middle) is some(outer) { is_part_of(ideas, id, outer) }
+
+  if parent(ideas, middle) is some(outer) {
+    is_part_of_itself(ideas, outer)
+    first_merge(ideas, middle, outer)
+    parts_of_parts(ideas, id, middle, outer)
+  }
+}
+
+// ## The walk in State.family_of
+
+// `found` has the parts that the walk has looked into, and `waiting` those that it has yet to.
+pub spec fn is_walk(ideas: Ideas, whole: Int, found: [Int], waiting: [Int]) -> Bool {
+  opaque
+
+  (every id: Int {
+    (found.has(id) or waiting.has(id))
+      == (id == whole or (parent(ideas, id) is some(next) and found.has(next)))
+  })
+    and (every id: Int {
+      if found.has(id) or waiting.has(id) { is_part_of(ideas, id, whole) }
+    })
+    and (if has_no_circle(ideas) { (found + waiting).all_distinct(id => id) })
+}
+
+pub proof fn walk_starts(ideas: Ideas, whole: Int, found: [Int], waiting: [Int]) {
+  require found.is_empty() and waiting == [whole]
+  claim is_walk(ideas, whole, found, waiting)
+
+  is_part_of_itself(ideas, whole)
+}
+
+pub proof fn walk_goes_on(
+  ideas: Ideas,
+  whole: Int,
+  found: [Int],
+  waiting: [Int],
+  member: Int,
+  merged_in: [Int],
+) {
+  require is_walk(ideas, whole, found, waiting + [member])
+  require every id: Int { merged_in.has(id) == (parent(ideas, id) == member) }
+  require merged_in.all_distinct(id => id)
+  claim is_walk(ideas, whole, found + [member], waiting + merged_in)
+
+  unfold is_walk(ideas, whole, found, waiting + [member])
+  unfold is_walk(ideas, whole, found + [member], waiting + merged_in)
+  prove is_part_of(ideas, member, whole)
+  prove every id in merged_in { is_part_of(ideas, id, whole) } by { first_merge(ideas, id, whole) }
+  if has_no_circle(ideas) {
+    prove (found + (waiting + [member]))[found.size + waiting.size] == member
+    prove not found.has(member)
+    prove every id in merged_in {
+      id != whole and not found.has(id) and not (waiting + [member]).has(id)
+    }
+
+    permutation_distinct(found + (waiting + [member]), found + [member] + waiting, id => id)
+    prove (found + [member] + waiting).all_distinct(id => id)
+    prove (found + [member] + (waiting + merged_in)).all_distinct(id => id)
+  }
+}
+
+pub proof fn walk_ends(ideas: Ideas, whole: Int, found: [Int], waiting: [Int]) {
+  require is_walk(ideas, whole, found, waiting) and waiting.is_empty()
+  claim are_parts_of(ideas, found, whole)
+
+  unfold is_walk(ideas, whole, found, waiting)
+  passes_down(ideas, whole, id => found.has(id))
+}
