@@ -56,8 +56,14 @@ fn State.merged_straight_into(self, id: Int) -> List<Int> {
   @ideas.all_with_key(it => it.merged_into, id).reversed().keys()
 }
 
+pub spec fn State.votes_toward(self, id: Int) -> Int { nesting.votes_within(@ideas, @totals, id) }
+
 pub fn State.combined_votes(self, id: Int) -> Size {
-  @family_of(id).sum(member => @votes_on(member))
+  claim if has_no_circle(@ideas) { result == @votes_toward(id) }
+
+  family = @family_of(id)
+  proof if has_no_circle(@ideas) { nesting.parts_add_up(@ideas, @totals, family, id) }
+  family.sum(member => @votes_on(member))
 }
 
 // For an idea that's closed, the votes that were given back from the parts that it has now.
@@ -92,6 +98,15 @@ pub fn State.merge(edit self, edit tx: Tx, id: Int, into: Int) {
   claim @ideas.get(id)?.status == old @ideas.get(id)?.status
   claim @ideas.differs_only_at(old @ideas, id)
 
+  // The other idea gains all of this one's votes, and no other total changes.
+  claim if succeeds {
+    every whole: Int {
+      @votes_toward(whole)
+        == (old self).votes_toward(whole)
+          + if whole == into { (old self).votes_toward(id) } else { 0 }
+    }
+  }
+
   if id == into { fail calls.invalid("An idea can't be merged into itself.") }
   duplicate = @idea(id)
   check_can_merge(duplicate)
@@ -99,6 +114,7 @@ pub fn State.merge(edit self, edit tx: Tx, id: Int, into: Int) {
   merge = Merge { into, at: tx.now }
   @ideas.put(id, Idea { ..duplicate, merge, revision: duplicate.revision + 1 })
   @record(edit tx, id, :merged(into))
+  proof nesting.merging(old @ideas, @ideas, @totals, id, into)
 }
 
 // Merging into a closed idea would give votes back, and then the merge couldn't be undone.
@@ -122,12 +138,24 @@ pub fn State.undo_merge(edit self, edit tx: Tx, id: Int) {
   claim @ideas.get(id)?.status == old @ideas.get(id)?.status
   claim @ideas.differs_only_at(old @ideas, id)
 
+  // This idea keeps its votes. Whatever it was inside loses just those, and no other total changes.
+  claim if parent(old @ideas, id) is some(into) and has_no_circle(old @ideas) {
+    every whole: Int {
+      @votes_toward(whole)
+        == (old self).votes_toward(whole)
+          - if is_part_of(old @ideas, into, whole) { (old self).votes_toward(id) } else { 0 }
+    }
+  }
+
   idea = @idea(id)
   merge = idea.merge else fail calls.invalid("“{idea.wording.title}” isn't merged into anything.")
 
   @ideas.put(id, Idea { ..idea, merge: none, revision: idea.revision + 1 })
   @record(edit tx, id, :separated(merge.into))
   @keep_apart(id, merge.into, tx.now)
+  proof if has_no_circle(old @ideas) {
+    nesting.undoing(old @ideas, @ideas, @totals, id, merge.into)
+  }
 }
 
 // Stops two ideas from being suggested as duplicates. Staff can still merge them.

@@ -1,5 +1,6 @@
 // What it means for one idea to be inside another. The claims about combined ideas are written in
 // these terms, which share no code with the walks in merging.stet. None of this runs.
+part counting_lemmas
 part nesting_lemmas
 
 import server/store
@@ -40,4 +41,21 @@ pub spec fn has_no_circle(ideas: Ideas) -> Bool {
 
 pub spec fn are_parts_of(ideas: Ideas, parts: [Int], whole: Int) -> Bool {
   every id: Int { parts.has(id) == is_part_of(ideas, id, whole) }
+}
+
+// `joined` has the same merges as `apart`, and one more, of `id` into `into`.
+pub spec fn has_one_more_merge(joined: Ideas, apart: Ideas, id: Int, into: Int) -> Bool {
+  parent(apart, id) is none
+    and parent(joined, id) == into
+    and every other: Int { other == id or parent(joined, other) == parent(apart, other) }
+}
+
+// The votes that are placed on each idea itself.
+pub type Totals = store.Table<Int, Size>
+
+// An idea's combined votes: those on each of its parts, counted once.
+pub spec fn votes_within(ideas: Ideas, totals: Totals, whole: Int) -> Int {
+  opaque
+
+  totals.entries().sum(((id, votes)) => if is_part_of(ideas, id, whole) { votes } else { 0 })
 }

@@ -30,6 +30,20 @@ pub proof fn first_merge(ideas: Ideas, id: Int, whole: Int) {
   }
 }
 
+pub proof fn first_merges(ideas: Ideas, whole: Int) {
+  claim is_part_of(ideas, whole, whole)
+  claim every id: Int {
+    match parent(ideas, id) {
+      some(next) => is_part_of(ideas, id, whole) == (id == whole or is_part_of(ideas, next, whole))
+      none => is_part_of(ideas, id, whole) == (id == whole)
+    }
+  } by {
+    first_merge(ideas, id, whole)
+  }
+
+  is_part_of_itself(ideas, whole)
+}
+
 proof fn counted(ideas: Ideas, id: Int, whole: Int, merges: Merges) {
   require leads_to(ideas, id, whole, merges.count)
   claim is_part_of(ideas, id, whole)
@@ -96,6 +110,72 @@ pub proof fn last_merge(ideas: Ideas, id: Int, middle: Int) {
     is_part_of_itself(ideas, outer)
     first_merge(ideas, middle, outer)
     parts_of_parts(ideas, id, middle, outer)
+  }
+}
+
+// Whatever an idea is part of belongs to the same combined idea. So it has only one of those.
+pub proof fn same_home(ideas: Ideas, id: Int, whole: Int, home: Int) {
+  require is_home_of(ideas, id, home) and is_part_of(ideas, id, whole)
+  claim is_part_of(ideas, whole, home)
+  claim if parent(ideas, whole) is none { whole == home }
+
+  first_merges(ideas, home)
+  passes_down(
+    ideas,
+    whole,
+    inner => is_part_of(ideas, whole, home) or not is_part_of(ideas, inner, home),
+  )
+}
+
+// ## Adding a merge, or taking one away
+
+pub proof fn parts_stay(fewer: Ideas, more: Ideas, whole: Int) {
+  require every id: Int {
+    parent(fewer, id) is none or parent(more, id) == parent(fewer, id)
+  }
+
+  claim every id: Int {
+    if is_part_of(fewer, id, whole) { is_part_of(more, id, whole) }
+  }
+
+  first_merges(more, whole)
+  passes_down(fewer, whole, id => is_part_of(more, id, whole))
+}
+
+// A merge adds all of the merged idea's parts to the other idea, and to whatever that's part of.
+pub proof fn parts_after_merge(joined: Ideas, apart: Ideas, id: Int, into: Int, whole: Int) {
+  require has_one_more_merge(joined, apart, id, into)
+  claim every inner: Int {
+    is_part_of(joined, inner, whole)
+      == (is_part_of(apart, inner, whole)
+        or (is_part_of(apart, inner, id) and is_part_of(apart, into, whole)))
+  }
+
+  prove every inner: Int {
+    if is_part_of(joined, inner, whole) {
+      is_part_of(apart, inner, whole)
+        or (is_part_of(apart, inner, id) and is_part_of(apart, into, whole))
+    }
+  } by {
+    first_merges(apart, whole)
+    first_merges(apart, id)
+    passes_down(
+      joined,
+      whole,
+      other => is_part_of(apart, other, whole)
+        or (is_part_of(apart, other, id) and is_part_of(apart, into, whole)),
+    )
+  }
+
+  parts_stay(apart, joined, whole)
+  parts_stay(apart, joined, id)
+  first_merge(joined, id, whole)
+  prove every inner: Int {
+    if is_part_of(apart, inner, id) and is_part_of(apart, into, whole) {
+      is_part_of(joined, inner, whole)
+    }
+  } by {
+    parts_of_parts(joined, inner, id, whole)
   }
 }
 
