@@ -51,6 +51,19 @@ proof fn sum_of_two<T: Exact>(
   claim items.sum(both) == items.sum(first) + items.sum(second)
 }
 
+// Votes on a part count toward everything that it's part of, and toward nothing else.
+pub proof fn voting(ideas: Ideas, before: Totals, after: Totals, id: Int, added: Int) {
+  require after.differs_only_at(before, id)
+  require (after.row(id) else 0) == (before.row(id) else 0) + added
+  claim every whole: Int {
+    votes_within(ideas, after, whole)
+      == votes_within(ideas, before, whole) + if is_part_of(ideas, id, whole) { added } else { 0 }
+  } by {
+    unfold votes_within(ideas, after, whole)
+    unfold votes_within(ideas, before, whole)
+  }
+}
+
 // A merge adds the merged idea's votes to the other idea, and to whatever that's part of.
 pub proof fn votes_after_merge(
   joined: Ideas,

@@ -14,13 +14,13 @@ pub fn State.votes_on(self, idea_id: Int) -> Size { @totals.get(idea_id) else 0 
 // Puts one of the caller's spare votes on an idea. If that has been merged, the vote is still kept
 // under it, and so counts toward the combined idea for as long as the merge lasts.
 pub fn State.place_vote(edit self, edit tx: Tx, idea_id: Int) {
-  claim succeeds
-    == (old @wallet_of(tx.user_id).spare > 0
-      and old @ideas.get(@home_of(idea_id))?.status.is_active == true)
+  claim succeeds == (old @wallet_of(tx.user_id).spare > 0 and takes_votes(old @ideas, idea_id))
   claim if succeeds {
     @votes_on(idea_id) == old @votes_on(idea_id) + 1
       and @wallet_of(tx.user_id).spare == old @wallet_of(tx.user_id).spare - 1
   }
+
+  claim if succeeds { @has_gained(old self, idea_id, 1) }
 
   idea = @idea(@home_of(idea_id))
   if not idea.status.is_active {
@@ -40,6 +40,15 @@ pub fn State.place_vote(edit self, edit tx: Tx, idea_id: Int) {
 
   @wallets.put(tx.user_id, Wallet { ..wallet, spare: wallet.spare - 1 })
   @totals.put(idea_id, @votes_on(idea_id) + 1)
+  proof nesting.voting(@ideas, old @totals, @totals, idea_id, 1)
+}
+
+// This idea and all that it's part of have that many more votes, and no other total has changed.
+spec fn State.has_gained(self, earlier: State, idea_id: Int, votes: Int) -> Bool {
+  every whole: Int {
+    @votes_toward(whole)
+      == earlier.votes_toward(whole) + if is_part_of(@ideas, idea_id, whole) { votes } else { 0 }
+  }
 }
 
 // Makes one of the caller's votes on a combined idea spare again. It's one that they placed on this
@@ -49,15 +58,72 @@ pub fn State.take_back_vote(edit self, tx: Tx, idea_id: Int) {
     @wallet_of(tx.user_id).spare == old @wallet_of(tx.user_id).spare + 1
   }
 
-  home = @home_of(idea_id)
-  own = @backings.all_with_key(it => it.customer, tx.user_id).to_list()
-  held = own.filter(((_, backing)) => backing.votes > 0 and @home_of(backing.idea_id) == home)
-  (backing_id, chosen) = held.max_by(
-    ((_, backing)) => (backing.idea_id == idea_id, backing.backed_at)
-  ) else fail calls.invalid("You have no votes on this idea any more.")
+  claim succeeds == (old self).has_vote_to_take(tx.user_id, idea_id)
+  claim if succeeds {
+    any id: Text {
+      (old @backings).row(id) is some(source)
+        and (old self).is_first_to_take(tx.user_id, idea_id, source)
+        and @backings.row(id)?.votes == source.votes - 1
+        and @backings.differs_only_at(old @backings, id)
+        and @has_gained(old self, source.idea_id, -1)
+    }
+  }
 
+  (backing_id, chosen) = @backing_to_take_from(tx.user_id, idea_id)
+    else fail calls.invalid("You have no votes on this idea any more.")
   @backings.put(backing_id, Backing { ..chosen, votes: chosen.votes - 1 })
   @make_spare(chosen, 1)
+  proof nesting.voting(@ideas, old @totals, @totals, chosen.idea_id, -1)
+}
+
+fn State.backing_to_take_from(self, customer_id: Str, idea_id: Int) -> (Text, Backing)? {
+  claim if result is some((id, chosen)) {
+    @backings.row(id) == chosen and @is_first_to_take(customer_id, idea_id, chosen)
+  } else {
+    not @has_vote_to_take(customer_id, idea_id)
+  }
+
+  home = @home_of(idea_id)
+  own = @backings.all_with_key(it => it.customer, customer_id).to_list()
+  held = own.filter(((_, backing)) => backing.votes > 0 and @home_of(backing.idea_id) == home)
+  prove every (id, backing) in held {
+    @backings.row(id) == backing and @may_take(customer_id, idea_id, backing)
+  }
+
+  prove every id: Text {
+    if @backings.row(id) is some(backing) and backing.customer_id == customer_id {
+      any row in own { row.0 == id }
+    }
+  }
+
+  prove every id: Text {
+    if @backings.row(id) is some(backing) and @may_take(customer_id, idea_id, backing) {
+      any row in held { row.0 == id }
+    }
+  }
+
+  held.max_by(((_, backing)) => (backing.idea_id == idea_id, backing.backed_at))
+}
+
+spec fn State.may_take(self, customer_id: Str, idea_id: Int, backing: Backing) -> Bool {
+  backing.customer_id == customer_id
+    and backing.votes > 0
+    and nesting.have_same_home(@ideas, backing.idea_id, idea_id)
+}
+
+spec fn State.has_vote_to_take(self, customer_id: Str, idea_id: Int) -> Bool {
+  any id: Text {
+    @backings.row(id) is some(backing) and @may_take(customer_id, idea_id, backing)
+  }
+}
+
+spec fn State.is_first_to_take(self, customer_id: Str, idea_id: Int, chosen: Backing) -> Bool {
+  @may_take(customer_id, idea_id, chosen) and every id: Text {
+    if @backings.row(id) is some(other) and @may_take(customer_id, idea_id, other) {
+      chosen.idea_id == idea_id
+        or (other.idea_id != idea_id and other.backed_at <= chosen.backed_at)
+    }
+  }
 }
 
 // Makes every vote on an idea spare again, because it's being given this status.

@@ -6,8 +6,18 @@ part of state
 // The combined idea that this one belongs to, which is itself if it isn't merged.
 pub fn State.home_of(self, id: Int) -> Int {
   claim is_home_of(@ideas, id, result)
+  claim every other: Int {
+    if is_home_of(@ideas, id, other) { other == result }
+  }
 
-  @find_home(id) else panic("an invariant rules out a circle of merges")
+  home = @find_home(id) else panic("an invariant rules out a circle of merges")
+  prove every other: Int {
+    if is_home_of(@ideas, id, other) { other == home }
+  } by {
+    nesting.same_home(@ideas, id, other, home)
+  }
+
+  home
 }
 
 // Returns none if the merges go round in a circle.
@@ -88,12 +98,8 @@ fn State.is_active(self, id: Int) -> Bool {
   @find_home(id) is some(home) and @ideas.read(home, idea => idea.status.is_active) == true
 }
 
-spec fn State.is_on_board(self, id: Int) -> Bool {
-  @ideas.row(id) is some(idea) and idea.merge is none and idea.status is :open | :planned
-}
-
 pub fn State.merge(edit self, edit tx: Tx, id: Int, into: Int) {
-  claim succeeds == (id != into and (old self).is_on_board(id) and (old self).is_on_board(into))
+  claim succeeds == (id != into and is_on_board(old @ideas, id) and is_on_board(old @ideas, into))
   claim if succeeds { @ideas.get(id)?.merge?.into == into }
   claim @ideas.get(id)?.status == old @ideas.get(id)?.status
   claim @ideas.differs_only_at(old @ideas, id)

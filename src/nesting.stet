@@ -32,6 +32,21 @@ pub spec fn is_home_of(ideas: Ideas, id: Int, home: Int) -> Bool {
   is_part_of(ideas, id, home) and parent(ideas, home) is none
 }
 
+pub spec fn have_same_home(ideas: Ideas, id: Int, other: Int) -> Bool {
+  any home: Int {
+    is_home_of(ideas, id, home) and is_home_of(ideas, other, home)
+  }
+}
+
+pub spec fn is_on_board(ideas: Ideas, id: Int) -> Bool {
+  ideas.row(id) is some(idea) and idea.merge is none and idea.status is :open | :planned
+}
+
+// Whether the combined idea that this one belongs to is open or planned.
+pub spec fn takes_votes(ideas: Ideas, id: Int) -> Bool {
+  any home: Int { is_part_of(ideas, id, home) and is_on_board(ideas, home) }
+}
+
 // No idea is merged into one of its own parts.
 pub spec fn has_no_circle(ideas: Ideas) -> Bool {
   every id: Int {

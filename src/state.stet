@@ -14,7 +14,9 @@ import server/store
 import ../share/allowance { Allowance }
 import ../share/status { Status }
 import ../share/wording { Details, Wording }
-import ./nesting { Ideas, are_parts_of, has_no_circle, is_home_of, is_part_of, parent }
+import ./nesting {
+  Ideas, are_parts_of, has_no_circle, is_home_of, is_on_board, is_part_of, parent, takes_votes,
+}
 import ./roles { Role }
 import ./rows {
   Backing, BackingIndexes, Comment, CommentIndexes, Decision, DecisionIndexes, Idea, IdeaIndexes,
@@ -67,7 +69,7 @@ pub fn State.reword(edit self, id: Int, wording: Wording) {
 }
 
 pub fn State.set_status(edit self, edit tx: Tx, id: Int, status: Status, reason: Details = "") {
-  spec closes = (old self).is_on_board(id) and status is :finished | :declined
+  spec closes = is_on_board(old @ideas, id) and status is :finished | :declined
   claim succeeds
     == ((old @ideas).row(id) is some(was) and was.merge is none and was.status != status)
   claim if succeeds {
