@@ -128,20 +128,21 @@ spec fn State.is_first_to_take(self, customer_id: Str, idea_id: Int, chosen: Bac
 
 // Makes every vote on an idea spare again, because it's being given this status.
 fn State.give_back_votes(edit self, idea_id: Int, status: Status, now: Moment) {
-  claim @has_no_votes_on(idea_id)
-  claim every other: Int {
-    if (old self).has_no_votes_on(other) { @has_no_votes_on(other) }
+  claim every id: Text {
+    if (old @backings).row(id)?.idea_id == idea_id {
+      is_refunded((old @backings).row(id), @backings.row(id))
+    } else {
+      @backings.row(id) == (old @backings).row(id)
+    }
   }
 
   backing_ids = @backings.all_with_key(it => it.idea, idea_id).keys()
   for done, backing_id in backing_ids {
-    invariant every other: Int {
-      if (old self).has_no_votes_on(other) { @has_no_votes_on(other) }
-    }
-
     invariant every id: Text {
-      if @backings.row(id) is some(held) and held.idea_id == idea_id and held.votes > 0 {
-        backing_ids[done..].has(id)
+      if backing_ids[..done].has(id) {
+        is_refunded((old @backings).row(id), @backings.row(id))
+      } else {
+        @backings.row(id) == (old @backings).row(id)
       }
     }
 
@@ -157,10 +158,13 @@ fn State.give_back_votes(edit self, idea_id: Int, status: Status, now: Moment) {
   }
 }
 
-spec fn State.has_no_votes_on(self, idea_id: Int) -> Bool {
-  every id: Text {
-    if @backings.row(id) is some(backing) and backing.idea_id == idea_id { backing.votes == 0 }
-  }
+// The backing has no votes left, and records just as many as it had as returned.
+spec fn is_refunded(before: Backing?, after: Backing?) -> Bool {
+  before is some(was)
+    and after is some(now)
+    and now.idea_id == was.idea_id
+    and now.votes == 0
+    and now.returned() == was.votes
 }
 
 // Accounts for votes that have just left a backing.

@@ -77,10 +77,18 @@ pub fn State.set_status(edit self, edit tx: Tx, id: Int, status: Status, reason:
   }
 
   claim @ideas.differs_only_at(old @ideas, id)
-  claim if closes {
-    every member in old @family_of(id) { @has_no_votes_on(member) }
-  } else {
-    identical(@backings, old @backings)
+
+  // Closing an idea gives back every vote on each of its parts. No other vote is touched.
+  claim if has_no_circle(old @ideas) {
+    every key: Text {
+      if closes
+          and (old @backings).row(key) is some(held)
+          and is_part_of(old @ideas, held.idea_id, id) {
+        is_refunded((old @backings).row(key), @backings.row(key))
+      } else {
+        @backings.row(key) == (old @backings).row(key)
+      }
+    }
   }
 
   idea = @idea(id)
@@ -92,7 +100,15 @@ pub fn State.set_status(edit self, edit tx: Tx, id: Int, status: Status, reason:
   if idea.status.is_active and not status.is_active {
     family = @family_of(id)
     for done, member in family {
-      invariant every earlier in family[..done] { @has_no_votes_on(earlier) }
+      invariant if has_no_circle(old @ideas) {
+        every key: Text {
+          if (old @backings).row(key) is some(held) and family[..done].has(held.idea_id) {
+            is_refunded((old @backings).row(key), @backings.row(key))
+          } else {
+            @backings.row(key) == (old @backings).row(key)
+          }
+        }
+      }
 
       @give_back_votes(member, status, tx.now)
     }
