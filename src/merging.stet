@@ -95,12 +95,15 @@ pub fn State.active_ideas(self) -> List<Int> {
 }
 
 fn State.is_active(self, id: Int) -> Bool {
+  claim if result { takes_votes(@ideas, id) }
+
   @find_home(id) is some(home) and @ideas.read(home, idea => idea.status.is_active) == true
 }
 
 pub fn State.merge(edit self, edit tx: Tx, id: Int, into: Int) {
   claim succeeds == (id != into and is_on_board(old @ideas, id) and is_on_board(old @ideas, into))
   claim if succeeds { @ideas.get(id)?.merge?.into == into }
+  claim if succeeds and (old self).is_valid() { @is_valid() }
   claim @ideas.get(id)?.status == old @ideas.get(id)?.status
   claim @ideas.differs_only_at(old @ideas, id)
 
@@ -120,6 +123,7 @@ pub fn State.merge(edit self, edit tx: Tx, id: Int, into: Int) {
   merge = Merge { into, at: tx.now }
   @ideas.put(id, Idea { ..duplicate, merge, revision: duplicate.revision + 1 })
   @record(edit tx, id, :merged(into))
+  proof nesting.editing(old @ideas, @ideas, id)
   proof nesting.merging(old @ideas, @ideas, @totals, id, into)
 }
 
@@ -141,6 +145,7 @@ pub fn State.undo_merge(edit self, edit tx: Tx, id: Int) {
   // A mistaken merge can always be undone, whatever has happened since.
   claim succeeds == (old @ideas.get(id)?.merge is not none)
   claim @ideas.get(id)?.merge is none
+  claim if succeeds and (old self).is_valid() { @is_valid() }
   claim @ideas.get(id)?.status == old @ideas.get(id)?.status
   claim @ideas.differs_only_at(old @ideas, id)
 
@@ -159,6 +164,7 @@ pub fn State.undo_merge(edit self, edit tx: Tx, id: Int) {
   @ideas.put(id, Idea { ..idea, merge: none, revision: idea.revision + 1 })
   @record(edit tx, id, :separated(merge.into))
   @keep_apart(id, merge.into, tx.now)
+  proof nesting.editing(old @ideas, @ideas, id)
   proof if has_no_circle(old @ideas) {
     nesting.undoing(old @ideas, @ideas, @totals, id, merge.into)
   }

@@ -2,6 +2,7 @@
 // these terms, which share no code with the walks in merging.stet. None of this runs.
 part counting_lemmas
 part nesting_lemmas
+part validity_lemmas
 
 import server/store
 import ./rows { Idea, IdeaIndexes }
@@ -44,14 +45,18 @@ pub spec fn is_on_board(ideas: Ideas, id: Int) -> Bool {
 
 // Whether the combined idea that this one belongs to is open or planned.
 pub spec fn takes_votes(ideas: Ideas, id: Int) -> Bool {
+  opaque
+
   any home: Int { is_part_of(ideas, id, home) and is_on_board(ideas, home) }
 }
 
-// No idea is merged into one of its own parts.
+// Whether it's merged into one of its own parts.
+pub spec fn is_inside_itself(ideas: Ideas, id: Int) -> Bool {
+  parent(ideas, id) is some(next) and is_part_of(ideas, next, id)
+}
+
 pub spec fn has_no_circle(ideas: Ideas) -> Bool {
-  every id: Int {
-    if parent(ideas, id) is some(next) { not is_part_of(ideas, next, id) }
-  }
+  every id: Int { not is_inside_itself(ideas, id) }
 }
 
 pub spec fn are_parts_of(ideas: Ideas, parts: [Int], whole: Int) -> Bool {

@@ -78,6 +78,11 @@ pub State is saved_state.Stored {
       "votes stay until they're taken back, or their idea is closed",
       refunds_are_due(before, after, me),
     )
+
+    // So no mutation needs the guards in `invariants` to keep the State valid.
+    if not tx.skips_proof {
+      proved require if before.is_valid() { after.is_valid() }
+    }
   }
 
   // A new release also tests these on all the rows that it starts with.
@@ -97,8 +102,33 @@ pub State is saved_state.Stored {
     if not has_no_circle { return }  // Adding up a family would never end.
 
     checks.guard_rule("a finished or declined idea holds no votes", closed_are_empty(before, after))
+
+    // `before` is empty at a start. A proof can't see that the guards above then cover every row.
+    starts_valid = before.ideas.size() > 0 or after.has_valid_rows()
+    checks.guard_rule("a server starts on valid rows", starts_valid)
+    if not starts_valid { return }
+    proved require if before.is_valid() and checks.have_passed() { after.is_valid() }
   }
 }
+
+// No idea is inside itself, and every vote is on a part of an idea that's open or planned. This is
+// true of the rows that a server starts with, and after every change.
+pub spec fn State.is_valid(self) -> Bool {
+  has_no_circle(@ideas) and every id: Text {
+    if @backings.row(id) is some(backing) and backing.votes > 0 {
+      takes_votes(@ideas, backing.idea_id)
+    }
+  }
+}
+
+fn State.has_valid_rows(self) -> Bool {
+  claim if result { @is_valid() }
+
+  @ideas.all().keys().all(id => @has_home(id))
+    and @backings.all().values().all(backing => backing.votes == 0 or @is_active(backing.idea_id))
+}
+
+pub proof fn new_state_is_valid() { claim State {}.is_valid() }
 
 // ## Who may change what
 
@@ -223,5 +253,13 @@ fn merges_are_sound(before: State, after: State) -> Bool {
 }
 
 fn ideas_have_homes(before: State, after: State) -> Bool {
-  after.ideas.all_changes(before.ideas, (id, _, _) => after.find_home(id) is not none)
+  after.ideas.all_changes(before.ideas, (id, _, _) => after.has_home(id))
+}
+
+fn State.has_home(self, id: Int) -> Bool {
+  claim if result { not nesting.is_inside_itself(@ideas, id) }
+
+  home = @find_home(id) else return false
+  proof nesting.home_rules_out_circle(@ideas, id, home)
+  true
 }

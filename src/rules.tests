@@ -176,6 +176,16 @@ test "an idea never ends up inside itself" {
   expect edit_breaks(rule, circular, "sam", 1, idea => { idea.revision += 1 })
 }
 
+test "a server starts on valid rows" {
+  expect backed_by_bo().has_valid_rows()
+
+  var circular = three_ideas(), stranded = backed_by_bo()
+  force_merge(edit circular, 3, 3)
+  force_merge(edit stranded, 1, 2)
+  _ = stranded.ideas.update(2, idea => { idea.status = :finished })
+  expect not circular.has_valid_rows() and not stranded.has_valid_rows()
+}
+
 test "only staff set an allowance" {
   rule = "only staff set an allowance"
   bigger = Wallet { allowance: 20, spare: 20 }

@@ -58,14 +58,20 @@ pub const store_options: saved_state.Options = saved_state.Options {
 
 // Returns the new idea's number.
 pub fn State.post(edit self, tx: Tx, wording: Wording) -> Int {
+  claim if succeeds and (old self).is_valid() { @is_valid() }
+
   id = @ideas.size() + 1
   @ideas.insert(id, Idea { wording, author_id: tx.user_id, posted_at: tx.now })
+  proof nesting.editing(old @ideas, @ideas, id)
   id
 }
 
 pub fn State.reword(edit self, id: Int, wording: Wording) {
+  claim if succeeds and (old self).is_valid() { @is_valid() }
+
   idea = @idea(id)
   @ideas.put(id, Idea { ..idea, wording, revision: idea.revision + 1 })
+  proof nesting.editing(old @ideas, @ideas, id)
 }
 
 pub fn State.set_status(edit self, edit tx: Tx, id: Int, status: Status, reason: Details = "") {
@@ -77,6 +83,7 @@ pub fn State.set_status(edit self, edit tx: Tx, id: Int, status: Status, reason:
   }
 
   claim @ideas.differs_only_at(old @ideas, id)
+  claim if succeeds and (old self).is_valid() { @is_valid() }
 
   // Closing an idea gives back every vote on each of its parts. No other vote is touched.
   claim if has_no_circle(old @ideas) {
@@ -116,6 +123,7 @@ pub fn State.set_status(edit self, edit tx: Tx, id: Int, status: Status, reason:
 
   @ideas.put(id, Idea { ..idea, status, decided_at: tx.now, revision: idea.revision + 1 })
   @record(edit tx, id, :marked(status, reason))
+  proof nesting.editing(old @ideas, @ideas, id)
 }
 
 fn State.record(edit self, edit tx: Tx, idea_id: Int, ruling: Ruling) {
