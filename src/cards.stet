@@ -2,6 +2,7 @@
 import calls { Seen }
 import server/backend { User }
 import ../share/status { Status }
+import ./nesting { takes_votes }
 import ./state { State }
 
 pub data Card {
@@ -26,6 +27,14 @@ pub fn version(db: State, id: Int) -> Version {
 }
 
 pub fn card(db: State, user: User, id: Int) -> Card {
+  claim if succeeds {
+    result.id == id and result.status.is_active == takes_votes(db.ideas, id)
+  }
+
+  claim if succeeds and db.is_valid() and result.status.is_active {
+    result.votes == db.votes_toward(id)
+  }
+
   (idea, family, status) = (db.idea(id), db.family_of(id), db.status_of(id))
   Card {
     id,

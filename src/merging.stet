@@ -22,17 +22,23 @@ pub fn State.home_of(self, id: Int) -> Int {
 
 // Returns none if the merges go round in a circle.
 fn State.find_home(self, id: Int) -> Int? {
-  claim if result is some(home) { is_home_of(@ideas, id, home) }
+  claim if result is some(home) { is_home_of(@ideas, id, home) } else { not has_no_circle(@ideas) }
 
   proof nesting.is_part_of_itself(@ideas, id)
   var current = id
-  for _ in 0..=@ideas.size() {
+  spec var passed: [Int] = []
+  for count in 0..@ideas.size() + 1 {
     invariant is_part_of(@ideas, id, current)
+    invariant passed.size == count and nesting.is_climb(@ideas, passed, current)
 
+    next = @merged_into(current) else return current
     proof nesting.last_merge(@ideas, id, current)
-    current = @merged_into(current) else return current
+    proof nesting.climb_goes_on(@ideas, passed, current, next)
+    spec passed = passed + [current]
+    current = next
   }
 
+  proof nesting.climb_is_short(@ideas, passed, current)
   none
 }
 

@@ -179,6 +179,37 @@ pub proof fn parts_after_merge(joined: Ideas, apart: Ideas, id: Int, into: Int, 
   }
 }
 
+// ## The climb in State.find_home
+
+pub spec fn is_climb(ideas: Ideas, passed: [Int], current: Int) -> Bool {
+  (every id in passed {
+    parent(ideas, id) is some(next) and is_part_of(ideas, next, current)
+  }) and (if has_no_circle(ideas) { passed.all_distinct(id => id) })
+}
+
+pub proof fn climb_goes_on(ideas: Ideas, passed: [Int], current: Int, outer: Int) {
+  require is_climb(ideas, passed, current) and parent(ideas, current) == outer
+  claim is_climb(ideas, passed + [current], outer)
+
+  is_part_of_itself(ideas, outer)
+  prove every id: Int {
+    if is_part_of(ideas, id, current) { is_part_of(ideas, id, outer) }
+  } by {
+    last_merge(ideas, id, current)
+  }
+
+  prove if passed.has(current) { is_inside_itself(ideas, current) }
+}
+
+pub proof fn climb_is_short(ideas: Ideas, passed: [Int], current: Int) {
+  require is_climb(ideas, passed, current)
+  claim if has_no_circle(ideas) { passed.size <= ideas.count_in(:all) }
+
+  if has_no_circle(ideas) {
+    pigeonhole(passed, id => id, ideas.entries().map(row => row.0))
+  }
+}
+
 // ## The walk in State.family_of
 
 // `found` has the parts that the walk has looked into, and `waiting` those that it has yet to.

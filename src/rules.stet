@@ -74,13 +74,12 @@ pub State is saved_state.Stored {
     )
     proved require kept_votes
 
-    tx.guard_rule(
-      "votes stay until they're taken back, or their idea is closed",
-      refunds_are_due(before, after, me),
-    )
+    are_due = refunds_are_due(before, after, me)
+    tx.guard_rule("votes stay until they're taken back, or their idea is closed", are_due)
 
-    // So no mutation needs the guards in `invariants` to keep the State valid.
+    // No mutation relies on a guard to keep that rule, or to keep the State valid.
     if not tx.skips_proof {
+      proved require if before.is_valid() { are_due }
       proved require if before.is_valid() { after.is_valid() }
     }
   }

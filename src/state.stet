@@ -84,6 +84,11 @@ pub fn State.set_status(edit self, edit tx: Tx, id: Int, status: Status, reason:
 
   claim @ideas.differs_only_at(old @ideas, id)
   claim if succeeds and (old self).is_valid() { @is_valid() }
+  claim if closes {
+    every other: Int {
+      if is_part_of(old @ideas, other, id) { not takes_votes(@ideas, other) }
+    }
+  }
 
   // Closing an idea gives back every vote on each of its parts. No other vote is touched.
   claim if has_no_circle(old @ideas) {
@@ -123,6 +128,7 @@ pub fn State.set_status(edit self, edit tx: Tx, id: Int, status: Status, reason:
 
   @ideas.put(id, Idea { ..idea, status, decided_at: tx.now, revision: idea.revision + 1 })
   @record(edit tx, id, :marked(status, reason))
+  proof if closes { nesting.closing(old @ideas, @ideas, id) }
   proof nesting.editing(old @ideas, @ideas, id)
 }
 

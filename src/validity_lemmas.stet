@@ -127,3 +127,20 @@ proof fn parts_still_take_votes(before: Ideas, after: Ideas, id: Int, home: Int)
     other => takes_votes(after, other) or (not stands and is_part_of(before, other, id)),
   )
 }
+
+pub proof fn closing(before: Ideas, after: Ideas, id: Int) {
+  require after.differs_only_at(before, id) and not is_on_board(after, id)
+  require parent(before, id) is none and parent(after, id) is none
+  claim every other: Int {
+    if is_part_of(before, other, id) { not takes_votes(after, other) }
+  } by {
+    parts_stay(before, after, id)
+    prove every home: Int {
+      if is_home_of(after, other, home) { home == id }
+    } by {
+      same_home(after, other, home, id)
+    }
+
+    unfold takes_votes(after, other)
+  }
+}
