@@ -14,6 +14,15 @@ pub fn State.idea(self, id: Int) -> Idea {
 // Returns why the user may not reword this idea, or none if they may. Its author has to stop once
 // others rely on it, or their votes could end up on something that they never asked for.
 pub fn State.reword_refusal(self, user: User, id: Int) -> Text? {
+  // No customer can change the words that someone else has backed.
+  claim if succeeds and result is none and user.role < Role.staff.rank() {
+    every key: Text {
+      if @backings.row(key) is some(backing) and is_part_of(@ideas, backing.idea_id, id) {
+        backing.customer_id == user.id
+      }
+    }
+  }
+
   idea = @idea(id)
   if is_staff(user) { return none }
   if idea.author_id != user.id { return "Only its author or the staff can edit an idea." }

@@ -3,6 +3,7 @@ import server/backend { User }
 import ../share/shelf { Shelf }
 import ../share/status { Status }
 import ./cards { Card, card }
+import ./nesting { is_on_board }
 import ./ranking { Tally }
 import ./search
 import ./state { State }
@@ -42,6 +43,16 @@ fn ranked(shown: Card, tallies: [Tally]) -> Row {
 }
 
 fn active_tallies(db: State) -> List<Tally> {
+  claim every id: Int {
+    result.any(tally => tally.id == id) == is_on_board(db.ideas, id)
+  }
+
+  claim if db.is_valid() {
+    every tally in result { tally.votes == db.votes_toward(tally.id) }
+  }
+
+  claim every i in 1..result.size { result[i - 1].votes >= result[i].votes }
+
   ranking.most_votes_first(db.active_ideas().map(id => Tally { id, votes: db.combined_votes(id) }))
 }
 

@@ -92,11 +92,18 @@ pub fn State.status_of(self, id: Int) -> Status { @idea(@home_of(id)).status }
 
 // The ideas that have this status, apart from those that are merged into another.
 pub fn State.ideas_that_are(self, status: Status) -> List<Int> {
+  claim every id: Int {
+    result.has(id)
+      == (@ideas.row(id) is some(idea) and idea.merge is none and idea.status == status)
+  }
+
   @ideas.all_with_key(it => it.status, status.name).keys()
 }
 
 // The ideas that are on the board, oldest first.
 pub fn State.active_ideas(self) -> List<Int> {
+  claim every id: Int { result.has(id) == is_on_board(@ideas, id) }
+
   Status.all.filter(status => status.is_active).flat_map(status => @ideas_that_are(status)).sorted()
 }
 
