@@ -6,7 +6,6 @@ pub proof fn parts_add_up(ideas: Ideas, totals: Totals, parts: [Int], whole: Int
   claim parts.sum(id => totals.row(id) else 0) == votes_within(ideas, totals, whole)
 
   rows_add_up(totals, parts)
-  unfold votes_within(ideas, totals, whole)
 }
 
 proof fn rows_add_up(totals: Totals, ids: [Int]) {
@@ -17,38 +16,7 @@ proof fn rows_add_up(totals: Totals, ids: [Int]) {
   if ids.last() is some(last) {
     spec others = ids[..ids.size - 1]
     rows_add_up(totals, others)
-    one_row(totals, last)
-    prove not others.has(last)
-    prove every id: Int { ids.has(id) == (id == last or others.has(id)) }
-    sum_of_two(
-      totals.entries(),
-      ((id, votes)) => if ids.has(id) { votes } else { 0 },
-      ((id, votes)) => if others.has(id) { votes } else { 0 },
-      ((id, votes)) => if id == last { votes } else { 0 },
-    )
   }
-}
-
-proof fn one_row(totals: Totals, wanted: Int) {
-  claim totals.entries().sum(((id, votes)) => if id == wanted { votes } else { 0 })
-    == (totals.row(wanted) else 0)
-
-  spec rows = totals.entries()
-  prove rows.all_distinct(row => row.0)
-  prove every count in 0..=rows.size {
-    rows[..count].sum(((id, votes)) => if id == wanted { votes } else { 0 })
-      == if any i in 0..count { rows[i].0 == wanted } { totals.row(wanted) else 0 } else { 0 }
-  }
-}
-
-proof fn sum_of_two<T: Exact>(
-  items: [T],
-  both: fn(T) -> Int,
-  first: fn(T) -> Int,
-  second: fn(T) -> Int,
-) {
-  require every item in items { both(item) == first(item) + second(item) }
-  claim items.sum(both) == items.sum(first) + items.sum(second)
 }
 
 // Votes on a part count toward everything that it's part of, and toward nothing else.
@@ -58,9 +26,6 @@ pub proof fn voting(ideas: Ideas, before: Totals, after: Totals, id: Int, added:
   claim every whole: Int {
     votes_within(ideas, after, whole)
       == votes_within(ideas, before, whole) + if is_part_of(ideas, id, whole) { added } else { 0 }
-  } by {
-    unfold votes_within(ideas, after, whole)
-    unfold votes_within(ideas, before, whole)
   }
 }
 
@@ -80,9 +45,6 @@ pub proof fn votes_after_merge(
   claim is_part_of(joined, into, whole) == is_part_of(apart, into, whole)
 
   parts_after_merge(joined, apart, id, into, whole)
-  unfold votes_within(joined, totals, whole)
-  unfold votes_within(apart, totals, whole)
-  unfold votes_within(apart, totals, id)
   if is_part_of(apart, into, whole) {
     prove every inner: Int {
       if is_part_of(apart, inner, id) { not is_part_of(apart, inner, whole) }
@@ -92,13 +54,6 @@ pub proof fn votes_after_merge(
         parts_of_parts(apart, into, whole, id)
       }
     }
-
-    sum_of_two(
-      totals.entries(),
-      ((inner, votes)) => if is_part_of(joined, inner, whole) { votes } else { 0 },
-      ((inner, votes)) => if is_part_of(apart, inner, whole) { votes } else { 0 },
-      ((inner, votes)) => if is_part_of(apart, inner, id) { votes } else { 0 },
-    )
   }
 }
 
@@ -112,7 +67,6 @@ pub proof fn merging(before: Ideas, after: Ideas, totals: Totals, id: Int, into:
         + if whole == into { votes_within(before, totals, id) } else { 0 }
   } by {
     first_merge(before, into, id)
-    first_merge(before, into, whole)
     votes_after_merge(after, before, totals, id, into, whole)
   }
 }

@@ -59,6 +59,8 @@ pub fn State.take_back_vote(edit self, tx: Tx, idea_id: Int) {
   }
 
   claim succeeds == (old self).has_vote_to_take(tx.user_id, idea_id)
+
+  // That backing loses one vote, and no other is touched.
   claim if succeeds {
     any id: Text {
       (old @backings).row(id) is some(source)

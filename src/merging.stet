@@ -24,16 +24,15 @@ pub fn State.home_of(self, id: Int) -> Int {
 fn State.find_home(self, id: Int) -> Int? {
   claim if result is some(home) { is_home_of(@ideas, id, home) } else { not has_no_circle(@ideas) }
 
-  proof nesting.is_part_of_itself(@ideas, id)
   var current = id
   spec var passed: [Int] = []
   for count in 0..@ideas.size() + 1 {
+    // The climb only reaches ideas that this one is part of.
     invariant is_part_of(@ideas, id, current)
     invariant passed.size == count and nesting.is_climb(@ideas, passed, current)
 
     next = @merged_into(current) else return current
     proof nesting.last_merge(@ideas, id, current)
-    proof nesting.climb_goes_on(@ideas, passed, current, next)
     spec passed = passed + [current]
     current = next
   }

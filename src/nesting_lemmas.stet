@@ -3,12 +3,7 @@ part of nesting
 
 // ## One merge at a time
 
-pub proof fn is_part_of_itself(ideas: Ideas, id: Int) {
-  claim is_part_of(ideas, id, id)
-
-  spec none_at_all = Merges { count: 0 }
-  prove leads_to(ideas, id, id, none_at_all.count)
-}
+proof fn is_part_of_itself(ideas: Ideas, id: Int) { claim is_part_of(ideas, id, id) }
 
 pub proof fn first_merge(ideas: Ideas, id: Int, whole: Int) {
   claim is_part_of(ideas, id, whole)
@@ -40,8 +35,6 @@ pub proof fn first_merges(ideas: Ideas, whole: Int) {
   } by {
     first_merge(ideas, id, whole)
   }
-
-  is_part_of_itself(ideas, whole)
 }
 
 proof fn counted(ideas: Ideas, id: Int, whole: Int, merges: Merges) {
@@ -107,7 +100,6 @@ pub proof fn last_merge(ideas: Ideas, id: Int, middle: Int) {
   claim if parent(ideas, middle) is some(outer) { is_part_of(ideas, id, outer) }
 
   if parent(ideas, middle) is some(outer) {
-    is_part_of_itself(ideas, outer)
     first_merge(ideas, middle, outer)
     parts_of_parts(ideas, id, middle, outer)
   }
@@ -119,7 +111,6 @@ pub proof fn same_home(ideas: Ideas, id: Int, whole: Int, home: Int) {
   claim is_part_of(ideas, whole, home)
   claim if parent(ideas, whole) is none { whole == home }
 
-  first_merges(ideas, home)
   passes_down(
     ideas,
     whole,
@@ -157,8 +148,6 @@ pub proof fn parts_after_merge(joined: Ideas, apart: Ideas, id: Int, into: Int, 
         or (is_part_of(apart, inner, id) and is_part_of(apart, into, whole))
     }
   } by {
-    first_merges(apart, whole)
-    first_merges(apart, id)
     passes_down(
       joined,
       whole,
@@ -181,24 +170,11 @@ pub proof fn parts_after_merge(joined: Ideas, apart: Ideas, id: Int, into: Int, 
 
 // ## The climb in State.find_home
 
+// Without a circle, the climb passes no idea twice, so it ends before it runs out of them.
 pub spec fn is_climb(ideas: Ideas, passed: [Int], current: Int) -> Bool {
   (every id in passed {
     parent(ideas, id) is some(next) and is_part_of(ideas, next, current)
   }) and (if has_no_circle(ideas) { passed.all_distinct(id => id) })
-}
-
-pub proof fn climb_goes_on(ideas: Ideas, passed: [Int], current: Int, outer: Int) {
-  require is_climb(ideas, passed, current) and parent(ideas, current) == outer
-  claim is_climb(ideas, passed + [current], outer)
-
-  is_part_of_itself(ideas, outer)
-  prove every id: Int {
-    if is_part_of(ideas, id, current) { is_part_of(ideas, id, outer) }
-  } by {
-    last_merge(ideas, id, current)
-  }
-
-  prove if passed.has(current) { is_inside_itself(ideas, current) }
 }
 
 pub proof fn climb_is_short(ideas: Ideas, passed: [Int], current: Int) {
@@ -229,8 +205,6 @@ pub spec fn is_walk(ideas: Ideas, whole: Int, found: [Int], waiting: [Int]) -> B
 pub proof fn walk_starts(ideas: Ideas, whole: Int, found: [Int], waiting: [Int]) {
   require found.is_empty() and waiting == [whole]
   claim is_walk(ideas, whole, found, waiting)
-
-  is_part_of_itself(ideas, whole)
 }
 
 pub proof fn walk_goes_on(
@@ -246,19 +220,9 @@ pub proof fn walk_goes_on(
   require merged_in.all_distinct(id => id)
   claim is_walk(ideas, whole, found + [member], waiting + merged_in)
 
-  unfold is_walk(ideas, whole, found, waiting + [member])
-  unfold is_walk(ideas, whole, found + [member], waiting + merged_in)
-  prove is_part_of(ideas, member, whole)
   prove every id in merged_in { is_part_of(ideas, id, whole) } by { first_merge(ideas, id, whole) }
-  if has_no_circle(ideas) {
-    prove (found + (waiting + [member]))[found.size + waiting.size] == member
-    prove not found.has(member)
-    prove every id in merged_in {
-      id != whole and not found.has(id) and not (waiting + [member]).has(id)
-    }
 
-    permutation_distinct(found + (waiting + [member]), found + [member] + waiting, id => id)
-    prove (found + [member] + waiting).all_distinct(id => id)
+  if has_no_circle(ideas) {
     prove (found + [member] + (waiting + merged_in)).all_distinct(id => id)
   }
 }
@@ -267,6 +231,5 @@ pub proof fn walk_ends(ideas: Ideas, whole: Int, found: [Int], waiting: [Int]) {
   require is_walk(ideas, whole, found, waiting) and waiting.is_empty()
   claim are_parts_of(ideas, found, whole)
 
-  unfold is_walk(ideas, whole, found, waiting)
   passes_down(ideas, whole, id => found.has(id))
 }

@@ -96,9 +96,9 @@ pub State is saved_state.Stored {
       checks.keeps_rule("an idea's total is the votes placed on it", totals_add_up(before, after))
     proved require kept_totals
 
-    has_no_circle = ideas_have_homes(before, after)
-    checks.guard_rule("an idea never ends up inside itself", has_no_circle)
-    if not has_no_circle { return }  // Adding up a family would never end.
+    have_homes = ideas_have_homes(before, after)
+    checks.guard_rule("an idea never ends up inside itself", have_homes)
+    if not have_homes { return }  // Adding up a family would never end.
 
     checks.guard_rule("a finished or declined idea holds no votes", closed_are_empty(before, after))
 

@@ -11,7 +11,6 @@ pub proof fn home_rules_out_circle(ideas: Ideas, id: Int, home: Int) {
     }
   } by {
     if parent(ideas, inner) is some(outer) {
-      first_merge(ideas, outer, inner)
       if outer != inner and parent(ideas, outer) is some(beyond) {
         last_merge(ideas, beyond, inner)
       }
@@ -32,7 +31,6 @@ proof fn no_new_circle(before: Ideas, after: Ideas) {
 
   prove every id: Int { not is_inside_itself(after, id) } by {
     if parent(after, id) is not none {
-      prove not is_inside_itself(before, id)
       first_merges(before, id)
       passes_down(
         after,
@@ -57,8 +55,6 @@ proof fn takes_votes_through(ideas: Ideas, id: Int) {
   } by {
     first_merge(ideas, id, home)
   }
-
-  is_part_of_itself(ideas, id)
 }
 
 // After an edit, this idea is on the board, is merged into one that is, or stands where it did.
@@ -106,7 +102,6 @@ proof fn parts_still_take_votes(before: Ideas, after: Ideas, id: Int, home: Int)
     takes_votes(after, id)
   } by {
     takes_votes_through(after, id)
-    if parent(after, id) is some(next) { takes_votes_through(after, next) }
   }
 
   prove every other: Int {
@@ -115,12 +110,9 @@ proof fn parts_still_take_votes(before: Ideas, after: Ideas, id: Int, home: Int)
       takes_votes(after, other) or (not stands and is_part_of(before, other, id))
     }
   } by {
-    takes_votes_through(after, other)
     first_merge(before, other, id)
   }
 
-  takes_votes_through(after, home)
-  is_part_of_itself(before, id)
   passes_down(
     before,
     home,
@@ -134,13 +126,10 @@ pub proof fn closing(before: Ideas, after: Ideas, id: Int) {
   claim every other: Int {
     if is_part_of(before, other, id) { not takes_votes(after, other) }
   } by {
-    parts_stay(before, after, id)
     prove every home: Int {
       if is_home_of(after, other, home) { home == id }
     } by {
       same_home(after, other, home, id)
     }
-
-    unfold takes_votes(after, other)
   }
 }
