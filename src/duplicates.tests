@@ -52,3 +52,13 @@ test "staff merge one suggested pair and dismiss another, and an undone one isn'
     expect ann.send(Server.duplicates.pairs()) fails e and e.kind is :forbidden
   })
 }
+
+test "staff are shown at most ten pairs, and only for the 100 newest ideas" {
+  play(() => {
+    admin = signed_in("admin")
+    for _ in 1..=12 { _ = post(admin, "Dark mode") }
+    expect admin.send(Server.duplicates.pairs()).size == 10
+    for id in 13..=111 { _ = post(admin, "Number{id}") }
+    expect admin.send(Server.duplicates.pairs()).map(pair => pair.newer.id) == [12]
+  })
+}

@@ -1,3 +1,4 @@
+import json
 import test_tabs { css }
 import server/scenarios { TestClient, anonymous, checkpoint }
 import ./account { mailed_code, signed_in }
@@ -5,7 +6,7 @@ import ./main { play }
 import ./people
 import ./reset
 import ./roles { Role }
-import ./scenes { post, spare, vote }
+import ./scenes { board_of, post, spare, vote }
 
 // Returns someone whom the admin has invited, and their account's id.
 pub fn invited(name: Str, role: Role = :customer) -> (TestClient, Text) {
@@ -81,5 +82,30 @@ test "staff change an allowance, but not to less than is placed" with scenarios,
 
     raising = Server.people.set_allowance(ann_id, Edit.of(25, 100))
     expect ann.send(raising) fails e and e.kind is :forbidden
+  })
+}
+
+test "an allowance is from 0 to 100, and only for a customer" with scenarios {
+  play(() => {
+    (admin, (ann, ann_id)) = (signed_in("admin"), invited("ann"))
+    (allowance, is_allowed) = each((-1, false), (0, true), (100, true), (101, false))
+    change = json.fill(`{"id": ?, "change": {"was": 10, "now": ?}}`, ann_id, allowance)
+    reply = admin.post("/_calls/people/set_allowance", change)
+    expect (reply.status(), spare(ann)) == if is_allowed { (200, allowance) } else { (400, 10) }
+
+    for_staff = Server.people.set_allowance(invited("sam", :staff).1, Edit.of(10, 20))
+    expect admin.send(for_staff) fails e and e.message == "Only customers have an allowance."
+  })
+}
+
+test "votes still count once their owner is disabled, or joins the staff" with scenarios {
+  play(() => {
+    (admin, (ann, ann_id), (bo, bo_id)) = (signed_in("admin"), invited("ann"), invited("bo"))
+    dark = post(ann, "Dark mode")
+    vote(ann, dark, 1)
+    vote(bo, dark, 2)
+    admin.send(Server.people.set_disabled(ann_id, true))
+    admin.send(Server.people.set_role(bo_id, :staff))
+    expect board_of(admin) == ["Dark mode: 3"]
   })
 }
