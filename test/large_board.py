@@ -78,6 +78,16 @@ def check(admin, customer):
     admin.timed("triage/set_status", seen=admin.seen(CHAIN), status="finished")
     assert customer.call("votes/balance")["spare"] == 10
 
+    # The returned vote was on the far end of the chain, so it leaves with that half.
+    assert returned(admin) == (1, [1])
+    admin.timed("merges/undo", merged=admin.seen(CHAIN // 2))
+    assert returned(admin) == (0, [])
+
+
+def returned(admin):
+    count = admin.timed("ideas/one", id=CHAIN)["card"]["votes"]
+    return count, [backer["votes"] for backer in admin.call("team/backers", id=CHAIN)]
+
 
 settings = {"ADMIN_EMAIL": "admin@example.com", "ADMIN_PASSWORD": PASSWORD, "SMTP": "log"}
 with open("server.log", "w") as log:
