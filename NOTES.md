@@ -7,6 +7,7 @@ The spec leaves these open. Each says what the app does today.
 2. **What if a merge is undone after the combined idea was finished?** Two of the spec's rules pull apart here: the votes were given back, and may have been spent again. The allowance wins. The idea comes back with no votes, and its backers' pages invite them to vote again.
 3. **Can a duplicate be merged into a finished idea?** No, since that would give its votes back, and undoing the merge couldn't restore them. Staff mark the duplicate as finished instead.
 4. **Do votes still count once their owner is disabled, or joins the staff?** Yes. Someone who joins the staff can take theirs back, but can't place more.
+5. **What does a closed idea say that it returned, after a second closing or an undo?** Only what it gave back the last time that it was closed, from the parts that it still has. Backers lists the same votes, and a customer's own page still shows an earlier refund. In data from before this rule, an idea that was closed twice counts the earlier refunds too, until it's next closed.
 
 ## Rules that always hold
 
@@ -41,7 +42,6 @@ The spec leaves these open. Each says what the app does today.
 - A planned idea keeps its votes, and takes more.
 - Staff can also decline an idea, which gives its votes back as finishing does.
 - An idea that's reopened starts with no votes.
-- A closed idea counts and lists only what it gave back the last time that it was closed, from the parts that it still has. A customer's own page still shows an earlier refund.
 - Ideas with equal votes share a rank, and the older one is listed first.
 - A merged idea shows the status of the combined idea, and gets its own back if the merge is undone.
 - Merges can be undone in any order. An idea that leaves takes along whatever was merged into it, and its comments.

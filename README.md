@@ -9,7 +9,7 @@ Then open http://127.0.0.1:8081. That needs Node 22.15 or later. Anyone can join
 ## How it works
 A vote is always saved under the idea that it was placed on. A merge only points one idea at another, and totals are added up along those pointers. So a late vote needs no special handling, and an undo has nothing to put back.
 
-Start with src/rows.stet and src/state.stet, and then that module's parts: ledger (votes), merging, access and rules. Most other files in src/ export what the screens in site/src/ call.
+Start with src/rows.stet and src/state.stet, and then that module's parts: ledger (votes), merging, access and rules. Most other files in src/ export what the screens in site/src/ call. src/nesting.stet defines the words that the claims use, such as an idea's parts and its total.
 
 ## What's proved, and what's tested
 Run `stet prove --thorough`, and then `stet test --thorough --scripts`.
@@ -18,19 +18,35 @@ Run `stet prove --thorough`, and then `stet test --thorough --scripts`.
 - A customer's placed and spare votes add up to their allowance, and the count that's kept for each idea matches the votes placed on that very idea.
 - A vote never changes its owner or its idea. Only its customer can place it, and staff can't place any.
 - Merging and undoing move no votes. A merge only goes into an idea that's open or planned, and isn't merged itself.
+- No idea ends up inside itself.
+- No vote is left on a finished or declined idea, or on anything that's merged into one. While a combined idea is open or planned, only you can release your votes from it.
 - Only staff merge, undo, set a status or an allowance, or write team notes.
 - Nobody posts or comments in another's name, and no customer changes another's idea or removes their comment. No idea is deleted, and no line of the history is changed.
 
-**Proved for the one function that does it.** That the right function is called, with the right idea, is only tested.
-- A vote is accepted exactly when the customer has one spare, and the combined idea is open or planned. Placing one uses one spare vote, and taking one back frees one.
-- Finishing or declining an idea leaves no votes on the parts that were found for it. Finding an idea's parts, or the combined idea that it belongs to, is only tested.
-- Any merge can be undone, and that changes no other idea.
-- The ranking sorts the totals that it's given by votes, and loses none.
+Each of those is also checked on every save. The proofs are about changes, so rows that another build saved are checked as the server starts: for their sums, for circles, and for votes in closed ideas.
+
+**Proved for the one function that does it.** That each export calls the right function, with the right idea, is only tested.
+- An idea's parts are exactly the ideas whose merges lead to it, and it belongs to just one combined idea. Its total counts each part's votes once, and that's the figure on its card while it's open or planned.
+- A vote is accepted exactly when the customer has one spare, and the combined idea is open or planned. It uses one spare vote, and adds one to the idea that was pressed and to each idea that contains it, and to no other total.
+- A vote can be taken back exactly when the customer has one in that combined idea, and that frees one. It comes from the idea that was pressed, or else from the part that they backed most recently.
+- A merge is accepted exactly when its two ideas are different, unmerged, and open or planned. It adds one's total to the other's, and changes no other total.
+- Any merge can be undone. The idea keeps its total and its own status, whatever it was inside loses just that total, and no other changes.
+- A status is accepted exactly when the idea exists, isn't merged and doesn't have it already. Finishing or declining an open or planned idea gives back every vote on all its parts, and records each backer's votes as returned. No change of status touches any other vote.
+- An allowance is accepted exactly when it covers what's placed, and then changes only that customer's allowance and spare votes.
+- The ranking has every open or planned idea that isn't merged, and no others, by their combined totals. A rank is the place of the first idea with that many votes.
+- No customer is allowed to reword an idea if someone else has backed any part of it.
 - Only one function can open a team note, and its caller has to be on the staff.
 
-**Checked on every save, but not proved:** no finished or declined idea holds votes, nobody else releases your votes from an idea that's still on the board, and no idea ends up inside itself.
+No proof rules out a panic, or a call that never ends.
 
-**Only tested:** combined totals, and where votes count after merges and undos, which are compared with a plain model over generated histories (src/ledger.tests). So are when an author may reword, that customers can't learn who backed what, search and suggested duplicates, old screens, races, lost replies, crashes, and all that the page shows. test/large_board.py runs 3,000 ideas through the built server.
+**Only tested:**
+- What's sent for the board's tabs, an idea's page and My votes. src/ledger.tests compares those with a plain model, over generated histories.
+- That a closed idea's count of returned votes matches its Backers. Both add up the same refunds, but neither sum is proved.
+- Races. src/races.tests sends generated calls at the same time, and expects what the model gives for some order of them.
+- That customers can't learn who backed what, who was refunded, another's allowance or address, or that there's a team note (src/access.tests).
+- Decisions from old screens, the rest of when an author may reword, paging, search, suggested duplicates, lost replies, crashes, and all that the page shows.
+
+test/large_board.py runs 3,000 ideas through the built server.
 
 ## Stet's page parts
 The page uses the starter's look, data_table and its pagination, icons, avatar, and the dialog, toasts, tabs, menus, tooltips, combobox and relative_time widgets. It leaves out three that might seem to fit:
