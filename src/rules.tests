@@ -193,6 +193,17 @@ test "only staff set an allowance" {
   expect breaks(rule, State {}, "bo", db => db.wallets.put("bo", bigger))
 }
 
+test "moving votes changes no allowance" {
+  rule = "moving votes changes no allowance"
+
+  // Bo's wallet still adds up, but his two votes were lost, or came back twice.
+  votes = each(8, 12)
+  expect breaks(rule, backed_by_bo(), "sam", db => {
+    finish(edit db, 1)
+    db.wallets.put("bo", Wallet { allowance: votes, spare: votes })
+  })
+}
+
 test "only staff add to the history, and nobody rewrites it" {
   rule = "the history is signed, and never rewritten"
   forged = Decision { idea_id: 1, staff_id: "ann", at: Moment.epoch(), ruling: :merged(2) }
