@@ -22,7 +22,7 @@ The spec leaves these open. Each says what the app does today.
 - Admins can do all that staff can, and also give roles.
 
 ### Votes
-- Your placed and spare votes always add up to your allowance, and neither is ever below zero.
+- Your placed and spare votes always add up to your allowance, and neither is ever below zero. Moving votes never changes an allowance.
 - An idea's total is the votes placed on it, and on everything that's merged into it. Each vote counts once.
 - A finished or declined idea holds no votes: they all go back to the people who placed them.
 - A closed idea's count of returned votes is the sum of what staff see under Backers.

@@ -16,6 +16,7 @@ Run `stet prove --thorough`, and then `stet test --thorough --scripts`.
 
 **Proved for every mutation** (src/rules.stet):
 - A customer's placed and spare votes add up to their allowance, and the count that's kept for each idea matches the votes placed on that very idea.
+- Placing votes, taking them back and refunding them change no allowance, so each vote that leaves an idea is spare again.
 - A vote never changes its owner or its idea. Only its customer can place it, and staff can't place any.
 - Merging and undoing move no votes. A merge only goes into an idea that's open or planned, and isn't merged itself.
 - No idea ends up inside itself.

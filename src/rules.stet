@@ -34,6 +34,12 @@ pub State is saved_state.Stored {
       tx.keeps_rule("only staff set an allowance", by_staff or allowances_stay(before, after))
     proved require kept_allowances
 
+    kept_budgets = tx.keeps_rule(
+      "moving votes changes no allowance",
+      votes_stay(before, after) or allowances_stay(before, after),
+    )
+    proved require kept_budgets
+
     kept_notes =
       tx.keeps_rule("only staff write the team's notes", by_staff or notes_stay(before, after))
     proved require kept_notes
