@@ -60,3 +60,17 @@ test "a backer is invited to vote again if their idea leaves a finished one" wit
     expect tab.texts(css(".trail")) == ["You backed this idea. You took your votes back."]
   })
 }
+
+test "a combined idea keeps its place on the page when it's given another vote" with test_tabs {
+  play(() => {
+    ann = joined("ann")
+    (dark, night, csv) = (post(ann, "Dark"), post(ann, "Night"), post(ann, "Export"))
+    for id in [night, csv] { vote(ann, id) }
+    merge_into(signed_in("admin"), night, dark)
+
+    tab = ann.open_tab("/my-votes")
+    expect listed(tab) == ["Export: 1", "Dark: 1"]
+    tab.click("Vote for Dark")
+    expect listed(tab) == ["Export: 1", "Dark: 2"]
+  })
+}
