@@ -164,8 +164,16 @@ pub fn Model.expect_page(self, viewer: Customer, id: Int, page: IdeaPage) {
 pub fn Model.expect_outcomes(self, viewer: Customer, outcomes: [Outcome]) {
   expect outcomes.flat_map(outcome => outcome.trails.map(trail => trail.id)).sorted()
     == every_idea.filter(idea => @ever_placed.has(Vote { customer: viewer, idea }))
+
+  // Only their first vote in a combined idea gives it a place, so no later one can move it.
+  var newest_first = List<Int>()
+  for vote in @ever_placed {
+    home = @outermost(vote.idea)
+    if vote.customer == viewer and not newest_first.has(home) { newest_first.insert(0, home) }
+  }
+
+  expect outcomes.map(outcome => outcome.card.id) == newest_first
   for outcome in outcomes {
-    expect outcomes.count(other => other.card.id == outcome.card.id) == 1
     @expect_card(viewer, outcome.card)
     for trail in outcome.trails {
       expect outcome.card.id == @outermost(trail.id)
