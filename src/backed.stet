@@ -13,14 +13,16 @@ pub data Trail { key id: Int, title: Text, merged_at: Moment?, fate: Fate }
 
 pub type Fate = placed(votes: Int) | given_back(votes: Int, status: Status, at: Moment) | taken_back
 
-// These go by when each idea was first backed, newest first, so rows don't move as they vote.
+// These go by when any part was first backed, newest first, so rows don't move as they vote.
 export query outcomes(user: User, db: State) -> List<Outcome> {
   var by_home = Map<Int, List<Trail>>()
-  for backing in db.own_backings(user).reversed() {
+  for backing in db.own_backings(user) {
     by_home.get_or_insert(db.home_of(backing.idea_id), []).push(trail(db, backing))
   }
 
-  by_home.map((home, trails) => Outcome { card: card(db, user, home), trails })
+  by_home
+    .map((home, trails) => Outcome { card: card(db, user, home), trails: trails.reversed() })
+    .reversed()
 }
 
 fn trail(db: State, backing: Backing) -> Trail {
