@@ -137,3 +137,41 @@ test "a row stays under the pointer even if its vote lifts it to an earlier page
     expect listed(tab) == ["Idea 20: 0", "Idea 22: 0"]
   })
 }
+
+type Upset = outvoted | merged | finished | joined_by_another
+
+test "after a press the same rows stay whatever happens, and then the board catches up"
+    with test_tabs {
+  play(() => {
+    (ann, bo, admin) = (joined("ann"), joined("bo"), signed_in("admin"))
+    for number in 1..=23 { _ = post(admin, "Idea {number}") }
+    (shelf, pressed, other) = each((Shelf.top, 22, 21), (Shelf.newest, 2, 3))
+    tab = ann.open_tab("/?show={shelf.name}&page=2")
+    (titles, button) = (tab.texts(css(".idea .title")), "Vote for Idea {pressed}")
+    if each(true, false) { tab.click(button) } else { tab.press_in(button, "enter") }
+    match each(Upset.all) {
+      :outvoted => vote(bo, other, 2)
+      :merged => merge_into(admin, other, 10)
+      :finished => mark(admin, other, :finished)
+      :joined_by_another => vote(bo, post(bo, "Another"))
+    }
+
+    wait(2s)
+    expect tab.texts(css(".idea .title")) == titles and tab.texts(css(".mine")) == ["1 yours"]
+    expect tab.is_focused(button)
+    wait(5s)
+    rows = ann.send(Server.board.list(shelf, "", 2)).rows
+    expect listed(tab) == rows.map(row => "{row.card.title}: {row.card.votes}")
+  })
+}
+
+test "a search straight after a press shows its own rows" with test_tabs {
+  play(() => {
+    ann = joined("ann")
+    for title in ["Emoji", "Dark"] { _ = post(ann, title) }
+    tab = ann.open_tab("/")
+    tab.click("Vote for Dark")
+    tab.type("Search ideas", "emoji")
+    expect becomes_true(1s, () => listed(tab) == ["Emoji: 0"])
+  })
+}
