@@ -50,4 +50,5 @@ The spec leaves these open. Each says what the app does today.
 - A merge, an undo or a change of status is refused if the idea has changed since the person saw it. New votes and comments don't count as a change.
 - Staff are shown up to ten likely duplicates at a time, for the 100 newest ideas on the board. A pair that they've kept apart or separated isn't suggested again.
 - Team notes follow their idea through merges as comments do, and any of the staff can remove one.
-- After a press on the board, its rows keep their order for three seconds, so that a second press hits the same idea.
+- After a press on the board, the same rows stay in place for three seconds, so that a second press hits the same idea.
+- My votes lists combined ideas by when you first backed any part of them, newest first.

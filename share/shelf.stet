@@ -7,3 +7,5 @@ pub table Shelf | label: Str {
   finished      | "Finished"
   declined      | "Declined"
 }
+
+pub const page_size = 20

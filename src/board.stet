@@ -1,6 +1,6 @@
 // The lists of ideas on the first screen.
 import server/backend { User }
-import ../share/shelf { Shelf }
+import ../share/shelf { Shelf, page_size }
 import ../share/status { Status }
 import ./cards { Card, card }
 import ./nesting { is_on_board }
@@ -12,8 +12,6 @@ import ./state { State }
 pub data Row { rank: Int?, card: Card }
 
 pub data Listing { rows: List<Row>, total: Size, page: Size, page_count: Size }
-
-const page_size = 20
 
 // A page number that's out of range, as from an old link, gives the nearest page.
 export query list(
@@ -35,6 +33,14 @@ export query list(
   start = (shown_page - 1) * page_size
   rows = ids[start..min(start + page_size, ids.size)].map(id => ranked(card(db, user, id), tallies))
   Listing { rows, total: ids.size, page: shown_page, page_count }
+}
+
+pub type PageOfIds = List<Int> where it.size <= page_size
+
+export query rows_of(user: User, db: State, ids: PageOfIds) -> List<Row> {
+  if ids.is_empty() { return [] }  // Most calls are like this, and needn't rank the board.
+  tallies = active_tallies(db)
+  ids.map(id => ranked(card(db, user, id), tallies))
 }
 
 fn ranked(shown: Card, tallies: [Tally]) -> Row {

@@ -3,7 +3,7 @@ import icons { Icon }
 import extra/data_table/pagination { Pagination }
 import widgets/tabs
 import ../../share/shelf { Shelf }
-import ../../src/board { Listing }
+import ../../src/board { Listing, Row }
 import ../../src/votes { Balance }
 import ./idea_row { IdeaRow }
 import ./layout { Shell }
@@ -51,7 +51,7 @@ view BoardScreen(
             <p class="empty">{why_empty(@show, is_searching: not @search.is_blank())}</p>
           } else {
             <Ranking
-              key={(@show, @page)}
+              key={(@show, @search, @page)}
               listing={@listing}
               balance={@balance}
               on.turn={@page = value}
@@ -79,19 +79,27 @@ table why_empty(shelf: Shelf, is_searching: Bool) -> Str {
 }
 
 view Ranking(listing: Listing, balance: Balance, on.turn: Int) {
-  var held_order = List<Int>()
-  live rows = listing.rows.sorted_by(row => @held_order.find(row.card.id) else @held_order.size)
+  var held_rows = List<Row>()
 
-  // A vote can change the ranking. If the row moved at once, a second press would hit another idea.
-  action hold_order() {
-    restart if running
-
-    @held_order = @rows.map(row => row.card.id)
-    await sleep(3s)
-    @held_order.clear()
+  // A row that's held may have left this page of the listing, so it's asked for by its id.
+  live latest = Server.board.rows_of(@held_rows.map(row => row.card.id))
+  live known = listing.rows + (@latest else [])
+  live rows = if @held_rows.is_empty() {
+    listing.rows
+  } else {
+    @held_rows.map(held => @known.first_where(row => row.card.id == held.card.id) else held)
   }
 
-  <ol class="panel" on.pointerdown={hold_order()}>
+  // A vote can change the ranking. If the row moved at once, a second press would hit another idea.
+  action hold_rows() {
+    restart if running
+
+    @held_rows = @rows
+    await sleep(3s)
+    @held_rows.clear()
+  }
+
+  <ol class="panel" on.pointerdown={hold_rows()} on.keydown={hold_rows()}>
     for row in @rows key row.card.id {
       <IdeaRow card={row.card} rank={row.rank}>
         <VoteButtons card={row.card} balance={balance}/>
