@@ -3,7 +3,7 @@ import server/scenarios { becomes_true }
 import ./account { joined, signed_in }
 import ./board { listed }
 import ./main { play }
-import ./scenes { board_of, mark, merge_into, post, vote }
+import ./scenes { board_of, mark, merge_into, post, undo_merge, vote }
 
 with scenarios
 
@@ -60,5 +60,16 @@ test "staff are shown at most ten pairs, and only for the 100 newest ideas" {
     expect admin.send(Server.duplicates.pairs()).size == 10
     for id in 13..=111 { _ = post(admin, "Number{id}") }
     expect admin.send(Server.duplicates.pairs()).map(pair => pair.newer.id) == [12]
+  })
+}
+
+test "an idea that's taken out of a combined one isn't suggested for it again" {
+  play(() => {
+    admin = signed_in("admin")
+    for title in ["Dark mode", "Night mode", "Offline mode"] { _ = post(admin, title) }
+    merge_into(admin, 3, 2)
+    merge_into(admin, 2, 1)
+    undo_merge(admin, 3)
+    expect admin.send(Server.duplicates.pairs()).is_empty()
   })
 }
