@@ -61,13 +61,18 @@ data Keyed { id: Int, words: Set<Text> }
 
 export query pairs(staff: Staff, db: State) -> List<Pair> {
   user = User.of_staff(staff)
+  likely_pairs(db).map(((older, newer)) => Pair { older: card(db, user, older), newer: card(db, user, newer) })
+}
+
+// Each pair has the older idea first.
+pub fn likely_pairs(db: State) -> List<(Int, Int)> {
   active =
     db.active_ideas().map(id => Keyed { id, words: likeness.keywords(db.idea(id).wording.title) })
-  var found = List<Pair>()
+  var found = List<(Int, Int)>()
   for position in reverse max(0, active.size - max_compared)..active.size {
     newer = active[position]
     older_id = closest(db, newer, active[..position]) else continue
-    found.push(Pair { older: card(db, user, older_id), newer: card(db, user, newer.id) })
+    found.push((older_id, newer.id))
     if found.size == max_pairs { break }
   }
 

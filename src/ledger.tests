@@ -3,6 +3,7 @@ import server/backend { fake_user }
 import ../share/shelf { Shelf }
 import ./backed
 import ./board
+import ./duplicates
 import ./ideas
 import ./model { Customer, Model, Opening, Step, every_idea }
 import ./votes
@@ -35,6 +36,8 @@ fn expect_same(db: State, model: Model) {
     model.expect_balance(customer, votes.balance(user, db))
     model.expect_outcomes(customer, backed.outcomes(user, db))
   }
+
+  model.expect_pairs(duplicates.likely_pairs(db))
 
   ann = fake_user("ann")
   for shelf in Shelf.all {

@@ -43,6 +43,7 @@ pub data Model {
   decided: List<Int> = [],  // the ideas that have been given a status, latest first
   last_returned: List<Vote> = [],  // what each idea gave back the last time that it was closed
   told: List<Returned> = [],  // what customers got back from ideas that they haven't backed since
+  separated: List<(Int, Int)> = [],
 }
 
 pub fn Model.outermost(self, id: Int) -> Int { @inside[id].last() else never }
@@ -100,6 +101,8 @@ pub fn Model.follow(edit self, step: Step) -> Bool {
     }
     :undo(id) => {
       if @outermost(id) == id { return false }
+      left = @inside[id][1]
+      @separated.extend([(id, left), (left, id)])
       for edit chain in @inside {
         if chain.find(id) is some(position) { chain.truncate(position + 1) }
       }
@@ -188,4 +191,19 @@ pub fn Model.expect_outcomes(self, viewer: Customer, outcomes: [Outcome]) {
       }
     }
   }
+}
+
+// Every title is the same, so each idea is paired with the oldest that it could join without
+// bringing two separated ideas together again.
+pub fn Model.expect_pairs(self, pairs: [(Int, Int)]) {
+  on_board = @listed(:newest)
+  expected = on_board.filter_map(newer => {
+    (try on_board.last_where(older => older < newer and not @would_reunite(older, newer)), newer)
+  })
+
+  expect pairs == expected
+}
+
+fn Model.would_reunite(self, id: Int, other: Int) -> Bool {
+  @separated.any(((first, second)) => @inside[first].has(id) and @inside[second].has(other))
 }
