@@ -61,17 +61,19 @@ data Keyed { id: Int, words: Set<Text> }
 
 export query pairs(staff: Staff, db: State) -> List<Pair> {
   user = User.of_staff(staff)
-  likely_pairs(db).map(((older, newer)) => Pair { older: card(db, user, older), newer: card(db, user, newer) })
+  likely_pairs(db)
+    .map(((older, newer)) => Pair { older: card(db, user, older), newer: card(db, user, newer) })
 }
 
 // Each pair has the older idea first.
 pub fn likely_pairs(db: State) -> List<(Int, Int)> {
   active =
     db.active_ideas().map(id => Keyed { id, words: likeness.keywords(db.idea(id).wording.title) })
+  apart = homes_kept_apart(db)
   var found = List<(Int, Int)>()
   for position in reverse max(0, active.size - max_compared)..active.size {
     newer = active[position]
-    older_id = closest(db, newer, active[..position]) else continue
+    older_id = closest(newer, active[..position], apart) else continue
     found.push((older_id, newer.id))
     if found.size == max_pairs { break }
   }
@@ -79,11 +81,19 @@ pub fn likely_pairs(db: State) -> List<(Int, Int)> {
   found
 }
 
-fn closest(db: State, newer: Keyed, older_ideas: [Keyed]) -> Int? {
+// Keeping two ideas apart also keeps apart the combined ideas that they now belong to.
+fn homes_kept_apart(db: State) -> Set<(Int, Int)> {
+  Set.of(db.kept_apart.all().keys().map(((id, other_id)) => {
+    (home, other_home) = (db.home_of(id), db.home_of(other_id))
+    (min(home, other_home), max(home, other_home))
+  }))
+}
+
+fn closest(newer: Keyed, older_ideas: [Keyed], apart: Set<(Int, Int)>) -> Int? {
   var best_id: Int? = none, best_score = least_pair_score - 1
   for older in older_ideas {
     score = likeness.score(older.words, newer.words)
-    if score > best_score and not db.kept_apart.has((older.id, newer.id)) {
+    if score > best_score and not apart.has((older.id, newer.id)) {
       (best_id, best_score) = (some(older.id), score)
     }
   }
