@@ -10,6 +10,8 @@ import time
 
 IDEAS = 3000
 CHAIN = 200  # This many ideas are merged, each into the next.
+COMMENTS = 2000
+MAX_REPLY = 2_000_000  # bytes
 PASSWORD = "a-long-password"
 
 
@@ -89,6 +91,12 @@ def returned(admin):
     return count, [backer["votes"] for backer in admin.call("team/backers", id=CHAIN)]
 
 
+def check_discussion(admin, customer):
+    for _ in range(COMMENTS):
+        customer.call("comments/add", id=CHAIN, text="\x01" * 2000)  # Each takes six bytes in JSON.
+    assert len(json.dumps(admin.timed("comments/of_idea", id=CHAIN))) <= MAX_REPLY
+
+
 settings = {"ADMIN_EMAIL": "admin@example.com", "ADMIN_PASSWORD": PASSWORD, "SMTP": "log"}
 with open("server.log", "w") as log:
     server = subprocess.Popen(os.environ["PROGRAM"], env=os.environ | settings, stdout=log, stderr=log)
@@ -97,7 +105,9 @@ try:
     admin = Client()
     admin.call("account/sign_in", email="admin@example.com", password=PASSWORD)
     fill(admin)
-    check(admin, join())
+    customer = join()
+    check(admin, customer)
+    check_discussion(admin, customer)
 finally:
     server.terminate()
     server.wait()
