@@ -18,6 +18,9 @@ pub data ShownComment {
 }
 
 export query of_idea(user: User, db: State, id: Int) -> List<ShownComment> {
+  // Nobody can write so much that the idea's page won't open.
+  claim if succeeds { result.size <= 100 }
+
   saved =
     db.family_of(id).flat_map(member => db.comments.all_with_key(it => it.idea, member).to_list())
   saved.map(((comment_id, comment)) => ShownComment {

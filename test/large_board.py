@@ -25,6 +25,7 @@ class Client:
         reply = self.connection.getresponse()
         body = reply.read()
         assert reply.status == 200, (export, reply.status, body)
+        assert len(body) <= MAX_REPLY, (export, len(body))
         if cookie := reply.getheader("set-cookie"):
             self.headers["cookie"] = cookie.split(";")[0]
         return json.loads(body)
@@ -94,7 +95,8 @@ def returned(admin):
 def check_discussion(admin, customer):
     for _ in range(COMMENTS):
         customer.call("comments/add", id=CHAIN, text="\x01" * 2000)  # Each takes six bytes in JSON.
-    assert len(json.dumps(admin.timed("comments/of_idea", id=CHAIN))) <= MAX_REPLY
+    for export in ["ideas/one", "history/of_idea", "comments/of_idea", "team/backers", "team/notes"]:
+        admin.timed(export, id=CHAIN)
 
 
 settings = {"ADMIN_EMAIL": "admin@example.com", "ADMIN_PASSWORD": PASSWORD, "SMTP": "log"}
