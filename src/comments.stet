@@ -17,21 +17,36 @@ pub data ShownComment {
   may_remove: Bool,
 }
 
-export query of_idea(user: User, db: State, id: Int) -> List<ShownComment> {
-  // Nobody can write so much that the idea's page won't open.
-  claim if succeeds { result.size <= 100 }
+pub data Thread { comments: List<ShownComment>, page: Size, page_count: Size }
 
-  saved =
-    db.family_of(id).flat_map(member => db.comments.all_with_key(it => it.idea, member).to_list())
-  saved.map(((comment_id, comment)) => ShownComment {
-    id: comment_id,
+const page_size = 100
+
+// The pages go from oldest to newest. Without a number, this gives the last.
+export query of_idea(user: User, db: State, id: Int, page: Int? = none) -> Thread {
+  // Nobody can write so much that the idea's page won't open.
+  claim if succeeds { result.comments.size <= 100 }
+
+  ids = db.family_of(id)
+    .flat_map(member => db.comments.all_with_key(it => it.idea, member).keys())
+    .sorted()
+  page_count = max(1, ids.size.ceil_div(page_size))
+  shown_page = (page else page_count).clamp(1, page_count)
+  start = (shown_page - 1) * page_size
+  comments = ids[start..min(start + page_size, ids.size)].map(it => shown(db, user, it))
+  Thread { comments, page: shown_page, page_count }
+}
+
+fn shown(db: State, user: User, id: Str) -> ShownComment {
+  comment = db.comments.get(id) else panic("the index has just listed it")
+  ShownComment {
+    id,
     idea: history.link(db, comment.idea_id),
     author: db.name_of(comment.author_id),
     is_from_staff: comment.is_from_staff,
     at: comment.at,
     text: comment.text,
     may_remove: state.may_remove(user, comment),
-  })
+  }
 }
 
 export mutation add(user: User, edit db: State, edit tx: Tx, id: Int, text: Message) {

@@ -37,9 +37,32 @@ test "staff can remove anyone's comment, and another customer can't" {
     dark = post(ann, "Dark")
     expect ann.send(Server.comments.add(99, "Hello?")) fails e and e.kind is :not_found
     ann.send(Server.comments.add(dark, "Buy my stuff"))
-    removal = Server.comments.remove(bo.send(Server.comments.of_idea(dark))[0].id)
+    removal = Server.comments.remove(bo.send(Server.comments.of_idea(dark)).comments[0].id)
     expect bo.send(removal) fails e and e.kind is :forbidden
     signed_in("admin").send(removal)
     expect card_of(ann, dark).comment_count == 0
+  })
+}
+
+test "a long discussion has pages, opens at the last, and goes back there for a new comment"
+    with test_tabs {
+  play(() => {
+    (ann, admin) = (joined("ann"), signed_in("admin"))
+    ids = [post(ann, "Dark"), post(ann, "Night")]
+    for number in 1..=102 { ann.send(Server.comments.add(ids[number % 2], "{number}")) }
+    merge_into(admin, ids[1], ids[0])
+
+    (tab, written) = (admin.open_tab("/ideas/{ids[0]}"), css(".comment .written"))
+    expect tab.texts(written) == ["101", "102"]
+    tab.type("Your comment", "Noted.")
+    tab.click(css("nav button", text: "1"))
+    expect tab.texts(written) == List.filled_by(100, i => "{i + 1}")
+    expect tab.count(css(".event")) == 1
+    tab.click("Comment")
+    expect tab.texts(written) == ["101", "102", "Noted."]
+
+    for (asked, nearest) in [(Int.min_value(), 1), (Int.max_value(), 2)] {
+      expect ann.send(Server.comments.of_idea(ids[0], asked)).page == nearest
+    }
   })
 }

@@ -1,9 +1,10 @@
 // An idea's comments and history, in one list.
 import avatar { Avatar }
 import icons { Icon }
+import extra/data_table/pagination { Pagination }
 import widgets/dialog
 import widgets/relative_time { RelativeTime }
-import ../../src/comments { ShownComment }
+import ../../src/comments { ShownComment, Thread }
 import ../../src/history { Event }
 import ./event_row { EventRow }
 
@@ -17,13 +18,17 @@ fn Entry.id(self) -> Text {
   }
 }
 
-pub view Activity(id: Int, events: List<Event>, remarks: List<ShownComment>) {
+// Every page of comments has all the history. `on.turn` is given a page, or none for the last.
+pub view Activity(id: Int, events: List<Event>, thread: Thread, on.turn: Int?) {
   live entries = (
-    events.map(it => Entry.decided(it)) + remarks.map(it => Entry.said(it))
+    events.map(it => Entry.decided(it)) + thread.comments.map(it => Entry.said(it))
   ).sorted_by(it => it.id())
 
   <div class="stack group">
     <h2>"Discussion"</h2>
+    if thread.page_count > 1 {
+      <Pagination page={thread.page} page_count={thread.page_count} on.change={on.turn(value)}/>
+    }
     <ul class="panel">
       for entry in @entries key entry.id() {
         match entry {
@@ -31,7 +36,7 @@ pub view Activity(id: Int, events: List<Event>, remarks: List<ShownComment>) {
           :decided(decision) => <EventRow entry={decision} current={id}/>
         }
       }
-      <li class="composer"><CommentForm id={id}/></li>
+      <li class="composer"><CommentForm id={id} on.add={on.turn(none)}/></li>
     </ul>
   </div>
 }
@@ -69,11 +74,12 @@ view CommentRow(comment: ShownComment, current: Int) {
   </li>
 }
 
-view CommentForm(id: Int) {
+view CommentForm(id: Int, on.add) {
   <form
     on.submit={
       await Server.comments.add(id, form)
       form.reset()
+      on.add()
     }
   >
     <div>

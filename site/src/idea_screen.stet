@@ -14,10 +14,10 @@ import ./merged_parts { MergedParts }
 import ./staff_panel { StaffPanel }
 import ./voting { BalanceCard, VoteButtons, VoteTotal }
 
-view IdeaScreen(id: Int) at "/ideas/{id}" in Shell {
+view IdeaScreen(id: Int, edit page: Int? = none) at "/ideas/{id}" in Shell {
   live idea = await Server.ideas.one(id)
   live events = await Server.history.of_idea(id)
-  live remarks = await Server.comments.of_idea(id)
+  live thread = await Server.comments.of_idea(id, @page)
   live balance = await Server.votes.balance()
   live me = await Server.account.me()
   var is_editing = false
@@ -38,7 +38,7 @@ view IdeaScreen(id: Int) at "/ideas/{id}" in Shell {
         if @idea.parts.size > 1 {
           <MergedParts whole={@idea.card} parts={@idea.parts} may_undo={@me.is_staff}/>
         }
-        <Activity id={id} events={@events} remarks={@remarks}/>
+        <Activity id={id} events={@events} thread={@thread} on.turn={@page = value}/>
       </div>
       <aside class="stack">
         if @balance.may_vote { <BalanceCard balance={@balance}/> }
