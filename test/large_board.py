@@ -1,5 +1,5 @@
 #!/usr/bin/env python3
-"""Fills the built server with a large board, checks its answers, and prints how long they take."""
+"""Fills the built server with a large board, checks its answers, and their size and speed."""
 import http.client
 import json
 import os
@@ -12,6 +12,7 @@ IDEAS = 3000
 CHAIN = 200  # This many ideas are merged, each into the next.
 COMMENTS = 2000
 MAX_REPLY = 2_000_000  # bytes
+MAX_SECONDS = 8
 PASSWORD = "a-long-password"
 
 
@@ -33,7 +34,9 @@ class Client:
     def timed(self, export, **arguments):
         start = time.monotonic()
         result = self.call(export, **arguments)
-        print(f"{export}: {(time.monotonic() - start) * 1000:.0f} ms")
+        seconds = time.monotonic() - start
+        print(f"{export}: {seconds * 1000:.0f} ms")
+        assert seconds <= MAX_SECONDS, (export, seconds)
         return result
 
     def seen(self, id):
@@ -99,6 +102,18 @@ def check_discussion(admin, customer):
         admin.timed(export, id=CHAIN)
 
 
+def check_long_search(admin, customer):
+    details = "".join(random.Random(1).choices("ab", k=2000))
+    for _ in range(400):
+        customer.call("ideas/post", wording={"title": "Noise", "details": details})
+
+    # Each of these 55,000 words is in each of those ideas, so none ends the comparison early.
+    typed = " ".join(details[at : at + size] for size in range(14, 42) for at in range(2000 - size))
+    assert customer.timed("board/list", words=typed)["total"] == 400
+    assert customer.timed("duplicates/similar", title=typed) == []
+    assert len(admin.timed("duplicates/candidates", id=IDEAS, typed=typed)) == 8
+
+
 settings = {"ADMIN_EMAIL": "admin@example.com", "ADMIN_PASSWORD": PASSWORD, "SMTP": "log"}
 with open("server.log", "w") as log:
     server = subprocess.Popen(os.environ["PROGRAM"], env=os.environ | settings, stdout=log, stderr=log)
@@ -110,6 +125,7 @@ try:
     customer = join()
     check(admin, customer)
     check_discussion(admin, customer)
+    check_long_search(admin, customer)
 finally:
     server.terminate()
     server.wait()
