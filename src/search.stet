@@ -4,8 +4,7 @@ import ./state { State }
 
 // Returns the combined ideas of which some part has every word that was typed.
 pub fn matching(db: State, typed: Str) -> Set<Int> {
-  folded = text_search.fold(typed)
-  words = Set.of(folded.split(' ').list().map(word => Text(word)))
+  words = words_to_find(typed)
   var found = Set<Int>()
   for row in db.ideas.all() {
     wording = row.value().wording
@@ -14,4 +13,14 @@ pub fn matching(db: State, typed: Str) -> Set<Int> {
   }
 
   found
+}
+
+const max_words = 50  // No title has more.
+
+fn words_to_find(typed: Str) -> List<Text> {
+  // Each word is looked for in every idea, so a long search could keep the server busy.
+  claim result.size <= max_words
+
+  folded = text_search.fold(typed)
+  folded.split(' ').list().map(word => Text(word))
 }
