@@ -49,6 +49,7 @@ The spec leaves these open. Each says what the app does today.
 - An author can reword their idea until someone else backs it or staff change its status, and not while it's part of a merge. Staff always can.
 - A merge, an undo or a change of status is refused if the idea has changed since the person saw it. New votes and comments don't count as a change.
 - Staff are shown up to ten likely duplicates at a time, for the 100 newest ideas on the board. A pair that they've kept apart or separated isn't suggested again, and nor are the combined ideas that those two now belong to.
+- A search looks for the first 50 words that were typed.
 - A discussion has 100 comments to a page, and opens at the last. Every page shows all that staff decided.
 - Team notes follow their idea through merges as comments do, and any of the staff can remove one.
 - After a press on the board, the same rows stay in place for three seconds, so that a second press hits the same idea.

@@ -2,7 +2,7 @@
 import text_search
 import ./state { State }
 
-// Returns the combined ideas of which some part has every word that was typed.
+// Returns the combined ideas of which some part has every word that was typed, up to `max_words`.
 pub fn matching(db: State, typed: Str) -> Set<Int> {
   words = words_to_find(typed)
   var found = Set<Int>()
@@ -22,5 +22,12 @@ fn words_to_find(typed: Str) -> List<Text> {
   claim result.size <= max_words
 
   folded = text_search.fold(typed)
-  folded.split(' ').list().map(word => Text(word))
+  var words = folded.split(' ').list().filter(word => not word.is_empty())
+  words.truncate(max_words)
+  words.map(word => Text(word))
+}
+
+test "a search keeps its first fifty words" {
+  words: List<Text> = List.filled_by(51, i => "word{i}")
+  expect words_to_find(words.join("  ")) == words[..50]
 }
