@@ -31,3 +31,7 @@ test "a search keeps its first fifty words" {
   words: List<Text> = List.filled_by(51, i => "word{i}")
   expect words_to_find(words.join("  ")) == words[..50]
 }
+
+test "any kind of space separates words" {
+  expect words_to_find("Dark{each(" ", "\t", "\n", "\u{3000}")}mode") == ["dark", "mode"]
+}
