@@ -1,5 +1,6 @@
 // Finding ideas by their words. A merged idea's words find the combined idea.
 import text_search
+import unicode
 import ./state { State }
 
 // Returns the combined ideas of which some part has every word that was typed, up to `max_words`.
@@ -22,7 +23,7 @@ fn words_to_find(typed: Str) -> List<Text> {
   claim result.size <= max_words
 
   folded = text_search.fold(typed)
-  var words = folded.split(' ').list().filter(word => not word.is_empty())
+  var words = unicode.words(folded)
   words.truncate(max_words)
   words.map(word => Text(word))
 }
