@@ -35,7 +35,7 @@ Each of those is also checked on every save. The proofs are about changes, so ro
 - A status is accepted exactly when the idea exists, isn't merged and doesn't have it already. Finishing or declining an open or planned idea gives back every vote on all its parts, and records each backer's votes as returned. No change of status touches any other vote.
 - An allowance is accepted exactly when it covers what's placed, and then changes only that customer's allowance and spare votes.
 - The ranking has every open or planned idea that isn't merged, and no others, by their combined totals. A rank is the place of the first idea with that many votes.
-- No customer is allowed to reword an idea if someone else has backed any part of it.
+- No customer is allowed to reword an idea if someone else has backed any part of it. The export that rewords is proved to ask that first, about the same idea.
 - Only one function can open a team note, and its caller has to be on the staff.
 
 No proof rules out a panic, or a call that never ends.
