@@ -8,6 +8,11 @@ The spec leaves these open. Each says what the app does today.
 3. **Can a duplicate be merged into a finished idea?** No, since that would give its votes back, and undoing the merge couldn't restore them. Staff mark the duplicate as finished instead.
 4. **Do votes still count once their owner is disabled, or joins the staff?** Yes. Someone who joins the staff can take theirs back, but can't place more.
 5. **What does a closed idea say that it returned, after a second closing or an undo?** Only what it gave back the last time that it was closed, from the parts that it still has. Backers lists the same votes, and a customer's own page still shows an earlier refund. In data from before this rule, an idea that was closed twice counts the earlier refunds too, until it's next closed.
+6. **Should one person be able to get several allowances?** Today they can: ann+2@example.com joins as a new customer with 10 votes, and disabling it leaves them counting (question 4). The board could be by invitation only, or disabling could give an account's votes back.
+7. **Should a vote count if the author has reworded the idea since the voter's screen showed it?** It does, so an idea's first vote from someone else can land on words that they never saw. It could be refused instead.
+8. **May an author overwrite the staff's rewording?** Yes, until the idea is backed by someone else, merged or given a status. A staff edit could lock it too.
+9. **How much may one account post?** There's no limit, ideas are never deleted, and staff remove comments one at a time. So one account can fill the server's memory, and 20,000 long ideas make each search take a second. A daily quota would slow that.
+10. **Must a title or a name be readable?** No: one of invisible characters, such as U+200B, is accepted, and leaves the idea's link with nothing to see. Refusing them would also need a plan for any that are saved already.
 
 ## Rules that always hold
 

@@ -36,18 +36,19 @@ Each of those is also checked on every save. The proofs are about changes, so ro
 - An allowance is accepted exactly when it covers what's placed, and then changes only that customer's allowance and spare votes.
 - The ranking has every open or planned idea that isn't merged, and no others, by their combined totals. A rank is the place of the first idea with that many votes.
 - No customer is allowed to reword an idea if someone else has backed any part of it. The export that rewords is proved to ask that first, about the same idea.
+- An idea's page is sent at most 100 comments, and a search looks for at most 50 words. Which ones is only tested.
 - Only one function can open a team note, and its caller has to be on the staff.
 
 No proof rules out a panic, or a call that never ends.
 
 **Only tested:**
-- What's sent for the board's tabs, an idea's page and My votes. src/ledger.tests compares those with a plain model, over generated histories.
+- What's sent for the board's tabs, an idea's page and My votes, and which pairs are suggested after an undo. src/ledger.tests compares those with a plain model, over generated histories.
 - That a closed idea's count of returned votes matches its Backers. Both add up the same refunds, but neither sum is proved.
 - Races. src/races.tests sends generated calls at the same time, and expects what the model gives for some order of them.
 - That customers can't learn who backed what, who was refunded, another's allowance or address, or that there's a team note (src/access.tests).
 - Decisions from old screens, the rest of when an author may reword, paging, search, suggested duplicates, lost replies, crashes, and all that the page shows.
 
-test/large_board.py runs 3,000 ideas through the built server.
+test/large_board.py runs 3,000 ideas, 2,000 comments and a very long search through the built server.
 
 ## Stet's page parts
 The page uses the starter's look, data_table and its pagination, icons, avatar, and the dialog, toasts, tabs, menus, tooltips, combobox and relative_time widgets. It leaves out three that might seem to fit:
