@@ -11,7 +11,11 @@ pub data Outcome { card: Card, trails: List<Trail> }
 // One idea that they backed. `merged_at` is none if it's the outcome's own idea.
 pub data Trail { key id: Int, title: Text, merged_at: Moment?, fate: Fate }
 
-pub type Fate = placed(votes: Int) | given_back(votes: Int, status: Status, at: Moment) | taken_back
+pub type Fate =
+  | placed(votes: Int)
+  | given_back(votes: Int, status: Status, at: Moment)
+  | released(votes: Int, at: Moment)  // because their account was disabled
+  | taken_back
 
 // These go by when any part was first backed, newest first, so rows don't move as they vote.
 export query outcomes(user: User, db: State) -> List<Outcome> {
@@ -38,5 +42,6 @@ fn trail(db: State, backing: Backing) -> Trail {
 fn fate(backing: Backing) -> Fate {
   if backing.votes > 0 { return :placed(backing.votes) }
   refund = backing.refund else return :taken_back
-  :given_back(refund.votes, refund.status, refund.at)
+  status = refund.status else return :released(refund.votes, refund.at)
+  :given_back(refund.votes, status, refund.at)
 }

@@ -150,9 +150,7 @@ fn State.give_back_votes(edit self, idea_id: Int, status: Status, now: Moment) {
 
     backing = @backings.get(backing_id) else panic("the index has just listed it")
     if backing.votes > 0 {
-      refund = Refund { votes: backing.votes, at: now, status }
-      @backings.put(backing_id, Backing { ..backing, votes: 0, refund })
-      @make_spare(backing, backing.votes)
+      @give_back(backing_id, backing, status, now)
     } else if backing.refund is some(earlier) {
       refund = Refund { ..earlier, is_superseded: true }
       @backings.put(backing_id, Backing { ..backing, refund })
@@ -167,6 +165,23 @@ spec fn is_refunded(before: Backing?, after: Backing?) -> Bool {
     and now.idea_id == was.idea_id
     and now.votes == 0
     and now.returned() == was.votes
+}
+
+// Makes all of someone's placed votes spare again, because their account has been disabled.
+pub fn State.release_votes(edit self, tx: Tx, owner_id: Str) {
+  require tx.members.get(owner_id)?.disabled == true
+
+  backing_ids = @backings.all_with_key(it => it.customer, owner_id).keys()
+  for backing_id in backing_ids {
+    backing = @backings.get(backing_id) else panic("the index has just listed it")
+    if backing.votes > 0 { @give_back(backing_id, backing, none, tx.now) }
+  }
+}
+
+fn State.give_back(edit self, id: Str, backing: Backing, status: Status?, now: Moment) {
+  refund = Refund { votes: backing.votes, at: now, status }
+  @backings.put(id, Backing { ..backing, votes: 0, refund })
+  @make_spare(backing, backing.votes)
 }
 
 // Accounts for votes that have just left a backing.

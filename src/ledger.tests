@@ -1,5 +1,6 @@
 // Compares the State, and what each screen is sent, with the model, over generated histories.
 import server/backend { fake_user }
+import server/members { Members }
 import ../share/shelf { Shelf }
 import ./backed
 import ./board
@@ -8,11 +9,33 @@ import ./ideas
 import ./model { Customer, Model, Opening, Step, every_idea }
 import ./votes
 
-fn actor(step: Step) -> Text {
-  if step is :place(customer, _) | :take_back(customer, _) { customer.name } else { "sam" }
+// Each customer has an account. Sam, who is on the staff, doesn't need one here.
+fn new_accounts() -> Members {
+  var tx = saved_state.fake_tx("sam", Moment.epoch())
+  for customer in Customer.all {
+    _ = members.add_account(edit tx, "{customer.name}@example.com", members.no_password(), database)
+  }
+
+  tx.members
+}
+
+fn account_id(accounts: Members, customer: Customer) -> Text {
+  accounts.by_name("{customer.name}@example.com")?.id else panic("no such account")
+}
+
+fn tx_for(step: Step, accounts: Members, now: Moment) -> Tx {
+  var tx = if step is :place(customer, _) | :take_back(customer, _) {
+    saved_state.fake_tx(account_id(accounts, customer), now)
+  } else {
+    saved_state.fake_tx("sam", now, Role.staff.rank())
+  }
+
+  tx.members = copy accounts
+  tx
 }
 
 fn take_step(edit db: State, edit tx: Tx, step: Step) -> Bool {
+  if tx.members.get(tx.user_id)?.disabled == true { return false }  // They can't sign in.
   {
     match step {
       :place(_, id) => db.place_vote(edit tx, id)
@@ -20,7 +43,16 @@ fn take_step(edit db: State, edit tx: Tx, step: Step) -> Bool {
       :merge(id, into) => db.merge(edit tx, id, into)
       :undo(id) => db.undo_merge(edit tx, id)
       :mark(id, status) => db.set_status(edit tx, id, status)
-      :allow(customer, allowance) => db.set_allowance(customer.name, allowance)
+      :allow(customer, allowance) => db.set_allowance(account_id(tx.members, customer), allowance)
+      :disable(customer) => {
+        id = account_id(tx.members, customer)
+        members.disable(edit tx, id, members.allowed_by_app(), database)
+        db.release_votes(tx, id)
+      }
+      :enable(customer) => {
+        id = account_id(tx.members, customer)
+        members.enable(edit tx, id, members.allowed_by_app(), database)
+      }
     }
   } catch _ {
     return false
@@ -29,17 +61,17 @@ fn take_step(edit db: State, edit tx: Tx, step: Step) -> Bool {
   true
 }
 
-fn expect_same(db: State, model: Model) {
+fn expect_same(db: State, accounts: Members, model: Model) {
   for customer in Customer.all {
-    expect db.wallet_of(customer.name).spare == model.spare(customer)
-    user = fake_user(customer.name)
+    user = fake_user(account_id(accounts, customer))
+    expect db.wallet_of(user.id).spare == model.spare(customer)
     model.expect_balance(customer, votes.balance(user, db))
     model.expect_outcomes(customer, backed.outcomes(user, db))
   }
 
   model.expect_pairs(duplicates.likely_pairs(db))
 
-  ann = fake_user("ann")
+  ann = fake_user(account_id(accounts, :ann))
   for shelf in Shelf.all {
     model.expect_listing(:ann, shelf, board.list(ann, db, shelf))
   }
@@ -52,16 +84,15 @@ fn expect_same(db: State, model: Model) {
   }
 }
 
-test "any history agrees with the model, and breaks no rule" (opening: Opening, steps: [Step; 60]) {
-  var db = State {}, model = Model {}, now = Moment.epoch()
+test "any history agrees with the model, and breaks no rule" (opening: Opening, steps: [Step; 99]) {
+  var db = State {}, accounts = new_accounts(), model = Model {}, now = Moment.epoch()
   for _ in every_idea {
     _ = db.post(saved_state.fake_tx("ann", now), Wording { title: "An idea" })
   }
 
   for step in opening.steps() + steps {
     now += 1s
-    rank = if actor(step) == "sam" { Role.staff.rank() } else { 0 }
-    var after = copy db, tx = saved_state.fake_tx(actor(step), now, rank)
+    var after = copy db, tx = tx_for(step, accounts, now)
     is_accepted = take_step(edit after, edit tx, step)
     expect is_accepted == model.follow(step)
     if not is_accepted { continue }
@@ -69,6 +100,7 @@ test "any history agrees with the model, and breaks no rule" (opening: Opening, 
     saved_state.run_rules(db, after, edit tx)
     expect tx.broken_rule is none
     db = after
-    expect_same(db, model)
+    accounts = copy tx.members
+    expect_same(db, accounts, model)
   }
 }

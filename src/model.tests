@@ -22,6 +22,8 @@ pub type Step =
   | undo(Number)
   | mark(Number, Status)
   | allow(Customer, Few)
+  | disable(Customer)
+  | enable(Customer)
 
 // Steps that are drawn evenly close ideas before they can grow, so a history opens with these.
 pub data Opening { votes: [(Customer, Number); 10], merges: [(Number, Number); 10] }
@@ -32,7 +34,8 @@ pub fn Opening.steps(self) -> List<Step> {
 }
 
 pub data Vote { customer: Customer, idea: Int }
-pub data Returned { vote: Vote, reason: Status }
+pub type Reason = closed(Status) | account_disabled
+pub data Returned { vote: Vote, reason: Reason }
 
 pub data Model {
   votes: List<Vote> = [],
@@ -44,6 +47,7 @@ pub data Model {
   last_returned: List<Vote> = [],  // what each idea gave back the last time that it was closed
   told: List<Returned> = [],  // what customers got back from ideas that they haven't backed since
   separated: List<(Int, Int)> = [],
+  disabled: List<Customer> = [],
 }
 
 pub fn Model.outermost(self, id: Int) -> Int { @inside[id].last() else never }
@@ -73,8 +77,13 @@ fn Model.listed(self, shelf: Shelf) -> List<Int> {
   }
 }
 
+pub fn Model.shuts_out(self, step: Step) -> Bool {
+  step is :place(customer, _) | :take_back(customer, _) and @disabled.has(customer)
+}
+
 // Returns whether the step is accepted.
 pub fn Model.follow(edit self, step: Step) -> Bool {
+  if @shuts_out(step) { return false }
   match step {
     :place(customer, idea) => {
       if not @takes_votes(idea) or @spare(customer) == 0 { return false }
@@ -112,7 +121,7 @@ pub fn Model.follow(edit self, step: Step) -> Bool {
       if @takes_votes(id) and status is :finished | :declined {
         leaving = @votes.filter(it => @outermost(it.idea) == id)
         @last_returned = @last_returned.filter(it => @outermost(it.idea) != id) + leaving
-        @told += leaving.map(vote => Returned { vote, reason: status })
+        @told += leaving.map(vote => Returned { vote, reason: :closed(status) })
       }
 
       @statuses[id] = status
@@ -124,6 +133,13 @@ pub fn Model.follow(edit self, step: Step) -> Bool {
       if allowance < @placed(customer) { return false }
       @allowances[Int(customer)] = allowance
     }
+    :disable(customer) => {
+      leaving = @votes.filter(it => it.customer == customer)
+      @told += leaving.map(vote => Returned { vote, reason: :account_disabled })
+      @votes.retain(it => it.customer != customer)
+      @disabled.push(customer)
+    }
+    :enable(customer) => @disabled.retain(it => it != customer)
   }
 
   true
@@ -186,7 +202,9 @@ pub fn Model.expect_outcomes(self, viewer: Customer, outcomes: [Outcome]) {
       reasons = @told.filter(it => it.vote == vote).map(it => it.reason)
       expect match trail.fate {
         :placed(count) => count == held and held > 0
-        :given_back(count, reason, _) => count > 0 and reasons == List.filled(count, reason)
+        :given_back(count, status, _) =>
+          count > 0 and reasons == List.filled(count, Reason.closed(status))
+        :released(count, _) => count > 0 and reasons == List.filled(count, Reason.account_disabled)
         :taken_back => held == 0 and reasons.is_empty()
       }
     }

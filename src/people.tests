@@ -1,12 +1,15 @@
 import json
+import tasks
 import test_tabs { css }
-import server/scenarios { TestClient, anonymous, checkpoint }
-import ./account { mailed_code, signed_in }
+import server/scenarios { TestClient, anonymous, checkpoint, wait }
+import ./account { joined, mailed_code, signed_in }
+import ./board { listed }
 import ./main { play }
 import ./people
 import ./reset
 import ./roles { Role }
-import ./scenes { board_of, post, spare, vote }
+import ./scenes { board_of, count_and_backers, mark, merge_into, post, spare, undo_merge, vote }
+import ./votes
 
 // Returns someone whom the admin has invited, and their account's id.
 pub fn invited(name: Str, role: Role = :customer) -> (TestClient, Text) {
@@ -98,14 +101,83 @@ test "an allowance is from 0 to 100, and only for a customer" with scenarios {
   })
 }
 
-test "votes still count once their owner is disabled, or joins the staff" with scenarios {
+test "someone who joins the staff keeps their votes, until they're disabled" with scenarios {
   play(() => {
-    (admin, (ann, ann_id), (bo, bo_id)) = (signed_in("admin"), invited("ann"), invited("bo"))
+    (admin, (ann, _), (bo, bo_id)) = (signed_in("admin"), invited("ann"), invited("bo"))
     dark = post(ann, "Dark mode")
     vote(ann, dark, 1)
     vote(bo, dark, 2)
-    admin.send(Server.people.set_disabled(ann_id, true))
-    admin.send(Server.people.set_role(bo_id, :staff))
+    admin.send(Server.people.set_role(bo_id, each(:staff, :admin)))
     expect board_of(admin) == ["Dark mode: 3"]
+    admin.send(Server.people.set_disabled(bo_id, true))
+    expect board_of(admin) == ["Dark mode: 1"]
+  })
+}
+
+test "a disabled account's votes come off merged ideas too, and nothing puts them back"
+    with scenarios, test_tabs {
+  play(() => {
+    (admin, (ann, ann_id), bo, cy) =
+      (signed_in("admin"), invited("ann"), joined("bo"), joined("cy"))
+    (dark, night, csv) = (post(bo, "Dark mode"), post(bo, "Night mode"), post(cy, "CSV export"))
+    vote(ann, dark, 3)
+    vote(ann, night, 2)
+    vote(bo, night)
+    vote(cy, csv, 4)
+    merge_into(admin, night, dark)
+    expect board_of(cy) == ["Dark mode: 6", "CSV export: 4"]
+
+    admin.send(Server.people.set_disabled(ann_id, true))
+    expect board_of(cy) == ["CSV export: 4", "Dark mode: 1"]
+    expect count_and_backers(admin, dark) == "1: bo 1"
+
+    wait(125s)
+    undo_merge(admin, night)
+    admin.send(Server.people.set_disabled(ann_id, false))
+    expect board_of(cy) == ["CSV export: 4", "Night mode: 1", "Dark mode: 0"]
+    tab = signed_in("ann").open_tab("/my-votes")
+    expect tab.texts(css("dd")) == ["10", "0", "10"]
+    expect listed(tab) == ["Night mode: 1", "Dark mode: 0"]
+    expect tab.texts(css(".trail")) == [
+      "You backed this idea. You got 2 votes back because your account was disabled 2 minutes ago.",
+      "You backed this idea. You got 3 votes back because your account was disabled 2 minutes ago.",
+    ]
+
+    tab.click("Vote for Dark mode")
+    expect listed(tab) == ["Night mode: 1", "Dark mode: 1"]
+    expect tab.texts(css(".trail"))[1] == "You backed this idea. It holds 1 of your votes."
+    expect tab.texts(css("dd")) == ["9", "1", "10"]
+  })
+}
+
+test "only an idea that was closed first counts a disabled account's votes as returned"
+    with scenarios {
+  play(() => {
+    (admin, (ann, ann_id), bo) = (signed_in("admin"), invited("ann"), joined("bo"))
+    (offline, dark) = (post(bo, "Offline mode"), post(bo, "Dark mode"))
+    vote(ann, offline, 2)
+    mark(admin, offline, :finished)
+    vote(ann, dark, 3)
+    vote(bo, dark)
+    admin.send(Server.people.set_disabled(ann_id, true))
+    mark(admin, dark, :finished)
+    expect count_and_backers(admin, dark) == "1: bo 1"
+    expect count_and_backers(admin, offline) == "2: ann 2"
+  })
+}
+
+test "no vote that's sent as its account is being disabled stays placed" with scenarios {
+  play(() => {
+    (admin, (ann, ann_id)) = (signed_in("admin"), invited("ann"))
+    fax = post(ann, "Fax support")
+    _ = simulate(only: [], () => tasks.map_index(4, i => {
+      if i == 1 {
+        return admin.post_call(Server.people.set_disabled(ann_id, true))
+      }
+
+      ann.post_call(Server.votes.place(fax))
+    }))
+
+    expect board_of(admin) == ["Fax support: 0"]
   })
 }

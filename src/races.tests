@@ -10,7 +10,7 @@ import ./ideas
 import ./main { play }
 import ./merges
 import ./model { Customer, Model, Opening, Step, every_idea }
-import ./people
+import ./people { id_of }
 import ./scenes { post, seen }
 import ./team
 import ./triage
@@ -34,16 +34,21 @@ fn Everyone.send(self, step: Step) -> Reply {
       change: Edit<Allowance> = Edit.of(person.allowance else never, allowance)
       @admin.post_call(Server.people.set_allowance(person.id, change))
     }
+    :disable(customer) | :enable(customer) => @admin.post_call(
+      Server.people.set_disabled(id_of(@admin, customer.name), step is :disable(_))
+    )
   }
 }
 
-type Answer = accepted | refused | out_of_date
+type Answer = accepted | refused | out_of_date | shut_out
 
 fn answer(reply: Reply) -> Answer {
   match reply.status() {
     200 => :accepted
     400 if reply.contains("changed_elsewhere") => :out_of_date
     400 => :refused
+    401 => :shut_out
+    403 if reply.contains("right_ended") => :shut_out
     else => panic("{reply.status()} {reply.body}")
   }
 }
@@ -93,8 +98,9 @@ fn endings(model: Model, calls_left: [(Step, Answer)], has_decided: Bool = false
     is_decision = step is not :place(_, _) | :take_back(_, _)
     fits = match given {
       :accepted => next.follow(step)
-      :refused => not next.follow(step)
+      :refused => not model.shuts_out(step) and not next.follow(step)
       :out_of_date => is_decision and has_decided
+      :shut_out => model.shuts_out(step)
     }
 
     if not fits { continue }
@@ -112,7 +118,7 @@ test "any five calls that race end as they would have in some order" (
 ) {
   set_time_limit(2m)
   play(() => {
-    everyone = Everyone {
+    var everyone = Everyone {
       admin: signed_in("admin"),
       customers: Customer.all.map(it => joined(it.name)),
     }
@@ -120,12 +126,20 @@ test "any five calls that race end as they would have in some order" (
     for _ in every_idea { _ = post(everyone.admin, "An idea") }
     var model = Model {}
     for step in opening.steps() + earlier {
-      expect answer(everyone.send(step)) == if model.follow(step) { :accepted } else { :refused }
+      refusal: Answer = if model.shuts_out(step) { :shut_out } else { :refused }
+      expect answer(everyone.send(step)) == if model.follow(step) { :accepted } else { refusal }
+      if step is :enable(customer) { everyone.customers[Int(customer)] = signed_in(customer.name) }
     }
 
     answered = simulate(only: [], () => {
       tasks.map_index(racing.size, i => (racing[i], answer(everyone.send(racing[i]))))
     })
+
+    // Everyone has to be signed in to read their balance.
+    for customer in Customer.all {
+      expect answer(everyone.send(:enable(customer))) is :accepted
+      everyone.customers[Int(customer)] = signed_in(customer.name)
+    }
 
     expect endings(model, answered).has(everyone.summary())
   })

@@ -46,18 +46,19 @@ pub data Backing {
   refund: Refund? = none,  // This is cleared if they vote for the idea again.
 }
 
-// Votes that were given back, and the status that was the reason.
+// Votes that were given back, because their idea was closed or their owner's account was disabled.
 pub data Refund {
   votes: Size,
   at: Moment,
-  status: Status,
+  status: Status?,              // what the idea was closed as, or none if the account was disabled
   is_superseded: Bool = false,  // Its idea has since been back on the board, and closed again.
 }
 
 // The votes that this gave back the last time that its idea was closed. Both an idea's count of
 // returned votes and its list of backers come from here.
 pub fn Backing.returned(self) -> Size {
-  if @refund is some(refund) and not refund.is_superseded { refund.votes } else { 0 }
+  refund = @refund else return 0
+  if refund.status is none or refund.is_superseded { 0 } else { refund.votes }
 }
 
 pub data BackingIndexes {

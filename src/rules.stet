@@ -80,8 +80,8 @@ pub State is saved_state.Stored {
     )
     proved require kept_votes
 
-    are_due = refunds_are_due(before, after, me)
-    tx.guard_rule("votes stay until they're taken back, or their idea is closed", are_due)
+    are_due = refunds_are_due(before, after, me, tx.members)
+    tx.guard_rule("votes only leave by a take-back, a closing or a disabled account", are_due)
 
     // No mutation relies on a guard to keep that rule, or to keep the State valid.
     if not tx.skips_proof {
@@ -204,9 +204,11 @@ fn votes_are_own(before: State, after: State, me: Str, by_staff: Bool) -> Bool {
   })
 }
 
-fn refunds_are_due(before: State, after: State, me: Str) -> Bool {
+fn refunds_are_due(before: State, after: State, me: Str, accounts: members.Members) -> Bool {
   after.backings.all_old_rows(before.backings, backing => {
-    backing.customer_id == me or not after.is_active(backing.idea_id)
+    backing.customer_id == me
+      or not after.is_active(backing.idea_id)
+      or accounts.get(backing.customer_id)?.disabled == true
   })
 }
 

@@ -103,10 +103,25 @@ fn take_back(edit db: State, customer_id: Str, id: Int) {
   db.take_back_vote(tx_of(customer_id), id) catch e { panic("{e}") }
 }
 
-test "votes stay until they're taken back, or their idea is closed" {
-  rule = "votes stay until they're taken back, or their idea is closed"
+test "votes only leave by a take-back, a closing or a disabled account" {
+  rule = "votes only leave by a take-back, a closing or a disabled account"
   expect allows(backed_by_bo(), "bo", db => take_back(edit db, "bo", 1))
   expect breaks(rule, backed_by_bo(), "sam", db => take_back(edit db, "bo", 1))
+}
+
+test "staff can only release the votes of the very account that's disabled" {
+  var tx = tx_of("sam")
+  bo = members.add_account(edit tx, "bo@example.com", members.no_password(), database)
+  cy = members.add_account(edit tx, "cy@example.com", members.no_password(), database)
+  members.disable(edit tx, bo.id, members.allowed_by_app(), database)
+
+  owner_id = each(copy bo.id, copy cy.id)
+  var before = three_ideas()
+  place(edit before, owner_id, 1)
+  var after = copy before
+  take_back(edit after, owner_id, 1)
+  saved_state.run_rules(before, after, edit tx)
+  expect (tx.broken_rule is none) == (owner_id == bo.id)
 }
 
 test "placed and spare votes add up to the allowance" {

@@ -7,6 +7,7 @@ import ./board
 import ./cards { Card, Version }
 import ./ideas
 import ./merges
+import ./team
 import ./triage
 import ./votes
 
@@ -37,4 +38,10 @@ pub fn undo_merge(staff: TestClient, id: Int) { staff.send(Server.merges.undo(se
 // Each idea on the board, as "TITLE: VOTES".
 pub fn board_of(person: TestClient) -> List<Text> {
   person.send(Server.board.list()).rows.map(row => "{row.card.title}: {row.card.votes}")
+}
+
+// The votes that an idea says it has or returned, and then whose the staff are told they are.
+pub fn count_and_backers(admin: TestClient, id: Int) -> Text {
+  listed = admin.send(Server.team.backers(id)).map(backer => "{backer.name} {backer.votes}")
+  "{card_of(admin, id).votes}: {listed.join(", ")}"
 }

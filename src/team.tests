@@ -4,7 +4,7 @@ import ../share/status { Status }
 import ./account { joined, signed_in }
 import ./backed
 import ./main { play }
-import ./scenes { card_of, mark, merge_into, post, undo_merge, vote }
+import ./scenes { count_and_backers, mark, merge_into, post, undo_merge, vote }
 import ./votes
 
 with scenarios
@@ -24,12 +24,6 @@ test "staff see each backer of a combined idea once, even after it's finished" w
   })
 }
 
-// What an idea says that it returned, and then whom the staff are told that went to.
-fn returned_by(admin: TestClient, id: Int) -> Text {
-  listed = admin.send(Server.team.backers(id)).map(backer => "{backer.name} {backer.votes}")
-  "{card_of(admin, id).votes}: {listed.join(", ")}"
-}
-
 test "an idea that's closed a second time counts and lists only what it gave back that time" {
   play(() => {
     (ann, bo, admin) = (joined("ann"), joined("bo"), signed_in("admin"))
@@ -37,13 +31,13 @@ test "an idea that's closed a second time counts and lists only what it gave bac
     vote(ann, dark, 3)
     for status in [Status.declined, :finished] {
       mark(admin, dark, status)
-      expect returned_by(admin, dark) == "3: ann 3"
+      expect count_and_backers(admin, dark) == "3: ann 3"
     }
 
     mark(admin, dark, :open)
     vote(bo, dark)
     mark(admin, dark, :finished)
-    expect returned_by(admin, dark) == "1: bo 1"
+    expect count_and_backers(admin, dark) == "1: bo 1"
     expect ann.send(Server.backed.outcomes())[0].trails[0].fate is :given_back(3, :declined, _)
   })
 }
@@ -56,12 +50,12 @@ test "a part that leaves a finished idea takes its backers, and their share of t
     vote(bo, night, 5)
     merge_into(admin, night, dark)
     mark(admin, dark, :finished)
-    expect returned_by(admin, dark) == "7: bo 5, ann 2"
-    expect returned_by(admin, night) == "5: bo 5"
+    expect count_and_backers(admin, dark) == "7: bo 5, ann 2"
+    expect count_and_backers(admin, night) == "5: bo 5"
 
     undo_merge(admin, night)
-    expect returned_by(admin, dark) == "2: ann 2"
-    expect returned_by(admin, night) == "0: "
+    expect count_and_backers(admin, dark) == "2: ann 2"
+    expect count_and_backers(admin, night) == "0: "
   })
 }
 

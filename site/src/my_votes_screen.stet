@@ -74,6 +74,10 @@ view TrailRow(trail: Trail, is_active: Bool) {
           <RelativeTime at={at} is_past={true}/> "."
           if is_active { " It's on the board again, so vote if you still want it." }
         }
+        :released(votes, at) => {
+          "You got {votes.with_noun("vote", "votes")} back because your account was disabled "
+          <RelativeTime at={at} is_past={true}/> "."
+        }
       }
     </p>
   </li>
