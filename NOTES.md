@@ -38,7 +38,7 @@
 - A customer starts with 10 votes, and may put any number of them on one idea.
 - Each address that joins gets its own allowance, even one such as ann+2@example.com.
 - Staff can set a customer's allowance from 0 to 100, but not below what that customer has placed.
-- Someone who joins the staff keeps their placed votes. They can take those back, but can't place more.
+- Someone who joins the staff keeps their placed votes, and their link to My votes if they ever backed anything. They can take votes back, but can't place more.
 - Before it disables an account that has votes placed, the People screen asks, and says how many will come off. Votes that are placed while it asks come off too, so nobody can put off being disabled by moving theirs.
 - Neither enabling an account nor undoing a merge puts those votes back. My votes says how many came off each idea and when, until its owner votes for that idea again.
 - An idea that's closed later doesn't count them as returned, or list them under Backers. One that's closed already keeps its figures.

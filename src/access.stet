@@ -55,6 +55,10 @@ pub fn State.wallet_for_staff(self, _staff: Staff, customer_id: Str) -> Wallet {
   @wallet_of(customer_id)
 }
 
+pub fn State.has_backed(self, user: User) -> Bool {
+  @backings.count_by(it => it.customer, user.id) > 0
+}
+
 // Everything that the user has ever backed, oldest first.
 pub fn State.own_backings(self, user: User) -> List<Backing> {
   claim every backing in result { backing.customer_id == user.id }

@@ -107,6 +107,11 @@ export mutation set_role(staff: Staff, edit _db: State, edit tx: Tx, id: Text, r
   members.set_role(edit tx, id, role.rank(), members.as_staff(staff), database)
 }
 
+// How many votes would come off the board if this account were disabled, whatever its role.
+export query placed_by(staff: Staff, db: State, id: Text) -> Int {
+  db.wallet_for_staff(staff, id).placed()
+}
+
 // Someone who is disabled is signed out, and can't sign in. Their placed votes become spare, and
 // their other rows stay.
 export mutation set_disabled(

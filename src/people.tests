@@ -181,3 +181,47 @@ test "no vote that's sent as its account is being disabled stays placed" with sc
     expect board_of(admin) == ["Fax support: 0"]
   })
 }
+
+test "staff are told how many votes will come off, and can cancel" with scenarios, test_tabs {
+  play(() => {
+    (admin, (ann, ann_id), bo) = (signed_in("admin"), invited("ann"), joined("bo"))
+    (dark, night) = (post(bo, "Dark mode"), post(bo, "Night mode"))
+    vote(ann, dark, 3)
+    vote(ann, night, 2)
+    vote(bo, night)
+    merge_into(admin, night, dark)
+    admin.send(Server.people.set_role(ann_id, each(:customer, :staff)))
+
+    office = admin.open_tab("/people")
+    for (answer, votes_left) in [("Cancel", 6), ("Disable account", 1)] {
+      expect spare(ann) == 5
+      office.click("Change ann@example.com")
+      office.click("Disable")
+      expect office.has_text(css("dialog"), "Their 5 votes will come off the board.")
+      office.click(answer)
+      expect board_of(bo) == ["Dark mode: {votes_left}"]
+    }
+
+    office.click("Change ann@example.com")
+    office.click("Enable")
+    tab = signed_in("ann").open_tab("/")
+    tab.click("My votes")
+    expect tab.has_text(css("main"), "You got 3 votes back because your account was disabled")
+  })
+}
+
+test "voting while staff are being asked doesn't stop them from disabling the account"
+    with scenarios, test_tabs {
+  play(() => {
+    (admin, ann) = (signed_in("admin"), joined("ann"))
+    fax = post(ann, "Fax support")
+    vote(ann, fax)
+    office = admin.open_tab("/people")
+    office.click("Change ann@example.com")
+    office.click("Disable")
+    vote(ann, fax)
+    wait(5s)
+    office.click("Disable account")
+    expect office.is_visible("Disabled") and board_of(admin) == ["Fax support: 0"]
+  })
+}

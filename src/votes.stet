@@ -3,7 +3,7 @@
 import server/backend { Tx, User }
 import ./state { State }
 
-pub data Balance { allowance: Int, placed: Int, spare: Int, may_vote: Bool }
+pub data Balance { allowance: Int, placed: Int, spare: Int, may_vote: Bool, has_backed: Bool }
 
 export query balance(user: User, db: State) -> Balance {
   wallet = db.own_wallet(user)
@@ -12,6 +12,7 @@ export query balance(user: User, db: State) -> Balance {
     placed: wallet.placed(),
     spare: wallet.spare,
     may_vote: state.may_vote(user),
+    has_backed: db.has_backed(user),
   }
 }
 

@@ -16,7 +16,7 @@ test "a customer spreads their allowance, and has to take a vote back to place a
     expect vote(ann, csv) fails e and e.message.starts_with("You have no spare votes.")
     ann.send(Server.votes.take_back(dark))
     expect ann.send(Server.votes.balance())
-      == Balance { allowance: 10, placed: 9, spare: 1, may_vote: true }
+      == Balance { allowance: 10, placed: 9, spare: 1, may_vote: true, has_backed: true }
     vote(ann, csv)
   })
 }

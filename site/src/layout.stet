@@ -34,7 +34,7 @@ pub view Shell(children: view()) in Layout {
       <a class="brand" href="/"><Icon name={icons.lightbulb}/>"Feature Requests"</a>
       <nav aria-label="Main">
         <NavLink href="/" section="ideas"><Icon name={icons.list_ordered}/>"Board"</NavLink>
-        if @balance.may_vote or @balance.placed > 0 {
+        if @balance.may_vote or @balance.has_backed {
           <NavLink href="/my-votes" section="my-votes">
             <Icon name={icons.coins}/>"My votes"
           </NavLink>

@@ -1,6 +1,7 @@
 // The staff's list of accounts. For anyone else the query is refused, and they get the error page.
 import icons { Icon }
 import extra/data_table { DataTable, column }
+import widgets/dialog
 import widgets/menus
 import ../../src/account
 import ../../src/people { Person }
@@ -59,6 +60,25 @@ view Name(person: Person) {
 view Actions(person: Person, is_admin: Bool) {
   var is_setting_allowance = false
 
+  fn disable() {
+    placed = await Server.people.placed_by(person.id)
+    if placed > 0 {
+      question = "Disable {person.email}?"
+      votes = placed.with_noun("vote", "votes")
+      detail = "Their {votes} will come off the board. Enabling the account again won't undo that."
+      if not await dialog.confirm(
+        question,
+        detail: detail,
+        accept: "Disable account",
+        is_destructive: true,
+      ) {
+        return
+      }
+    }
+
+    await Server.people.set_disabled(person.id, true)
+  }
+
   <menus.Menu class="ghost icon" aria-label="Change {person.email}">
     view label() { <Icon name={icons.ellipsis}/> }
     if person.allowance is not none {
@@ -69,9 +89,13 @@ view Actions(person: Person, is_admin: Bool) {
         "Make {role.name}"
       </menus.MenuItem>
     }
-    <menus.MenuItem on.click={await Server.people.set_disabled(person.id, not person.is_disabled)}>
-      if person.is_disabled { "Enable" } else { "Disable" }
-    </menus.MenuItem>
+    if person.is_disabled {
+      <menus.MenuItem on.click={await Server.people.set_disabled(person.id, false)}>
+        "Enable"
+      </menus.MenuItem>
+    } else {
+      <menus.MenuItem on.click={await disable()}>"Disable"</menus.MenuItem>
+    }
     if person.is_invited {
       <menus.MenuItem on.click={await Server.people.withdraw(person.id)}>
         "Withdraw invitation"
