@@ -170,12 +170,41 @@ spec fn is_refunded(before: Backing?, after: Backing?) -> Bool {
 // Makes all of someone's placed votes spare again, because their account has been disabled.
 pub fn State.release_votes(edit self, tx: Tx, owner_id: Str) {
   require tx.members.get(owner_id)?.disabled == true
+  claim every id: Text {
+    if (old @backings).row(id)?.customer_id == owner_id {
+      is_released((old @backings).row(id), @backings.row(id))
+    } else {
+      @backings.row(id) == (old @backings).row(id)
+    }
+  }
+
+  claim @wallets.differs_only_at(old @wallets, owner_id)
+  claim @wallet_of(owner_id).allowance == old @wallet_of(owner_id).allowance
 
   backing_ids = @backings.all_with_key(it => it.customer, owner_id).keys()
-  for backing_id in backing_ids {
+  for done, backing_id in backing_ids {
+    invariant every id: Text {
+      if backing_ids[..done].has(id) {
+        is_released((old @backings).row(id), @backings.row(id))
+      } else {
+        @backings.row(id) == (old @backings).row(id)
+      }
+    }
+
     backing = @backings.get(backing_id) else panic("the index has just listed it")
     if backing.votes > 0 { @give_back(backing_id, backing, none, tx.now) }
   }
+}
+
+// The backing has no votes left. It records any that it had, but not as returned by a closing.
+spec fn is_released(before: Backing?, after: Backing?) -> Bool {
+  before is some(was)
+    and after is some(now)
+    and if was.votes == 0 {
+      now == was
+    } else {
+      now.votes == 0 and now.refund?.votes == was.votes and now.returned() == 0
+    }
 }
 
 fn State.give_back(edit self, id: Str, backing: Backing, status: Status?, now: Moment) {

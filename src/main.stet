@@ -10,6 +10,7 @@ import server/compression
 import server/config
 import server/earlier_pages
 import server/http
+import server/members
 import server/private_rows
 import server/saved_state
 import ./people
@@ -18,6 +19,9 @@ import ./state { database }
 
 // Only read_note can look inside one of the team's notes, and only staff can call that.
 claim never uses private_rows.read_as except [state.read_note]
+
+// No other code can disable an account, and so leave its votes placed.
+claim never uses members.disable except [people.set_disabled]
 
 fn main() {
   system.private_file_modes()  // so that this machine's other users can't read what it saves

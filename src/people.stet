@@ -121,6 +121,11 @@ export mutation set_disabled(
   id: Text,
   is_disabled: Bool,
 ) {
+  claim if succeeds and is_disabled { State.release_votes(owner_id: id) called }
+  claim before State.release_votes(_, _, owner) {
+    owner == id and members.disable(id: id) returned _
+  }
+
   if is_disabled {
     members.disable(edit tx, id, members.as_staff(staff), database)
     db.release_votes(tx, id)
