@@ -11,6 +11,16 @@ pub fn State.idea(self, id: Int) -> Idea {
   @ideas.get(id) else fail calls.not_found("There's no such idea.")
 }
 
+pub fn State.check_may_post(self, user: User, now: Moment) {
+  if is_staff(user) { return }
+  check_has_room(@recent_ideas(user.id, now), max_recent_ideas, "ideas")
+}
+
+pub fn State.check_may_comment(self, user: User, now: Moment) {
+  if is_staff(user) { return }
+  check_has_room(@recent_comments(user.id, now), max_recent_comments, "comments")
+}
+
 // Returns why the user may not reword this idea, or none if they may. Its author has to stop once
 // others rely on it, or their votes could end up on something that they never asked for.
 pub fn State.reword_refusal(self, user: User, id: Int) -> Text? {

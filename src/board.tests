@@ -128,8 +128,8 @@ test "a row stays under the pointer while it's being voted for, and then moves u
 
 test "a row stays under the pointer even if its vote lifts it to an earlier page" with test_tabs {
   play(() => {
-    ann = joined("ann")
-    for number in 1..=22 { _ = post(ann, "Idea {number}") }
+    (ann, admin) = (joined("ann"), signed_in("admin"))
+    for number in 1..=22 { _ = post(admin, "Idea {number}") }
     tab = ann.open_tab("/?page=2")
     tab.click("Vote for Idea 21")
     expect listed(tab) == ["Idea 21: 1", "Idea 22: 0"]

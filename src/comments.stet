@@ -51,6 +51,7 @@ fn shown(db: State, user: User, id: Str) -> ShownComment {
 
 export mutation add(user: User, edit db: State, edit tx: Tx, id: Int, text: Message) {
   _ = db.idea(id)
+  db.check_may_comment(user, tx.now)
   is_from_staff = state.is_staff(user)
   comment = Comment { idea_id: id, author_id: tx.user_id, is_from_staff, at: tx.now, text }
   db.comments.insert(tx.new_id(), comment)
@@ -64,4 +65,5 @@ export mutation remove(user: User, edit db: State, id: Text) {
   }
 
   db.comments.remove(id)
+  db.removed_comments.insert((comment.author_id, comment.at, id), comment.idea_id)
 }

@@ -49,7 +49,11 @@ test "a long discussion has pages, opens at the last, and goes back there for a 
   play(() => {
     (ann, admin) = (joined("ann"), signed_in("admin"))
     ids = [post(ann, "Dark"), post(ann, "Night")]
-    for number in 1..=102 { ann.send(Server.comments.add(ids[number % 2], "{number}")) }
+    authors = [copy ann, joined("bo")]
+    for number in 1..=102 {
+      authors[number % 2].send(Server.comments.add(ids[number % 2], "{number}"))
+    }
+
     merge_into(admin, ids[1], ids[0])
 
     (tab, written) = (admin.open_tab("/ideas/{ids[0]}"), css(".comment .written"))

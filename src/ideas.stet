@@ -43,6 +43,7 @@ export mutation post(
   wording: Wording,
   with_vote: Bool = false,
 ) -> Int {
+  db.check_may_post(user, tx.now)
   id = db.post(tx, wording)
   if with_vote {
     state.check_may_vote(user)

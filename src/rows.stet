@@ -23,11 +23,13 @@ pub data Merge { into: Int, at: Moment }
 
 pub data IdeaIndexes {
   merged_into: store.Index<Int>,
-  status: store.Index<Text>,  // This leaves out the ideas that are merged.
+  status: store.Index<Text>,            // This leaves out the ideas that are merged.
+  posted: store.Index<(Text, Moment)>,  // by whom, and when
 }
 
 pub IdeaIndexes is store.Indexes<Int, Idea> {
   fn add_keys(edit self, _id: Int, idea: Idea) {
+    @posted.add((idea.author_id, idea.posted_at))
     if idea.merge is some(merge) {
       @merged_into.add(merge.into)
     } else {
@@ -99,10 +101,13 @@ pub DecisionIndexes is store.Indexes<Text, Decision> {
 
 pub data Comment { idea_id: Int, author_id: Text, is_from_staff: Bool, at: Moment, text: Message }
 
-pub data CommentIndexes { idea: store.Index<Int> }
+pub data CommentIndexes { idea: store.Index<Int>, posted: store.Index<(Text, Moment)> }
 
 pub CommentIndexes is store.Indexes<Text, Comment> {
-  fn add_keys(edit self, _id: Text, comment: Comment) { @idea.add(comment.idea_id) }
+  fn add_keys(edit self, _id: Text, comment: Comment) {
+    @idea.add(comment.idea_id)
+    @posted.add((comment.author_id, comment.at))
+  }
 }
 
 pub data Note { author_id: Text, at: Moment, text: Message }

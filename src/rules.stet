@@ -56,6 +56,17 @@ pub State is saved_state.Stored {
     )
     proved require kept_comments
 
+    kept_removals = tx.keeps_rule(
+      "a removed comment still counts as posted",
+      removals_are_recorded(before, after),
+    )
+    proved require kept_removals
+
+    tx.guard_rule(
+      "a customer keeps to the limits on posting",
+      by_staff or posts_are_limited(before, after, me, tx.now),
+    )
+
     kept_origins = tx.keeps_rule(
       "a vote remembers who placed it, and on which idea",
       votes_remember(before, after),
@@ -175,6 +186,33 @@ fn comments_are_own(before: State, after: State, me: Str, by_staff: Bool) -> Boo
     (some(removed), none) => removed.author_id == me or by_staff
     else => false
   })
+}
+
+// ## Posting
+
+fn removals_are_recorded(before: State, after: State) -> Bool {
+  after.removed_comments.all_old_rows(before.removed_comments, _ => false)
+    and after.comments.all_changes(before.comments, (id, was, now) => {
+      removed = was else return true
+      now is not none or after.removed_comments.has((removed.author_id, removed.at, id))
+    })
+}
+
+fn posts_are_limited(before: State, after: State, me: Str, now: Moment) -> Bool {
+  after.ideas.all_new_values(
+    before.ideas,
+    idea => idea.posted_at,
+    at => {
+      at == now and after.recent_ideas(me, now) <= max_recent_ideas
+    },
+  )
+    and after.comments.all_new_values(
+      before.comments,
+      comment => comment.at,
+      at => {
+        at == now and after.recent_comments(me, now) <= max_recent_comments
+      },
+    )
 }
 
 // ## Votes

@@ -255,12 +255,51 @@ test "a comment is its author's, and only they or staff remove it" {
 
   var discussed = three_ideas()
   discussed.comments.put("1", comment)
-  expect allows(discussed, each("bo", "sam"), db => db.comments.remove("1"))
-  expect breaks(rule, discussed, "ann", db => db.comments.remove("1"))
+  expect allows(discussed, each("bo", "sam"), db => remove_comment(edit db, "1"))
+  expect breaks(rule, discussed, "ann", db => remove_comment(edit db, "1"))
   expect breaks(rule, discussed, "sam", db => db.comments.put("1", Comment {
     ..comment,
     text: "No",
   }))
+}
+
+fn remove_comment(edit db: State, id: Str) {
+  comment = db.comments.get(id) else panic("no such comment")
+  db.comments.remove(id)
+  db.removed_comments.put((comment.author_id, comment.at, id), comment.idea_id)
+}
+
+fn add_comment(edit db: State, id: Str, at: Moment = Moment.epoch()) {
+  db.comments.put(id, Comment {
+    idea_id: 1,
+    author_id: "bo",
+    is_from_staff: false,
+    at,
+    text: "Yes",
+  })
+}
+
+test "a removed comment still counts as posted" {
+  rule = "a removed comment still counts as posted"
+  var before = three_ideas()
+  add_comment(edit before, "1")
+  expect breaks(rule, before, each("bo", "sam"), db => db.comments.remove("1"))
+  remove_comment(edit before, "1")
+  expect breaks(rule, before, "sam", db => db.removed_comments.remove(("bo", Moment.epoch(), "1")))
+}
+
+test "a customer keeps to the limits on posting" {
+  rule = "a customer keeps to the limits on posting"
+  wording = Wording { title: "Export" }
+  var before = State {}
+  for _ in 0..20 { _ = before.post(tx_of("bo"), wording) }
+  expect breaks(rule, before, "bo", db => { _ = db.post(tx_of("bo"), wording) })
+  expect edit_breaks(rule, before, "bo", 1, idea => { idea.posted_at -= 24h })
+  expect breaks(rule, before, "bo", db => add_comment(edit db, "backdated", Moment.epoch() - 24h))
+
+  for number in 1..=100 { add_comment(edit before, "{number}") }
+  remove_comment(edit before, "1")
+  expect breaks(rule, before, "bo", db => add_comment(edit db, "101"))
 }
 
 test "only staff write the team's notes" {

@@ -1,8 +1,9 @@
-// What the server saves. Its parts say who may see it, how votes and merges change it, and which
-// rules every change has to follow.
+// What the server saves. Its parts say who may see it, how votes and merges change it, how much a
+// customer may post, and which rules every change has to follow.
 part access
 part ledger
 part merging
+part posting
 part rules
 
 import calls
@@ -31,6 +32,10 @@ pub type State {
     store.Table(),
   pub comments: store.Table<Text, Comment, store.InMemory, CommentIndexes> = store.Table(),
   pub notes: store.Table<(Int, Text), Private<Note>> = store.Table(),  // by idea, and then by id
+
+  // A removed comment still counts toward its author's limit. The key is its author, when it was
+  // written and its id, and the row is its idea.
+  pub removed_comments: store.Table<(Text, Moment, Text), Int> = store.Table(),
 
   // Pairs that staff have said aren't duplicates, with the older idea first, and when they said so.
   pub readonly kept_apart: store.Table<(Int, Int), Moment> = store.Table(),

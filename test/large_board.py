@@ -95,9 +95,9 @@ def returned(admin):
     return count, [backer["votes"] for backer in admin.call("team/backers", id=CHAIN)]
 
 
-def check_discussion(admin, customer):
+def check_discussion(admin):
     for _ in range(COMMENTS):
-        customer.call("comments/add", id=CHAIN, text="\x01" * 2000)  # Each takes six bytes in JSON.
+        admin.call("comments/add", id=CHAIN, text="\x01" * 2000)  # Each takes six bytes in JSON.
     for export in ["ideas/one", "history/of_idea", "comments/of_idea", "team/backers", "team/notes"]:
         admin.timed(export, id=CHAIN)
 
@@ -105,7 +105,7 @@ def check_discussion(admin, customer):
 def check_long_search(admin, customer):
     details = "".join(random.Random(1).choices("ab", k=2000))
     for _ in range(400):
-        customer.call("ideas/post", wording={"title": "Noise", "details": details})
+        admin.call("ideas/post", wording={"title": "Noise", "details": details})
 
     # Each of these 55,000 words is in each of those ideas, so none ends the comparison early.
     typed = " ".join(details[at : at + size] for size in range(14, 42) for at in range(2000 - size))
@@ -124,7 +124,7 @@ try:
     fill(admin)
     customer = join()
     check(admin, customer)
-    check_discussion(admin, customer)
+    check_discussion(admin)
     check_long_search(admin, customer)
 finally:
     server.terminate()
