@@ -36,6 +36,10 @@ pub fn State.reword_refusal(self, user: User, id: Int) -> Text? {
   idea = @idea(id)
   if is_staff(user) { return none }
   if idea.author_id != user.id { return "Only its author or the staff can edit an idea." }
+  if idea.is_reworded_by_staff {
+    return "The staff have reworded this idea, so only they can edit it now."
+  }
+
   if @backings_of_idea(id).any(backing => backing.customer_id != user.id) {
     return "Others have backed this idea as it stands, so only the staff can edit it now."
   }

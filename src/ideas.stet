@@ -54,12 +54,12 @@ export mutation post(
 }
 
 export mutation reword(user: User, edit db: State, id: Int, change: Edit<Wording>) -> Wording {
-  claim before State.reword(_, changed, _) {
+  claim before State.reword(_, changed, _, _) {
     last State.reword_refusal(user: user, id: changed) returned none
   }
 
   if db.reword_refusal(user, id) is some(reason) { fail calls.forbidden(reason) }
   wording = change.over(db.idea(id).wording)
-  db.reword(id, wording)
+  db.reword(id, wording, state.is_staff(user))
   wording
 }

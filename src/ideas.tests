@@ -70,13 +70,38 @@ test "an author can reword their idea until someone else backs it" with test_tab
   })
 }
 
+test "once staff have changed an idea's words, only they can reword it" with test_tabs {
+  play(() => {
+    (ann, admin) = (joined("ann"), signed_in("admin"))
+    id = scenes.post(ann, "Buy cheap watches")
+    retitle(admin, id, "Buy cheap watches")
+    retitle(ann, id, "Buy cheap clocks")
+    tab = ann.open_tab("/ideas/{id}")
+    expect tab.is_visible("Edit")
+
+    advert = Wording { title: "Buy cheap clocks" }
+    cleaned = each(Wording { title: "Removed advert" }, Wording { ..advert, details: "Don't." })
+    _ = admin.send(Server.ideas.reword(id, Edit.of(advert, cleaned)))
+    _ = admin.send(Server.ideas.reword(id, Edit.of(cleaned, cleaned)))  // This unlocks nothing.
+    wait(5s)
+    expect not tab.is_visible("Edit")
+    expect ann.send(Server.ideas.reword(id, Edit.of(cleaned, advert))) fails e
+      and e.message == "The staff have reworded this idea, so only they can edit it now."
+    expect ann.send(Server.ideas.one(id)).wording == cleaned
+
+    retitle(admin, id, "Removed")
+    expect scenes.board_of(ann) == ["Removed: 0"]
+  })
+}
+
 test "a rewording doesn't overwrite one that the person hasn't seen" {
   play(() => {
     ann = joined("ann")
     id = scenes.post(ann, "Dark mode")
-    retitle(signed_in("admin"), id, "Dark theme")
+    retitle(ann, id, "Dark theme")
     late = Edit.of(Wording { title: "Dark mode" }, Wording { title: "Night mode" })
-    expect ann.send(Server.ideas.reword(id, late)) fails e and e.code == "changed_elsewhere"
+    editor = signed_in(each("ann", "admin"))
+    expect editor.send(Server.ideas.reword(id, late)) fails e and e.code == "changed_elsewhere"
   })
 }
 

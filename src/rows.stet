@@ -15,6 +15,7 @@ pub data Idea {
   merge: Merge? = none,
   decided_at: Moment? = none,  // when staff last set its status
   revision: Int = 1,  // This goes up with each change that staff should see before they decide.
+  is_reworded_by_staff: Bool = false,
 } where merge is none or status.is_active
 
 pub Idea is store.Row { removed = ["final_votes"] }

@@ -26,6 +26,10 @@ pub State is saved_state.Stored {
     )
     proved require kept_edits
 
+    kept_wordings =
+      tx.keeps_rule("the staff's rewording stands", rewordings_stand(before, after, by_staff))
+    proved require kept_wordings
+
     kept_decisions =
       tx.keeps_rule("only staff decide about ideas", by_staff or decides_nothing(before, after))
     proved require kept_decisions
@@ -160,6 +164,16 @@ fn ideas_are_signed(before: State, after: State, me: Str) -> Bool {
 
 fn edits_own_ideas(before: State, after: State, me: Str) -> Bool {
   after.ideas.all_old_rows(before.ideas, idea => idea.author_id == me)
+}
+
+// An idea is locked just when staff change its words, and then for good.
+fn rewordings_stand(before: State, after: State, by_staff: Bool) -> Bool {
+  after.ideas.all_changes(before.ideas, (_, was, now) => {
+    earlier = was else return true
+    (was_locked, is_locked) = (earlier.is_reworded_by_staff, now?.is_reworded_by_staff == true)
+    if now?.wording == earlier.wording { return is_locked == was_locked }
+    if by_staff { is_locked } else { not was_locked and not is_locked }
+  })
 }
 
 fn decides_nothing(before: State, after: State) -> Bool {

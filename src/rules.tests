@@ -1,6 +1,7 @@
 // These tests break each rule on purpose. The mutations never do, so nothing else would notice if a
 // rule were weakened or removed. Each names the rule that has to object, since a bad change often
 // breaks several.
+import ../share/wording { Title }
 
 // Sam is on the staff, and everyone else is a customer.
 fn tx_of(user_id: Str) -> Tx {
@@ -55,8 +56,25 @@ test "an idea stays on the board, in the name of whoever posted it" {
 test "only its author or the staff can change an idea" {
   rule = "only its author or the staff can change an idea"
   wording = Wording { title: "Export" }
-  expect allows_edit(three_ideas(), each("ann", "sam"), 1, idea => { idea.wording = wording })
+  editor = each("ann", "sam")
+  expect allows(three_ideas(), editor, db => reword(edit db, editor, "Export"))
   expect edit_breaks(rule, three_ideas(), "bo", 1, idea => { idea.wording = wording })
+}
+
+fn reword(edit db: State, user_id: Str, title: Title) {
+  db.reword(1, Wording { title }, user_id == "sam") catch e { panic("{e}") }
+}
+
+test "the staff's rewording stands" {
+  rule = "the staff's rewording stands"
+  expect edit_breaks(rule, three_ideas(), "sam", 1, idea => { idea.wording.details = "Unlocked" })
+  expect edit_breaks(rule, three_ideas(), "sam", 1, idea => { idea.is_reworded_by_staff = true })
+
+  var locked = three_ideas()
+  reword(edit locked, "sam", "Removed advert")
+  expect allows(locked, "sam", db => reword(edit db, "sam", "Removed"))
+  expect breaks(rule, locked, "ann", db => reword(edit db, "ann", "Buy cheap watches"))
+  expect edit_breaks(rule, locked, "ann", 1, idea => { idea.is_reworded_by_staff = false })
 }
 
 fn place(edit db: State, customer_id: Str, id: Int) {

@@ -71,11 +71,12 @@ pub fn State.post(edit self, tx: Tx, wording: Wording) -> Int {
   id
 }
 
-pub fn State.reword(edit self, id: Int, wording: Wording) {
+pub fn State.reword(edit self, id: Int, wording: Wording, by_staff: Bool) {
   claim if succeeds and (old self).is_valid() { @is_valid() }
 
   idea = @idea(id)
-  @ideas.put(id, Idea { ..idea, wording, revision: idea.revision + 1 })
+  is_reworded_by_staff = idea.is_reworded_by_staff or (by_staff and wording != idea.wording)
+  @ideas.put(id, Idea { ..idea, wording, is_reworded_by_staff, revision: idea.revision + 1 })
   proof nesting.editing(old @ideas, @ideas, id)
 }
 
