@@ -3,7 +3,7 @@ import server/scenarios { TestClient, wait }
 import ./account { join_by_form, joined, signed_in }
 import ./board { listed }
 import ./main { play }
-import ./scenes { spare, vote }
+import ./scenes { board_of, readable_samples, spare, unreadable_samples, vote }
 
 with scenarios
 
@@ -90,7 +90,7 @@ test "once staff have changed an idea's words, only they can reword it" with tes
     expect ann.send(Server.ideas.one(id)).wording == cleaned
 
     retitle(admin, id, "Removed")
-    expect scenes.board_of(ann) == ["Removed: 0"]
+    expect board_of(ann) == ["Removed: 0"]
   })
 }
 
@@ -102,6 +102,26 @@ test "a rewording doesn't overwrite one that the person hasn't seen" {
     late = Edit.of(Wording { title: "Dark mode" }, Wording { title: "Night mode" })
     editor = signed_in(each("ann", "admin"))
     expect editor.send(Server.ideas.reword(id, late)) fails e and e.code == "changed_elsewhere"
+  })
+}
+
+test "a new or changed title has to be readable" {
+  play(() => {
+    ann = joined("ann")
+    id = scenes.post(ann, "Dark mode")
+    for person in [copy ann, signed_in("admin")] {
+      for (title, reason) in unreadable_samples {
+        expect scenes.post(person, title) fails e and e.message.contains(reason)
+        expect retitle(person, id, title) fails e and e.message.contains(reason)
+      }
+    }
+
+    expect board_of(ann) == ["Dark mode: 0"]
+    for title in readable_samples {
+      retitle(ann, id, title)
+      _ = scenes.post(ann, title)
+      expect board_of(ann).count(row => row == "{title}: 0") == 2
+    }
   })
 }
 

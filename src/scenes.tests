@@ -45,3 +45,15 @@ pub fn count_and_backers(admin: TestClient, id: Int) -> Text {
   listed = admin.send(Server.team.backers(id)).map(backer => "{backer.name} {backer.votes}")
   "{card_of(admin, id).votes}: {listed.join(", ")}"
 }
+
+// Titles and names that can't be read, each with a part of what its refusal says.
+pub const unreadable_samples: List<(Text, Text)> = [
+  ("\u{200b}", "letter or digit"),
+  ("\u{3164}", "letter or digit"),
+  ("???", "letter or digit"),
+  ("a\u{0}b", "control character"),
+  ("a\nb", "control character"),
+  ("a\u{2028}b", "control character"),
+]
+
+pub const readable_samples: List<Text> = ["2FA", "夜间模式", "Dark mode \u{1f469}\u{200d}\u{1f4bb}"]
