@@ -30,6 +30,10 @@ pub State is saved_state.Stored {
       tx.keeps_rule("the staff's rewording stands", rewordings_stand(before, after, by_staff))
     proved require kept_wordings
 
+    kept_legible =
+      tx.keeps_rule("a new or changed title or name can be read", are_readable(before, after))
+    proved require kept_legible
+
     kept_decisions =
       tx.keeps_rule("only staff decide about ideas", by_staff or decides_nothing(before, after))
     proved require kept_decisions
@@ -203,6 +207,11 @@ fn comments_are_own(before: State, after: State, me: Str, by_staff: Bool) -> Boo
 }
 
 // ## Posting
+
+fn are_readable(before: State, after: State) -> Bool {
+  after.ideas.all_new_values(before.ideas, idea => idea.wording.title, title => is_readable(title))
+    and after.names.all_new_values(before.names, name => name, name => is_readable(name))
+}
 
 fn removals_are_recorded(before: State, after: State) -> Bool {
   after.removed_comments.all_old_rows(before.removed_comments, _ => false)

@@ -77,6 +77,17 @@ test "the staff's rewording stands" {
   expect edit_breaks(rule, locked, "ann", 1, idea => { idea.is_reworded_by_staff = false })
 }
 
+test "a new or changed title or name can be read" {
+  rule = "a new or changed title or name can be read"
+  user_id = each("ann", "sam")
+  expect breaks(rule, State {}, user_id, db => {
+    _ = db.post(tx_of(user_id), Wording { title: "???" })
+  })
+
+  expect breaks(rule, three_ideas(), user_id, db => reword(edit db, user_id, "???"))
+  expect breaks(rule, State {}, user_id, db => db.names.put("ann", "???"))
+}
+
 fn place(edit db: State, customer_id: Str, id: Int) {
   var tx = tx_of(customer_id)
   db.place_vote(edit tx, id) catch e { panic("{e}") }

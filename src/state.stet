@@ -15,6 +15,7 @@ import server/store
 import ../share/allowance { Allowance }
 import ../share/status { Status }
 import ../share/wording { Details, Wording }
+import ./legibility { is_readable }
 import ./nesting {
   Ideas, are_parts_of, has_no_circle, is_home_of, is_on_board, is_part_of, parent, takes_votes,
 }

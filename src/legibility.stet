@@ -1,0 +1,33 @@
+// Whether a title or a name can be read. This isn't part of their types, since some that were saved
+// can't be, and those still have to load.
+import unicode
+
+pub fn is_readable(text: Str) -> Bool {
+  has_visible_letter_or_digit(text) and not has_control(text)
+}
+
+fn has_visible_letter_or_digit(text: Str) -> Bool {
+  text.chars.any(
+    c => (unicode.is_letter(c) or unicode.is_digit(c)) and not unicode.is_default_ignorable(c)
+  )
+}
+
+fn has_control(text: Str) -> Bool {
+  text.chars.any(c => unicode.category(c) is :control | :line_separator | :paragraph_separator)
+}
+
+test is_readable {
+  "7"                                => true
+  "\u{663}"                          => true  // an Arabic-Indic three
+  "\u{5d0}\u{200f}"                  => true  // a Hebrew letter and a direction mark
+  "\u{3164}a"                        => true
+  ""                                 => false
+  "\u{115f}\u{1160}\u{3164}\u{ffa0}" => false  // These are letters, but ignorable.
+  "\u{2800}\u{301}"                  => false  // a blank Braille cell and an accent
+  "\u{1f469}"                        => false
+  "a\tb"                             => false
+  "a\r"                              => false
+  "\u{7f}a"                          => false
+  "a\u{85}"                          => false
+  "a\u{2029}"                        => false
+}
