@@ -3,6 +3,7 @@ import calls { Edit }
 import server/backend { Tx, User }
 import ../share/wording { Wording }
 import ./cards { Card, card }
+import ./legibility { check_readable }
 import ./state { State }
 
 pub data IdeaPage {
@@ -44,6 +45,7 @@ export mutation post(
   with_vote: Bool = false,
 ) -> Int {
   db.check_may_post(user, tx.now)
+  check_readable(wording.title, "title")
   id = db.post(tx, wording)
   if with_vote {
     state.check_may_vote(user)
@@ -59,7 +61,9 @@ export mutation reword(user: User, edit db: State, id: Int, change: Edit<Wording
   }
 
   if db.reword_refusal(user, id) is some(reason) { fail calls.forbidden(reason) }
-  wording = change.over(db.idea(id).wording)
+  saved = db.idea(id).wording
+  wording = change.over(saved)
+  if wording.title != saved.title { check_readable(wording.title, "title") }
   db.reword(id, wording, state.is_staff(user))
   wording
 }

@@ -125,6 +125,20 @@ test "a new or changed title has to be readable" {
   })
 }
 
+test "both forms say what's wrong with a title, and keep it" with test_tabs {
+  play(() => {
+    ann = joined("ann")
+    (address, button) = each(("/new", "Post idea"), ("/ideas/1", "Save"))
+    _ = scenes.post(ann, "Dark mode")
+    tab = ann.open_tab(address)
+    if button == "Save" { tab.click("Edit") }
+    tab.type("Title", "???")
+    tab.click(button)
+    expect tab.is_visible("A title needs at least one visible letter or digit.")
+    expect tab.value("Title") == "???" and tab.attribute("Title", "aria-invalid") == "true"
+  })
+}
+
 test "a link to an idea that doesn't exist says so" with test_tabs {
   play(() => {
     expect joined("ann").open_tab("/ideas/7").is_visible("There's no such idea.")

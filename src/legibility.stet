@@ -1,9 +1,24 @@
 // Whether a title or a name can be read. This isn't part of their types, since some that were saved
 // can't be, and those still have to load.
+import calls
 import unicode
 
 pub fn is_readable(text: Str) -> Bool {
   has_visible_letter_or_digit(text) and not has_control(text)
+}
+
+// `field` is "title" or "name".
+pub fn check_readable(text: Str, field: Str) {
+  claim succeeds == is_readable(text)
+
+  if not has_visible_letter_or_digit(text) {
+    fail calls.invalid("A {field} needs at least one visible letter or digit.", field: field)
+  }
+
+  if has_control(text) {
+    message = "A {field} can't have a control character, such as a tab or a line break."
+    fail calls.invalid(message, field: field)
+  }
 }
 
 fn has_visible_letter_or_digit(text: Str) -> Bool {

@@ -12,6 +12,7 @@ import server/password_reset
 import ../share/allowance { Allowance }
 import ./account { UserName }
 import ./account_mail
+import ./legibility { check_readable }
 import ./roles
 import ./roles { Role }
 import ./state { database, State }
@@ -92,6 +93,7 @@ Invitation is backend.Change {
     if @role is not :customer { roles.check_at_least(staff.role, :admin) }
     member = password_reset.invite(edit tx, @email, members.as_staff(staff), database)
     members.set_role(edit tx, member.id, @role.rank(), members.as_staff(staff), database)
+    if db.name_of(member.id) != @name { check_readable(@name, "name") }
     db.names.put(member.id, @name)
   }
 }

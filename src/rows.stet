@@ -5,7 +5,8 @@ import ../share/status { Status }
 import ../share/wording { Details, Message, Wording }
 
 pub type UserName = Text
-  where not it.is_blank() and it.char_count() <= 100, "Enter a name of up to 100 characters."
+  where not it.is_blank() and it.char_count() <= 100,
+    "Enter a name of up to 100 characters, with at least one letter or digit."
 
 pub data Idea {
   wording: Wording,

@@ -1,7 +1,10 @@
 // These tests break each rule on purpose. The mutations never do, so nothing else would notice if a
 // rule were weakened or removed. Each names the rule that has to object, since a bad change often
 // breaks several.
+import calls { Edit }
+import server/backend { fake_user }
 import ../share/wording { Title }
+import ./ideas
 
 // Sam is on the staff, and everyone else is a customer.
 fn tx_of(user_id: Str) -> Tx {
@@ -86,6 +89,22 @@ test "a new or changed title or name can be read" {
 
   expect breaks(rule, three_ideas(), user_id, db => reword(edit db, user_id, "???"))
   expect breaks(rule, State {}, user_id, db => db.names.put("ann", "???"))
+}
+
+test "an idea whose saved title can't be read can still be merged, reworded and closed" {
+  saved = Wording { title: each("\u{200b}", "a\nb") }
+  var before = three_ideas()
+  reword(edit before, "ann", saved.title)
+  before.names.put("ann", "\u{3164}")
+  expect allows(before, "sam", db => force_merge(edit db, 1, 2))
+  expect allows(before, "sam", db => finish(edit db, 1))
+  expect allows(before, "sam", db => reword(edit db, "sam", "Export"))
+
+  change = Edit.of(saved, Wording { ..saved, details: "Only these change." })
+  var after = copy before, tx = tx_of("ann")
+  expect ideas.reword(fake_user("ann"), edit after, 1, change) succeeds
+  saved_state.run_rules(before, after, edit tx)
+  expect tx.broken_rule is none
 }
 
 fn place(edit db: State, customer_id: Str, id: Int) {
