@@ -74,3 +74,15 @@ test "a combined idea keeps its place on the page when it's given another vote" 
     expect listed(tab) == ["Export: 1", "Dark: 2"]
   })
 }
+
+test "a merge that has just happened reads well" with test_tabs {
+  play(() => {
+    ann = joined("ann")
+    (dark, night) = (post(ann, "Dark"), post(ann, "Night"))
+    vote(ann, night)
+    merge_into(signed_in("admin"), night, dark)
+    expect ann.open_tab("/my-votes").texts(css(".trail")) == [
+      "You backed Night, which was merged just now and belongs to this idea. It holds 1 of your votes.",
+    ]
+  })
+}
