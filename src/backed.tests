@@ -3,6 +3,7 @@ import server/scenarios { wait }
 import ./account { joined, signed_in }
 import ./board { listed }
 import ./main { play }
+import ./people { id_of }
 import ./scenes { mark, merge_into, post, undo_merge, vote }
 import ./votes
 
@@ -84,5 +85,31 @@ test "a merge that has just happened reads well" with test_tabs {
     expect ann.open_tab("/my-votes").texts(css(".trail")) == [
       "You backed Night, which was merged just now and belongs to this idea. It holds 1 of your votes.",
     ]
+  })
+}
+
+test "every sentence says when in words that fit it, for as long as its page stays open"
+    with test_tabs {
+  play(() => {
+    (ann, admin) = (joined("ann"), signed_in("admin"))
+    (dark, night, csv) = (post(ann, "Dark"), post(ann, "Night"), post(ann, "Export"))
+    for id in [night, csv] { vote(ann, id) }
+    merge_into(admin, night, dark)
+    mark(admin, dark, :finished)
+    for is_disabled in [true, false] {
+      admin.send(Server.people.set_disabled(id_of(admin, "ann"), is_disabled))
+    }
+
+    wait(each(0s, 23s))
+    (mine, history) = (signed_in("ann").open_tab("/my-votes"), admin.open_tab("/ideas/{dark}"))
+    var said = Set<Text>()
+    for _ in 0..70 {
+      times = mine.texts(css(".trail time")) + history.texts(css(".sentence time"))
+      expect times.size == 5
+      for time in times { said.add(time) }
+      wait(2s)
+    }
+
+    expect said == Set<Text>.of(["just now", "1 minute ago", "2 minutes ago"])
   })
 }
