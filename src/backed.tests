@@ -29,8 +29,8 @@ test "a customer's page says what became of each thing that they backed" with te
     expect tab.texts(css("dd")) == ["7", "3", "10"] and tab.is_visible("7 spare")
     expect listed(tab) == ["Dark: 7", "Emoji: 0", "Export: 5"]
     expect tab.texts(css(".trail")) == [
-      "You backed Black, which was merged 2 minutes ago and now belongs to this idea. It holds 2 of your votes.",
-      "You backed Night, which was merged 2 minutes ago and now belongs to this idea. It holds 1 of your votes.",
+      "You backed Black, which was merged 2 minutes ago and belongs to this idea. It holds 2 of your votes.",
+      "You backed Night, which was merged 2 minutes ago and belongs to this idea. It holds 1 of your votes.",
       "You backed this idea. You took your votes back.",
       "You backed this idea. You got 5 votes back when it was finished 2 minutes ago.",
     ]

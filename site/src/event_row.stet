@@ -1,8 +1,8 @@
 // One thing that staff did, as a sentence.
 import icons { Icon }
-import widgets/relative_time { RelativeTime }
 import ../../src/history { Event, Link }
 import ./status_badge { StatusIcon }
+import ./time_ago { TimeAgo }
 
 // The idea whose id is `current` is called "this idea". The children go at the end of the row.
 pub view EventRow(entry: Event, current: Int? = none, children: view()) {
@@ -17,7 +17,7 @@ pub view EventRow(entry: Event, current: Int? = none, children: view()) {
     <div>
       <p class="sentence">
         <Sentence entry={entry} current={current}/> " "
-        <RelativeTime at={entry.at} is_past={true}/>
+        <TimeAgo at={entry.at}/>
       </p>
       if entry.happening is :marked(_, reason) and not reason.is_blank() {
         <p class="written reason">{reason}</p>

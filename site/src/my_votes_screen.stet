@@ -1,10 +1,10 @@
 // A customer's spare votes, and what became of everything that they backed.
 import icons { Icon }
-import widgets/relative_time { RelativeTime }
 import ../../src/backed { Outcome, Trail }
 import ../../src/votes { Balance }
 import ./idea_row { IdeaRow }
 import ./layout { Shell }
+import ./time_ago { TimeAgo }
 import ./voting { Tokens, VoteButtons }
 
 view MyVotesScreen() at "/my-votes" in Shell {
@@ -62,7 +62,7 @@ view TrailRow(trail: Trail, is_active: Bool) {
     <p>
       if trail.merged_at is some(merged_at) {
         "You backed " <a href="/ideas/{trail.id}">{trail.title}</a> ", which was merged "
-        <RelativeTime at={merged_at} is_past={true}/> " and now belongs to this idea. "
+        <TimeAgo at={merged_at}/> " and belongs to this idea. "
       } else {
         "You backed this idea. "
       }
@@ -71,12 +71,12 @@ view TrailRow(trail: Trail, is_active: Bool) {
         :taken_back => "You took your votes back."
         :given_back(votes, status, at) => {
           "You got {votes.with_noun("vote", "votes")} back when it was {status.name} "
-          <RelativeTime at={at} is_past={true}/> "."
+          <TimeAgo at={at}/> "."
           if is_active { " It's on the board again, so vote if you still want it." }
         }
         :released(votes, at) => {
           "You got {votes.with_noun("vote", "votes")} back because your account was disabled "
-          <RelativeTime at={at} is_past={true}/> "."
+          <TimeAgo at={at}/> "."
         }
       }
     </p>
