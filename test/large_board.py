@@ -21,11 +21,11 @@ class Client:
         self.connection = http.client.HTTPConnection("127.0.0.1", os.environ["PORT"], timeout=60)
         self.headers = {"content-type": "application/json", "origin": os.environ["URL"]}
 
-    def call(self, export, **arguments):
+    def call(self, export, expected=200, **arguments):
         self.connection.request("POST", f"/_calls/{export}", json.dumps(arguments), self.headers)
         reply = self.connection.getresponse()
         body = reply.read()
-        assert reply.status == 200, (export, reply.status, body)
+        assert reply.status == expected, (export, reply.status, body)
         assert len(body) <= MAX_REPLY, (export, len(body))
         if cookie := reply.getheader("set-cookie"):
             self.headers["cookie"] = cookie.split(";")[0]
@@ -114,6 +114,30 @@ def check_long_search(admin, customer):
     assert len(admin.timed("duplicates/candidates", id=IDEAS, typed=typed)) == 8
 
 
+def check_limits(customer):
+    idea = {"wording": {"title": "夜" * 100, "details": "夜" * 2000}}
+    comment = {"id": IDEAS, "text": "夜" * 2000}
+    for export, limit, arguments in [("ideas/post", 20, idea), ("comments/add", 100, comment)]:
+        for _ in range(limit):
+            customer.call(export, **arguments)
+        assert f"up to {limit} " in customer.timed(export, expected=400, **arguments)["message"]
+
+
+def check_disabling(admin, customer):
+    [ann] = [person["id"] for person in admin.call("people/list") if person["name"] == "Ann"]
+    admin.call("people/set_allowance", id=ann, change={"was": 10, "now": 100})
+
+    # She backs every open idea in turn, and leaves her votes on the last hundred.
+    for id in range(CHAIN + 1, IDEAS + 1):
+        customer.call("votes/place", id=id)
+        if id <= IDEAS - 100:
+            customer.call("votes/take_back", id=id)
+    assert admin.timed("people/placed_by", id=ann) == 100
+    admin.timed("people/set_disabled", id=ann, is_disabled=True)
+    assert admin.call("people/placed_by", id=ann) == 0
+    assert admin.call("board/list")["rows"][0]["card"]["votes"] == 0
+
+
 settings = {"ADMIN_EMAIL": "admin@example.com", "ADMIN_PASSWORD": PASSWORD, "SMTP": "log"}
 with open("server.log", "w") as log:
     server = subprocess.Popen(os.environ["PROGRAM"], env=os.environ | settings, stdout=log, stderr=log)
@@ -126,6 +150,8 @@ try:
     check(admin, customer)
     check_discussion(admin)
     check_long_search(admin, customer)
+    check_limits(customer)
+    check_disabling(admin, customer)
 finally:
     server.terminate()
     server.wait()
