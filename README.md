@@ -11,7 +11,7 @@ Then open http://127.0.0.1:8081. That needs Node 22.15 or later. Anyone can join
 ## How it works
 A vote is always saved under the idea that it was placed on. A merge only points one idea at another, and totals are added up along those pointers. So a late vote needs no special handling, and an undo has nothing to put back.
 
-Start with src/rows.stet and src/state.stet, and then that module's parts: ledger (votes), merging, access and rules. Most other files in src/ export what the screens in site/src/ call. src/nesting.stet defines the words that the claims use, such as an idea's parts and its total.
+Start with src/rows.stet and src/state.stet, and then that module's parts: ledger (votes), merging, posting (its limits), access and rules. Most other files in src/ export what the screens in site/src/ call. src/nesting.stet defines the words that the claims use, such as an idea's parts and its total.
 
 ## What's proved, and what's tested
 Run `stet prove --thorough`, and then `stet test --thorough --scripts`.
@@ -22,8 +22,11 @@ Run `stet prove --thorough`, and then `stet test --thorough --scripts`.
 - A vote never changes its owner or its idea. Only its customer can place it, and staff can't place any.
 - Merging and undoing move no votes. A merge only goes into an idea that's open or planned, and isn't merged itself.
 - No idea ends up inside itself.
-- No vote is left on a finished or declined idea, or on anything that's merged into one. While a combined idea is open or planned, only you can release your votes from it.
+- No vote is left on a finished or declined idea, or on anything that's merged into one. While a combined idea is open or planned, only you can release your votes from it, unless your account is disabled. That it really is disabled is checked on each call, since the prover can't see what disabling does.
 - Only staff merge, undo, set a status or an allowance, or write team notes.
+- Once staff have changed an idea's title or details, no customer can. Saving the same words doesn't set that lock.
+- No new or changed title or name is saved unless it counts as readable. Which texts do (src/legibility.stet) is only tested.
+- A removed comment leaves a lasting record of who posted it, and when.
 - Nobody posts or comments in another's name, and no customer changes another's idea or removes their comment. No idea is deleted, and no line of the history is changed.
 
 Each of those is also checked on every save. The proofs are about changes, so rows that another build saved are checked as the server starts: for their sums, for circles, and for votes in closed ideas.
@@ -35,6 +38,7 @@ Each of those is also checked on every save. The proofs are about changes, so ro
 - A merge is accepted exactly when its two ideas are different, unmerged, and open or planned. It adds one's total to the other's, and changes no other total.
 - Any merge can be undone. The idea keeps its total and its own status, whatever it was inside loses just that total, and no other changes.
 - A status is accepted exactly when the idea exists, isn't merged and doesn't have it already. Finishing or declining an open or planned idea gives back every vote on all its parts, and records each backer's votes as returned. No change of status touches any other vote.
+- Releasing an account's votes leaves it with none placed, and records how many came off each idea, but not as returned. It changes no allowance, no earlier refund and nobody else's votes. Only one export can disable an account, and it's proved to release that same account's votes.
 - An allowance is accepted exactly when it covers what's placed, and then changes only that customer's allowance and spare votes.
 - The ranking has every open or planned idea that isn't merged, and no others, by their combined totals. A rank is the place of the first idea with that many votes.
 - No customer is allowed to reword an idea if someone else has backed any part of it. The export that rewords is proved to ask that first, about the same idea.
@@ -46,14 +50,15 @@ No proof rules out a panic, or a call that never ends.
 **Only tested:**
 - What's sent for the board's tabs, an idea's page and My votes, and which pairs are suggested after an undo. src/ledger.tests compares those with a plain model, over generated histories.
 - That a closed idea's count of returned votes matches its Backers. Both add up the same refunds, but neither sum is proved.
-- Races. src/races.tests sends generated calls at the same time, and expects what the model gives for some order of them.
+- The limits on posting. They're also checked on every save, but by the same counts that the exports use. src/posting.tests compares those with a plain list of posts.
+- Races, such as a vote that's sent as its account is disabled. src/races.tests sends generated calls at the same time, and expects what the model gives for some order of them.
 - That customers can't learn who backed what, who was refunded, another's allowance or address, or that there's a team note (src/access.tests).
 - Decisions from old screens, the rest of when an author may reword, paging, search, suggested duplicates, lost replies, crashes, and all that the page shows.
 
-test/large_board.py runs 3,000 ideas, 2,000 comments and a very long search through the built server.
+test/large_board.py runs 3,000 ideas, 2,000 comments, a very long search, the limits on posting and a disabling through the built server.
 
 ## Stet's page parts
-The page uses the starter's look, data_table and its pagination, icons, avatar, and the dialog, toasts, tabs, menus, tooltips, combobox and relative_time widgets. It leaves out three that might seem to fit:
+The page uses the starter's look, data_table and its pagination, icons, avatar, and the dialog, toasts, tabs, menus, tooltips, combobox and relative_time widgets. In a sentence, it says "just now" in place of that last one's "now". It leaves out three that might seem to fit:
 - data_table for the board, which is a ranked list of cards with no columns to sort.
 - tree_view for a combined idea's parts, which have nothing to fold or select, and whose Undo buttons should always show.
 - sortable, since votes decide the order.
