@@ -222,20 +222,17 @@ fn removals_are_recorded(before: State, after: State) -> Bool {
 }
 
 fn posts_are_limited(before: State, after: State, me: Str, now: Moment) -> Bool {
-  after.ideas.all_new_values(
+  ideas_fit = after.ideas.all_new_values(
     before.ideas,
     idea => idea.posted_at,
-    at => {
-      at == now and after.recent_ideas(me, now) <= max_recent_ideas
-    },
+    at => at == now and after.recent_ideas(me, now) <= max_recent_ideas,
   )
-    and after.comments.all_new_values(
-      before.comments,
-      comment => comment.at,
-      at => {
-        at == now and after.recent_comments(me, now) <= max_recent_comments
-      },
-    )
+  comments_fit = after.comments.all_new_values(
+    before.comments,
+    comment => comment.at,
+    at => at == now and after.recent_comments(me, now) <= max_recent_comments,
+  )
+  ideas_fit and comments_fit
 }
 
 // ## Votes
