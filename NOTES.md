@@ -57,7 +57,7 @@
 - Merges can be undone in any order. An idea that leaves takes along whatever was merged into it, and its comments.
 - When a merge is undone, a vote from an old screen goes back to the idea that was pressed. Votes placed on the combined idea itself stay there.
 - An undo after the combined idea was finished or declined restores no votes. Its backers' pages invite them to vote again.
- idea takes one that you placed on that very idea, or else one from the part of it that you backed most recently.
+- Taking a vote back from a combined idea takes one that you placed on that very idea, or else one from the part of it that you backed most recently.
 - An author can reword their idea until someone else backs it or staff change its words or its status, and not while it's part of a merge. Staff always can. Older data doesn't say who reworded an idea, so those rewordings lock nothing.
 - A merge, an undo or a change of status is refused if the idea has changed since the person saw it. New votes and comments don't count as a change.
 - Staff are shown up to ten likely duplicates at a time, for the 100 newest ideas on the board. A pair that they've kept apart or separated isn't suggested again, and nor are the combined ideas that those two now belong to.
