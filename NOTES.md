@@ -1,5 +1,9 @@
 # Notes
 
+## Open questions
+- Should following a mail's link, or visiting an idea in some other way, mark its updates as read? For now only the Updates screen does.
+- Only you can see what you follow, but staff are told how many people a decision will reach. On a quiet idea they could guess who from that, and from its Backers. For now the number is exact.
+
 ## Rules that always hold
 
 ### Who may do what
@@ -34,6 +38,16 @@
 - A customer posts at most 20 ideas and, counted separately, 100 comments in any 24 hours. A removed comment still counts, and a refused post doesn't. Staff have no limit.
 - A new or changed title, or person's name, has a letter or a digit that isn't one of Unicode's default ignorable characters, and has no control character.
 
+### Updates
+- A saved decision gives exactly one update to each person who's due one, and none to anyone else. A refused decision gives none.
+- A change of status is due to the followers of the idea and its parts, and to anyone who gets votes back from it. A merge or an undo is due to the followers of the idea that moves and its parts.
+- Nothing is due to the person who decided, or to an account that's disabled at the time.
+- The votes that an update says came back are exactly those that its decision gave back to its reader.
+- What an update says never changes.
+- Only you can see your updates and what you follow, or change either. No update or mail reveals another customer's votes or address, or a team note.
+- A decision never waits for mail, or fails because of it.
+- Turning mail off, or being disabled, drops any waiting mail for good. An update that arrives while mail is off is never mailed.
+
 ## Other rules
 - A customer starts with 10 votes, and may put any number of them on one idea.
 - Each address that joins gets its own allowance, even one such as ann+2@example.com.
@@ -66,3 +80,15 @@
 - Team notes follow their idea through merges as comments do, and any of the staff can remove one.
 - After a press on the board, the same rows stay in place for three seconds, so that a second press hits the same idea.
 - My votes lists combined ideas by when you first backed any part of them, newest first.
+- Posting an idea, or voting for it, makes you follow it. Taking votes back, or getting them back, doesn't end that. Following is free, and isn't backing.
+- A follow stays with the idea that was pressed, and counts for the combined idea while the merge lasts. So every part's page offers Unfollow if you follow any part.
+- Unfollow ends your follow on every part that the combined idea has at the time. A later vote or Follow starts one on just the idea that was pressed.
+- In older data, people follow whatever they posted or ever backed, and past decisions make no updates.
+- The dialogs for a status and a merge say how many people will be told. Someone who follows while one is open is told too, and the decision isn't refused for that.
+- An update gives the idea's title as it was then, what happened, when, and the staff's message. A closing says how many of your votes came back, if any did. A merge names the idea that it joined and that one's status, and an undo gives the status that it has again.
+- The Updates screen lists yours, newest first, 50 to a page. Opening one of an update's links there marks it as read.
+- "Mark all as read" covers every page, but not an update that arrived after the screen was last brought up to date.
+- A new update starts a wait of ten minutes, unless one is running for that person. Then they get one mail, with all their updates that are neither read nor mailed, oldest first, or nothing if there are none. Its times are in UTC.
+- Reading updates doesn't end that wait, but turning mail off or being disabled does.
+- A mail that's held up leaves out whatever is read meanwhile, and takes in the updates of any later wait that has ended.
+- Mail about updates starts on, and its switch is on Your account. Codes and password links ignore it.
