@@ -90,6 +90,13 @@ pub fn State.backings_for_staff(self, _staff: Staff, idea_id: Int) -> List<Backi
   @family_of(idea_id).flat_map(id => @backings_of_idea(id))
 }
 
+// ## Following
+
+// Whether the user follows any part of the combined idea that this one belongs to.
+pub fn State.is_following(self, user: User, idea_id: Int) -> Bool {
+  @family_of(@home_of(idea_id)).any(member => @follows(user.id, member))
+}
+
 // ## The team's notes
 
 // This owns every note, since all the staff share them.

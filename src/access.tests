@@ -3,6 +3,7 @@ import server/access_test { Customer }
 import server/scenarios { anonymous }
 import server/two_worlds
 import ./account { joined, signed_in }
+import ./follows
 import ./main { play }
 import ./merges
 import ./people { id_of, invited }
@@ -22,6 +23,7 @@ test "each route keeps users apart" with scenarios {
     :shared("/_calls/comments/of_idea"),
     :shared_input("/_calls/comments/add", "id"),
     :shared("/_calls/duplicates/similar"),
+    :shared_input("/_calls/follows/*", "id"),  // Anyone's idea can be followed.
     :shared("/_calls/history/of_idea"),
     :shared("/_calls/ideas/one"),
     :shared_reply("/_calls/ideas/post"),         // Ideas are numbered in one sequence.
@@ -105,6 +107,17 @@ test "a customer can't tell who got votes back from a combined idea" with scenar
     mark(admin, dark, :finished)
     vote(bo, post(bo, "Export"), 5)  // so that he has votes to try taking back
     for outsider in [bo, anonymous()] { _ = outsider.post_call(Server.votes.take_back(night)) }
+  })
+}
+
+test "a customer can't tell what another follows" with scenarios {
+  set_time_limit(5m)
+  two_worlds.run(play, worlds => {
+    (ann, (bo, _)) = (joined("ann"), invited("bo"))
+    dark = post(bo, "Dark mode")
+    _ = worlds.secretly(owner: ann, outsiders: [bo, anonymous()], () => {
+      ann.post_call(Server.follows.follow(dark))
+    })
   })
 }
 

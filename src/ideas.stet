@@ -10,6 +10,7 @@ pub data IdeaPage {
   card: Card,
   wording: Wording,
   may_reword: Bool,
+  is_followed: Bool,
   home: Card?,        // the combined idea, if this one has been merged
   parts: List<Part>,  // this idea, and then everything that's merged into it
 }
@@ -23,6 +24,7 @@ export query one(user: User, db: State, id: Int) -> IdeaPage {
     card: card(db, user, id),
     wording: idea.wording,
     may_reword: db.reword_refusal(user, id) is none,
+    is_followed: db.is_following(user, id),
     home: if home == id { none } else { card(db, user, home) },
     parts: db.family_of(id).map(member => part_of(db, user, id, member)),
   }

@@ -40,6 +40,7 @@ pub fn State.place_vote(edit self, edit tx: Tx, idea_id: Int) {
 
   @wallets.put(tx.user_id, Wallet { ..wallet, spare: wallet.spare - 1 })
   @totals.put(idea_id, @votes_on(idea_id) + 1)
+  @follow_choices.remove((idea_id, tx.user_id))  // so that they follow it, as a backer
   proof nesting.voting(@ideas, old @totals, @totals, idea_id, 1)
 }
 

@@ -24,7 +24,7 @@ fn account_id(accounts: Members, customer: Customer) -> Text {
 }
 
 fn tx_for(step: Step, accounts: Members, now: Moment) -> Tx {
-  var tx = if step is :place(customer, _) | :take_back(customer, _) {
+  var tx = if step.customer() is some(customer) {
     saved_state.fake_tx(account_id(accounts, customer), now)
   } else {
     saved_state.fake_tx("sam", now, Role.staff.rank())
@@ -40,6 +40,8 @@ fn take_step(edit db: State, edit tx: Tx, step: Step) -> Bool {
     match step {
       :place(_, id) => db.place_vote(edit tx, id)
       :take_back(_, id) => db.take_back_vote(tx, id)
+      :follow(_, id) => db.follow(tx, id)
+      :unfollow(_, id) => db.unfollow(tx, id)
       :merge(id, into) => db.merge(edit tx, id, into)
       :undo(id) => db.undo_merge(edit tx, id)
       :mark(id, status) => db.set_status(edit tx, id, status)
@@ -86,8 +88,13 @@ fn expect_same(db: State, accounts: Members, model: Model) {
 
 test "any history agrees with the model, and breaks no rule" (opening: Opening, steps: [Step; 99]) {
   var db = State {}, accounts = new_accounts(), model = Model {}, now = Moment.epoch()
-  for _ in every_idea {
-    _ = db.post(saved_state.fake_tx("ann", now), Wording { title: "An idea" })
+  for id in every_idea {
+    author = Customer.all[id % 3]
+    _ = db.post(saved_state.fake_tx(account_id(accounts, author), now), Wording {
+      title: "An idea",
+    })
+
+    model.follows.push((author, id))
   }
 
   for step in opening.steps() + steps {

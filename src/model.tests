@@ -24,6 +24,16 @@ pub type Step =
   | allow(Customer, Few)
   | disable(Customer)
   | enable(Customer)
+  | follow(Customer, Number)
+  | unfollow(Customer, Number)
+
+// The customer who takes this step, or none if staff do.
+pub fn Step.customer(self) -> Customer? {
+  match self {
+    :place(who, _) | :take_back(who, _) | :follow(who, _) | :unfollow(who, _) => who
+    else => none
+  }
+}
 
 // Steps that are drawn evenly close ideas before they can grow, so a history opens with these.
 pub data Opening { votes: [(Customer, Number); 10], merges: [(Number, Number); 10] }
@@ -48,6 +58,7 @@ pub data Model {
   told: List<Returned> = [],  // what customers got back from ideas that they haven't backed since
   separated: List<(Int, Int)> = [],
   disabled: List<Customer> = [],
+  follows: List<(Customer, Int)> = [],
 }
 
 pub fn Model.outermost(self, id: Int) -> Int { @inside[id].last() else never }
@@ -78,7 +89,7 @@ fn Model.listed(self, shelf: Shelf) -> List<Int> {
 }
 
 pub fn Model.shuts_out(self, step: Step) -> Bool {
-  step is :place(customer, _) | :take_back(customer, _) and @disabled.has(customer)
+  step.customer() is some(customer) and @disabled.has(customer)
 }
 
 // Returns whether the step is accepted.
@@ -89,6 +100,7 @@ pub fn Model.follow(edit self, step: Step) -> Bool {
       if not @takes_votes(idea) or @spare(customer) == 0 { return false }
       @votes.push(Vote { customer, idea })
       @ever_placed.push(Vote { customer, idea })
+      @follows.push((customer, idea))
       @told.retain(it => it.vote != Vote { customer, idea })
     }
     :take_back(customer, idea) => {
@@ -140,6 +152,11 @@ pub fn Model.follow(edit self, step: Step) -> Bool {
       @disabled.push(customer)
     }
     :enable(customer) => @disabled.retain(it => it != customer)
+    :follow(customer, idea) => @follows.push((customer, idea))
+    :unfollow(customer, idea) => {
+      parts = @parts(@outermost(idea))
+      @follows.retain(((who, followed)) => who != customer or not parts.has(followed))
+    }
   }
 
   true
@@ -172,6 +189,7 @@ pub fn Model.expect_listing(self, viewer: Customer, shelf: Shelf, listing: Listi
 pub fn Model.expect_page(self, viewer: Customer, id: Int, page: IdeaPage) {
   expect page.card.id == id and (page.home?.id else id) == @outermost(id)
   @expect_card(viewer, page.card)
+  expect page.is_followed == @parts(@outermost(id)).any(it => @follows.has((viewer, it)))
   if page.home is some(home) { @expect_card(viewer, home) }
   expect page.parts.map(piece => piece.card.id).sorted() == @parts(id)
   for piece in page.parts {

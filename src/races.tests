@@ -6,6 +6,7 @@ import server/scenarios { Reply, TestClient }
 import ../share/allowance { Allowance }
 import ../share/status { Status }
 import ./account { joined, signed_in }
+import ./follows
 import ./ideas
 import ./main { play }
 import ./merges
@@ -25,6 +26,8 @@ fn Everyone.send(self, step: Step) -> Reply {
   match step {
     :place(customer, id) => @customers[Int(customer)].post_call(Server.votes.place(id))
     :take_back(customer, id) => @customers[Int(customer)].post_call(Server.votes.take_back(id))
+    :follow(customer, id) => @customers[Int(customer)].post_call(Server.follows.follow(id))
+    :unfollow(customer, id) => @customers[Int(customer)].post_call(Server.follows.unfollow(id))
     :merge(id, into) => @admin.post_call(Server.merges.merge(seen(@admin, id), seen(@admin, into)))
     :undo(id) => @admin.post_call(Server.merges.undo(seen(@admin, id)))
     :mark(id, status) => @admin.post_call(Server.triage.set_status(seen(@admin, id), status))
@@ -95,7 +98,7 @@ fn endings(model: Model, calls_left: [(Step, Answer)], has_decided: Bool = false
   var found = List<Summary>()
   for position, (step, given) in calls_left {
     var next = copy model
-    is_decision = step is not :place(_, _) | :take_back(_, _)
+    is_decision = step.customer() is none
     fits = match given {
       :accepted => next.follow(step)
       :refused => not model.shuts_out(step) and not next.follow(step)

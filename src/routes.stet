@@ -7,6 +7,7 @@ import ./backed
 import ./board
 import ./comments
 import ./duplicates
+import ./follows
 import ./history
 import ./ideas
 import ./merges
@@ -31,6 +32,7 @@ pub fn add(edit router: backend.Router) {
   board.add_routes(edit router)
   comments.add_routes(edit router)
   duplicates.add_routes(edit router)
+  follows.add_routes(edit router)
   history.add_routes(edit router)
   ideas.add_routes(edit router)
   merges.add_routes(edit router)

@@ -99,6 +99,10 @@ pub State is saved_state.Stored {
     )
     proved require kept_votes
 
+    kept_follows =
+      tx.keeps_rule("only you choose what you follow", follows_are_own(before, after, me))
+    proved require kept_follows
+
     are_due = refunds_are_due(before, after, me, tx.members)
     tx.guard_rule("votes only leave by a take-back, a closing or a disabled account", are_due)
 
@@ -327,4 +331,10 @@ fn State.has_home(self, id: Int) -> Bool {
   home = @find_home(id) else return false
   proof nesting.home_rules_out_circle(@ideas, id, home)
   true
+}
+
+// ## Following
+
+fn follows_are_own(before: State, after: State, me: Str) -> Bool {
+  after.follow_choices.all_changes(before.follow_choices, (key, _, _) => key.1 == me)
 }

@@ -373,3 +373,10 @@ test "merging and undoing move no votes" {
     finish(edit db, 1)
   })
 }
+
+test "only you choose what you follow" {
+  rule = "only you choose what you follow"
+  expect allows(three_ideas(), "bo", db => db.follow_choices.put((1, "bo"), true))
+  other = each("ann", "sam")
+  expect breaks(rule, three_ideas(), other, db => db.follow_choices.put((1, "bo"), true))
+}

@@ -1,6 +1,7 @@
-// What the server saves. Its parts say who may see it, how votes and merges change it, how much a
-// customer may post, and which rules every change has to follow.
+// What the server saves. Its parts say who may see it, how votes and merges change it, who follows
+// what, how much a customer may post, and which rules every change has to follow.
 part access
+part following
 part ledger
 part merging
 part posting
@@ -45,6 +46,10 @@ pub type State {
   backings: store.Table<Text, Backing, store.InMemory, BackingIndexes> = store.Table(),
   wallets: store.Table<Text, Wallet> = store.Table(),  // by user id
   totals: store.Table<Int, Size> = store.Table(),      // the votes placed on each idea
+
+  // What someone follows is private too. By idea and user id, this says whether they last pressed
+  // Follow or Unfollow, if they haven't voted for that idea since.
+  follow_choices: store.Table<(Int, Text), Bool> = store.Table(),
 }
 
 pub State is store.Tables

@@ -4,6 +4,7 @@ import icons { Icon }
 import ../../src/account
 import ../../src/cards { Card }
 import ../../src/comments
+import ../../src/follows
 import ../../src/history
 import ../../src/ideas { IdeaPage }
 import ../../src/votes { Balance }
@@ -42,6 +43,7 @@ view IdeaScreen(id: Int, edit page: Int? = none) at "/ideas/{id}" in Shell {
       </div>
       <aside class="stack">
         if @balance.may_vote { <BalanceCard balance={@balance}/> }
+        <FollowCard id={id} is_followed={@idea.is_followed}/>
         if @me.is_staff { <StaffPanel idea={@idea}/> }
       </aside>
     </div>
@@ -80,6 +82,29 @@ view Proposal(idea: IdeaPage, on.reword, children: view()) {
       </p>
     }
   </article>
+}
+
+view FollowCard(id: Int, is_followed: Bool) {
+  fn press() {
+    if is_followed { await Server.follows.unfollow(id) } else { await Server.follows.follow(id) }
+  }
+
+  <div class="card stack">
+    <p class="muted">
+      if is_followed {
+        "You follow this idea, so you'll be told what becomes of it."
+      } else {
+        "Follow this idea to be told what becomes of it. That takes no votes."
+      }
+    </p>
+    <button on.click={await press()}>
+      if is_followed {
+        <Icon name={icons.bell_off}/>"Unfollow"
+      } else {
+        <Icon name={icons.bell}/>"Follow"
+      }
+    </button>
+  </div>
 }
 
 view WordingEditor(idea: IdeaPage, on.close) {
