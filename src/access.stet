@@ -90,11 +90,18 @@ pub fn State.backings_for_staff(self, _staff: Staff, idea_id: Int) -> List<Backi
   @family_of(idea_id).flat_map(id => @backings_of_idea(id))
 }
 
-// ## Following
+// ## Following and updates
 
 // Whether the user follows any part of the combined idea that this one belongs to.
 pub fn State.is_following(self, user: User, idea_id: Int) -> Bool {
   @family_of(@home_of(idea_id)).any(member => @follows(user.id, member))
+}
+
+pub fn State.own_update_count(self, user: User) -> Int { @updates.count_under(user.id) }
+
+// That many of the user's updates, newest first, each with its decision's id.
+pub fn State.own_latest_updates(self, user: User, count: Int) -> List<(Text, Update)> {
+  @updates.all().under(user.id).reversed().limit(count).to_list().map(((key, row)) => (key.1, row))
 }
 
 // ## The team's notes

@@ -138,6 +138,7 @@ fn set_up_users(name: Str) -> Customer {
   vote(user, idea, 5)
   user.send(Server.votes.take_back(idea))
   admin.send(Server.team.add_note(idea, "A note"))
+  mark(admin, post(user, "A wish of {name}"), :planned)  // so that they have an update
   _ = admin.send(Server.people.set_allowance(id_of(admin, name), Edit.of(10, 10)))
   Customer {
     people: [user],

@@ -9,6 +9,14 @@ fn State.follows(self, user_id: Str, idea_id: Int) -> Bool {
     or @backings.find(it => it.pair, (user_id, idea_id)) is not none
 }
 
+// Everyone who follows this very idea. Someone may be listed more than once.
+fn State.followers_of(self, idea_id: Int) -> List<Text> {
+  var people = @follow_choices.all().under(idea_id).keys().map(((_, user_id)) => user_id)
+  people += @backings_of_idea(idea_id).map(backing => backing.customer_id)
+  if @ideas.get(idea_id) is some(idea) { people.push(idea.author_id) }
+  people.filter(user_id => @follows(user_id, idea_id))
+}
+
 // Like a vote, a follow is kept under the idea that was pressed, even if that has been merged.
 pub fn State.follow(edit self, tx: Tx, idea_id: Int) {
   _ = @idea(idea_id)

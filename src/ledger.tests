@@ -6,7 +6,8 @@ import ./backed
 import ./board
 import ./duplicates
 import ./ideas
-import ./model { Customer, Model, Opening, Step, every_idea }
+import ./model { Customer, Model, Opening, Step, every_idea, words_in }
+import ./updates
 import ./votes
 
 // Each customer has an account. Sam, who is on the staff, doesn't need one here.
@@ -69,6 +70,8 @@ fn expect_same(db: State, accounts: Members, model: Model) {
     expect db.wallet_of(user.id).spare == model.spare(customer)
     model.expect_balance(customer, votes.balance(user, db))
     model.expect_outcomes(customer, backed.outcomes(user, db))
+    pages = List.filled_by(updates.list(user, db).page_count, i => updates.list(user, db, i + 1))
+    expect words_in(customer, pages.flat_map(page => page.updates)) == model.words_for(customer)
   }
 
   model.expect_pairs(duplicates.likely_pairs(db))

@@ -132,9 +132,10 @@ pub fn State.merge(edit self, edit tx: Tx, id: Int, into: Int) {
   duplicate = @idea(id)
   check_can_merge(duplicate)
   check_can_merge(@idea(into))
+  earlier = copy self
   merge = Merge { into, at: tx.now }
   @ideas.put(id, Idea { ..duplicate, merge, revision: duplicate.revision + 1 })
-  @record(edit tx, id, :merged(into))
+  @record(edit tx, earlier, id, :merged(into))
   proof nesting.editing(old @ideas, @ideas, id)
   proof nesting.merging(old @ideas, @ideas, @totals, id, into)
 }
@@ -173,8 +174,9 @@ pub fn State.undo_merge(edit self, edit tx: Tx, id: Int) {
   idea = @idea(id)
   merge = idea.merge else fail calls.invalid("“{idea.wording.title}” isn't merged into anything.")
 
+  earlier = copy self
   @ideas.put(id, Idea { ..idea, merge: none, revision: idea.revision + 1 })
-  @record(edit tx, id, :separated(merge.into))
+  @record(edit tx, earlier, id, :separated(merge.into))
   @keep_apart(id, merge.into, tx.now)
   proof nesting.editing(old @ideas, @ideas, id)
   proof if has_no_circle(old @ideas) {

@@ -6,6 +6,7 @@ import ./backed { Outcome }
 import ./board { Listing }
 import ./cards { Card }
 import ./ideas { IdeaPage }
+import ./updates { ShownUpdate }
 import ./votes { Balance }
 
 const idea_count = 7
@@ -47,6 +48,9 @@ pub data Vote { customer: Customer, idea: Int }
 pub type Reason = closed(Status) | account_disabled
 pub data Returned { vote: Vote, reason: Reason }
 
+// What an update says. `into` is none unless it's about a merge.
+pub data Word { reader: Customer, idea: Int, into: Int?, status: Status, votes_back: Int }
+
 pub data Model {
   votes: List<Vote> = [],
   ever_placed: List<Vote> = [],
@@ -59,6 +63,7 @@ pub data Model {
   separated: List<(Int, Int)> = [],
   disabled: List<Customer> = [],
   follows: List<(Customer, Int)> = [],
+  words: List<Word> = [],  // oldest first
 }
 
 pub fn Model.outermost(self, id: Int) -> Int { @inside[id].last() else never }
@@ -92,6 +97,17 @@ pub fn Model.shuts_out(self, step: Step) -> Bool {
   step.customer() is some(customer) and @disabled.has(customer)
 }
 
+// Call this after a decision about the idea. `leaving` is the votes that it gave back.
+fn Model.tell(edit self, idea: Int, into: Int? = none, leaving: [Vote] = []) {
+  for reader in Customer.all {
+    votes_back = leaving.count(it => it.customer == reader)
+    is_follower = @parts(idea).any(it => @follows.has((reader, it)))
+    if (is_follower or votes_back > 0) and not @disabled.has(reader) {
+      @words.push(Word { reader, idea, into, status: @status(idea), votes_back })
+    }
+  }
+}
+
 // Returns whether the step is accepted.
 pub fn Model.follow(edit self, step: Step) -> Bool {
   if @shuts_out(step) { return false }
@@ -119,6 +135,8 @@ pub fn Model.follow(edit self, step: Step) -> Bool {
       for edit chain in @inside {
         if chain.has(id) { chain.push(into) }
       }
+
+      @tell(id, into: into)
     }
     :undo(id) => {
       if @outermost(id) == id { return false }
@@ -127,6 +145,8 @@ pub fn Model.follow(edit self, step: Step) -> Bool {
       for edit chain in @inside {
         if chain.find(id) is some(position) { chain.truncate(position + 1) }
       }
+
+      @tell(id)
     }
     :mark(id, status) => {
       if @outermost(id) != id or @statuses[id] == status { return false }
@@ -139,6 +159,7 @@ pub fn Model.follow(edit self, step: Step) -> Bool {
       @statuses[id] = status
       @decided.retain(it => it != id)
       @decided.insert(0, id)
+      @tell(id, leaving: @votes.filter(it => not @takes_votes(it.idea)))
       @votes = @votes.filter(it => @takes_votes(it.idea))
     }
     :allow(customer, allowance) => {
@@ -227,6 +248,22 @@ pub fn Model.expect_outcomes(self, viewer: Customer, outcomes: [Outcome]) {
       }
     }
   }
+}
+
+// The words in a page of updates, oldest first.
+pub fn words_in(reader: Customer, updates: [ShownUpdate]) -> List<Word> {
+  updates.reversed().map(update => {
+    idea = update.idea.id
+    match update.news {
+      :marked(status, _, votes_back) => Word { reader, idea, into: none, status, votes_back }
+      :merged(into, status) => Word { reader, idea, into: into.id, status, votes_back: 0 }
+      :separated(status) => Word { reader, idea, into: none, status, votes_back: 0 }
+    }
+  })
+}
+
+pub fn Model.words_for(self, reader: Customer) -> List<Word> {
+  @words.filter(word => word.reader == reader)
 }
 
 // Every title is the same, so each idea is paired with the oldest that it could join without

@@ -10,11 +10,12 @@ import ./follows
 import ./ideas
 import ./main { play }
 import ./merges
-import ./model { Customer, Model, Opening, Step, every_idea }
+import ./model { Customer, Model, Opening, Step, Word, every_idea, words_in }
 import ./people { id_of }
 import ./scenes { post, seen }
 import ./team
 import ./triage
+import ./updates
 import ./votes
 
 with scenarios
@@ -56,9 +57,10 @@ fn answer(reply: Reply) -> Answer {
   }
 }
 
-// `backers` and `balances` have an item for each customer. A balance is placed and spare votes.
+// `backers`, `balances` and `words` have an item for each customer. A balance is placed and spare
+// votes.
 data IdeaSummary { home: Int, status: Status, votes: Int, backers: List<Int> }
-data Summary { ideas: List<IdeaSummary>, balances: List<(Int, Int)> }
+data Summary { ideas: List<IdeaSummary>, balances: List<(Int, Int)>, words: List<List<Word>> }
 
 fn Everyone.summary(self) -> Summary {
   Summary {
@@ -77,6 +79,9 @@ fn Everyone.summary(self) -> Summary {
       balance = customer.send(Server.votes.balance())
       (balance.placed, balance.spare)
     }),
+    words: Customer.all.map(
+      who => words_in(who, @customers[Int(who)].send(Server.updates.list()).updates)
+    ),
   }
 }
 
@@ -89,6 +94,7 @@ fn summary_of(model: Model) -> Summary {
       backers: Customer.all.map(who => Int(model.shown(id).count(it => it.customer == who))),
     }),
     balances: Customer.all.map(who => (model.placed(who), model.spare(who))),
+    words: Customer.all.map(who => model.words_for(who)),
   }
 }
 

@@ -16,6 +16,7 @@ import ./reset
 import ./state { database }
 import ./team
 import ./triage
+import ./updates
 import ./votes
 
 // To keep one user from filling the server, add `calls_per_tenant` (`stet doc OVERLOAD`).
@@ -40,6 +41,7 @@ pub fn add(edit router: backend.Router) {
   reset.add_routes(edit router)
   team.add_routes(edit router)
   triage.add_routes(edit router)
+  updates.add_routes(edit router)
   votes.add_routes(edit router)
   backend.add_sign_out(edit router, database)
   router.background(() => account_mail.send_codes(database))

@@ -88,7 +88,17 @@ pub data Wallet { allowance: Allowance = starting_allowance, spare: Size = start
 pub fn Wallet.placed(self) -> Int { @allowance - @spare }
 
 // A line of the history.
-pub data Decision { idea_id: Int, staff_id: Text, at: Moment, ruling: Ruling }
+pub data Decision {
+  idea_id: Int,
+  staff_id: Text,
+  at: Moment,
+  ruling: Ruling,
+  snapshot: Snapshot? = none,  // Decisions from before there were updates have none.
+}
+
+// How things stood just after a decision: the idea's title, and the title and status of the
+// combined idea that it then belonged to, which is itself unless it was merged.
+pub data Snapshot { title: Text, home_title: Text, status: Status }
 
 pub type Ruling = marked(status: Status, reason: Details) | merged(into: Int) | separated(from: Int)
 
@@ -100,6 +110,9 @@ pub DecisionIndexes is store.Indexes<Text, Decision> {
     if decision.ruling is :merged(other) | :separated(other) { @idea.add(other) }
   }
 }
+
+// One person's word of a decision. `votes_back` is how many of their votes that gave back.
+pub data Update { votes_back: Size, is_read: Bool = false }
 
 pub data Comment { idea_id: Int, author_id: Text, is_from_staff: Bool, at: Moment, text: Message }
 

@@ -103,6 +103,18 @@ pub State is saved_state.Stored {
       tx.keeps_rule("only you choose what you follow", follows_are_own(before, after, me))
     proved require kept_follows
 
+    kept_updates = tx.keeps_rule(
+      "an update comes with its decision, and says what that gave back",
+      updates_are_true(before, after, me, tx.members),
+    )
+    proved require kept_updates
+
+    kept_inboxes = tx.keeps_rule(
+      "an update stays as it is, until its reader marks it as read",
+      updates_stay(before, after, me),
+    )
+    proved require kept_inboxes
+
     are_due = refunds_are_due(before, after, me, tx.members)
     tx.guard_rule("votes only leave by a take-back, a closing or a disabled account", are_due)
 
@@ -333,8 +345,28 @@ fn State.has_home(self, id: Int) -> Bool {
   true
 }
 
-// ## Following
+// ## Following and updates
 
 fn follows_are_own(before: State, after: State, me: Str) -> Bool {
   after.follow_choices.all_changes(before.follow_choices, (key, _, _) => key.1 == me)
+}
+
+// A new update is about a new decision, and isn't for whoever made that or for a disabled account.
+fn updates_are_true(before: State, after: State, me: Str, accounts: members.Members) -> Bool {
+  after.updates.all_changes(before.updates, (key, was, now) => {
+    (reader_id, decision_id) = key
+    if was is not none { return true }
+    after.decisions.has(decision_id)
+      and not before.decisions.has(decision_id)
+      and reader_id != me
+      and accounts.get(reader_id)?.disabled != true
+      and now?.votes_back == after.wallet_of(reader_id).spare - before.wallet_of(reader_id).spare
+  })
+}
+
+fn updates_stay(before: State, after: State, me: Str) -> Bool {
+  after.updates.all_changes(before.updates, (key, was, now) => {
+    earlier = was else return true
+    key.0 == me and now == Update { ..earlier, is_read: true }
+  })
 }

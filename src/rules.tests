@@ -380,3 +380,31 @@ test "only you choose what you follow" {
   other = each("ann", "sam")
   expect breaks(rule, three_ideas(), other, db => db.follow_choices.put((1, "bo"), true))
 }
+
+fn last_decision(db: State) -> Text { db.decisions.all().keys().last() else panic("there's none") }
+
+test "an update comes with its decision, and says what that gave back" {
+  rule = "an update comes with its decision, and says what that gave back"
+  (reader_id, votes_back) = each(("bo", 1), ("bo", 3), ("ann", 2), ("sam", 0))
+  expect breaks(rule, backed_by_bo(), "sam", db => {
+    finish(edit db, 1)
+    db.updates.put((reader_id, last_decision(db)), Update { votes_back })
+  })
+
+  var finished = backed_by_bo()
+  finish(edit finished, 1)
+  id = each(last_decision(finished), "no decision")
+  expect breaks(rule, finished, "sam", db => db.updates.put(("cy", id), Update { votes_back: 0 }))
+}
+
+test "an update stays as it is, until its reader marks it as read" {
+  rule = "an update stays as it is, until its reader marks it as read"
+  var before = backed_by_bo()
+  finish(edit before, 1)
+  key = ("bo", last_decision(before))
+  opened = Update { votes_back: 2, is_read: true }
+  expect allows(before, "bo", db => db.updates.put(key, opened))
+  expect breaks(rule, before, each("ann", "sam", ""), db => db.updates.put(key, opened))
+  expect breaks(rule, before, "bo", db => db.updates.put(key, Update { ..opened, votes_back: 3 }))
+  expect breaks(rule, before, "bo", db => db.updates.remove(key))
+}

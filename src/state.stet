@@ -1,11 +1,12 @@
 // What the server saves. Its parts say who may see it, how votes and merges change it, who follows
-// what, how much a customer may post, and which rules every change has to follow.
+// what and is told of it, how much a customer may post, and which rules every change has to follow.
 part access
 part following
 part ledger
 part merging
 part posting
 part rules
+part telling
 
 import calls
 import server/backend { Staff, User }
@@ -23,7 +24,7 @@ import ./nesting {
 import ./roles { Role }
 import ./rows {
   Backing, BackingIndexes, Comment, CommentIndexes, Decision, DecisionIndexes, Idea, IdeaIndexes,
-  Merge, Note, Refund, Ruling, UserName, Wallet,
+  Merge, Note, Refund, Ruling, Snapshot, Update, UserName, Wallet,
 }
 
 pub type State {
@@ -50,6 +51,7 @@ pub type State {
   // What someone follows is private too. By idea and user id, this says whether they last pressed
   // Follow or Unfollow, if they haven't voted for that idea since.
   follow_choices: store.Table<(Int, Text), Bool> = store.Table(),
+  updates: store.Table<(Text, Text), Update> = store.Table(),  // by reader, and then by decision
 }
 
 pub State is store.Tables
@@ -121,6 +123,7 @@ pub fn State.set_status(edit self, edit tx: Tx, id: Int, status: Status, reason:
     fail calls.invalid("This idea is merged, so set the status of the combined idea instead.")
   }
 
+  earlier = copy self
   if idea.status.is_active and not status.is_active {
     family = @family_of(id)
     for done, member in family {
@@ -139,11 +142,7 @@ pub fn State.set_status(edit self, edit tx: Tx, id: Int, status: Status, reason:
   }
 
   @ideas.put(id, Idea { ..idea, status, decided_at: tx.now, revision: idea.revision + 1 })
-  @record(edit tx, id, :marked(status, reason))
+  @record(edit tx, earlier, id, :marked(status, reason))
   proof if closes { nesting.closing(old @ideas, @ideas, id) }
   proof nesting.editing(old @ideas, @ideas, id)
-}
-
-fn State.record(edit self, edit tx: Tx, idea_id: Int, ruling: Ruling) {
-  @decisions.insert(tx.new_id(), Decision { idea_id, staff_id: tx.user_id, at: tx.now, ruling })
 }
