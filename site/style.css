@@ -25,6 +25,20 @@ main.flow.medium { max-width: 56rem }
   text-decoration: none;
   white-space: nowrap;
 }
+.unread-count {
+  min-width: 1.125rem;
+  padding: 0 0.3rem;
+  border-radius: 2rem;
+  background: var(--primary);
+  color: var(--primary-foreground);
+  font-size: 0.7rem;
+  font-weight: 600;
+  line-height: 1.125rem;
+  text-align: center;
+}
+/* A phone's bar has no room for a third line. */
+a:has(> .on-bell) { position: relative }
+.on-bell { position: absolute; top: 0.125rem; inset-inline-start: 50%; white-space: nowrap }
 .account-menu .name { max-width: 10rem; overflow: hidden; text-overflow: ellipsis }
 
 .with-sidebar { display: grid; grid-template-columns: minmax(0, 1fr); align-items: start; gap: 1.5rem }

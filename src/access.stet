@@ -99,6 +99,14 @@ pub fn State.is_following(self, user: User, idea_id: Int) -> Bool {
 
 pub fn State.own_update_count(self, user: User) -> Int { @updates.count_under(user.id) }
 
+pub fn State.own_unread_count(self, user: User) -> Int {
+  @updates.count_by(it => it.unread, user.id)
+}
+
+pub fn State.own_newest_unread(self, user: User) -> Text? {
+  @updates.all_with_key(it => it.unread, user.id).reversed().limit(1).keys().first()?.1
+}
+
 // That many of the user's updates, newest first, each with its decision's id.
 pub fn State.own_latest_updates(self, user: User, count: Int) -> List<(Text, Update)> {
   @updates.all().under(user.id).reversed().limit(count).to_list().map(((key, row)) => (key.1, row))

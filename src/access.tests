@@ -1,8 +1,9 @@
-import calls { Edit }
+import calls { Edit, Seen }
 import server/access_test { Customer }
-import server/scenarios { anonymous }
+import server/scenarios { TestClient, anonymous }
 import server/two_worlds
 import ./account { joined, signed_in }
+import ./cards { Version }
 import ./follows
 import ./main { play }
 import ./merges
@@ -43,6 +44,10 @@ test "only staff can tell what a member's email address is" with scenarios {
       () => admin.post_call(Server.people.invite("Ann", "ann@example.com", :customer)),
       () => admin.post_call(Server.people.invite("Ann", "amy@example.com", :customer)),
     )
+
+    dark = post(bo, "Dark mode")
+    vote(bo, dark, 5)  // so that he has votes to try taking back
+    try_deciding([bo, anonymous()], seen(bo, dark))
   })
 }
 
@@ -81,13 +86,17 @@ test "a customer can't tell that there's a team note, or what another's allowanc
       admin.post_call(Server.team.add_note(dark, "Never"))
     })
 
-    shown = seen(bo, dark)
-    for outsider in [bo, anonymous()] {
-      _ = outsider.post_call(Server.triage.set_status(shown, :finished))
-      _ = outsider.post_call(Server.merges.merge(shown, shown))
-      _ = outsider.post_call(Server.merges.undo(shown))
-    }
+    try_deciding([bo, anonymous()], seen(bo, dark))
   })
+}
+
+// two_worlds can't make up these calls by itself.
+fn try_deciding(outsiders: [TestClient], shown: Seen<Version>) {
+  for outsider in outsiders {
+    _ = outsider.post_call(Server.triage.set_status(shown, :finished))
+    _ = outsider.post_call(Server.merges.merge(shown, shown))
+    _ = outsider.post_call(Server.merges.undo(shown))
+  }
 }
 
 test "a customer can't tell who got votes back from a combined idea" with scenarios {
@@ -130,7 +139,8 @@ const only_for_admins = """
 // This is called for each of two users, on one server. If the test can't make an export work, it
 // prints a line to add here, and a release waits for that.
 fn set_up_users(name: Str) -> Customer {
-  (user, signed_out, admin) = (joined(name), joined("old-{name}"), signed_in("admin"))
+  joined(name).send(Server.account.change_password("a-password", "a-password"))
+  (user, signed_out, admin) = (signed_in(name), joined("old-{name}"), signed_in("admin"))
   expect signed_out.post("/_calls/sign_out", "").status() == 204
   ((clerk, _), (leaver, leaver_id)) =
     (invited("clerk-{name}", :staff), invited("left-{name}", :staff))

@@ -114,6 +114,14 @@ pub DecisionIndexes is store.Indexes<Text, Decision> {
 // One person's word of a decision. `votes_back` is how many of their votes that gave back.
 pub data Update { votes_back: Size, is_read: Bool = false }
 
+pub data UpdateIndexes { unread: store.Index<Text> }  // by reader
+
+pub UpdateIndexes is store.Indexes<(Text, Text), Update> {
+  fn add_keys(edit self, key: (Text, Text), update: Update) {
+    if not update.is_read { @unread.add(key.0) }
+  }
+}
+
 pub data Comment { idea_id: Int, author_id: Text, is_from_staff: Bool, at: Moment, text: Message }
 
 pub data CommentIndexes { idea: store.Index<Int>, posted: store.Index<(Text, Moment)> }

@@ -24,7 +24,7 @@ import ./nesting {
 import ./roles { Role }
 import ./rows {
   Backing, BackingIndexes, Comment, CommentIndexes, Decision, DecisionIndexes, Idea, IdeaIndexes,
-  Merge, Note, Refund, Ruling, Snapshot, Update, UserName, Wallet,
+  Merge, Note, Refund, Ruling, Snapshot, Update, UpdateIndexes, UserName, Wallet,
 }
 
 pub type State {
@@ -51,7 +51,9 @@ pub type State {
   // What someone follows is private too. By idea and user id, this says whether they last pressed
   // Follow or Unfollow, if they haven't voted for that idea since.
   follow_choices: store.Table<(Int, Text), Bool> = store.Table(),
-  updates: store.Table<(Text, Text), Update> = store.Table(),  // by reader, and then by decision
+
+  // By reader, and then by decision. These are private as well.
+  updates: store.Table<(Text, Text), Update, store.InMemory, UpdateIndexes> = store.Table(),
 }
 
 pub State is store.Tables

@@ -44,3 +44,17 @@ fn State.record(edit self, edit tx: Tx, earlier: State, idea_id: Int, ruling: Ru
 fn State.saved_idea(self, id: Int) -> Idea {
   @ideas.get(id) else panic("a decision is only about ideas that exist")
 }
+
+// ## Reading
+
+pub fn State.mark_read(edit self, tx: Tx, id: Str) {
+  update = @updates.get((tx.user_id, id)) else fail calls.not_found("There's no such update.")
+  @updates.put((tx.user_id, id), Update { ..update, is_read: true })
+}
+
+// Decisions' ids sort in the order that they were saved, so this leaves any later update unread.
+pub fn State.mark_read_through(edit self, tx: Tx, newest_id: Str) {
+  for (_, id) in @updates.all_with_key(it => it.unread, tx.user_id).keys() {
+    if id <= newest_id { @mark_read(tx, id) }
+  }
+}

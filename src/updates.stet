@@ -1,5 +1,5 @@
 // What a person has been told about the ideas that they follow.
-import server/backend { User }
+import server/backend { Tx, User }
 import ../share/status { Status }
 import ./history { Link }
 import ./rows { Update }
@@ -13,7 +13,8 @@ pub type News =
 // The titles and statuses are as they were just after the decision, whose id this has.
 pub data ShownUpdate { key id: Text, at: Moment, idea: Link, news: News, is_read: Bool }
 
-pub data Inbox { updates: List<ShownUpdate>, page: Size, page_count: Size }
+// `newest_unread` is an update's id, and may be on another page.
+pub data Inbox { updates: List<ShownUpdate>, page: Size, page_count: Size, newest_unread: Text? }
 
 const page_size = 50
 
@@ -23,7 +24,7 @@ export query list(user: User, db: State, page: Int = 1) -> Inbox {
   shown_page = page.clamp(1, page_count)
   latest = db.own_latest_updates(user, shown_page * page_size)
   updates = latest[(shown_page - 1) * page_size..].map(((id, update)) => shown(db, id, update))
-  Inbox { updates, page: shown_page, page_count }
+  Inbox { updates, page: shown_page, page_count, newest_unread: db.own_newest_unread(user) }
 }
 
 pub fn shown(db: State, id: Str, update: Update) -> ShownUpdate {
@@ -40,4 +41,13 @@ pub fn shown(db: State, id: Str, update: Update) -> ShownUpdate {
     },
     is_read: update.is_read,
   }
+}
+
+export query unread_count(user: User, db: State) -> Int { db.own_unread_count(user) }
+
+export mutation mark_read(_: User, edit db: State, edit tx: Tx, id: Text) { db.mark_read(tx, id) }
+
+// `newest` is the newest unread update that the screen knew of.
+export mutation mark_all_read(_: User, edit db: State, edit tx: Tx, newest: Text) {
+  db.mark_read_through(tx, newest)
 }

@@ -1,10 +1,12 @@
-import server/scenarios { TestClient }
+import test_tabs { css }
+import server/scenarios { TestClient, becomes_true, wait }
 import ./account { joined, signed_in }
 import ./follows
 import ./ideas { retitle }
 import ./main { play }
 import ./people { id_of }
-import ./scenes { mark, merge_into, post, spare, undo_merge, vote }
+import ./scenes { mark, merge_into, post, seen, spare, undo_merge, vote }
+import ./triage
 import ./updates
 
 with scenarios
@@ -21,6 +23,8 @@ pub fn told(person: TestClient) -> List<Text> {
     }
   })
 }
+
+pub fn unread(person: TestClient) -> Int { person.send(Server.updates.unread_count()) }
 
 test "a merge or an undo tells the side that moves, and nothing changes what was said" {
   play(() => {
@@ -97,5 +101,86 @@ test "whoever decides isn't told, even of their own votes, but the other staff a
     admin.send(Server.people.set_role(id_of(admin, "ann"), :staff))
     mark(signed_in("ann"), dark, :finished)
     expect told(signed_in("ann")).is_empty() and told(admin) == ["Dark mode finished"]
+  })
+}
+
+// ## The Updates screen
+
+test "the screen says what happened, newest first, and the link counts what's unread"
+    with test_tabs {
+  play(() => {
+    (ann, admin) = (joined("ann"), signed_in("admin"))
+    (dark, night) = (post(admin, "Dark mode"), post(admin, "Night mode"))
+    vote(ann, night, 3)
+    tab = ann.open_tab("/")
+    tab.click("Updates")
+    expect tab.has_text(css("main"), "Nothing yet.") and not tab.is_visible("Mark all as read")
+
+    mark(admin, dark, :planned)
+    merge_into(admin, night, dark)
+    wait(5m)
+    admin.send(Server.triage.set_status(seen(admin, dark), :finished, "It's in <b>2.0</b>"))
+    undo_merge(admin, night)
+    expect becomes_true(2s, () => tab.texts(css("nav .unread-count")) == ["3"])
+    expect tab.texts(css(".update .sentence")) == [
+      "Night mode is a separate idea again, and is open.",
+      "Dark mode was marked as finished. You got 3 votes back.",
+      "Night mode now belongs to Dark mode, which is planned.",
+    ]
+
+    expect tab.texts(css(".update .message")) == ["It's in <b>2.0</b>"]
+    expect tab.texts(css(".update small"))
+      == ["just now Unread", "just now Unread", "5 minutes ago Unread"]
+
+    wait(1s)
+    tab.click(css(".update:nth-child(2) a"))
+    expect tab.address() == "/ideas/{dark}"
+    tab.click("Updates, 2 unread")
+    expect tab.texts(css(".update small"))
+      == ["just now Unread", "just now", "5 minutes ago Unread"]
+  })
+}
+
+test "there are 50 to a page, and Mark all as read covers every page" with test_tabs {
+  play(() => {
+    (ann, admin) = (joined("ann"), signed_in("admin"))
+    for number in 1..=51 {
+      id = post(admin, "Idea {number}")
+      ann.send(Server.follows.follow(id))
+      mark(admin, id, :planned)
+    }
+
+    tab = ann.open_tab("/updates")
+    expect tab.texts(css(".update a")) == List.filled_by(50, i => "Idea {51 - i}")
+    expect ann.send(Server.updates.list(each(Int.min_value(), 0))).page == 1
+    tab.visit("/updates?page={each(2, Int.max_value())}")
+    expect tab.texts(css(".update a")) == ["Idea 1"] and tab.is_visible("Updates, 51 unread")
+    tab.click("Mark all as read")
+    expect unread(ann) == 0 and tab.count(css(".unread, .unread-count")) == 0
+  })
+}
+
+test "Mark all as read leaves one that came too late, and nobody marks another's" with test_tabs {
+  play(() => {
+    (ann, bo, admin) = (joined("ann"), joined("bo"), signed_in("admin"))
+    dark = post(ann, "Dark mode")
+    mark(admin, dark, :planned)
+    mark(admin, dark, :open)
+    tab = ann.open_tab("/updates")
+    tab.set_network(:late_request(5s))
+    tab.click("Mark all as read")
+    mark(admin, dark, :finished)
+    expect unread(ann) == 3
+    wait(20s)
+    expect tab.texts(css(".unread .sentence")) == ["Dark mode was marked as finished."]
+
+    third = ann.send(Server.updates.list()).updates[0].id
+    for other in [bo, admin] {
+      expect other.send(Server.updates.mark_read(third)) fails e and e.kind is :not_found
+      other.send(Server.updates.mark_all_read(third))
+      expect told(other).is_empty()
+    }
+
+    expect unread(ann) == 1
   })
 }

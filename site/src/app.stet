@@ -11,6 +11,7 @@ import ./my_votes_screen
 import ./new_idea_screen
 import ./people_screen
 import ./reset_screens
+import ./updates_screen
 import ./welcome { Welcome }
 
 // The page's settings, which an ordinary app leaves as they are.

@@ -7,6 +7,7 @@ import widgets/menus
 import widgets/toasts
 import widgets/tooltips
 import ../../src/account
+import ../../src/updates
 import ../../src/votes
 import ./sign_in { SignInAgain }
 
@@ -26,6 +27,7 @@ pub view Layout(children: view()) {
 pub view Shell(children: view()) in Layout {
   live me = await Server.account.me()
   live balance = await Server.votes.balance()
+  live unread = await Server.updates.unread_count()
 
   task live { await Server.follow_changes() }
 
@@ -39,6 +41,7 @@ pub view Shell(children: view()) in Layout {
             <Icon name={icons.coins}/>"My votes"
           </NavLink>
         }
+        <UpdatesLink unread={@unread}/>
         if @me.is_staff {
           <NavLink href="/merges" section="merges"><Icon name={icons.git_merge}/>"Merges"</NavLink>
           <NavLink href="/people" section="people"><Icon name={icons.users}/>"People"</NavLink>
@@ -65,6 +68,20 @@ view NavLink(section: Str, children: view(), ...a) {
   <a aria-current={if @is_current { "page" }} ...>
     children()
   </a>
+}
+
+view UpdatesLink(unread: Int) {
+  <NavLink
+    href="/updates"
+    section="updates"
+    aria-label={if unread > 0 { "Updates, {unread} unread" }}
+  >
+    <Icon name={icons.bell}/>"Updates"
+    if unread > 0 {
+      <span class="unread-count wide-only">{unread.with_commas()}</span>
+      <span class="unread-count on-bell narrow-only">{unread.with_commas()}</span>
+    }
+  </NavLink>
 }
 
 view AccountMenu(name: Str) {
