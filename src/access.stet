@@ -97,6 +97,18 @@ pub fn State.is_following(self, user: User, idea_id: Int) -> Bool {
   @family_of(@home_of(idea_id)).any(member => @follows(user.id, member))
 }
 
+// Staff learn how many would be told of a decision, but not who.
+pub fn State.audience_size(
+  self,
+  staff: Staff,
+  id: Int,
+  status: Status?,
+  accounts: members.Members,
+) -> Int {
+  closes = @idea(id).status.is_active and status?.is_active == false
+  @audience(id, closes, staff.id, accounts).size
+}
+
 pub fn State.own_update_count(self, user: User) -> Int { @updates.count_under(user.id) }
 
 pub fn State.own_unread_count(self, user: User) -> Int {

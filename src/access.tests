@@ -81,6 +81,7 @@ test "a customer can't tell that there's a team note, or what another's allowanc
   two_worlds.run(play, worlds => {
     (admin, (_, ann_id), (bo, _)) = (signed_in("admin"), invited("ann"), invited("bo"))
     dark = post(bo, "Dark mode")
+    vote(bo, dark, 5)  // so that he has votes to try taking back
     _ = worlds.secretly(owner: admin, outsiders: [bo, anonymous()], () => {
       _ = admin.send(Server.people.set_allowance(ann_id, Edit.of(10, 3)))
       admin.post_call(Server.team.add_note(dark, "Never"))

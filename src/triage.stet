@@ -5,7 +5,7 @@ import server/backend { Staff, Tx }
 import ../share/status { Status }
 import ../share/wording { Details }
 import ./cards { Version, unchanged_id }
-import ./state { State }
+import ./state { database, State }
 
 export mutation set_status(
   _: Staff,
@@ -16,4 +16,10 @@ export mutation set_status(
   reason: Details = "",
 ) {
   db.set_status(edit tx, unchanged_id(db, seen), status, reason)
+}
+
+// How many people would be told if the idea were given this status, or with none, if it were merged
+// into another.
+export query audience_size(staff: Staff, id: Int, status: Status?) -> Int {
+  database.state().audience_size(staff, id, status, database.members())
 }

@@ -1,13 +1,15 @@
 import test_tabs { css }
 import server/scenarios { TestClient, becomes_true, wait }
 import ./account { joined, signed_in }
+import ./comments
 import ./follows
 import ./ideas { retitle }
 import ./main { play }
 import ./people { id_of }
-import ./scenes { mark, merge_into, post, seen, spare, undo_merge, vote }
+import ./scenes { count_and_backers, mark, merge_into, post, seen, spare, undo_merge, vote }
 import ./triage
 import ./updates
+import ./votes
 
 with scenarios
 
@@ -101,6 +103,66 @@ test "whoever decides isn't told, even of their own votes, but the other staff a
     admin.send(Server.people.set_role(id_of(admin, "ann"), :staff))
     mark(signed_in("ann"), dark, :finished)
     expect told(signed_in("ann")).is_empty() and told(admin) == ["Dark mode finished"]
+  })
+}
+
+// ## The staff's dialogs
+
+test "posting, voting and Follow each get an update, and the dialog counts them" with test_tabs {
+  play(() => {
+    (ann, bo, cy, di, ed) = (joined("ann"), joined("bo"), joined("cy"), joined("di"), joined("ed"))
+    admin = signed_in("admin")
+    dark = post(ann, "Dark mode")
+    vote(bo, dark, 3)
+    vote(cy, dark)
+    cy.send(Server.votes.take_back(dark))
+    ed.send(Server.comments.add(dark, "Nice"))
+    office = admin.open_tab("/ideas/{dark}")
+    office.click("Follow")
+    office.click("Planned")
+    expect office.is_visible("3 people will be told.")
+    di.send(Server.follows.follow(dark))
+    expect becomes_true(5s, () => office.is_visible("4 people will be told."))
+    office.type("Message to customers (optional)", "Coming in March")
+    office.click("Mark as planned")
+
+    for person in [ann, bo, cy, di] {
+      expect person.send(Server.updates.list()).updates.map(update => update.news)
+        == [News.marked(:planned, "Coming in March", 0)]
+      expect unread(person) == 1
+    }
+
+    expect told(ed).is_empty() and told(admin).is_empty()
+    expect spare(di) == 10 and count_and_backers(admin, dark) == "3: bo 3"
+  })
+}
+
+test "a dialog counts those who would get votes back, and no disabled account" with test_tabs {
+  play(() => {
+    (ann, bo, admin) = (joined("ann"), joined("bo"), signed_in("admin"))
+    dark = post(bo, "Dark mode")
+    vote(ann, dark, 2)
+    ann.send(Server.follows.unfollow(dark))
+    admin.send(Server.people.set_disabled(id_of(admin, "bo"), true))
+    office = admin.open_tab("/ideas/{dark}")
+    (button, said) = each(("Planned", "Nobody"), ("Declined", "1 person"))
+    office.click(button)
+    expect office.is_visible("{said} will be told.")
+  })
+}
+
+test "the merge dialog counts the followers of whichever idea would move" with test_tabs {
+  play(() => {
+    (ann, bo, admin) = (joined("ann"), joined("bo"), signed_in("admin"))
+    (dark, _) = (post(ann, "Dark mode"), post(ann, "Dark mode please"))
+    vote(bo, dark)
+    office = admin.open_tab("/merges")
+    office.click("Merge Dark mode please")
+    expect office.is_visible("1 person will be told.")
+    office.click("Swap")
+    expect office.is_visible("2 people will be told.")
+    office.click("Merge ideas")
+    expect (unread(ann), unread(bo)) == (1, 1)
   })
 }
 

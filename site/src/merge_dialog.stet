@@ -9,6 +9,7 @@ import ../../src/cards { Card, Version }
 import ../../src/duplicates
 import ../../src/ideas
 import ../../src/merges
+import ./audience { Audience }
 import ./status_badge { StatusBadge }
 
 pub view MergeDialog(card: Card, seen: Seen<Version>, on.close) {
@@ -92,6 +93,7 @@ pub view MergePreview(card: Card, seen: Seen<Version>, other: Card, on.merge: In
     <p>
       "The combined idea will have {(card.votes + other.votes).with_noun("vote", "votes")}, and will be {@kept.status.name}. You can undo this later."
     </p>
+    <Audience id={@duplicate.id}/>
     <footer>
       <button type="button" class="ghost" on.click={@keeps_other = not @keeps_other}>
         <Icon name={icons.arrow_up_down}/>"Swap"

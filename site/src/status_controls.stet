@@ -4,6 +4,7 @@ import widgets/dialog
 import ../../share/status { Status }
 import ../../src/cards { Card, Version }
 import ../../src/triage
+import ./audience { Audience }
 import ./status_badge { StatusIcon }
 
 pub view StatusControls(card: Card) {
@@ -37,6 +38,7 @@ view StatusDialog(card: Card, seen: Seen<Version>, status: Status, on.close) {
     >
       <h2>"Mark “{card.title}” as {status.name}?"</h2>
       <p>{consequence(card, status)}</p>
+      <Audience id={card.id} status={status}/>
       <div>
         <label>"Message to customers (optional)" <textarea name="reason"></textarea></label>
       </div>
