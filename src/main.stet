@@ -16,12 +16,16 @@ import server/saved_state
 import ./people
 import ./routes
 import ./state { database }
+import ./update_mail
 
 // Only read_note can look inside one of the team's notes, and only staff can call that.
 claim never uses private_rows.read_as except [state.read_note]
 
 // No other code can disable an account, and so leave its votes placed.
 claim never uses members.disable except [people.set_disabled]
+
+// Only the mail that goes to someone may read their updates without being them.
+claim never uses state.State.due_for_mail except [update_mail.end_waits, update_mail.send_mails]
 
 fn main() {
   system.private_file_modes()  // so that this machine's other users can't read what it saves

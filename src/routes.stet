@@ -16,6 +16,7 @@ import ./reset
 import ./state { database }
 import ./team
 import ./triage
+import ./update_mail
 import ./updates
 import ./votes
 
@@ -46,6 +47,8 @@ pub fn add(edit router: backend.Router) {
   backend.add_sign_out(edit router, database)
   router.background(() => account_mail.send_codes(database))
   router.background(() => account_mail.send_links(database))
+  router.background(() => update_mail.end_waits())
+  router.background(() => update_mail.send_mails())
 }
 
 // Says who sent each request.

@@ -122,6 +122,15 @@ pub UpdateIndexes is store.Indexes<(Text, Text), Update> {
   }
 }
 
+// An update that's still to be mailed is due once its reader's wait has ended.
+pub type MailStage = waiting | due
+
+pub data WaitIndexes { ends: store.Due }
+
+pub WaitIndexes is store.Indexes<Text, Moment> {
+  fn add_keys(edit self, _reader_id: Text, ends_at: Moment) { @ends.add(ends_at) }
+}
+
 pub data Comment { idea_id: Int, author_id: Text, is_from_staff: Bool, at: Moment, text: Message }
 
 pub data CommentIndexes { idea: store.Index<Int>, posted: store.Index<(Text, Moment)> }

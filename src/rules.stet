@@ -115,6 +115,18 @@ pub State is saved_state.Stored {
     )
     proved require kept_inboxes
 
+    kept_outbox = tx.keeps_rule(
+      "only a new update joins the outbox, and a read one leaves it",
+      outbox_is_unread(before, after),
+    )
+    proved require kept_outbox
+
+    kept_waits = tx.keeps_rule(
+      "a wait for mail is ten minutes, and is never put off",
+      waits_are_fixed(before, after, tx.now),
+    )
+    proved require kept_waits
+
     are_due = refunds_are_due(before, after, me, tx.members)
     tx.guard_rule("votes only leave by a take-back, a closing or a disabled account", are_due)
 
@@ -368,5 +380,25 @@ fn updates_stay(before: State, after: State, me: Str) -> Bool {
   after.updates.all_changes(before.updates, (key, was, now) => {
     earlier = was else return true
     key.0 == me and now == Update { ..earlier, is_read: true }
+  })
+}
+
+// ## Mail
+
+fn outbox_is_unread(before: State, after: State) -> Bool {
+  only_new_join = after.outbox.all_changes(before.outbox, (key, was, _) => {
+    was is not none or (after.updates.has(key) and not before.updates.has(key))
+  })
+
+  read_leave = after.updates.all_changes(before.updates, (key, _, now) => {
+    now?.is_read == false or not after.outbox.has(key)
+  })
+
+  only_new_join and read_leave
+}
+
+fn waits_are_fixed(before: State, after: State, now: Moment) -> Bool {
+  after.mail_waits.all_changes(before.mail_waits, (_, was, ends_at) => {
+    ends_at is none or (was is none and ends_at == now + 10m)
   })
 }

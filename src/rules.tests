@@ -399,12 +399,39 @@ test "an update comes with its decision, and says what that gave back" {
 
 test "an update stays as it is, until its reader marks it as read" {
   rule = "an update stays as it is, until its reader marks it as read"
-  var before = backed_by_bo()
-  finish(edit before, 1)
-  key = ("bo", last_decision(before))
+  var (before, key) = told_bo()
+  before.mark_mailed("bo", [key.1])
   opened = Update { votes_back: 2, is_read: true }
   expect allows(before, "bo", db => db.updates.put(key, opened))
   expect breaks(rule, before, each("ann", "sam", ""), db => db.updates.put(key, opened))
   expect breaks(rule, before, "bo", db => db.updates.put(key, Update { ..opened, votes_back: 3 }))
   expect breaks(rule, before, "bo", db => db.updates.remove(key))
+}
+
+// Bo has been told that idea 1 is finished, and his mail is waiting.
+fn told_bo() -> (State, (Text, Text)) {
+  var db = backed_by_bo()
+  finish(edit db, 1)
+  key = ("bo", last_decision(db))
+  (db, key)
+}
+
+test "only a new update joins the outbox, and a read one leaves it" {
+  rule = "only a new update joins the outbox, and a read one leaves it"
+  var (before, key) = told_bo()
+  expect breaks(rule, before, "bo", db => db.updates.put(key, Update {
+    votes_back: 2,
+    is_read: true,
+  }))
+
+  before.mark_mailed("bo", [key.1])
+  expect breaks(rule, before, each("bo", ""), db => db.outbox.put(key, :due))
+}
+
+test "a wait for mail is ten minutes, and is never put off" {
+  rule = "a wait for mail is ten minutes, and is never put off"
+  (before, _) = told_bo()
+  expect allows(before, "", db => db.end_mail_wait("bo"))
+  ends_at = Moment.epoch() + 11m
+  expect breaks(rule, before, "sam", db => db.mail_waits.put(each("bo", "cy"), ends_at))
 }

@@ -4,6 +4,7 @@ part access
 part following
 part ledger
 part merging
+part outbox
 part posting
 part rules
 part telling
@@ -24,7 +25,8 @@ import ./nesting {
 import ./roles { Role }
 import ./rows {
   Backing, BackingIndexes, Comment, CommentIndexes, Decision, DecisionIndexes, Idea, IdeaIndexes,
-  Merge, Note, Refund, Ruling, Snapshot, Update, UpdateIndexes, UserName, Wallet,
+  MailStage, Merge, Note, Refund, Ruling, Snapshot, Update, UpdateIndexes, UserName, WaitIndexes,
+  Wallet,
 }
 
 pub type State {
@@ -54,6 +56,10 @@ pub type State {
 
   // By reader, and then by decision. These are private as well.
   updates: store.Table<(Text, Text), Update, store.InMemory, UpdateIndexes> = store.Table(),
+  outbox: store.Table<(Text, Text), MailStage> = store.Table(),  // by the update's key
+
+  // When each running wait for a mail ends, by user id.
+  mail_waits: store.Table<Text, Moment, store.InMemory, WaitIndexes> = store.Table(),
 }
 
 pub State is store.Tables

@@ -38,6 +38,7 @@ fn State.record(edit self, edit tx: Tx, earlier: State, idea_id: Int, ruling: Ru
   for reader_id in earlier.audience(idea_id, closes, tx.user_id, tx.members) {
     votes_back = @wallet_of(reader_id).spare - earlier.wallet_of(reader_id).spare
     @updates.insert((reader_id, id), Update { votes_back })
+    @hold_for_mail(reader_id, id, tx.now)
   }
 }
 
@@ -50,6 +51,7 @@ fn State.saved_idea(self, id: Int) -> Idea {
 pub fn State.mark_read(edit self, tx: Tx, id: Str) {
   update = @updates.get((tx.user_id, id)) else fail calls.not_found("There's no such update.")
   @updates.put((tx.user_id, id), Update { ..update, is_read: true })
+  @outbox.remove((tx.user_id, id))
 }
 
 // Decisions' ids sort in the order that they were saved, so this leaves any later update unread.
