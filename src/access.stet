@@ -124,6 +124,8 @@ pub fn State.own_latest_updates(self, user: User, count: Int) -> List<(Text, Upd
   @updates.all().under(user.id).reversed().limit(count).to_list().map(((key, row)) => (key.1, row))
 }
 
+pub fn State.wants_mail(self, user: User) -> Bool { not @mail_off.has(user.id) }
+
 // ## The team's notes
 
 // This owns every note, since all the staff share them.

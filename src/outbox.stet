@@ -5,6 +5,7 @@ part of state
 const mail_wait = 10m
 
 fn State.hold_for_mail(edit self, reader_id: Str, id: Str, now: Moment) {
+  if @mail_off.has(reader_id) { return }
   @outbox.put((reader_id, id), :waiting)
   if not @mail_waits.has(reader_id) { @mail_waits.put(reader_id, now + mail_wait) }
 }
@@ -24,4 +25,15 @@ pub fn State.due_for_mail(self, reader_id: Str) -> List<(Text, Update)> {
 
 pub fn State.mark_mailed(edit self, reader_id: Str, ids: [Text]) {
   for id in ids { @outbox.remove((reader_id, id)) }
+}
+
+pub fn State.drop_mail(edit self, reader_id: Str) {
+  _ = @outbox.remove_range(:under(reader_id))
+  @mail_waits.remove(reader_id)
+}
+
+pub fn State.set_mail(edit self, tx: Tx, is_on: Bool) {
+  if is_on { return @mail_off.remove(tx.user_id) }
+  @mail_off.put(tx.user_id, tx.now)
+  @drop_mail(tx.user_id)
 }

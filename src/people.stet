@@ -114,8 +114,8 @@ export query placed_by(staff: Staff, db: State, id: Text) -> Int {
   db.wallet_for_staff(staff, id).placed()
 }
 
-// Someone who is disabled is signed out, and can't sign in. Their placed votes become spare, and
-// their other rows stay.
+// Someone who is disabled is signed out, and can't sign in. Their placed votes become spare, any
+// mail about their updates is dropped, and their other rows stay.
 export mutation set_disabled(
   staff: Staff,
   edit db: State,
@@ -131,6 +131,7 @@ export mutation set_disabled(
   if is_disabled {
     members.disable(edit tx, id, members.as_staff(staff), database)
     db.release_votes(tx, id)
+    db.drop_mail(id)
   } else {
     members.enable(edit tx, id, members.as_staff(staff), database)
   }

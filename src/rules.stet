@@ -121,6 +121,12 @@ pub State is saved_state.Stored {
     )
     proved require kept_outbox
 
+    kept_switches = tx.keeps_rule(
+      "only you turn your mail off or on, and none joins the outbox while it's off",
+      switches_are_obeyed(before, after, me),
+    )
+    proved require kept_switches
+
     kept_waits = tx.keeps_rule(
       "a wait for mail is ten minutes, and is never put off",
       waits_are_fixed(before, after, tx.now),
@@ -395,6 +401,13 @@ fn outbox_is_unread(before: State, after: State) -> Bool {
   })
 
   only_new_join and read_leave
+}
+
+fn switches_are_obeyed(before: State, after: State, me: Str) -> Bool {
+  after.mail_off.all_changes(before.mail_off, (id, _, _) => id == me)
+    and after.outbox.all_changes(before.outbox, (key, was, _) => {
+      was is not none or not after.mail_off.has(key.0)
+    })
 }
 
 fn waits_are_fixed(before: State, after: State, now: Moment) -> Bool {

@@ -428,6 +428,18 @@ test "only a new update joins the outbox, and a read one leaves it" {
   expect breaks(rule, before, each("bo", ""), db => db.outbox.put(key, :due))
 }
 
+test "only you turn your mail off or on, and none joins the outbox while it's off" {
+  rule = "only you turn your mail off or on, and none joins the outbox while it's off"
+  var before = backed_by_bo()
+  expect allows(before, "bo", db => db.set_mail(tx_of("bo"), false))
+  expect breaks(rule, before, each("ann", "sam"), db => db.set_mail(tx_of("bo"), false))
+  before.set_mail(tx_of("bo"), false)
+  expect breaks(rule, before, "sam", db => {
+    finish(edit db, 1)
+    db.outbox.put(("bo", last_decision(db)), :waiting)
+  })
+}
+
 test "a wait for mail is ten minutes, and is never put off" {
   rule = "a wait for mail is ten minutes, and is never put off"
   (before, _) = told_bo()

@@ -60,6 +60,7 @@ pub type State {
 
   // When each running wait for a mail ends, by user id.
   mail_waits: store.Table<Text, Moment, store.InMemory, WaitIndexes> = store.Table(),
+  mail_off: store.Table<Text, Moment> = store.Table(),  // who has turned these mails off, and when
 }
 
 pub State is store.Tables

@@ -1,10 +1,15 @@
-import server/scenarios { Checkpoint, TestClient, checkpoint, kill, set_peer, start, wait }
-import ./account { joined, signed_in }
+import test_tabs
+import server/scenarios {
+  Checkpoint, TestClient, anonymous, checkpoint, kill, set_peer, start, wait,
+}
+import ./account { joined, mailed_code, signed_in }
 import ./main { play }
-import ./scenes { mark, merge_into, post, seen, undo_merge, vote }
+import ./people { id_of }
+import ./reset
+import ./scenes { mark, merge_into, post, seen, spare, undo_merge, vote }
 import ./team
 import ./triage
-import ./updates { unread }
+import ./updates { told, unread }
 
 with scenarios
 
@@ -69,14 +74,15 @@ test "a mail has the reader's own updates in full, and nothing of anyone else's"
 
 test "a mail comes ten minutes after the update that began the wait, with what's unread" {
   play(() => {
-    (ann, bo, admin) = (joined("ann"), joined("bo"), signed_in("admin"))
-    follow_three(admin, [ann, bo])
+    (ann, bo, cy, admin) = (joined("ann"), joined("bo"), joined("cy"), signed_in("admin"))
+    follow_three(admin, [ann, bo, cy])
     since = checkpoint()
     mark(admin, 1, :planned)
     wait(4m)
     mark(admin, 2, :planned)
     wait(1m)
     read_all(bo)
+    cy.send(Server.updates.set_mail(false))
     wait(4m + 55s)
     expect since.outgoing_calls("MAIL").is_empty()
     wait(10s)
@@ -88,8 +94,10 @@ test "a mail comes ten minutes after the update that began the wait, with what's
     expect since.outgoing_calls("MAIL").size == 1
     wait(10s)
     expect mailed(since, "ann") == ["One, Two", "Three"] and mailed(since, "bo") == ["Three"]
+    wait(8m)
+    cy.send(Server.updates.set_mail(true))
     wait(24h)
-    expect since.outgoing_calls("MAIL").size == 3
+    expect since.outgoing_calls("MAIL").size == 3 and unread(cy) == 3
   })
 }
 
@@ -153,5 +161,96 @@ test "no message can stop a mail" {
     admin.send(Server.triage.set_status(seen(admin, 1), :planned, message))
     wait(11m)
     expect mailed(since, "ann") == ["One"] and since.outgoing_calls("MAIL").size == 1
+  })
+}
+
+// ## Turning mail off, and disabled accounts
+
+test "the switch starts on, and is only for updates" with test_tabs {
+  play(() => {
+    (ann, admin) = (joined("ann"), signed_in("admin"))
+    follow_three(admin, [ann])
+    (tab, since) = (ann.open_tab("/account"), checkpoint())
+    expect tab.is_checked("Email me my updates")
+    mark(admin, 1, :planned)
+    tab.click("Email me my updates")
+    tab.reload()
+    expect not tab.is_checked("Email me my updates")
+    mark(admin, 2, :planned)
+    wait(5m)
+
+    // The first wait went with its mail, so this update starts one of its own.
+    tab.click("Email me my updates")
+    mark(admin, 3, :planned)
+    wait(9m)
+    expect mailed(since, "ann").is_empty()
+    wait(2m)
+    expect mailed(since, "ann") == ["Three"]
+
+    tab.click("Email me my updates")
+    asked = checkpoint()
+    anonymous().send(Server.reset.send_link("ann@example.com"))
+    expect not mailed_code("ann", asked).is_empty()
+  })
+}
+
+test "the switch or a disabling drops a mail for good, whether it's waiting or held up" {
+  play(() => {
+    (ann, admin) = (joined("ann"), signed_in("admin"))
+    follow_three(admin, [ann])
+    since = checkpoint()
+    delay = each(1m, 30m)
+    if delay > 10m { set_peer("smtp", :down) }
+    mark(admin, 1, :planned)
+    wait(delay)
+    is_by_switch = each(true, false)
+    for is_on in [false, true] {
+      if is_by_switch {
+        ann.send(Server.updates.set_mail(is_on))
+      } else {
+        admin.send(Server.people.set_disabled(id_of(admin, "ann"), not is_on))
+      }
+    }
+
+    set_peer("smtp", :ok)
+    wait(1h)
+    mark(admin, 2, :planned)
+    wait(11m)
+    expect mailed(since, "ann") == ["Two"]
+  })
+}
+
+test "a lost reply, an old screen, an outage and a restart each leave one update" with test_tabs {
+  play(() => {
+    (ann, bo, admin) = (joined("ann"), joined("bo"), signed_in("admin"))
+    offline = post(admin, "Offline mode")
+    vote(ann, offline, 2)
+    vote(bo, offline, 1)
+    since = checkpoint()
+    set_peer("smtp", :down)
+    late = Server.triage.set_status(seen(admin, offline), :declined)
+    office = admin.open_tab("/ideas/{offline}")
+    office.click("Finished")
+    office.set_network(:lost_reply(1))
+    office.click("Mark as finished")
+    wait(1m)
+    expect not office.is_visible("Mark as finished") and (spare(ann), spare(bo)) == (10, 10)
+    office.close()
+    expect admin.send(late) fails e and e.message.contains("has changed since")
+    expect told(ann) == ["Offline mode finished, 2 back"]
+
+    admin.send(Server.people.set_disabled(id_of(admin, "bo"), true))
+    kill()
+    start([])
+    wait(1h)
+    set_peer("smtp", :ok)
+    wait(15m)
+    expect mailed(since, "ann") == ["Offline mode"]
+
+    mark(admin, offline, :open)
+    admin.send(Server.people.set_disabled(id_of(admin, "bo"), false))
+    wait(1h)
+    expect told(signed_in("bo")) == ["Offline mode finished, 1 back"]
+    expect mailed(since, "bo").is_empty()
   })
 }

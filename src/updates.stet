@@ -51,3 +51,9 @@ export mutation mark_read(_: User, edit db: State, edit tx: Tx, id: Text) { db.m
 export mutation mark_all_read(_: User, edit db: State, edit tx: Tx, newest: Text) {
   db.mark_read_through(tx, newest)
 }
+
+export query is_mail_on(user: User, db: State) -> Bool { db.wants_mail(user) }
+
+export mutation set_mail(_: User, edit db: State, edit tx: Tx, is_on: Bool) {
+  db.set_mail(tx, is_on)
+}
