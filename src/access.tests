@@ -11,6 +11,7 @@ import ./people { id_of, invited }
 import ./scenes { mark, merge_into, post, seen, vote }
 import ./team
 import ./triage
+import ./updates
 import ./votes
 
 // This fails if a user can see or change what's another's, or use what's only for staff. It finds
@@ -127,6 +128,21 @@ test "a customer can't tell what another follows" with scenarios {
     dark = post(bo, "Dark mode")
     _ = worlds.secretly(owner: ann, outsiders: [bo, anonymous()], () => {
       ann.post_call(Server.follows.follow(dark))
+    })
+  })
+}
+
+test "a customer can't tell what another has read, or whether they get mail" with scenarios {
+  set_time_limit(5m)
+  two_worlds.run(play, worlds => {
+    (ann, (bo, _), admin) = (joined("ann"), invited("bo"), signed_in("admin"))
+    dark = post(ann, "Dark mode")
+    vote(bo, dark, 5)
+    mark(admin, dark, :planned)
+    id = ann.send(Server.updates.list()).updates[0].id
+    _ = worlds.secretly(owner: ann, outsiders: [bo, anonymous()], () => {
+      ann.send(Server.updates.set_mail(false))
+      ann.post_call(Server.updates.mark_read(id))
     })
   })
 }

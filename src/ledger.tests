@@ -89,6 +89,29 @@ fn expect_same(db: State, accounts: Members, model: Model) {
   }
 }
 
+test "in older data, people follow what they posted or ever backed, and have no updates" {
+  var db = State {}, accounts = new_accounts(), now = Moment.epoch()
+  _ = db.post(saved_state.fake_tx(account_id(accounts, :ann), now), Wording { title: "Dark mode" })
+  for step in [Step.place(:bo, 1), :take_back(:bo, 1), :place(:cy, 1), :place(:cy, 1)] {
+    now += 1s
+    var tx = tx_for(step, accounts, now)
+    expect take_step(edit db, edit tx, step)
+  }
+
+  // The last build had only these tables, and its decisions had no snapshot.
+  db = State { ideas: db.ideas, backings: db.backings, wallets: db.wallets, totals: db.totals }
+  _ = db.ideas.update(1, idea => { idea.status = :planned })
+  planned = Decision { idea_id: 1, staff_id: "sam", at: now, ruling: :marked(:planned, "") }
+  db.decisions.insert("0", planned)
+
+  var tx = tx_for(:mark(1, :finished), accounts, now)
+  db.set_status(edit tx, 1, :finished)
+  for (customer, votes_back) in [(Customer.ann, 0), (:bo, 0), (:cy, 2)] {
+    inbox = updates.list(fake_user(account_id(accounts, customer)), db)
+    expect inbox.updates.map(it => it.news) == [updates.News.marked(:finished, "", votes_back)]
+  }
+}
+
 test "any history agrees with the model, and breaks no rule" (opening: Opening, steps: [Step; 99]) {
   var db = State {}, accounts = new_accounts(), model = Model {}, now = Moment.epoch()
   for id in every_idea {

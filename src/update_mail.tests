@@ -1,12 +1,12 @@
 import test_tabs
 import server/scenarios {
-  Checkpoint, TestClient, anonymous, checkpoint, kill, set_peer, start, wait,
+  Checkpoint, TestClient, anonymous, checkpoint, kill, move_clock, set_peer, start, wait,
 }
 import ./account { joined, mailed_code, signed_in }
 import ./main { play }
 import ./people { id_of }
 import ./reset
-import ./scenes { mark, merge_into, post, seen, spare, undo_merge, vote }
+import ./scenes { card_of, mark, merge_into, post, seen, spare, undo_merge, vote }
 import ./team
 import ./triage
 import ./updates { told, unread }
@@ -252,5 +252,65 @@ test "a lost reply, an old screen, an outage and a restart each leave one update
     wait(1h)
     expect told(signed_in("bo")) == ["Offline mode finished, 1 back"]
     expect mailed(since, "bo").is_empty()
+  })
+}
+
+// ## When things go wrong
+
+test "with no mail set up, a decision is saved and its mail waits for the settings" {
+  play(() => {
+    (ann, admin) = (joined("ann"), signed_in("admin"))
+    follow_three(admin, [ann])
+    since = checkpoint()
+    start(["MAIL_FROM="])
+    mark(admin, 1, :finished)
+    wait(100h)
+    expect told(ann) == ["One finished, 1 back"] and since.outgoing_calls("MAIL").is_empty()
+    start(["MAIL_FROM=app@example.com"])
+    wait(1m)
+    expect mailed(since, "ann") == ["One"]
+  })
+}
+
+test "a wait that ends while a slow mail is going out gets a mail of its own" {
+  play(() => {
+    (ann, admin) = (joined("ann"), signed_in("admin"))
+    follow_three(admin, [ann])
+    since = checkpoint()
+    set_peer("smtp", :slow(30s))
+    mark(admin, 1, :planned)
+    wait(10m + 1s)
+    mark(admin, 2, :planned)
+    move_clock(10m)
+    wait(5m)
+    expect mailed(since, "ann") == ["One", "Two"]
+  })
+}
+
+test "after any crash, a decision has all its updates and mails, or none" {
+  set_time_limit(2m)
+  play(() => {
+    (ann, bo, admin) = (joined("ann"), joined("bo"), signed_in("admin"))
+    follow_three(admin, [ann, bo])
+    since = checkpoint()
+    finishing = Server.triage.set_status(seen(admin, 1), :finished)
+    reply = simulate(() => {
+      answer = admin.post_call(finishing)
+      wait(11m)
+      answer
+    })
+
+    wait(1h)
+    is_saved = card_of(admin, 1).status is :finished
+    expect is_saved or reply.end != :status(200)
+    for (name, person) in [("ann", ann), ("bo", bo)] {
+      expect told(person).join("") == if is_saved { "One finished, 1 back" } else { "" }
+
+      // A mail that's sent again has the same id, by which a mailbox can hide it.
+      ids = Set.of(
+        since.outgoing_calls("MAIL {name}@example.com").map(it => it.header("message-id"))
+      )
+      expect not ids.has("") and ids.size == if is_saved { 1 } else { 0 }
+    }
   })
 }
