@@ -11,6 +11,7 @@ import time
 IDEAS = 3000
 CHAIN = 200  # This many ideas are merged, each into the next.
 COMMENTS = 2000
+FOLLOWERS = int(os.environ.get("FOLLOWERS", 100))  # slow/many_followers.sh asks for more.
 MAX_REPLY = 2_000_000  # bytes
 MAX_SECONDS = 8
 PASSWORD = "a-long-password"
@@ -138,6 +139,42 @@ def check_disabling(admin, customer):
     assert admin.call("board/list")["rows"][0]["card"]["votes"] == 0
 
 
+def invite_many(admin):
+    for number in range(FOLLOWERS):
+        admin.call("people/invite", name="Fan", email=f"fan{number}@example.com", role="customer")
+    wait_for_log(f"fan{FOLLOWERS - 1}@example.com")
+    time.sleep(1)
+    with open("server.log") as log:
+        codes = set(re.findall(r"/reset#([\w-]+)", log.read()))
+    assert len(codes) == FOLLOWERS, len(codes)
+    fan = Client()
+    for code in codes:
+        fan.call("reset/set_password", code=code, password=PASSWORD)
+    for number in range(FOLLOWERS):
+        fan.headers.pop("cookie", None)
+        fan.call("account/sign_in", email=f"fan{number}@example.com", password=PASSWORD)
+        yield fan
+
+
+def check_followers(admin):
+    # The first half of the chain is still open, and its followers are spread over its parts.
+    home = CHAIN // 2
+    for number, fan in enumerate(invite_many(admin)):
+        fan.call("votes/place", id=1 + number % home)
+    assert admin.timed("triage/audience_size", id=home, status="finished") == FOLLOWERS + 1
+
+    for status in ["finished", "open"] * 26:
+        call = admin.timed if fan.call("updates/unread_count") in (0, 51) else admin.call
+        call("triage/set_status", seen=admin.seen(home), status=status, reason="\x01" * 2000)
+    inbox = fan.timed("updates/list")
+    assert (len(inbox["updates"]), inbox["page_count"]) == (50, 2)
+    assert fan.call("updates/list", page=2)["updates"][-1]["news"]["marked"][2] == 1
+    fan.timed("updates/mark_all_read", newest=inbox["newest_unread"])
+    assert fan.timed("updates/unread_count") == 0
+    fan.timed("follows/unfollow", id=1)
+    assert admin.call("triage/audience_size", id=home, status="planned") == FOLLOWERS
+
+
 settings = {"ADMIN_EMAIL": "admin@example.com", "ADMIN_PASSWORD": PASSWORD, "SMTP": "log"}
 with open("server.log", "w") as log:
     server = subprocess.Popen(os.environ["PROGRAM"], env=os.environ | settings, stdout=log, stderr=log)
@@ -151,6 +188,7 @@ try:
     check_discussion(admin)
     check_long_search(admin, customer)
     check_limits(customer)
+    check_followers(admin)
     check_disabling(admin, customer)
 finally:
     server.terminate()
