@@ -3,7 +3,26 @@
 part of state
 
 // Whether they follow this very idea.
+spec fn State.is_follower(self, user_id: Str, idea_id: Int) -> Bool {
+  if @follow_choices.row((idea_id, user_id)) is some(choice) {
+    choice
+  } else {
+    @ideas.row(idea_id)?.author_id == user_id or @is_backer(user_id, idea_id, 0)
+  }
+}
+
+spec fn State.is_backer(self, user_id: Str, idea_id: Int, least_votes: Int) -> Bool {
+  any key: Text {
+    @backings.row(key) is some(held)
+      and held.customer_id == user_id
+      and held.idea_id == idea_id
+      and held.votes >= least_votes
+  }
+}
+
 fn State.follows(self, user_id: Str, idea_id: Int) -> Bool {
+  claim result == @is_follower(user_id, idea_id)
+
   if @follow_choices.get((idea_id, user_id)) is some(choice) { return choice }
   @ideas.read(idea_id, idea => idea.author_id == user_id) == true
     or @backings.find(it => it.pair, (user_id, idea_id)) is not none
@@ -11,20 +30,53 @@ fn State.follows(self, user_id: Str, idea_id: Int) -> Bool {
 
 // Everyone who follows this very idea. Someone may be listed more than once.
 fn State.followers_of(self, idea_id: Int) -> List<Text> {
-  var people = @follow_choices.all().under(idea_id).keys().map(((_, user_id)) => user_id)
-  people += @backings_of_idea(idea_id).map(backing => backing.customer_id)
+  claim every user_id: Text { result.has(user_id) == @is_follower(user_id, idea_id) }
+
+  var people = @choosers_of(idea_id) + @backers_of(idea_id)
   if @ideas.get(idea_id) is some(idea) { people.push(idea.author_id) }
   people.filter(user_id => @follows(user_id, idea_id))
 }
 
+fn State.choosers_of(self, idea_id: Int) -> List<Text> {
+  claim every user_id: Text {
+    if @follow_choices.row((idea_id, user_id)) is not none { result.has(user_id) }
+  }
+
+  @follow_choices.all().under(idea_id).keys().map(key => key.1)
+}
+
+// Everyone who has ever backed this very idea, and has at least that many votes on it now.
+fn State.backers_of(self, idea_id: Int, least_votes: Int = 0) -> List<Text> {
+  claim every user_id: Text {
+    result.has(user_id) == @is_backer(user_id, idea_id, least_votes)
+  }
+
+  rows = @backings.all_with_key(it => it.idea, idea_id).to_list()
+  prove every (key, held) in rows { @backings.row(key) == held and held.idea_id == idea_id }
+  rows.filter(((_, held)) => held.votes >= least_votes).map(((_, held)) => held.customer_id)
+}
+
 // Like a vote, a follow is kept under the idea that was pressed, even if that has been merged.
 pub fn State.follow(edit self, tx: Tx, idea_id: Int) {
+  claim succeeds == (@ideas.row(idea_id) is not none)
+  claim if succeeds { @is_follower(tx.user_id, idea_id) }
+  claim @follow_choices.differs_only_at(old @follow_choices, (idea_id, tx.user_id))
+
   _ = @idea(idea_id)
   @follow_choices.put((idea_id, tx.user_id), true)
 }
 
 // Ends the caller's follow on every part of the combined idea that this one belongs to.
 pub fn State.unfollow(edit self, tx: Tx, idea_id: Int) {
+  claim succeeds == (@ideas.row(idea_id) is not none)
+  claim if succeeds {
+    every other: Int {
+      @is_follower(tx.user_id, other)
+        == ((old self).is_follower(tx.user_id, other)
+          and not nesting.have_same_home(@ideas, other, idea_id))
+    }
+  }
+
   _ = @idea(idea_id)
   for member in @family_of(@home_of(idea_id)) {
     if @follows(tx.user_id, member) { @follow_choices.put((member, tx.user_id), false) }

@@ -21,6 +21,7 @@ pub fn State.place_vote(edit self, edit tx: Tx, idea_id: Int) {
   }
 
   claim if succeeds { @has_gained(old self, idea_id, 1) }
+  claim if succeeds { @is_follower(tx.user_id, idea_id) }
 
   idea = @idea(@home_of(idea_id))
   if not idea.status.is_active {

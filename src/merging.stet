@@ -119,6 +119,8 @@ pub fn State.merge(edit self, edit tx: Tx, id: Int, into: Int) {
   claim @ideas.get(id)?.status == old @ideas.get(id)?.status
   claim @ideas.differs_only_at(old @ideas, id)
 
+  claim if succeeds { @has_told(old self, id, false, tx.user_id, tx.members) }
+
   // The other idea gains all of this one's votes, and no other total changes.
   claim if succeeds {
     every whole: Int {
@@ -161,6 +163,8 @@ pub fn State.undo_merge(edit self, edit tx: Tx, id: Int) {
   claim if succeeds and (old self).is_valid() { @is_valid() }
   claim @ideas.get(id)?.status == old @ideas.get(id)?.status
   claim @ideas.differs_only_at(old @ideas, id)
+
+  claim if succeeds { @has_told(old self, id, false, tx.user_id, tx.members) }
 
   // This idea keeps its votes. Whatever it was inside loses just those, and no other total changes.
   claim if parent(old @ideas, id) is some(into) and has_no_circle(old @ideas) {

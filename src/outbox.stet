@@ -28,11 +28,20 @@ pub fn State.mark_mailed(edit self, reader_id: Str, ids: [Text]) {
 }
 
 pub fn State.drop_mail(edit self, reader_id: Str) {
+  claim every key: (Text, Text) {
+    @outbox.row(key) == if key.0 == reader_id { none } else { (old @outbox).row(key) }
+  }
+
   _ = @outbox.remove_range(:under(reader_id))
   @mail_waits.remove(reader_id)
 }
 
 pub fn State.set_mail(edit self, tx: Tx, is_on: Bool) {
+  claim (@mail_off.row(tx.user_id) is none) == is_on
+  claim if not is_on {
+    every id: Text { @outbox.row((tx.user_id, id)) is none }
+  }
+
   if is_on { return @mail_off.remove(tx.user_id) }
   @mail_off.put(tx.user_id, tx.now)
   @drop_mail(tx.user_id)

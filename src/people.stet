@@ -124,6 +124,7 @@ export mutation set_disabled(
   is_disabled: Bool,
 ) {
   claim if succeeds and is_disabled { State.release_votes(owner_id: id) called }
+  claim if succeeds and is_disabled { State.drop_mail(reader_id: id) called }
   claim before State.release_votes(_, _, owner) {
     owner == id and members.disable(id: id) returned _
   }

@@ -113,6 +113,8 @@ pub fn State.set_status(edit self, edit tx: Tx, id: Int, status: Status, reason:
     }
   }
 
+  claim if succeeds { @has_told(old self, id, closes, tx.user_id, tx.members) }
+
   // Closing an idea gives back every vote on each of its parts. No other vote is touched.
   claim if has_no_circle(old @ideas) {
     every key: Text {
@@ -133,7 +135,8 @@ pub fn State.set_status(edit self, edit tx: Tx, id: Int, status: Status, reason:
   }
 
   earlier = copy self
-  if idea.status.is_active and not status.is_active {
+  is_closing = idea.status.is_active and not status.is_active
+  if is_closing {
     family = @family_of(id)
     for done, member in family {
       invariant if has_no_circle(old @ideas) {
@@ -151,7 +154,7 @@ pub fn State.set_status(edit self, edit tx: Tx, id: Int, status: Status, reason:
   }
 
   @ideas.put(id, Idea { ..idea, status, decided_at: tx.now, revision: idea.revision + 1 })
-  @record(edit tx, earlier, id, :marked(status, reason))
+  @record(edit tx, earlier, id, :marked(status, reason), closes: is_closing)
   proof if closes { nesting.closing(old @ideas, @ideas, id) }
   proof nesting.editing(old @ideas, @ideas, id)
 }

@@ -2,7 +2,51 @@
 // is told gets a small row that points there.
 part of state
 
-// Who is due an update about a decision that's about to be made on this idea.
+// Whether someone is due an update about a decision that's about to be made on this idea.
+spec fn State.is_due(
+  self,
+  user_id: Str,
+  id: Int,
+  closes: Bool,
+  decider_id: Str,
+  accounts: members.Members,
+) -> Bool {
+  user_id != decider_id and accounts.get(user_id)?.disabled != true and any member: Int {
+    is_part_of(@ideas, member, id) and @cares(user_id, member, closes)
+  }
+}
+
+// They follow this very idea, or have votes on it that are about to come back.
+spec fn State.cares(self, user_id: Str, idea_id: Int, closes: Bool) -> Bool {
+  opaque
+
+  @is_follower(user_id, idea_id) or (closes and @is_backer(user_id, idea_id, 1))
+}
+
+// Since `earlier`, one decision has been saved, with an unread update for each person who was due
+// one. No other update has been added or changed.
+spec fn State.has_told(
+  self,
+  earlier: State,
+  id: Int,
+  closes: Bool,
+  decider_id: Str,
+  accounts: members.Members,
+) -> Bool {
+  any decision_id: Text {
+    earlier.decisions.row(decision_id) is none
+      and @decisions.row(decision_id)?.idea_id == id
+      and @decisions.differs_only_at(earlier.decisions, decision_id)
+      and every key: (Text, Text) {
+        if key.1 == decision_id and earlier.is_due(key.0, id, closes, decider_id, accounts) {
+          earlier.updates.row(key) is none and @updates.row(key)?.is_read == false
+        } else {
+          @updates.row(key) == earlier.updates.row(key)
+        }
+      }
+  }
+}
+
 fn State.audience(
   self,
   id: Int,
@@ -10,23 +54,41 @@ fn State.audience(
   decider_id: Str,
   accounts: members.Members,
 ) -> Set<Text> {
-  var people = Set<Text>()
-  for member in @family_of(id) {
-    for user_id in @followers_of(member) { people.add(user_id) }
-    for backing in @backings_of_idea(member) {
-      if closes and backing.votes > 0 { people.add(backing.customer_id) }
-    }
+  claim every user_id: Text {
+    result.has(user_id) == @is_due(user_id, id, closes, decider_id, accounts)
   }
 
+  people = Set.of(@family_of(id).flat_map(member => @those_who_care(member, closes)))
   people.filter(user_id => user_id != decider_id and accounts.get(user_id)?.disabled != true)
 }
 
+fn State.those_who_care(self, idea_id: Int, closes: Bool) -> List<Text> {
+  claim every user_id: Text { result.has(user_id) == @cares(user_id, idea_id, closes) }
+
+  if closes {
+    @followers_of(idea_id) + @backers_of(idea_id, least_votes: 1)
+  } else {
+    @followers_of(idea_id)
+  }
+}
+
 // Adds a decision that has just been carried out to the history, and gives out its updates.
-// `earlier` is the State from just before it.
-fn State.record(edit self, edit tx: Tx, earlier: State, idea_id: Int, ruling: Ruling) {
+// `earlier` is the State from just before it, and `closes` is whether it gave votes back.
+fn State.record(
+  edit self,
+  edit tx: Tx,
+  earlier: State,
+  idea_id: Int,
+  ruling: Ruling,
+  closes: Bool = false,
+) {
+  proved require identical(@updates, earlier.updates) and identical(@decisions, earlier.decisions)
+  claim @has_told(earlier, idea_id, closes, tx.user_id, tx.members)
+
+  idea = @saved_idea(idea_id)
   home = @saved_idea(if ruling is :merged(into) { into } else { idea_id })
   snapshot = Snapshot {
-    title: @saved_idea(idea_id).wording.title,
+    title: idea.wording.title,
     home_title: home.wording.title,
     status: home.status,
   }
@@ -34,11 +96,30 @@ fn State.record(edit self, edit tx: Tx, earlier: State, idea_id: Int, ruling: Ru
   id = tx.new_id()
   @decisions.insert(id, Decision { idea_id, staff_id: tx.user_id, at: tx.now, ruling, snapshot })
 
-  closes = earlier.saved_idea(idea_id).status.is_active and not home.status.is_active
-  for reader_id in earlier.audience(idea_id, closes, tx.user_id, tx.members) {
+  @give_updates(earlier, id, earlier.audience(idea_id, closes, tx.user_id, tx.members), tx.now)
+}
+
+fn State.give_updates(edit self, earlier: State, id: Str, readers: Set<Text>, now: Moment) {
+  for reader_id in readers {
+    invariant every key: (Text, Text) {
+      if key.1 == id and readers.has(key.0) and not _rest.has(key.0) {
+        (old @updates).row(key) is none
+          and @updates.row(key) is some(update)
+          and not update.is_read
+          and update.votes_back == @wallet_of(key.0).spare - earlier.wallet_of(key.0).spare
+      } else {
+        @updates.row(key) == (old @updates).row(key)
+      }
+    }
+
+    invariant every user_id: Text {
+      @mail_waits.row(user_id) == (old @mail_waits).row(user_id)
+        or ((old @mail_waits).row(user_id) is none and @mail_waits.row(user_id) == now + mail_wait)
+    }
+
     votes_back = @wallet_of(reader_id).spare - earlier.wallet_of(reader_id).spare
     @updates.insert((reader_id, id), Update { votes_back })
-    @hold_for_mail(reader_id, id, tx.now)
+    @hold_for_mail(reader_id, id, now)
   }
 }
 
@@ -56,7 +137,15 @@ pub fn State.mark_read(edit self, tx: Tx, id: Str) {
 
 // Decisions' ids sort in the order that they were saved, so this leaves any later update unread.
 pub fn State.mark_read_through(edit self, tx: Tx, newest_id: Str) {
+  claim every key: (Text, Text) {
+    if key.0 != tx.user_id or key.1 > newest_id { @updates.row(key) == (old @updates).row(key) }
+  }
+
   for (_, id) in @updates.all_with_key(it => it.unread, tx.user_id).keys() {
+    invariant every key: (Text, Text) {
+      (@updates.row(key) is none) == ((old @updates).row(key) is none)
+    }
+
     if id <= newest_id { @mark_read(tx, id) }
   }
 }
