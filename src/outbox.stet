@@ -14,7 +14,9 @@ pub fn State.mail_wait_ends(self) -> store.Times<Text> { @mail_waits.times(it =>
 
 pub fn State.end_mail_wait(edit self, reader_id: Str) {
   @mail_waits.remove(reader_id)
-  for key in @outbox.all().under(reader_id).keys() { @outbox.put(key, :due) }
+  for (key, stage) in @outbox.all().under(reader_id).to_list() {
+    if stage is :waiting { @outbox.put(key, :due) }
+  }
 }
 
 // The updates that this person's next mail should have, oldest first.
