@@ -1,6 +1,6 @@
 # Feature Request Board
 
-Customers post ideas, and spread a small allowance of votes among them. Staff merge duplicates, undo mistaken merges, and mark ideas as planned, finished or declined. Votes follow their ideas through all of it, and each customer has a page that says what became of everything they backed. NOTES.md has the rules.
+Customers post ideas, and spread a small allowance of votes among them. Staff merge duplicates, undo mistaken merges, and mark ideas as planned, finished or declined. Votes follow their ideas through all of it, and each customer has a page that says what became of everything they backed. People who follow an idea get an update, and a mail, when staff decide about it. NOTES.md has the rules.
 
     ADMIN_EMAIL=you@example.com ADMIN_PASSWORD=a-long-password stet run --watch
 
@@ -11,7 +11,16 @@ Then open http://127.0.0.1:8081. That needs Node 22.15 or later. Anyone can join
 ## How it works
 A vote is always saved under the idea that it was placed on. A merge only points one idea at another, and totals are added up along those pointers. So a late vote needs no special handling, and an undo has nothing to put back.
 
-Start with src/rows.stet and src/state.stet, and then that module's parts: ledger (votes), merging, posting (its limits), access and rules. Most other files in src/ export what the screens in site/src/ call. src/nesting.stet defines the words that the claims use, such as an idea's parts and its total.
+People follow what they posted or ever backed, so only a press on Follow or Unfollow is saved. A decision saves its updates in the same change as itself. Each is a small row that points at the decision's line in the history, which keeps the titles as they were.
+
+Start with src/rows.stet and src/state.stet, and then that module's parts: ledger (votes), merging, posting (its limits), following, telling (updates), outbox (their mail), access and rules. Most other files in src/ export what the screens in site/src/ call. src/nesting.stet defines the words that the claims use, such as an idea's parts and its total.
+
+## Mail about updates
+A decision only saves rows, and the mail is sent in the background. Waits and waiting mail survive a restart.
+- **If the relay is down, a mail is tried for three days** from its first failure, at most ten minutes apart. If the relay refuses the address or the message, it isn't tried again. Either way that's logged, and its updates that are still unread go in that person's next mail.
+- **A mail can come twice** if the relay takes it but its confirmation is lost, or the server stops before it has saved that, or a backup is restored. A second copy with the same updates has the same Message-ID, so many mailboxes hide it.
+- **With no mail set up,** people still get their updates on the screen. Whatever is still unread is mailed once the server starts with the settings, in one mail to each person.
+- A mail that the relay already has can't be called back, so one may arrive just after its reader has turned mail off.
 
 ## What's proved, and what's tested
 Run `stet prove --thorough`, and then `stet test --thorough --scripts`.
@@ -28,6 +37,9 @@ Run `stet prove --thorough`, and then `stet test --thorough --scripts`.
 - No new or changed title or name is saved unless it counts as readable. Which texts do (src/legibility.stet) is only tested.
 - A removed comment leaves a lasting record of who posted it, and when.
 - Nobody posts or comments in another's name, and no customer changes another's idea or removes their comment. No idea is deleted, and no line of the history is changed.
+- Only you can save a Follow or an Unfollow of yours, mark your updates as read, or turn your mail off or on.
+- An update is only made with a new decision, and never for whoever decided or for a disabled account. The votes that it records as back are exactly what its reader's spare votes rose by in that change. It's never removed, and only changes by being read.
+- An update only starts waiting for mail as it's made, and only if its reader's mail is on. It stops as it's read, and once it has stopped, it never waits again. A wait is set to end in ten minutes, and is never put off.
 
 Each of those is also checked on every save. The proofs are about changes, so rows that another build saved are checked as the server starts: for their sums, for circles, and for votes in closed ideas.
 
@@ -43,6 +55,10 @@ Each of those is also checked on every save. The proofs are about changes, so ro
 - The ranking has every open or planned idea that isn't merged, and no others, by their combined totals. A rank is the place of the first idea with that many votes.
 - No customer is allowed to reword an idea if someone else has backed any part of it. The export that rewords is proved to ask that first, about the same idea.
 - An idea's page is sent at most 100 comments, and a search looks for at most 50 words. Which ones is only tested.
+- A change of status, a merge or an undo saves one decision, with one unread update for each person who's due one, and adds or changes no other. Those are the followers of the idea and its parts, and for a closing, whoever has votes on them, apart from whoever decided and disabled accounts.
+- After a vote or Follow, you follow the idea that you pressed. Unfollow ends your follow on every part of the combined idea, and on no other idea.
+- "Mark all as read" touches no update that's later than the one that it names. That it marks the rest is only tested.
+- Turning mail off leaves none of your updates waiting for mail, and the export that disables an account drops that account's too.
 - Only one function can open a team note, and its caller has to be on the staff.
 
 No proof rules out a panic, or a call that never ends.
@@ -52,14 +68,15 @@ No proof rules out a panic, or a call that never ends.
 - That a closed idea's count of returned votes matches its Backers. Both add up the same refunds, but neither sum is proved.
 - The limits on posting. They're also checked on every save, but by the same counts that the exports use. src/posting.tests compares those with a plain list of posts.
 - Races, such as a vote that's sent as its account is disabled. src/races.tests sends generated calls at the same time, and expects what the model gives for some order of them.
-- That customers can't learn who backed what, who was refunded, another's allowance or address, or that there's a team note (src/access.tests).
+- That customers can't learn who backed what, who was refunded, another's allowance or address, or that there's a team note, or what another follows or has read (src/access.tests).
+- What an update and its mail say, the dialogs' counts, who a mail goes to and when, and its retries (src/updates.tests and src/update_mail.tests). The model also says which updates each person should have, and what they follow.
 - Decisions from old screens, the rest of when an author may reword, paging, search, suggested duplicates, lost replies, crashes, and all that the page shows.
 
-test/large_board.py runs 3,000 ideas, 2,000 comments, a very long search, the limits on posting and a disabling through the built server.
+test/large_board.py runs 3,000 ideas, 2,000 comments, a very long search, the limits on posting, decisions with 100 followers and a disabling through the built server. slow/many_followers.sh does the same with 2,000 followers.
 
 ## Stet's page parts
 The page uses the starter's look, data_table and its pagination, icons, avatar, and the dialog, toasts, tabs, menus, tooltips, combobox and relative_time widgets. In a sentence, it says "just now" in place of that last one's "now". It leaves out three that might seem to fit:
-- data_table for the board, which is a ranked list of cards with no columns to sort.
+- data_table for the board, which is a ranked list of cards with no columns to sort, or for Updates, which is a list of sentences.
 - tree_view for a combined idea's parts, which have nothing to fold or select, and whose Undo buttons should always show.
 - sortable, since votes decide the order.
 

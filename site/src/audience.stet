@@ -6,7 +6,7 @@ import ../../src/triage
 pub view Audience(id: Int, status: Status? = none) {
   live count = Server.triage.audience_size(id, status)
 
-  <p class="audience" role="status">
+  <p role="status">
     match @count {
       none => "Counting who will be told…"
       some(0) => "Nobody will be told."
