@@ -296,7 +296,8 @@ test "after any crash, a decision has all its updates and mails, or none" {
     finishing = Server.triage.set_status(seen(admin, 1), :finished)
     reply = simulate(() => {
       answer = admin.post_call(finishing)
-      wait(11m)
+      move_clock(10m)  // Waiting would spend most of the faults on an idle server.
+      wait(5s)
       answer
     })
 
