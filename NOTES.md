@@ -1,8 +1,7 @@
 # Notes
 
 ## Open questions
-- Should following a mail's link, or visiting an idea in some other way, mark its updates as read? For now only the Updates screen does.
-- Only you can see what you follow, but staff are told how many people a decision will reach. On a quiet idea they could guess who from that, and from its Backers. For now the number is exact.
+- What should "Set everyone's allowance" do to someone who has placed more than the new number? The ticket gives everyone that number, but spare votes are never below zero, and staff can't take votes off an open idea. For now those people keep their votes, with an allowance of just what they've placed, and everyone else gets the number. Refusing the whole save would let one customer block any lowering.
 
 ## Rules that always hold
 
@@ -11,7 +10,7 @@
 - Everyone who is signed in can read every idea, post ideas and comment, under their own name only.
 - Only customers vote. Nobody else can spend your votes.
 - Only you and the staff can see what you backed, and how many votes you have. Other customers see only totals.
-- Only staff merge ideas, undo merges, change an idea's status and set allowances.
+- Only staff merge ideas, undo merges, change an idea's status and set allowances, whether one customer's or everyone's.
 - Only staff can read or write the team's notes, or see email addresses.
 - Only its author or the staff can reword an idea or remove a comment.
 - Once staff have changed an idea's title or details, only staff can reword it. Saving the same words locks nothing.
@@ -19,6 +18,7 @@
 
 ### Votes
 - Your placed and spare votes always add up to your allowance, and neither is ever below zero. Moving votes never changes an allowance.
+- A new customer starts with the number that was last saved as everyone's allowance, even after a restart.
 - An idea's total is the votes placed on it, and on everything that's merged into it. Each vote counts once.
 - A finished or declined idea holds no votes: they all go back to the people who placed them.
 - Disabling an account, whatever its role, leaves it with no placed votes, and changes no allowance and nobody else's votes.
@@ -49,9 +49,13 @@
 - Turning mail off, or being disabled, drops any waiting mail for good. An update that arrives while mail is off is never mailed.
 
 ## Other rules
-- A customer starts with 10 votes, and may put any number of them on one idea.
+- New customers start with 10 votes until staff first set everyone's allowance. The People screen shows the number.
+- A customer may put any number of their votes on one idea.
 - Each address that joins gets its own allowance, even one such as ann+2@example.com.
-- Staff can set a customer's allowance from 0 to 100, but not below what that customer has placed.
+- Staff can set a customer's allowance from 0 to 100, but not below what that customer has placed. That changes nobody else's.
+- Staff can set everyone's allowance, from 0 to 100. That covers invited and disabled customers, allowances that were set by hand, and staff who later become customers, even if the number is the same as last time. It makes no update, and sends no mail.
+- Anyone who has placed more than that number gets an allowance of just what they've placed, and keeps it when those votes come back. The dialog says how many customers there are, and how many of them have placed more.
+- Saving everyone's allowance is refused if someone else has saved a different number since the dialog showed it.
 - Someone who joins the staff keeps their placed votes, and their link to My votes if they ever backed anything. They can take votes back, but can't place more.
 - Before it disables an account that has votes placed, the People screen asks, and says how many will come off. Votes that are placed while it asks come off too, so nobody can put off being disabled by moving theirs.
 - Neither enabling an account nor undoing a merge puts those votes back. My votes says how many came off each idea and when, until its owner votes for that idea again.
@@ -81,12 +85,13 @@
 - After a press on the board, the same rows stay in place for three seconds, so that a second press hits the same idea.
 - My votes lists combined ideas by when you first backed any part of them, newest first.
 - Posting an idea, or voting for it, makes you follow it. Taking votes back, or getting them back, doesn't end that. Following is free, and isn't backing.
+- On a phone, or any screen that's too narrow for the sidebar, Follow and Unfollow come above the discussion.
 - A follow stays with the idea that was pressed, and counts for the combined idea while the merge lasts. So every part's page offers Unfollow if you follow any part.
 - Unfollow ends your follow on every part that the combined idea has at the time. A later vote or Follow starts one on just the idea that was pressed.
 - In older data, people follow whatever they posted or ever backed, and past decisions make no updates.
-- The dialogs for a status and a merge say how many people will be told. Someone who follows while one is open is told too, and the decision isn't refused for that.
+- The dialogs for a status and a merge say exactly how many people will be told, even if staff could guess who from that. Someone who follows while one is open is told too, and the decision isn't refused for that.
 - An update gives the idea's title as it was then, what happened, when, and the staff's message. A closing says how many of your votes came back, if any did. A merge names the idea that it joined and that one's status, and an undo gives the status that it has again.
-- The Updates screen lists yours, newest first, 50 to a page. Opening one of an update's links there marks it as read.
+- The Updates screen lists yours, newest first, 50 to a page. Opening one of an update's links there marks it as read. A mail's link doesn't, and nor does visiting the idea.
 - "Mark all as read" covers every page, but not an update that arrived after the screen was last brought up to date.
 - A new update starts a wait of ten minutes, unless one is running for that person. Then they get one mail, with all their updates that are neither read nor mailed, oldest first, or nothing if there are none. Its times are in UTC.
 - Reading updates doesn't end that wait, but turning mail off or being disabled does.
