@@ -44,6 +44,10 @@ a:has(> .on-bell) { position: relative }
 .with-sidebar { display: grid; grid-template-columns: minmax(0, 1fr); align-items: start; gap: 1.5rem }
 @media (min-width: 58rem) {
   .with-sidebar { grid-template-columns: minmax(0, 1fr) 18rem }
+  .when-stacked { display: none }
+}
+@media not (min-width: 58rem) {
+  .when-beside { display: none }
 }
 aside h2 { font-size: 0.95rem }
 :is(.stack, form) > p, .panel p { margin-block: 0 }

@@ -1,6 +1,7 @@
-import test_tabs
+import test_tabs { css }
 import server/scenarios
 import ./account { joined, signed_in }
+import ./comments
 import ./follows
 import ./ideas
 import ./main { play }
@@ -39,6 +40,26 @@ test "Unfollow on one part ends the follow on all, until the next vote" with tes
     expect [dark, night].all(id => not ann.send(Server.ideas.one(id)).is_followed)
     vote(ann, night)
     expect [dark, night].filter(id => ann.send(Server.ideas.one(id)).is_followed) == [night]
+  })
+}
+
+test "without room for the sidebar, Follow and Unfollow come before the discussion" with test_tabs {
+  play(() => {
+    (ann, admin) = (joined("ann"), signed_in("admin"))
+    dark = post(admin, "Dark mode")
+    for number in 1..=100 { admin.send(Server.comments.add(dark, "Comment {number}")) }
+    tab = ann.open_tab("/ideas/{dark}")
+    buttons_and_comments = css(".with-sidebar .card > button, .comment .written")
+    comments = List.filled_by(100, i => "Comment {i + 1}")
+
+    tab.resize(each(360, 927), 800)
+    expect tab.texts(buttons_and_comments) == ["Follow"] + comments
+    tab.click("Follow")
+    expect tab.texts(buttons_and_comments) == ["Unfollow"] + comments
+
+    tab.resize(928, 800)
+    expect tab.texts(buttons_and_comments) == comments + ["Unfollow"]
+    expect tab.has_text(css("aside"), "Unfollow")
   })
 }
 

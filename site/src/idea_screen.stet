@@ -39,11 +39,12 @@ view IdeaScreen(id: Int, edit page: Int? = none) at "/ideas/{id}" in Shell {
         if @idea.parts.size > 1 {
           <MergedParts whole={@idea.card} parts={@idea.parts} may_undo={@me.is_staff}/>
         }
+        <FollowCard class="when-stacked" id={id} is_followed={@idea.is_followed}/>
         <Activity id={id} events={@events} thread={@thread} on.turn={@page = value}/>
       </div>
       <aside class="stack">
         if @balance.may_vote { <BalanceCard balance={@balance}/> }
-        <FollowCard id={id} is_followed={@idea.is_followed}/>
+        <FollowCard class="when-beside" id={id} is_followed={@idea.is_followed}/>
         if @me.is_staff { <StaffPanel idea={@idea}/> }
       </aside>
     </div>
@@ -84,12 +85,13 @@ view Proposal(idea: IdeaPage, on.reword, children: view()) {
   </article>
 }
 
-view FollowCard(id: Int, is_followed: Bool) {
+// This is in the sidebar, unless that has dropped below the discussion, which can be long.
+view FollowCard(id: Int, is_followed: Bool, ...div) {
   fn press() {
     if is_followed { await Server.follows.unfollow(id) } else { await Server.follows.follow(id) }
   }
 
-  <div class="card stack">
+  <div class="card stack" ...>
     <p class="muted">
       if is_followed {
         "You follow this idea, so you'll be told what becomes of it."
