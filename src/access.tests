@@ -151,6 +151,7 @@ test "a customer can't tell what another has read, or whether they get mail" wit
 const only_for_admins = """
   /_calls/people/* except /_calls/people/list /_calls/people/invite /_calls/people/withdraw
   /_calls/people/set_disabled /_calls/people/set_allowance /_calls/people/placed_by
+  /_calls/people/starting_allowance /_calls/people/set_everyones_allowance
   """
 
 // This is called for each of two users, on one server. If the test can't make an export work, it

@@ -2,7 +2,10 @@
 // a backing. access.stet says who may ask for each change.
 part of state
 
-fn State.wallet_of(self, customer_id: Str) -> Wallet { @wallets.get(customer_id) else Wallet {} }
+fn State.wallet_of(self, customer_id: Str) -> Wallet {
+  @wallets.get(customer_id)
+    else Wallet { allowance: @starting_allowance, spare: @starting_allowance }
+}
 
 fn State.backings_of_idea(self, idea_id: Int) -> List<Backing> {
   @backings.all_with_key(it => it.idea, idea_id).values()
@@ -232,6 +235,7 @@ pub fn State.set_allowance(edit self, customer_id: Str, allowance: Allowance) {
 
   claim @wallets.differs_only_at(old @wallets, customer_id)
   claim identical(@backings, old @backings)
+  claim @starting_allowance == old @starting_allowance
 
   placed = @wallet_of(customer_id).placed()
   if allowance < placed {
@@ -239,4 +243,29 @@ pub fn State.set_allowance(edit self, customer_id: Str, allowance: Allowance) {
   }
 
   @wallets.put(customer_id, Wallet { allowance, spare: allowance - placed })
+}
+
+// This covers every account, whatever its role, and those that are made later. Staff can't take
+// votes off an open idea, so anyone who has placed more gets an allowance of just what's placed.
+pub fn State.set_everyones_allowance(edit self, allowance: Allowance) {
+  claim @starting_allowance == allowance
+  claim every id: Text {
+    @wallet_of(id).allowance == max(allowance, (old self).wallet_of(id).placed())
+  }
+
+  // Nobody loses a placed vote, or has more to spend than staff chose. Nobody is told.
+  claim every id: Text {
+    @wallet_of(id).placed() == (old self).wallet_of(id).placed()
+      and @wallet_of(id).spare <= allowance
+  }
+
+  claim identical(self, State { ..old self, starting_allowance: allowance, wallets: @wallets })
+
+  for id in @wallets.all().keys() {
+    placed = @wallet_of(id).placed()
+    spare = max(allowance - placed, 0)
+    @wallets.put(id, Wallet { allowance: placed + spare, spare })
+  }
+
+  @starting_allowance = allowance
 }

@@ -47,6 +47,7 @@ fn take_step(edit db: State, edit tx: Tx, step: Step) -> Bool {
       :undo(id) => db.undo_merge(edit tx, id)
       :mark(id, status) => db.set_status(edit tx, id, status)
       :allow(customer, allowance) => db.set_allowance(account_id(tx.members, customer), allowance)
+      :allow_everyone(allowance) => db.set_everyones_allowance(allowance)
       :disable(customer) => {
         id = account_id(tx.members, customer)
         members.disable(edit tx, id, members.allowed_by_app(), database)
@@ -74,6 +75,8 @@ fn expect_same(db: State, accounts: Members, model: Model) {
     expect words_in(customer, pages.flat_map(page => page.updates)) == model.words_for(customer)
   }
 
+  newcomer = votes.balance(fake_user("newcomer"), db)
+  expect (newcomer.placed, newcomer.spare) == (0, model.starting_allowance)
   model.expect_pairs(duplicates.likely_pairs(db))
 
   ann = fake_user(account_id(accounts, :ann))
@@ -110,6 +113,14 @@ test "in older data, people follow what they posted or ever backed, and have no 
     inbox = updates.list(fake_user(account_id(accounts, customer)), db)
     expect inbox.updates.map(it => it.news) == [updates.News.marked(:finished, "", votes_back)]
   }
+}
+
+test "in older data, allowances stay as they were, and new customers start with 10" {
+  // The last build saved no starting allowance.
+  var db = State {}
+  db.wallets.put("ann", Wallet { allowance: 10, spare: 6 })
+  db.wallets.put("bo", Wallet { allowance: 25, spare: 25 })
+  expect ["ann", "bo", "cy"].map(id => votes.balance(fake_user(id), db).spare) == [6, 25, 10]
 }
 
 test "any history agrees with the model, and breaks no rule" (opening: Opening, steps: [Step; 99]) {

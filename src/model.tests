@@ -15,6 +15,7 @@ pub const every_idea: List<Int> = List.filled_by(idea_count, i => i + 1)
 pub type Customer = ann | bo | cy
 pub type Number = Int where 1 <= it <= idea_count
 pub type Few = Int where 0 <= it <= 6
+pub type Dozen = Int where 0 <= it <= 12
 
 pub type Step =
   | place(Customer, Number)
@@ -23,6 +24,7 @@ pub type Step =
   | undo(Number)
   | mark(Number, Status)
   | allow(Customer, Few)
+  | allow_everyone(Dozen)
   | disable(Customer)
   | enable(Customer)
   | follow(Customer, Number)
@@ -57,6 +59,7 @@ pub data Model {
   inside: List<List<Int>> = List.filled_by(idea_count + 1, id => [id]),  // innermost first
   statuses: List<Status> = List.filled(idea_count + 1, Status.open),
   allowances: List<Int> = [10, 10, 10],
+  starting_allowance: Int = 10,
   decided: List<Int> = [],  // the ideas that have been given a status, latest first
   last_returned: List<Vote> = [],  // what each idea gave back the last time that it was closed
   told: List<Returned> = [],  // what customers got back from ideas that they haven't backed since
@@ -165,6 +168,13 @@ pub fn Model.follow(edit self, step: Step) -> Bool {
     :allow(customer, allowance) => {
       if allowance < @placed(customer) { return false }
       @allowances[Int(customer)] = allowance
+    }
+    :allow_everyone(allowance) => {
+      @starting_allowance = allowance
+      for customer in Customer.all {
+        placed = @placed(customer)
+        @allowances[Int(customer)] = if placed > allowance { placed } else { allowance }
+      }
     }
     :disable(customer) => {
       leaving = @votes.filter(it => it.customer == customer)

@@ -78,6 +78,19 @@ export mutation set_allowance(
   allowance
 }
 
+export query starting_allowance(_: Staff, db: State) -> Allowance { db.starting_allowance }
+
+// Saving the same number again still counts, since it replaces any that were set by hand.
+export mutation set_everyones_allowance(
+  _: Staff,
+  edit db: State,
+  change: Edit<Allowance>,
+) -> Allowance {
+  allowance = change.over(db.starting_allowance)
+  db.set_everyones_allowance(allowance)
+  allowance
+}
+
 // Adds a member, and mails them a link. Until they've used it, inviting them again sends a new one.
 // Checking the mail settings needs a port, which a transaction can't use. So this returns `After`,
 // and Invitation's `save` is the transaction.

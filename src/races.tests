@@ -38,6 +38,10 @@ fn Everyone.send(self, step: Step) -> Reply {
       change: Edit<Allowance> = Edit.of(person.allowance else never, allowance)
       @admin.post_call(Server.people.set_allowance(person.id, change))
     }
+    :allow_everyone(allowance) => {
+      change: Edit<Allowance> = Edit.of(@admin.send(Server.people.starting_allowance()), allowance)
+      @admin.post_call(Server.people.set_everyones_allowance(change))
+    }
     :disable(customer) | :enable(customer) => @admin.post_call(
       Server.people.set_disabled(id_of(@admin, customer.name), step is :disable(_))
     )
@@ -60,7 +64,13 @@ fn answer(reply: Reply) -> Answer {
 // `backers`, `balances` and `words` have an item for each customer. A balance is placed and spare
 // votes.
 data IdeaSummary { home: Int, status: Status, votes: Int, backers: List<Int> }
-data Summary { ideas: List<IdeaSummary>, balances: List<(Int, Int)>, words: List<List<Word>> }
+
+data Summary {
+  ideas: List<IdeaSummary>,
+  balances: List<(Int, Int)>,
+  words: List<List<Word>>,
+  starting_allowance: Int,
+}
 
 fn Everyone.summary(self) -> Summary {
   Summary {
@@ -82,6 +92,7 @@ fn Everyone.summary(self) -> Summary {
     words: Customer.all.map(
       who => words_in(who, @customers[Int(who)].send(Server.updates.list()).updates)
     ),
+    starting_allowance: @admin.send(Server.people.starting_allowance()),
   }
 }
 
@@ -95,6 +106,7 @@ fn summary_of(model: Model) -> Summary {
     }),
     balances: Customer.all.map(who => (model.placed(who), model.spare(who))),
     words: Customer.all.map(who => model.words_for(who)),
+    starting_allowance: model.starting_allowance,
   }
 }
 

@@ -1,6 +1,6 @@
 // The rows that the server saves. None of these is sent to the page as it is.
 import server/store
-import ../share/allowance { Allowance, starting_allowance }
+import ../share/allowance { Allowance }
 import ../share/status { Status }
 import ../share/wording { Details, Message, Wording }
 
@@ -81,9 +81,7 @@ pub BackingIndexes is store.Indexes<Text, Backing> {
   }
 }
 
-// A customer who has no saved wallet has one with these defaults.
-pub data Wallet { allowance: Allowance = starting_allowance, spare: Size = starting_allowance }
-  where spare <= allowance
+pub data Wallet { allowance: Allowance, spare: Size } where spare <= allowance
 
 pub fn Wallet.placed(self) -> Int { @allowance - @spare }
 

@@ -272,9 +272,10 @@ fn posts_are_limited(before: State, after: State, me: Str, now: Moment) -> Bool 
 // ## Votes
 
 fn allowances_stay(before: State, after: State) -> Bool {
-  after.wallets.all_changes(before.wallets, (id, _, _) => {
-    after.wallet_of(id).allowance == before.wallet_of(id).allowance
-  })
+  after.starting_allowance == before.starting_allowance
+    and after.wallets.all_changes(before.wallets, (id, _, _) => {
+      after.wallet_of(id).allowance == before.wallet_of(id).allowance
+    })
 }
 
 fn votes_stay(before: State, after: State) -> Bool {

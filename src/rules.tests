@@ -174,7 +174,7 @@ test "staff can only release the votes of the very account that's disabled" {
 
 test "placed and spare votes add up to the allowance" {
   rule = "placed and spare votes add up to the allowance"
-  wallet = Wallet { spare: each(7, 9) }
+  wallet = Wallet { allowance: 10, spare: each(7, 9) }
   expect breaks(rule, backed_by_bo(), each("bo", "sam"), db => db.wallets.put("bo", wallet))
 }
 
@@ -254,6 +254,10 @@ test "only staff set an allowance" {
   bigger = Wallet { allowance: 20, spare: 20 }
   expect allows(State {}, "sam", db => db.wallets.put("bo", bigger))
   expect breaks(rule, State {}, "bo", db => db.wallets.put("bo", bigger))
+
+  before = each(State {}, backed_by_bo())
+  expect allows(before, "sam", db => db.set_everyones_allowance(20))
+  expect breaks(rule, before, each("bo", ""), db => db.set_everyones_allowance(20))
 }
 
 test "moving votes changes no allowance" {
@@ -264,6 +268,11 @@ test "moving votes changes no allowance" {
   expect breaks(rule, backed_by_bo(), "sam", db => {
     finish(edit db, 1)
     db.wallets.put("bo", Wallet { allowance: votes, spare: votes })
+  })
+
+  expect breaks(rule, backed_by_bo(), "sam", db => {
+    finish(edit db, 1)
+    db.starting_allowance = votes
   })
 }
 

@@ -45,6 +45,9 @@ pub type State {
   // Pairs that staff have said aren't duplicates, with the older idea first, and when they said so.
   pub readonly kept_apart: store.Table<(Int, Int), Moment> = store.Table(),
 
+  // What staff last set everyone's allowance to. Whoever has no saved wallet has this many spare.
+  pub readonly starting_allowance: Allowance = 10,
+
   // Who backed what is private, so other modules can only get these rows from access.stet.
   backings: store.Table<Text, Backing, store.InMemory, BackingIndexes> = store.Table(),
   wallets: store.Table<Text, Wallet> = store.Table(),  // by user id
