@@ -59,3 +59,40 @@ pub view AllowanceDialog(person: Person, allowance: Allowance, on.close) {
     </form>
   </dialog.Dialog>
 }
+
+pub view EveryonesAllowanceDialog(everyone: List<Person>, allowance: Allowance, on.close) {
+  var draft = Draft.of(allowance)
+  live customer_count = everyone.count(person => person.role is :customer)
+
+  <dialog.Dialog aria-label="Everyone's allowance" on.close={on.close()}>
+    <form
+      edits={edit @draft}
+      key="everyone"
+      on.submit={
+        await Server.people.set_everyones_allowance(form)
+        on.close()
+      }
+    >
+      <h2>"Everyone's allowance"</h2>
+      <Field label="Votes each, from 0 to 100" type="number" value={edit @draft} required/>
+      <p class="muted">
+        "The board has {@customer_count.with_noun("customer", "customers")}, counting any who are "
+        "invited or disabled. This replaces allowances that were set by hand, and new customers "
+        "will start with it."
+      </p>
+      if @draft.value() is some(typed) {
+        over = everyone.count(person => person.placed is some(placed) and placed > typed)
+        if over > 0 {
+          <p class="alert warning" role="status">
+            "{over.with_noun("customer has", "customers have")} placed more than {typed}. They'll "
+            "keep their votes, with an allowance of just what they've placed."
+          </p>
+        }
+      }
+      <footer>
+        <button type="button" on.click={on.close()}>"Cancel"</button>
+        <button class="primary">"Save"</button>
+      </footer>
+    </form>
+  </dialog.Dialog>
+}

@@ -7,11 +7,12 @@ import ../../src/account
 import ../../src/people { Person }
 import ../../src/roles { Role }
 import ./layout { Shell }
-import ./people_dialogs { AllowanceDialog, InviteDialog }
+import ./people_dialogs { AllowanceDialog, EveryonesAllowanceDialog, InviteDialog }
 
 view PeopleScreen() at "/people" in Shell {
   live everyone = await Server.people.list()
   live me = await Server.account.me()
+  live starting_allowance = await Server.people.starting_allowance()
   live columns = [
     column("name", "Name"),
     column("email", "Email"),
@@ -22,6 +23,7 @@ view PeopleScreen() at "/people" in Shell {
   ]
   live table = data_table.table(@everyone, person => person.id, @columns, default_sort: "name")
   var is_inviting = false
+  var is_setting_allowances = false
 
   <title>"People"</title>
   <main class="flow">
@@ -29,7 +31,11 @@ view PeopleScreen() at "/people" in Shell {
       <hgroup>
         <h1>"People"</h1>
         <p>"Who can use the board, and how many votes each customer has."</p>
+        <p>"New customers start with {@starting_allowance.with_noun("vote", "votes")}."</p>
       </hgroup>
+      <button on.click={@is_setting_allowances = true}>
+        <Icon name={icons.coins}/>"Set everyone's allowance"
+      </button>
       <button class="primary" on.click={@is_inviting = true}>
         <Icon name={icons.user_plus}/>"Invite someone"
       </button>
@@ -47,6 +53,13 @@ view PeopleScreen() at "/people" in Shell {
     </div>
     if @is_inviting {
       <InviteDialog is_admin={@me.is_admin} on.close={@is_inviting = false}/>
+    }
+    if @is_setting_allowances {
+      <EveryonesAllowanceDialog
+        everyone={@everyone}
+        allowance={@starting_allowance}
+        on.close={@is_setting_allowances = false}
+      />
     }
   </main>
 }
