@@ -12,6 +12,7 @@ IDEAS = 3000
 CHAIN = 200  # This many ideas are merged, each into the next.
 COMMENTS = 2000
 FOLLOWERS = int(os.environ.get("FOLLOWERS", 100))  # slow/many_followers.sh asks for more.
+CUSTOMERS = 2000
 MAX_REPLY = 2_000_000  # bytes
 MAX_SECONDS = 8
 PASSWORD = "a-long-password"
@@ -175,6 +176,24 @@ def check_followers(admin):
     assert admin.call("triage/audience_size", id=home, status="planned") == FOLLOWERS
 
 
+def customers(admin):
+    return [person for person in admin.timed("people/list") if person["role"] == "customer"]
+
+
+def check_allowances(admin):
+    for number in range(CUSTOMERS - len(customers(admin))):
+        admin.call("people/invite", name="Guest", email=f"guest{number}@example.com", role="customer")
+
+    # An allowance that was set by hand is a saved row, so each of these has to be rewritten.
+    for person in customers(admin):
+        admin.call("people/set_allowance", id=person["id"], change={"was": person["allowance"], "now": 25})
+    for was, now in [(10, 100), (100, 0)]:
+        admin.timed("people/set_everyones_allowance", change={"was": was, "now": now})
+        allowances = [person["allowance"] for person in customers(admin)]
+        assert len(allowances) >= CUSTOMERS and set(allowances) == {now}
+        assert admin.call("people/starting_allowance") == now
+
+
 settings = {"ADMIN_EMAIL": "admin@example.com", "ADMIN_PASSWORD": PASSWORD, "SMTP": "log"}
 with open("server.log", "w") as log:
     server = subprocess.Popen(os.environ["PROGRAM"], env=os.environ | settings, stdout=log, stderr=log)
@@ -190,6 +209,7 @@ try:
     check_limits(customer)
     check_followers(admin)
     check_disabling(admin, customer)
+    check_allowances(admin)
 finally:
     server.terminate()
     server.wait()
