@@ -11,6 +11,8 @@ Then open http://127.0.0.1:8081. That needs Node 22.15 or later. Anyone can join
 ## How it works
 A vote is always saved under the idea that it was placed on. A merge only points one idea at another, and totals are added up along those pointers. So a late vote needs no special handling, and an undo has nothing to put back.
 
+A wallet is only saved once someone votes or is given an allowance of their own. Everyone else has the board's starting allowance, so setting everyone's changes that number and the saved wallets, in one change, and joining saves no wallet.
+
 People follow what they posted or ever backed, so only a press on Follow or Unfollow is saved. A decision saves its updates in the same change as itself. Each is a small row that points at the decision's line in the history, which keeps the titles as they were.
 
 Start with src/rows.stet and src/state.stet, and then that module's parts: ledger (votes), merging, posting (its limits), following, telling (updates), outbox (their mail), access and rules. Most other files in src/ export what the screens in site/src/ call. src/nesting.stet defines the words that the claims use, such as an idea's parts and its total.
@@ -32,7 +34,7 @@ Run `stet prove --thorough`, and then `stet test --thorough --scripts`.
 - Merging and undoing move no votes. A merge only goes into an idea that's open or planned, and isn't merged itself.
 - No idea ends up inside itself.
 - No vote is left on a finished or declined idea, or on anything that's merged into one. While a combined idea is open or planned, only you can release your votes from it, unless your account is disabled. That it really is disabled is checked on each call, since the prover can't see what disabling does.
-- Only staff merge, undo, set a status or an allowance, or write team notes.
+- Only staff merge, undo, set a status, set one allowance or everyone's, or write team notes.
 - Once staff have changed an idea's title or details, no customer can. Saving the same words doesn't set that lock.
 - No new or changed title or name is saved unless it counts as readable. Which texts do (src/legibility.stet) is only tested.
 - A removed comment leaves a lasting record of who posted it, and when.
@@ -51,7 +53,8 @@ Each of those is also checked on every save. The proofs are about changes, so ro
 - Any merge can be undone. The idea keeps its total and its own status, whatever it was inside loses just that total, and no other changes.
 - A status is accepted exactly when the idea exists, isn't merged and doesn't have it already. Finishing or declining an open or planned idea gives back every vote on all its parts, and records each backer's votes as returned. No change of status touches any other vote.
 - Releasing an account's votes leaves it with none placed, and records how many came off each idea, but not as returned. It changes no allowance, no earlier refund and nobody else's votes. Only one export can disable an account, and it's proved to release that same account's votes.
-- An allowance is accepted exactly when it covers what's placed, and then changes only that customer's allowance and spare votes.
+- One customer's allowance is accepted exactly when it covers what's placed, and then changes only that customer's allowance and spare votes.
+- Setting everyone's allowance gives that number to every account, and to any that has no wallet yet. Anyone who has placed more gets just what they've placed. It moves no placed vote, leaves nobody more spare than the number, and makes no update or mail.
 - The ranking has every open or planned idea that isn't merged, and no others, by their combined totals. A rank is the place of the first idea with that many votes.
 - No customer is allowed to reword an idea if someone else has backed any part of it. The export that rewords is proved to ask that first, about the same idea.
 - An idea's page is sent at most 100 comments, and a search looks for at most 50 words. Which ones is only tested.
@@ -66,13 +69,14 @@ No proof rules out a panic, or a call that never ends.
 **Only tested:**
 - What's sent for the board's tabs, an idea's page and My votes, and which pairs are suggested after an undo. src/ledger.tests compares those with a plain model, over generated histories.
 - That a closed idea's count of returned votes matches its Backers. Both add up the same refunds, but neither sum is proved.
+- That whoever joins or is invited starts with the saved allowance, even after a restart, and the counts in the dialog that sets it (src/allowances.tests).
 - The limits on posting. They're also checked on every save, but by the same counts that the exports use. src/posting.tests compares those with a plain list of posts.
 - Races, such as a vote that's sent as its account is disabled. src/races.tests sends generated calls at the same time, and expects what the model gives for some order of them.
 - That customers can't learn who backed what, who was refunded, another's allowance or address, or that there's a team note, or what another follows or has read (src/access.tests).
 - What an update and its mail say, the dialogs' counts, who a mail goes to and when, and its retries (src/updates.tests and src/update_mail.tests). The model also says which updates each person should have, and what they follow.
 - Decisions from old screens, the rest of when an author may reword, paging, search, suggested duplicates, lost replies, crashes, and all that the page shows.
 
-test/large_board.py runs 3,000 ideas, 2,000 comments, a very long search, the limits on posting, decisions with 100 followers and a disabling through the built server. slow/many_followers.sh does the same with 2,000 followers.
+test/large_board.py runs 3,000 ideas, 2,000 comments, a very long search, the limits on posting, decisions with 100 followers, a disabling and a new allowance for 2,000 customers through the built server. slow/many_followers.sh does the same with 2,000 followers.
 
 ## Stet's page parts
 The page uses the starter's look, data_table and its pagination, icons, avatar, and the dialog, toasts, tabs, menus, tooltips, combobox and relative_time widgets. In a sentence, it says "just now" in place of that last one's "now". It leaves out three that might seem to fit:
