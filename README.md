@@ -27,46 +27,49 @@ A decision only saves rows, and the mail is sent in the background. Waits and wa
 ## What's proved, and what's tested
 Run `stet prove --thorough`, and then `stet test --thorough --scripts`.
 
-**Proved for every mutation** (src/rules.stet):
-- A customer's placed and spare votes add up to their allowance, and the count that's kept for each idea matches the votes placed on that very idea.
+**Proved for every change that the server saves** (src/rules.stet):
+- A customer's placed and spare votes add up to their allowance. The count that's kept for each idea matches the votes placed on that very idea.
 - Placing votes, taking them back and refunding them change no allowance, so each vote that leaves an idea is spare again.
 - A vote never changes its owner or its idea. Only its customer can place it, and staff can't place any.
 - Merging and undoing move no votes. A merge only goes into an idea that's open or planned, and isn't merged itself.
 - No idea ends up inside itself.
-- No vote is left on a finished or declined idea, or on anything that's merged into one. While a combined idea is open or planned, only you can release your votes from it, unless your account is disabled. That it really is disabled is checked on each call, since the prover can't see what disabling does.
+- No vote is left on a finished or declined idea, or on anything that's merged into one. While a combined idea is open or planned, only you can take your votes off it, unless your account is disabled. That it really is disabled isn't proved, but is checked on each call.
 - Only staff merge, undo, set a status, set one allowance or everyone's, or write team notes.
 - Once staff have changed an idea's title or details, no customer can. Saving the same words doesn't set that lock.
 - No new or changed title or name is saved unless it counts as readable. Which texts do (src/legibility.stet) is only tested.
 - A removed comment leaves a lasting record of who posted it, and when.
 - Nobody posts or comments in another's name, and no customer changes another's idea or removes their comment. No idea is deleted, and no line of the history is changed.
 - Only you can save a Follow or an Unfollow of yours, mark your updates as read, or turn your mail off or on.
-- An update is only made with a new decision, and never for whoever decided or for a disabled account. The votes that it records as back are exactly what its reader's spare votes rose by in that change. It's never removed, and only changes by being read.
-- An update only starts waiting for mail as it's made, and only if its reader's mail is on. It stops as it's read, and once it has stopped, it never waits again. A wait is set to end in ten minutes, and is never put off.
+- An update is only made with a new decision, and never for whoever decided or for a disabled account. It records exactly how many votes that decision gave back to its reader. It's never removed, and only changes by being read.
+- An update only starts waiting for mail as it's made, and only if its reader's mail is on. It stops waiting when it's read, and never starts again. A wait is set to end in ten minutes, and is never put off. That a mail is then sent is only tested.
 
-Each of those is also checked on every save. The proofs are about changes, so rows that another build saved are checked as the server starts: for their sums, for circles, and for votes in closed ideas.
+Each of those is also checked on every save. The proofs don't cover what an older build saved. As the server starts, it checks that those votes add up, that no idea is inside itself, and that no closed idea holds votes. NOTES.md says where older data follows other rules.
 
-**Proved for the one function that does it.** That each export calls the right function, with the right idea, is only tested.
+**Proved for the one function that does it.** That each request reaches the right function, with the right idea, is only tested.
+
+A request can also be refused before it gets there, so "accepted" below only applies once it has. A merge, an undo, a status or an allowance is refused if what the person saw has been saved again since. Those refusals are only tested, and an author can cause them by saving their idea over and over (REVIEWS.md).
 - An idea's parts are exactly the ideas whose merges lead to it, and it belongs to just one combined idea. Its total counts each part's votes once, and that's the figure on its card while it's open or planned.
 - A vote is accepted exactly when the customer has one spare, and the combined idea is open or planned. It uses one spare vote, and adds one to the idea that was pressed and to each idea that contains it, and to no other total.
 - A vote can be taken back exactly when the customer has one in that combined idea, and that frees one. It comes from the idea that was pressed, or else from the part that they backed most recently.
 - A merge is accepted exactly when its two ideas are different, unmerged, and open or planned. It adds one's total to the other's, and changes no other total.
-- Any merge can be undone. The idea keeps its total and its own status, whatever it was inside loses just that total, and no other changes.
+- An undo is accepted for any merged idea. That idea keeps its total and its own status. Whatever it was inside loses just that total, and no other total changes.
 - A status is accepted exactly when the idea exists, isn't merged and doesn't have it already. Finishing or declining an open or planned idea gives back every vote on all its parts, and records each backer's votes as returned. No change of status touches any other vote.
-- Releasing an account's votes leaves it with none placed, and records how many came off each idea, but not as returned. It changes no allowance, no earlier refund and nobody else's votes. Only one export can disable an account, and it's proved to release that same account's votes.
+- Disabling an account leaves it with no votes placed, and none of its updates waiting for mail. It records how many votes came off each idea, but doesn't count them as returned. It changes no allowance, no earlier refund and nobody else's votes. Only one request can disable an account, and it's proved to do all that.
 - One customer's allowance is accepted exactly when it covers what's placed, and then changes only that customer's allowance and spare votes.
-- Setting everyone's allowance gives that number to every account, and to any that has no wallet yet. Anyone who has placed more gets just what they've placed. It moves no placed vote, leaves nobody more spare than the number, and makes no update or mail.
+- Setting everyone's allowance gives that number to every account, except that anyone who has placed more gets just what they've placed. It moves no placed vote, leaves nobody more spare than the number, and makes no update or mail.
 - The ranking has every open or planned idea that isn't merged, and no others, by their combined totals. A rank is the place of the first idea with that many votes.
-- No customer is allowed to reword an idea if someone else has backed any part of it. The export that rewords is proved to ask that first, about the same idea.
-- An idea's page is sent at most 100 comments, and a search looks for at most 50 words. Which ones is only tested.
+- No customer is allowed to reword an idea if someone else has backed any part of it. A request to reword is proved to check that first, for the same idea.
+- An idea's page is sent at most 100 comments, and a search has a limit on its words. Which comments and words are kept, and that the limit is 50, are only tested.
 - A change of status, a merge or an undo saves one decision, with one unread update for each person who's due one, and adds or changes no other. Those are the followers of the idea and its parts, and for a closing, whoever has votes on them, apart from whoever decided and disabled accounts.
 - After a vote or Follow, you follow the idea that you pressed. Unfollow ends your follow on every part of the combined idea, and on no other idea.
-- "Mark all as read" touches no update that's later than the one that it names. That it marks the rest is only tested.
-- Turning mail off leaves none of your updates waiting for mail, and the export that disables an account drops that account's too.
-- Only one function can open a team note, and its caller has to be on the staff.
+- "Mark all as read" touches no update that's later than the one that it names. That the page names the right one, and that the rest are marked, are only tested.
+- Turning mail off leaves none of your updates waiting for mail.
+- Only one function can open a team note, and it can only be called for someone on the staff. That a note's text never reaches a customer is only tested.
 
 No proof rules out a panic, or a call that never ends.
 
 **Only tested:**
+- Joining, signing in, and who may invite someone, disable them or give them a role (src/account.tests and src/people.tests). The proofs above take each person's account and role as given.
 - What's sent for the board's tabs, an idea's page and My votes, and which pairs are suggested after an undo. src/ledger.tests compares those with a plain model, over generated histories.
 - That a closed idea's count of returned votes matches its Backers. Both add up the same refunds, but neither sum is proved.
 - That whoever joins or is invited starts with the saved allowance, even after a restart, and the counts in the dialog that sets it (src/allowances.tests).
