@@ -33,5 +33,5 @@ Most of this was on the built server, with Chromium. The lost replies, the late 
 - A late vote across a chain of merges, then undos, a finish and another merge. Repeated presses on Vote, on taking a vote back and on Keep apart. A colleague's change while a merge, an undo, a status or a rewording is being confirmed.
 - Disabling someone whose row leaves the page as they move their votes. Two admins demoting each other at once, 100 times. Joining with an invited address. A restart with a customer's address as ADMIN_EMAIL. Staff's calls from a customer, a visitor's call, and ids and pages that don't exist.
 - Mail through an SMTP relay on this machine, with a kill during the wait. Thirty full mailboxes and five bad addresses didn't delay the rest. An update that was read while the relay was slow was left out. "Mark all as read" held after the clock was set back.
-- 3,000 ideas at the greatest length, in Korean, Russian and accented letters, with 999 of them merged into two. No timed call took over 0.2 s. Searches with accents, curly apostrophes and Japanese.
+- 3,000 ideas at the greatest length, in Korean, Russian and accented letters, with 999 of them merged into two. No timed call took over 0.2 s. Searches with accents, curly apostrophes and Japanese. A search takes punctuation literally, so `"dark mode"` with its quotes doesn't find Dark mode, and half-width katakana doesn't find full-width.
 - The longest unbroken titles and messages on a screen that's 360 pixels wide, and where Follow is, at widths from 360 to 1,280.
