@@ -1,4 +1,5 @@
 // What becomes of someone's invitations when they're demoted or disabled.
+import tasks
 import test_tabs { css }
 import server/scenarios { TestClient, anonymous, checkpoint, kill, start, wait }
 import ./account { mailed_code, signed_in }
@@ -77,5 +78,100 @@ test "disabling someone withdraws what they sent last, and promoting them doesn'
     }
 
     expect accepts(dis_code)
+  })
+}
+
+// ## Any history
+
+type Sender = eve | sam
+type Guest = cy | di | flo
+
+type Step =
+  | invite(Sender, Guest, Role)
+  | accept(Guest)
+  | withdraw(Guest)
+  | set_role(Sender, Role)
+  | set_disabled(Sender, Bool)
+  | set_guests_role(Guest, Role)
+  | set_guest_disabled(Guest, Bool)
+  | restart
+
+// The model is a plain list of who sent each unaccepted invitation. It takes the server's word for
+// who may invite whom, which people.tests covers.
+test "an invitation lasts just until it's accepted, or withdrawn, or its last sender is removed" (
+  opening: [(Sender, Guest, Role); 3],
+  steps: [Step; 12],
+) {
+  set_time_limit(2m)
+  play(() => {
+    admin = signed_in("admin")
+    var senders = Sender.all.map(it => invited(it.name, :admin))
+    var ranks = Sender.all.map(_ => Role.admin.rank())
+    var sent = List<(Guest, Sender)>(), accepted = List<Text>(), codes = Map<Guest, Text>()
+    for step in opening.map(((sender, guest, role)) => Step.invite(sender, guest, role)) + steps {
+      match step {
+        :invite(sender, guest, role) => {
+          codes[guest] = invite(senders[Int(sender)].0, guest.name, role) catch _ { continue }
+          sent = sent.filter(it => it.0 != guest) + [(guest, sender)]
+        }
+        :accept(guest) => if accepts(codes.get(guest) else continue) {
+          expect sent.any(it => it.0 == guest)
+          sent.retain(it => it.0 != guest)
+          accepted.push(guest.name)
+        }
+        :withdraw(guest) => if sent.any(it => it.0 == guest) {
+          admin.send(Server.people.withdraw(id_of(admin, guest.name)))
+          sent.retain(it => it.0 != guest)
+        }
+        :set_role(sender, role) => {
+          admin.send(Server.people.set_role(senders[Int(sender)].1, role))
+          if role.rank() < ranks[Int(sender)] { sent.retain(it => it.1 != sender) }
+          ranks[Int(sender)] = role.rank()
+        }
+        :set_disabled(sender, is_disabled) => {
+          admin.send(Server.people.set_disabled(senders[Int(sender)].1, is_disabled))
+          if is_disabled {
+            sent.retain(it => it.1 != sender)
+          } else {
+            senders[Int(sender)].0 = signed_in(sender.name)
+          }
+        }
+        :set_guests_role(guest, role) => if names(admin).has(guest.name) {
+          admin.send(Server.people.set_role(id_of(admin, guest.name), role))
+        }
+        :set_guest_disabled(guest, is_disabled) => if names(admin).has(guest.name) {
+          admin.send(Server.people.set_disabled(id_of(admin, guest.name), is_disabled))
+        }
+        :restart => {
+          kill()
+          start([])
+        }
+      }
+
+      listed = admin.send(Server.people.list()).filter(it => Guest.from_name(it.name) is not none)
+      expect listed.filter(it => it.is_invited).map(it => it.name).sorted()
+        == sent.map(it => Text(it.0.name)).sorted()
+      expect listed.filter(it => not it.is_invited).map(it => it.name).sorted() == accepted.sorted()
+    }
+  })
+}
+
+test "no invitation that's sent as its sender is being removed outlasts her" {
+  play(() => {
+    (admin, (eve, eve_id)) = (signed_in("admin"), invited("eve", :admin))
+    (turn, disables) = (each(0..4), each(false, true))
+    _ = simulate(only: [], () => tasks.map_index(4, i => {
+      if i != turn {
+        return eve.post_call(Server.people.invite("Eve", "eve{i}@example.com", :admin))
+      }
+
+      if disables {
+        return admin.post_call(Server.people.set_disabled(eve_id, true))
+      }
+
+      admin.post_call(Server.people.set_role(eve_id, :staff))
+    }))
+
+    expect names(admin) == ["Admin", "eve"]
   })
 }

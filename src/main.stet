@@ -21,8 +21,10 @@ import ./update_mail
 // Only read_note can look inside one of the team's notes, and only staff can call that.
 claim never uses private_rows.read_as except [state.read_note]
 
-// No other code can disable an account, and so leave its votes placed.
+// No other code can disable an account or change its role, and so leave its votes placed or its
+// invitations open.
 claim never uses members.disable except [people.set_disabled]
+claim never uses members.set_role except [people.set_role, people.Invitation.save]
 
 // Only the mail that goes to someone may read their updates without being them.
 claim never uses state.State.due_for_mail except [update_mail.end_waits, update_mail.send_mails]
