@@ -15,6 +15,7 @@
 - Only its author or the staff can reword an idea or remove a comment.
 - Once staff have changed an idea's title or details, only staff can reword it. Saving the same words locks nothing.
 - Admins can do all that staff can, and also give roles.
+- No invitation outlasts its known sender's demotion or disabling, whatever its role. Restoring the sender restores none, and accepted accounts stay.
 
 ### Votes
 - Your placed and spare votes always add up to your allowance, and neither is ever below zero. Moving votes never changes an allowance.
@@ -56,6 +57,8 @@
 - Staff can set everyone's allowance, from 0 to 100. That covers invited and disabled customers, allowances that were set by hand, and staff who later become customers, even if the number is the same as last time. It makes no update, and sends no mail.
 - Anyone who has placed more than that number gets an allowance of just what they've placed, and keeps it when those votes come back. The dialog says how many customers there are, and how many of them have placed more.
 - Saving everyone's allowance is refused if someone else has saved a different number since the dialog showed it.
+- An invitation belongs to whoever sent it last. Changing the invited person's role doesn't change that, and nor does their asking for a new link. Older data doesn't say who sent an invitation, so that one stays until it's withdrawn by hand or sent again.
+- When a demotion or a disabling withdraws any invitations, the People screen says how many. That counts expired ones, and those whose account was disabled.
 - Someone who joins the staff keeps their placed votes, and their link to My votes if they ever backed anything. They can take votes back, but can't place more.
 - Before it disables an account that has votes placed, the People screen asks, and says how many will come off. Votes that are placed while it asks come off too, so nobody can put off being disabled by moving theirs.
 - Neither enabling an account nor undoing a merge puts those votes back. My votes says how many came off each idea and when, until its owner votes for that idea again.

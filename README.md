@@ -6,6 +6,8 @@ Customers post ideas, and spread a small allowance of votes among them. Staff me
 
 Then open http://127.0.0.1:8081. That needs Node 22.15 or later. Anyone can join as a customer, with a mailed code, which `stet run` prints. To let people in by invitation only, edit share/joining.stet. Admins give roles on the People screen, and can demote or disable each other.
 
+**After you demote or disable someone, look over People.** The invitations that they sent and that nobody has accepted are withdrawn for you. But accepted accounts stay, and so do invitations in older data, whose sender isn't known.
+
 **The board can't tell when two addresses are one person,** so ann+2@example.com gets an allowance and a posting limit of its own. If a total looks rigged, staff can see who is under the idea's Backers, and look up their addresses on the People screen. Disabling an account there takes all its votes off the board. That person can still join with another address, unless the board is by invitation only.
 
 ## How it works

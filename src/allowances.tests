@@ -47,7 +47,7 @@ test "votes come back to the new allowance, which staff who become customers hav
     allow_everyone(sam, 15)
     mark(sam, dark, :finished)
     expect told(ann) == ["Dark mode finished, 4 back"] and spare(ann) == 15
-    admin.send(Server.people.set_role(sam_id, :customer))
+    _ = admin.send(Server.people.set_role(sam_id, :customer))
     expect spare(sam) == 15
   })
 }
@@ -56,10 +56,10 @@ test "someone who joined the staff with votes placed comes back to the new allow
   play(() => {
     (admin, (ann, ann_id)) = (signed_in("admin"), invited("ann"))
     vote(ann, post(ann, "Dark mode"), 4)
-    admin.send(Server.people.set_role(ann_id, :staff))
+    _ = admin.send(Server.people.set_role(ann_id, :staff))
     (allowance, left) = each((15, 11), (3, 0))
     allow_everyone(admin, allowance)
-    admin.send(Server.people.set_role(ann_id, :customer))
+    _ = admin.send(Server.people.set_role(ann_id, :customer))
     expect spare(ann) == left and board_of(ann) == ["Dark mode: 4"]
   })
 }
@@ -136,7 +136,7 @@ test "a save covers invited and disabled customers, and allowances set by hand" 
     vote(ann, post(ann, "Dark mode"), 2)
     _ = admin.send(Server.people.set_allowance(bo_id, Edit.of(10, 25)))
     admin.send(Server.people.invite("cy", "cy@example.com", :customer))
-    admin.send(Server.people.set_disabled(di_id, true))
+    _ = admin.send(Server.people.set_disabled(di_id, true))
 
     office = admin.open_tab("/people")
     office.click("Set everyone's allowance")

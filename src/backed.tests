@@ -97,7 +97,7 @@ test "every sentence says when in words that fit it, for as long as its page sta
     merge_into(admin, night, dark)
     mark(admin, dark, :finished)
     for is_disabled in [true, false] {
-      admin.send(Server.people.set_disabled(id_of(admin, "ann"), is_disabled))
+      _ = admin.send(Server.people.set_disabled(id_of(admin, "ann"), is_disabled))
     }
 
     wait(each(0s, 23s))

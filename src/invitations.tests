@@ -1,5 +1,6 @@
 // What becomes of someone's invitations when they're demoted or disabled.
 import tasks
+import test_tabs
 import test_tabs { css }
 import server/scenarios { TestClient, anonymous, checkpoint, kill, start, wait }
 import ./account { mailed_code, signed_in }
@@ -81,6 +82,21 @@ test "disabling someone withdraws what they sent last, and promoting them doesn'
   })
 }
 
+test "the count is shown even if the sender's row has left the table" with test_tabs {
+  play(() => {
+    (admin, (eve, _)) = (signed_in("admin"), invited("eve", :admin))
+    _ = invite(eve, "cy")
+    office = admin.open_tab("/people")
+    office.click("Filter by Role")
+    office.click(test_tabs.role(:checkbox, "Admin"))
+    office.press("escape")
+    office.click("Change eve@example.com")
+    office.click("Make staff")
+    expect office.texts(css("tbody b")) == ["Admin"]
+    expect office.is_visible("1 invitation was withdrawn.")
+  })
+}
+
 // ## Any history
 
 type Sender = eve | sam
@@ -109,6 +125,7 @@ test "an invitation lasts just until it's accepted, or withdrawn, or its last se
     var ranks = Sender.all.map(_ => Role.admin.rank())
     var sent = List<(Guest, Sender)>(), accepted = List<Text>(), codes = Map<Guest, Text>()
     for step in opening.map(((sender, guest, role)) => Step.invite(sender, guest, role)) + steps {
+      open_before = sent.size
       match step {
         :invite(sender, guest, role) => {
           codes[guest] = invite(senders[Int(sender)].0, guest.name, role) catch _ { continue }
@@ -124,23 +141,26 @@ test "an invitation lasts just until it's accepted, or withdrawn, or its last se
           sent.retain(it => it.0 != guest)
         }
         :set_role(sender, role) => {
-          admin.send(Server.people.set_role(senders[Int(sender)].1, role))
+          withdrawn = admin.send(Server.people.set_role(senders[Int(sender)].1, role))
           if role.rank() < ranks[Int(sender)] { sent.retain(it => it.1 != sender) }
+          expect withdrawn == open_before - sent.size
           ranks[Int(sender)] = role.rank()
         }
         :set_disabled(sender, is_disabled) => {
-          admin.send(Server.people.set_disabled(senders[Int(sender)].1, is_disabled))
+          withdrawn = admin.send(Server.people.set_disabled(senders[Int(sender)].1, is_disabled))
           if is_disabled {
             sent.retain(it => it.1 != sender)
           } else {
             senders[Int(sender)].0 = signed_in(sender.name)
           }
+
+          expect withdrawn == open_before - sent.size
         }
         :set_guests_role(guest, role) => if names(admin).has(guest.name) {
-          admin.send(Server.people.set_role(id_of(admin, guest.name), role))
+          _ = admin.send(Server.people.set_role(id_of(admin, guest.name), role))
         }
         :set_guest_disabled(guest, is_disabled) => if names(admin).has(guest.name) {
-          admin.send(Server.people.set_disabled(id_of(admin, guest.name), is_disabled))
+          _ = admin.send(Server.people.set_disabled(id_of(admin, guest.name), is_disabled))
         }
         :restart => {
           kill()

@@ -108,18 +108,42 @@ Invitation is backend.Change {
     members.set_role(edit tx, member.id, @role.rank(), members.as_staff(staff), database)
     if db.name_of(member.id) != @name { check_readable(@name, "name") }
     db.names.put(member.id, @name)
+    db.inviters.put(member.id, tx.user_id)
   }
 }
 
 // Removes someone who hasn't accepted, which ends their link and frees their address.
 export mutation withdraw(staff: Staff, edit db: State, edit tx: Tx, id: Text) {
-  members.withdraw_invitation(edit tx, id, members.as_staff(staff), database)
-  db.names.remove(id)
+  remove_invitee(staff, edit db, edit tx, id)
 }
 
-export mutation set_role(staff: Staff, edit _db: State, edit tx: Tx, id: Text, role: Role) {
+fn remove_invitee(staff: Staff, edit db: State, edit tx: Tx, id: Str) {
+  members.withdraw_invitation(edit tx, id, members.as_staff(staff), database)
+  db.names.remove(id)
+  db.inviters.remove(id)
+}
+
+// Whoever is demoted or disabled could otherwise come back by an invitation to another address of
+// theirs. Returns how many were withdrawn.
+fn withdraw_sent_by(staff: Staff, edit db: State, edit tx: Tx, sender_id: Str) -> Size {
+  claim before remove_invitee(_, _, _, invitee) { (old db).inviters.row(invitee) == sender_id }
+
+  invitees = db.inviters.all_with_key(it => it.inviter, sender_id).keys()
+  unaccepted = invitees.filter(id => tx.members.get(id)?.invited == true)
+  for id in unaccepted { remove_invitee(staff, edit db, edit tx, id) }
+  unaccepted.size
+}
+
+// Returns how many of their invitations were withdrawn.
+export mutation set_role(staff: Staff, edit db: State, edit tx: Tx, id: Text, role: Role) -> Size {
+  spec demotes = (old tx).members.get(id) is some(member) and role.rank() < member.role
+  claim if succeeds and demotes { withdraw_sent_by(sender_id: id) returned _ }
+  claim before withdraw_sent_by(_, _, _, sender) { demotes and sender == id }
+
   roles.check_at_least(staff.role, :admin)
+  is_demotion = tx.members.get(id) is some(earlier) and role.rank() < earlier.role
   members.set_role(edit tx, id, role.rank(), members.as_staff(staff), database)
+  if is_demotion { withdraw_sent_by(staff, edit db, edit tx, id) } else { 0 }
 }
 
 // How many votes would come off the board if this account were disabled, whatever its role.
@@ -128,25 +152,31 @@ export query placed_by(staff: Staff, db: State, id: Text) -> Int {
 }
 
 // Someone who is disabled is signed out, and can't sign in. Their placed votes become spare, any
-// mail about their updates is dropped, and their other rows stay.
+// mail about their updates is dropped, and their other rows stay. Returns how many of their
+// invitations were withdrawn.
 export mutation set_disabled(
   staff: Staff,
   edit db: State,
   edit tx: Tx,
   id: Text,
   is_disabled: Bool,
-) {
+) -> Size {
   claim if succeeds and is_disabled { State.release_votes(owner_id: id) called }
   claim if succeeds and is_disabled { State.drop_mail(reader_id: id) called }
+  claim if succeeds and is_disabled { withdraw_sent_by(sender_id: id) returned _ }
+  claim before withdraw_sent_by(_, _, _, sender) { is_disabled and sender == id }
   claim before State.release_votes(_, _, owner) {
     owner == id and members.disable(id: id) returned _
   }
 
   if is_disabled {
     members.disable(edit tx, id, members.as_staff(staff), database)
+    withdrawn = withdraw_sent_by(staff, edit db, edit tx, id)
     db.release_votes(tx, id)
     db.drop_mail(id)
+    withdrawn
   } else {
     members.enable(edit tx, id, members.as_staff(staff), database)
+    0
   }
 }

@@ -61,7 +61,7 @@ test "staff can't give a role, or change their equals or an admin" with scenario
 test "an admin can disable another, even the first, but not themselves" with scenarios {
   play(() => {
     ((ann, ann_id), first) = (invited("ann", :admin), signed_in("admin"))
-    ann.send(Server.people.set_disabled(id_of(ann, "admin"), true))
+    _ = ann.send(Server.people.set_disabled(id_of(ann, "admin"), true))
     expect first.send(Server.people.list()) fails e and e.kind is :signed_out
     expect ann.send(Server.people.set_disabled(ann_id, true)) fails e and e.kind is :forbidden
   })
@@ -107,9 +107,9 @@ test "someone who joins the staff keeps their votes, until they're disabled" wit
     dark = post(ann, "Dark mode")
     vote(ann, dark, 1)
     vote(bo, dark, 2)
-    admin.send(Server.people.set_role(bo_id, each(:staff, :admin)))
+    _ = admin.send(Server.people.set_role(bo_id, each(:staff, :admin)))
     expect board_of(admin) == ["Dark mode: 3"]
-    admin.send(Server.people.set_disabled(bo_id, true))
+    _ = admin.send(Server.people.set_disabled(bo_id, true))
     expect board_of(admin) == ["Dark mode: 1"]
   })
 }
@@ -127,13 +127,13 @@ test "a disabled account's votes come off merged ideas too, and nothing puts the
     merge_into(admin, night, dark)
     expect board_of(cy) == ["Dark mode: 6", "CSV export: 4"]
 
-    admin.send(Server.people.set_disabled(ann_id, true))
+    _ = admin.send(Server.people.set_disabled(ann_id, true))
     expect board_of(cy) == ["CSV export: 4", "Dark mode: 1"]
     expect count_and_backers(admin, dark) == "1: bo 1"
 
     wait(125s)
     undo_merge(admin, night)
-    admin.send(Server.people.set_disabled(ann_id, false))
+    _ = admin.send(Server.people.set_disabled(ann_id, false))
     expect board_of(cy) == ["CSV export: 4", "Night mode: 1", "Dark mode: 0"]
     tab = signed_in("ann").open_tab("/my-votes")
     expect tab.texts(css("dd")) == ["10", "0", "10"]
@@ -159,7 +159,7 @@ test "only an idea that was closed first counts a disabled account's votes as re
     mark(admin, offline, :finished)
     vote(ann, dark, 3)
     vote(bo, dark)
-    admin.send(Server.people.set_disabled(ann_id, true))
+    _ = admin.send(Server.people.set_disabled(ann_id, true))
     mark(admin, dark, :finished)
     expect count_and_backers(admin, dark) == "1: bo 1"
     expect count_and_backers(admin, offline) == "2: ann 2"
@@ -190,7 +190,7 @@ test "staff are told how many votes will come off, and can cancel" with scenario
     vote(ann, night, 2)
     vote(bo, night)
     merge_into(admin, night, dark)
-    admin.send(Server.people.set_role(ann_id, each(:customer, :staff)))
+    _ = admin.send(Server.people.set_role(ann_id, each(:customer, :staff)))
 
     office = admin.open_tab("/people")
     for (answer, votes_left) in [("Cancel", 6), ("Disable account", 1)] {

@@ -8,6 +8,12 @@ pub type UserName = Text
   where not it.is_blank() and it.char_count() <= 100,
     "Enter a name of up to 100 characters, with at least one letter or digit."
 
+pub data InviterIndexes { inviter: store.Index<Text> }
+
+pub InviterIndexes is store.Indexes<Text, Text> {
+  fn add_keys(edit self, _invitee_id: Text, inviter_id: Text) { @inviter.add(inviter_id) }
+}
+
 pub data Idea {
   wording: Wording,
   author_id: Text,

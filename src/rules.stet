@@ -16,6 +16,17 @@ pub State is saved_state.Stored {
     )
     proved require kept_names
 
+    kept_inviters = tx.keeps_rule(
+      "an invitation belongs to whoever on the staff sent it last",
+      invitations_are_signed(before, after, me, by_staff),
+    )
+    proved require kept_inviters
+
+    tx.guard_rule(
+      "an invitation's sender is known for as long as its account lasts",
+      inviters_stay(before, after, tx.members),
+    )
+
     kept_ideas =
       tx.keeps_rule("an idea stays, in its author's name", ideas_are_signed(before, after, me))
     proved require kept_ideas
@@ -192,6 +203,16 @@ pub proof fn new_state_is_valid() { claim State {}.is_valid() }
 
 fn sets_own_name(before: State, after: State, me: Str) -> Bool {
   after.names.all_changes(before.names, (id, _, _) => id == me)
+}
+
+fn invitations_are_signed(before: State, after: State, me: Str, by_staff: Bool) -> Bool {
+  after.inviters.all_new_values(before.inviters, id => id, id => by_staff and id == me)
+}
+
+fn inviters_stay(before: State, after: State, accounts: members.Members) -> Bool {
+  after.inviters.all_changes(before.inviters, (id, _, now) => {
+    now is not none or accounts.get(id) is none
+  })
 }
 
 fn ideas_are_signed(before: State, after: State, me: Str) -> Bool {

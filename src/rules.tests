@@ -47,6 +47,21 @@ test "only staff can set someone else's name" {
   expect breaks(rule, State {}, "bo", db => db.names.put("ann", "Ann"))
 }
 
+test "an invitation belongs to whoever on the staff sent it last" {
+  rule = "an invitation belongs to whoever on the staff sent it last"
+  expect allows(State {}, "sam", db => db.inviters.put("cy", "sam"))
+  expect breaks(rule, State {}, each("ann", "sam"), db => db.inviters.put("cy", "ann"))
+}
+
+test "an invitation's sender is known for as long as its account lasts" {
+  var tx = tx_of("sam"), before = State {}
+  cy = members.add_account(edit tx, "cy@example.com", members.no_password(), database)
+  before.inviters.put(cy.id, "sam")
+  saved_state.run_rules(before, State {}, edit tx)
+  expect tx.broken_rule?.text()
+    == "an invitation's sender is known for as long as its account lasts"
+}
+
 test "an idea stays on the board, in the name of whoever posted it" {
   rule = "an idea stays, in its author's name"
   wording = Wording { title: "Export" }

@@ -25,13 +25,16 @@ import ./nesting {
 import ./roles { Role }
 import ./rows {
   Backing, BackingIndexes, Comment, CommentIndexes, Decision, DecisionIndexes, Idea, IdeaIndexes,
-  MailStage, Merge, Note, Refund, Ruling, Snapshot, Update, UpdateIndexes, UserName, WaitIndexes,
-  Wallet,
+  InviterIndexes, MailStage, Merge, Note, Refund, Ruling, Snapshot, Update, UpdateIndexes, UserName,
+  WaitIndexes, Wallet,
 }
 
 pub type State {
   // By user id. Show these to others, and not email addresses.
   pub names: store.Table<Text, UserName> = store.Table(),
+
+  // By user id, the id of whoever last invited them. Older data doesn't say.
+  pub inviters: store.Table<Text, Text, store.InMemory, InviterIndexes> = store.Table(),
   pub readonly ideas: store.Table<Int, Idea, store.InMemory, IdeaIndexes> = store.Table(),
   pub readonly decisions: store.Table<Text, Decision, store.InMemory, DecisionIndexes> =
     store.Table(),

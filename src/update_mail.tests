@@ -208,7 +208,7 @@ test "the switch or a disabling drops a mail for good, whether it's waiting or h
       if is_by_switch {
         ann.send(Server.updates.set_mail(is_on))
       } else {
-        admin.send(Server.people.set_disabled(id_of(admin, "ann"), not is_on))
+        _ = admin.send(Server.people.set_disabled(id_of(admin, "ann"), not is_on))
       }
     }
 
@@ -239,7 +239,7 @@ test "a lost reply, an old screen, an outage and a restart each leave one update
     expect admin.send(late) fails e and e.message.contains("has changed since")
     expect told(ann) == ["Offline mode finished, 2 back"]
 
-    admin.send(Server.people.set_disabled(id_of(admin, "bo"), true))
+    _ = admin.send(Server.people.set_disabled(id_of(admin, "bo"), true))
     kill()
     start([])
     wait(1h)
@@ -248,7 +248,7 @@ test "a lost reply, an old screen, an outage and a restart each leave one update
     expect mailed(since, "ann") == ["Offline mode"]
 
     mark(admin, offline, :open)
-    admin.send(Server.people.set_disabled(id_of(admin, "bo"), false))
+    _ = admin.send(Server.people.set_disabled(id_of(admin, "bo"), false))
     wait(1h)
     expect told(signed_in("bo")) == ["Offline mode finished, 1 back"]
     expect mailed(since, "bo").is_empty()

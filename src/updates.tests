@@ -100,7 +100,7 @@ test "whoever decides isn't told, even of their own votes, but the other staff a
     (ann, admin) = (joined("ann"), signed_in("admin"))
     dark = post(admin, "Dark mode")
     vote(ann, dark, 2)
-    admin.send(Server.people.set_role(id_of(admin, "ann"), :staff))
+    _ = admin.send(Server.people.set_role(id_of(admin, "ann"), :staff))
     mark(signed_in("ann"), dark, :finished)
     expect told(signed_in("ann")).is_empty() and told(admin) == ["Dark mode finished"]
   })
@@ -143,7 +143,7 @@ test "a dialog counts those who would get votes back, and no disabled account" w
     dark = post(bo, "Dark mode")
     vote(ann, dark, 2)
     ann.send(Server.follows.unfollow(dark))
-    admin.send(Server.people.set_disabled(id_of(admin, "bo"), true))
+    _ = admin.send(Server.people.set_disabled(id_of(admin, "bo"), true))
     office = admin.open_tab("/ideas/{dark}")
     (button, said) = each(("Planned", "Nobody"), ("Declined", "1 person"))
     office.click(button)

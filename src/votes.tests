@@ -39,7 +39,7 @@ test "someone who joins the staff can take their votes back, but can't place mor
     (ann, ann_id) = invited("ann")
     dark = post(ann, "Dark mode")
     vote(ann, dark, 2)
-    signed_in("admin").send(Server.people.set_role(ann_id, :staff))
+    _ = signed_in("admin").send(Server.people.set_role(ann_id, :staff))
     expect vote(ann, dark) fails e and e.kind is :forbidden
     ann.send(Server.votes.take_back(dark))
     expect spare(ann) == 9

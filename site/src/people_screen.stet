@@ -3,6 +3,7 @@ import icons { Icon }
 import extra/data_table { DataTable, column }
 import widgets/dialog
 import widgets/menus
+import widgets/toasts
 import ../../src/account
 import ../../src/people { Person }
 import ../../src/roles { Role }
@@ -89,7 +90,7 @@ view Actions(person: Person, is_admin: Bool) {
       }
     }
 
-    await Server.people.set_disabled(person.id, true)
+    report_withdrawn(await Server.people.set_disabled(person.id, true))
   }
 
   <menus.Menu class="ghost icon" aria-label="Change {person.email}">
@@ -98,12 +99,12 @@ view Actions(person: Person, is_admin: Bool) {
       <menus.MenuItem on.click={@is_setting_allowance = true}>"Set allowance"</menus.MenuItem>
     }
     for role in Role.all.filter(it => is_admin and it != person.role) key role {
-      <menus.MenuItem on.click={await Server.people.set_role(person.id, role)}>
+      <menus.MenuItem on.click={report_withdrawn(await Server.people.set_role(person.id, role))}>
         "Make {role.name}"
       </menus.MenuItem>
     }
     if person.is_disabled {
-      <menus.MenuItem on.click={await Server.people.set_disabled(person.id, false)}>
+      <menus.MenuItem on.click={_ = await Server.people.set_disabled(person.id, false)}>
         "Enable"
       </menus.MenuItem>
     } else {
@@ -121,5 +122,11 @@ view Actions(person: Person, is_admin: Bool) {
       allowance={allowance}
       on.close={@is_setting_allowance = false}
     />
+  }
+}
+
+fn report_withdrawn(count: Int) {
+  if count > 0 {
+    toasts.show("{count.with_noun("invitation was", "invitations were")} withdrawn.")
   }
 }
