@@ -1,6 +1,6 @@
 import tasks
 import test_tabs { css }
-import server/scenarios { becomes_true }
+import server/scenarios { becomes_true, kill, start, wait }
 import ./account { joined, signed_in }
 import ./ideas { retitle }
 import ./main { play }
@@ -67,6 +67,56 @@ test "a late Finish is refused, even if the status has been changed and changed 
     mark(admin, dark, :finished)
     mark(admin, dark, :open)
     expect admin.send(late) fails e and e.message.starts_with("“Dark mode” has changed since")
+  })
+}
+
+test "saving the same words doesn't hold up a decision, whoever does it" with test_tabs {
+  play(() => {
+    (bo, admin) = (joined("bo"), signed_in("admin"))
+    spam = post(bo, "Spam")
+    office = admin.open_tab("/ideas/{spam}")
+    office.click("Declined")
+    saver = each(copy bo, copy admin)
+    for _ in 0..20 { retitle(saver, spam, "Spam") }
+    wait(5s)
+    office.click("Mark as declined")
+    expect card_of(bo, spam).status is :declined
+  })
+}
+
+test "an author changes an idea's words five times, and then can't hold up a decision"
+    with test_tabs {
+  play(() => {
+    (bo, admin) = (joined("bo"), signed_in("admin"))
+    (junk, other) = (post(bo, "Junk"), post(bo, "Other"))
+    retitle(bo, junk, "Junk")
+    expect retitle(bo, junk, "???") fails e and e.message.contains("letter or digit")
+    for title in ["Junk 1", "Junk 2", "Junk 3"] { retitle(bo, junk, title) }
+    kill()
+    start([])
+
+    (office, tab) = (admin.open_tab("/ideas/{junk}"), bo.open_tab("/ideas/{junk}"))
+    office.click("Declined")
+    for details in ["Four", "Five"] {
+      tab.click("Edit")
+      tab.type("Details", details)
+      tab.click("Save")
+      wait(5s)
+    }
+
+    expect retitle(bo, junk, "Junk 6") fails e
+      and e.message == "You've changed this idea 5 times, so only the staff can edit it now."
+    expect tab.is_visible("Five") and not tab.is_visible("Edit")
+
+    office.click("Mark as declined")
+    expect office.has_text(css("body"), "has changed since")
+    expect card_of(bo, junk).status is :open
+    office.click("Mark as declined")
+    expect card_of(bo, junk).status is :declined
+
+    for number in 1..=7 { retitle(admin, junk, "Removed {number}") }
+    retitle(bo, other, "Another")
+    expect [junk, other].map(id => card_of(bo, id).title) == ["Removed 7", "Another"]
   })
 }
 
