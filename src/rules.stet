@@ -41,6 +41,12 @@ pub State is saved_state.Stored {
       tx.keeps_rule("the staff's rewording stands", rewordings_stand(before, after, by_staff))
     proved require kept_wordings
 
+    kept_revisions = tx.keeps_rule(
+      "only new words from a customer put a decision out of date",
+      by_staff or revisions_are_rewordings(before, after),
+    )
+    proved require kept_revisions
+
     kept_legible =
       tx.keeps_rule("a new or changed title or name can be read", are_readable(before, after))
     proved require kept_legible
@@ -232,6 +238,13 @@ fn rewordings_stand(before: State, after: State, by_staff: Bool) -> Bool {
     (was_locked, is_locked) = (earlier.is_reworded_by_staff, now?.is_reworded_by_staff == true)
     if now?.wording == earlier.wording { return is_locked == was_locked }
     if by_staff { is_locked } else { not was_locked and not is_locked }
+  })
+}
+
+fn revisions_are_rewordings(before: State, after: State) -> Bool {
+  after.ideas.all_changes(before.ideas, (_, was, now) => {
+    earlier = was else return true
+    (now?.revision == earlier.revision) == (now?.wording == earlier.wording)
   })
 }
 

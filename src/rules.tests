@@ -95,6 +95,12 @@ test "the staff's rewording stands" {
   expect edit_breaks(rule, locked, "ann", 1, idea => { idea.is_reworded_by_staff = false })
 }
 
+test "only new words from a customer put a decision out of date" {
+  rule = "only new words from a customer put a decision out of date"
+  expect edit_breaks(rule, three_ideas(), "ann", 1, idea => { idea.revision += 1 })
+  expect edit_breaks(rule, three_ideas(), "ann", 1, idea => { idea.wording.details = "Unseen" })
+}
+
 test "a new or changed title or name can be read" {
   rule = "a new or changed title or name can be read"
   user_id = each("ann", "sam")

@@ -1,7 +1,12 @@
+import calls { Edit }
 import tasks
 import test_tabs { css }
 import server/scenarios { becomes_true, kill, start, wait }
+import ../share/wording { Wording }
 import ./account { joined, signed_in }
+import ./comments
+import ./follows
+import ./ideas
 import ./ideas { retitle }
 import ./main { play }
 import ./scenes { card_of, mark, post, seen, spare, vote }
@@ -134,5 +139,53 @@ test "votes that race with Finish are each refused or given back" {
     refused = replies.count(reply => reply.contains("so you keep your vote"))
     expect replies.count(reply => reply.status() == 200) == 5 - refused
     expect card_of(ann, dark).votes == 4 - refused
+  })
+}
+
+// All that an author can do to their own idea.
+type Move =
+  | save(Words, from: Words?)  // `from` is what their screen showed, if that may be old.
+  | save_unreadable
+  | vote
+  | take_back
+  | comment
+  | follow
+  | unfollow
+
+type Words = first | new_title | new_details
+
+table Words.wording(self) -> Wording {
+  :first       => Wording { title: "Spam" }
+  :new_title   => Wording { title: "Junk" }
+  :new_details => Wording { title: "Spam", details: "More" }
+}
+
+test "only an author's first five changes of words put a decision out of date" (moves: [Move; 60]) {
+  set_time_limit(2m)
+  play(() => {
+    (bo, admin) = (joined("bo"), signed_in("admin"))
+    id = post(bo, "Spam")
+    var words = Words.first, changes = 0
+    for move in moves {
+      (shown, words_shown) = (card_of(admin, id).version, words)
+      match move {
+        :save(typed, from) => {
+          change = Edit.of((from else words).wording(), typed.wording())
+          is_saved = bo.post_call(Server.ideas.reword(id, change)).status() == 200
+          expect is_saved == ((from else words) == words and changes < 5)
+          if is_saved and typed != words { (words, changes) = (typed, changes + 1) }
+        }
+        :save_unreadable => expect retitle(bo, id, "???") fails _
+        :vote => _ = bo.post_call(Server.votes.place(id))
+        :take_back => _ = bo.post_call(Server.votes.take_back(id))
+        :comment => bo.send(Server.comments.add(id, "Please"))
+        :follow => bo.send(Server.follows.follow(id))
+        :unfollow => bo.send(Server.follows.unfollow(id))
+      }
+
+      page = bo.send(Server.ideas.one(id))
+      expect page.wording == words.wording() and page.may_reword == (changes < 5)
+      expect (card_of(admin, id).version == shown) == (words == words_shown)
+    }
   })
 }
