@@ -13,7 +13,9 @@
 - Only staff merge ideas, undo merges, change an idea's status and set allowances, whether one customer's or everyone's.
 - Only staff can read or write the team's notes, or see email addresses.
 - Only its author or the staff can reword an idea or remove a comment.
-- Once staff have changed an idea's title or details, only staff can reword it. Saving the same words locks nothing.
+- Once staff have changed an idea's title or details, only staff can reword it.
+- Saving the same words is no change, whoever does it.
+- A customer changes an idea's words at most five times, and nothing else that they do makes a decision about it out of date. Staff have no limit.
 - Admins can do all that staff can, and also give roles.
 - No invitation outlasts its known sender's demotion or disabling, whatever its role. Restoring the sender restores none, and accepted accounts stay.
 
@@ -79,7 +81,8 @@
 - When a merge is undone, a vote from an old screen goes back to the idea that was pressed. Votes placed on the combined idea itself stay there.
 - An undo after the combined idea was finished or declined restores no votes. Its backers' pages invite them to vote again.
 - Taking a vote back from a combined idea takes one that you placed on that very idea, or else one from the part of it that you backed most recently.
-- An author can reword their idea until someone else backs it or staff change its words or its status, and not while it's part of a merge. Staff always can. Older data doesn't say who reworded an idea, so those rewordings lock nothing.
+- An author can reword their idea until they've changed it five times, someone else backs it, or staff change its words or its status, and not while it's part of a merge. After that, even a save of the same words is refused, with the reason. Staff always can reword it.
+- One save is one change, whether it's to the title, the details or both, and a refused save isn't one. Older data doesn't say who reworded an idea, so those rewordings lock nothing, and don't count.
 - A merge, an undo or a change of status is refused if the idea has changed since the person saw it. New votes and comments don't count as a change.
 - Staff are shown up to ten likely duplicates at a time, for the 100 newest ideas on the board. A pair that they've kept apart or separated isn't suggested again, and nor are the combined ideas that those two now belong to.
 - A search looks for the first 50 words that were typed.

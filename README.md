@@ -47,7 +47,7 @@ Run `stet prove --thorough`, and then `stet test --thorough --scripts`.
 
 Each of those is also checked on every save. The proofs don't cover what an older build saved. As the server starts, it checks that those votes add up, that no idea is inside itself, and that no closed idea holds votes. NOTES.md says where older data follows other rules.
 
-**Proved for the one function that does it.** That each request reaches the right function, with the right idea, is only tested. So is the check that comes first, which refuses a merge, an undo, a status or an allowance if what the person saw is out of date. "Accepted" below takes it that this check has passed. An author can keep it from passing, by saving their idea over and over (REVIEWS.md).
+**Proved for the one function that does it.** That each request reaches the right function, with the right idea, is only tested. So is the check that comes first, which refuses a merge, an undo, a status or an allowance if what the person saw is out of date. "Accepted" below takes it that this check has passed.
 - An idea's parts are exactly the ideas whose merges lead to it, and it belongs to just one combined idea. Its total counts each part's votes once, and that's the figure on its card while it's open or planned.
 - A vote is accepted exactly when the customer has one spare, and the combined idea is open or planned. It uses one spare vote, and adds one to the idea that was pressed and to each idea that contains it, and to no other total.
 - A vote can be taken back exactly when the customer has one in that combined idea, and that frees one. It comes from the idea that was pressed, or else from the part that they backed most recently.

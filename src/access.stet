@@ -21,6 +21,9 @@ pub fn State.check_may_comment(self, user: User, now: Moment) {
   check_has_room(@recent_comments(user.id, now), max_recent_comments, "comments")
 }
 
+// Each one puts the staff's decisions out of date, so with no limit an author could hold those up.
+const max_customer_rewordings = 5
+
 // Returns why the user may not reword this idea, or none if they may. Its author has to stop once
 // others rely on it, or their votes could end up on something that they never asked for.
 pub fn State.reword_refusal(self, user: User, id: Int) -> Text? {
@@ -46,6 +49,10 @@ pub fn State.reword_refusal(self, user: User, id: Int) -> Text? {
 
   if idea.decided_at is not none or idea.merge is not none or @family_of(id).size > 1 {
     return "The staff have acted on this idea as it stands, so only they can edit it now."
+  }
+
+  if idea.customer_rewordings >= max_customer_rewordings {
+    return "You've changed this idea {max_customer_rewordings} times, so only the staff can edit it now."
   }
 
   none

@@ -23,6 +23,7 @@ pub data Idea {
   decided_at: Moment? = none,  // when staff last set its status
   revision: Int = 1,  // This goes up with each change that staff should see before they decide.
   is_reworded_by_staff: Bool = false,
+  customer_rewordings: Size = 0,  // This leaves out any in older data.
 } where merge is none or status.is_active
 
 pub Idea is store.Row { removed = ["final_votes"] }

@@ -47,6 +47,12 @@ pub State is saved_state.Stored {
     )
     proved require kept_revisions
 
+    kept_counts = tx.keeps_rule(
+      "a customer changes an idea's words at most five times",
+      rewordings_are_counted(before, after, by_staff),
+    )
+    proved require kept_counts
+
     kept_legible =
       tx.keeps_rule("a new or changed title or name can be read", are_readable(before, after))
     proved require kept_legible
@@ -245,6 +251,14 @@ fn revisions_are_rewordings(before: State, after: State) -> Bool {
   after.ideas.all_changes(before.ideas, (_, was, now) => {
     earlier = was else return true
     (now?.revision == earlier.revision) == (now?.wording == earlier.wording)
+  })
+}
+
+fn rewordings_are_counted(before: State, after: State, by_staff: Bool) -> Bool {
+  after.ideas.all_changes(before.ideas, (_, was, now) => {
+    (used, count) = (was?.customer_rewordings else 0, now?.customer_rewordings else 0)
+    is_counted = not by_staff and was is some(earlier) and now?.wording != earlier.wording
+    if is_counted { used < 5 and count == used + 1 } else { count == used }
   })
 }
 

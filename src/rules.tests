@@ -101,6 +101,23 @@ test "only new words from a customer put a decision out of date" {
   expect edit_breaks(rule, three_ideas(), "ann", 1, idea => { idea.wording.details = "Unseen" })
 }
 
+test "a customer changes an idea's words at most five times" {
+  rule = "a customer changes an idea's words at most five times"
+  var before = three_ideas()
+  _ = before.ideas.update(1, idea => { idea.revision = 9 })  // Older rewordings don't count.
+  for number in 1..=4 { reword(edit before, "ann", "Try {number}") }
+  expect allows(before, "ann", db => reword(edit db, "ann", "Try 5"))
+  expect edit_breaks(rule, before, "ann", 1, idea => {
+    idea.wording.details = "Uncounted"
+    idea.revision += 1
+  })
+
+  reword(edit before, "ann", "Try 5")
+  expect breaks(rule, before, "ann", db => reword(edit db, "ann", "Try 6"))
+  expect allows(before, "sam", db => reword(edit db, "sam", "Try 6"))
+  expect edit_breaks(rule, before, each("ann", "sam"), 1, idea => { idea.customer_rewordings = 0 })
+}
+
 test "a new or changed title or name can be read" {
   rule = "a new or changed title or name can be read"
   user_id = each("ann", "sam")

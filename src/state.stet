@@ -97,9 +97,19 @@ pub fn State.post(edit self, tx: Tx, wording: Wording) -> Int {
 pub fn State.reword(edit self, id: Int, wording: Wording, by_staff: Bool) {
   claim if succeeds and (old self).is_valid() { @is_valid() }
 
-  idea = @idea(id)
-  is_reworded_by_staff = idea.is_reworded_by_staff or (by_staff and wording != idea.wording)
-  @ideas.put(id, Idea { ..idea, wording, is_reworded_by_staff, revision: idea.revision + 1 })
+  // Saving the same words is no change, and other words put a decision out of date.
+  claim if succeeds and (old @ideas).row(id) is some(was) {
+    if was.wording == wording {
+      identical(self, old self)
+    } else {
+      @ideas.row(id) is some(now) and now.wording == wording and now.revision > was.revision
+    }
+  }
+
+  var idea = @idea(id)
+  if wording == idea.wording { return }
+  if by_staff { idea.is_reworded_by_staff = true } else { idea.customer_rewordings += 1 }
+  @ideas.put(id, Idea { ..idea, wording, revision: idea.revision + 1 })
   proof nesting.editing(old @ideas, @ideas, id)
 }
 
