@@ -1,5 +1,5 @@
 import tasks
-import test_tabs { css, role }
+import test_tabs { BrowserTab, css, role }
 import server/scenarios { TestClient, becomes_true, kill, start, wait }
 import ./account { joined, signed_in }
 import ./board { listed }
@@ -155,6 +155,25 @@ test "staff find a duplicate, choose which idea to keep, and merge them" with te
     kept = if swaps { "Night" } else { "Dark" }
     expect tab.texts(css("h1")) == [kept] and tab.count(css("dialog")) == 0
     expect board_of(ann) == ["{kept}: 6", "Black: 1"]
+  })
+}
+
+fn warns_of_typing(tab: BrowserTab) -> Bool { tab.screen().contains("may not have been saved") }
+
+test "picking a duplicate from a search gives no warning of unsaved text" with test_tabs {
+  play(() => {
+    admin = signed_in("admin")
+    for title in ["Dark mode", "Night theme"] { _ = post(admin, title) }
+    tab = admin.open_tab("/ideas/{dark}")
+    tab.click("Merge with a duplicate")
+    tab.type("Find the other idea", "night")
+    wait(2s)
+    if each(true, false) { tab.click(role(:option)) } else { tab.press("enter") }
+    expect tab.has_text(css("dialog"), "The combined idea will have") and not warns_of_typing(tab)
+    tab.click("Merge ideas")
+    expect tab.is_visible("Merged. Their votes now count together.") and not warns_of_typing(tab)
+    wait(30s)
+    expect not warns_of_typing(tab)
   })
 }
 
