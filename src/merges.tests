@@ -5,6 +5,7 @@ import ./account { joined, signed_in }
 import ./board { listed }
 import ./ideas { retitle }
 import ./main { play }
+import ./people { invited }
 import ./scenes { board_of, mark, merge_into, post, seen, spare, undo_merge, vote }
 import ./votes
 
@@ -174,6 +175,62 @@ test "picking a duplicate from a search gives no warning of unsaved text" with t
     expect tab.is_visible("Merged. Their votes now count together.") and not warns_of_typing(tab)
     wait(30s)
     expect not warns_of_typing(tab)
+  })
+}
+
+type Exit = click | tap | enter | escape | click_outside | reload | link_and_back | lose_role
+
+test "no search warns of unsaved text, however it's left" with test_tabs {
+  set_time_limit(2m)
+  play(() => {
+    (admin, (sam, sam_id)) = (signed_in("admin"), invited("sam", :staff))
+    for title in ["Dark mode", "Night theme"] { _ = post(admin, title) }
+    (address, field, result) = each(
+      ("/ideas/{dark}", "Find the other idea", role(:option)),
+      ("/", "Search ideas", css("a.title")),
+      ("/people", "Search", css("tbody")),
+    )
+
+    tab = sam.open_tab(address)
+    if field == "Find the other idea" { tab.click("Merge with a duplicate") }
+    tab.type(field, "night")
+    wait(2s)
+    match each(Exit.all) {
+      :click => tab.click(result)
+      :tap => tab.tap(result)
+      :enter => tab.press("enter")
+      :escape => for _ in 0..2 { tab.press("escape") }
+      :click_outside => {
+        tab.point_at(css("body"), 1.0, 1.0)
+        tab.pointer_down()
+        tab.pointer_up()
+      }
+      :reload => tab.reload()
+      :link_and_back => {
+        tab.visit("/updates")
+        tab.back()
+      }
+      :lose_role => _ = admin.send(Server.people.set_role(sam_id, :customer))
+    }
+
+    wait(5s)
+    expect not warns_of_typing(tab)
+  })
+}
+
+test "text that a merge leaves unsent is still quoted, without the search" with test_tabs {
+  play(() => {
+    admin = signed_in("admin")
+    for title in ["Dark mode", "Night theme"] { _ = post(admin, title) }
+    tab = admin.open_tab("/ideas/{dark}")
+    tab.type(each("Your comment", "Your note"), "Same as the other")
+    tab.click("Merge with a duplicate")
+    tab.type("Find the other idea", "night")
+    wait(2s)
+    tab.click(role(:option))
+    tab.click("Merge ideas")
+    expect warns_of_typing(tab) and tab.screen().contains("You had typed: “Same as the other”")
+    expect not tab.screen().contains("“night”")
   })
 }
 
