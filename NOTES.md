@@ -85,7 +85,7 @@
 - One save is one change, whether it's to the title, the details or both, and a refused save isn't one. Older data doesn't say who reworded an idea, so those rewordings lock nothing, and don't count.
 - A merge, an undo or a change of status is refused if the idea has changed since the person saw it. New votes and comments don't count as a change.
 - Staff are shown up to ten likely duplicates at a time, for the 100 newest ideas on the board. A pair that they've kept apart or separated isn't suggested again, and nor are the combined ideas that those two now belong to.
-- A search looks for the first 50 words that were typed.
+- A search looks for the first 50 words that were typed. It has nothing to save, so leaving one gives no warning of unsaved text.
 - A discussion has 100 comments to a page, and opens at the last. Every page shows all that staff decided.
 - Team notes follow their idea through merges as comments do, and any of the staff can remove one.
 - After a press on the board, the same rows stay in place for three seconds, so that a second press hits the same idea.

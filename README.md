@@ -82,7 +82,7 @@ No proof rules out a panic, or a call that never ends.
 test/large_board.py runs 3,000 ideas, 2,000 comments, a very long search, the limits on posting, decisions with 100 followers, a disabling and a new allowance for 2,000 customers through the built server. slow/many_followers.sh does the same with 2,000 followers.
 
 ## Stet's page parts
-The page uses the starter's look, data_table and its pagination, icons, avatar, and the dialog, toasts, tabs, menus, tooltips, combobox and relative_time widgets. In a sentence, it says "just now" in place of that last one's "now". It leaves out three that might seem to fit:
+The page uses the starter's look, data_table and its pagination, icons, avatar, and the dialog, toasts, tabs, menus, tooltips, combobox and relative_time widgets. In a sentence, it says "just now" in place of that last one's "now". The search for a duplicate puts the combobox's list under a search field of its own, since Stet would take what's typed in the widget's field for unsaved text. The page leaves out three parts that might seem to fit:
 - data_table for the board, which is a ranked list of cards with no columns to sort, or for Updates, which is a list of sentences.
 - tree_view for a combined idea's parts, which have nothing to fold or select, and whose Undo buttons should always show.
 - sortable, since votes decide the order.

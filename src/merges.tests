@@ -144,6 +144,8 @@ test "staff find a duplicate, choose which idea to keep, and merge them" with te
     tab = admin.open_tab("/ideas/{dark}")
     tab.click("Merge with a duplicate")
     expect tab.texts(role(:option)) == ["Night · 2 votes", "Black · 1 vote"]
+    tab.type("Find the other idea", "zzz")
+    expect becomes_true(5s, () => tab.is_visible("No matches"))
     tab.type("Find the other idea", "nig")
     expect becomes_true(5s, () => tab.texts(role(:option)) == ["Night · 2 votes"])
     tab.click(role(:option))
@@ -160,6 +162,15 @@ test "staff find a duplicate, choose which idea to keep, and merge them" with te
 }
 
 fn warns_of_typing(tab: BrowserTab) -> Bool { tab.screen().contains("may not have been saved") }
+
+test "the arrow keys and Enter pick a duplicate" with test_tabs {
+  play(() => {
+    tab = set_up().2.open_tab("/ideas/{dark}")
+    tab.click("Merge with a duplicate")
+    for key in ["down", "enter"] { tab.press(key) }
+    expect tab.texts(css("dialog b")) == ["Black", "Dark"]
+  })
+}
 
 test "picking a duplicate from a search gives no warning of unsaved text" with test_tabs {
   play(() => {
@@ -178,37 +189,47 @@ test "picking a duplicate from a search gives no warning of unsaved text" with t
   })
 }
 
-type Exit = click | tap | enter | escape | click_outside | reload | link_and_back | lose_role
+type Exit = click | tap | enter | escape | click_outside | reload | link_and_back | back | lose_role
 
 test "no search warns of unsaved text, however it's left" with test_tabs {
   set_time_limit(2m)
   play(() => {
     (admin, (sam, sam_id)) = (signed_in("admin"), invited("sam", :staff))
     for title in ["Dark mode", "Night theme"] { _ = post(admin, title) }
-    (address, field, result) = each(
-      ("/ideas/{dark}", "Find the other idea", role(:option)),
-      ("/", "Search ideas", css("a.title")),
-      ("/people", "Search", css("tbody")),
+    (address, field, typed, result) = each(
+      ("/ideas/{dark}", "Find the other idea", "night", role(:option)),
+      ("/", "Search ideas", "night", css("a.title")),
+      ("/people", "Search", "sam", css("tbody b")),
     )
 
-    tab = sam.open_tab(address)
-    if field == "Find the other idea" { tab.click("Merge with a duplicate") }
-    tab.type(field, "night")
+    tab = sam.open_tab("/updates")
+    tab.visit(address)
+    has_dialog = field == "Find the other idea"
+    if has_dialog { tab.click("Merge with a duplicate") }
+    tab.type(field, typed)
     wait(2s)
     match each(Exit.all) {
       :click => tab.click(result)
       :tap => tab.tap(result)
       :enter => tab.press("enter")
-      :escape => for _ in 0..2 { tab.press("escape") }
+      :escape => {
+        tab.press("escape")
+        expect tab.count(css("dialog")) == 0
+      }
       :click_outside => {
-        tab.point_at(css("body"), 1.0, 1.0)
+        if has_dialog { tab.point_at(css("dialog"), -5.0, -5.0) } else { tab.hover(css("h1")) }
         tab.pointer_down()
         tab.pointer_up()
+        expect tab.count(css("dialog")) == 0
       }
       :reload => tab.reload()
       :link_and_back => {
         tab.visit("/updates")
         tab.back()
+      }
+      :back => {
+        tab.back()
+        tab.forward()
       }
       :lose_role => _ = admin.send(Server.people.set_role(sam_id, :customer))
     }

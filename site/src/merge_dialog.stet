@@ -2,7 +2,7 @@
 import calls { Seen }
 import icons { Icon }
 import router
-import widgets/combobox { Combobox }
+import widgets/combobox
 import widgets/dialog
 import widgets/toasts
 import ../../src/cards { Card, Version }
@@ -21,32 +21,42 @@ pub view MergeDialog(card: Card, seen: Seen<Version>, on.close) {
       if @other_id is some(id) {
         <PickedMerge card={card} seen={seen} other_id={id} on.close={on.close()}/>
       } else {
-        <Picker id={card.id} on.pick={@other_id = value}/>
+        <Picker id={card.id} on.pick={@other_id = value} on.close={on.close()}/>
         <div class="row"><button class="end" on.click={on.close()}>"Cancel"</button></div>
       }
     </div>
   </dialog.Dialog>
 }
 
-view Picker(id: Int, on.pick: Int) {
+// Stet warns of unsaved text in any field but a search, and Combobox's field can't be made one.
+view Picker(id: Int, on.pick: Int, on.close) {
   var typed = ""
   live latest = Server.duplicates.candidates(id, @typed)
   live candidates = calls.keep_previous(@latest)
+  live list =
+    combobox.choices(@candidates.value else [], mode: :always_open, on.pick: on.pick(value.id))
 
-  <Combobox
+  <input
+    type="search"
+    role="combobox"
     aria-label="Find the other idea"
+    aria-autocomplete="list"
+    aria-expanded={@list.is_showing}
+    aria-controls={@list.id}
+    aria-activedescendant={@list.active_id}
+    autocomplete="off"
     placeholder="Search open and planned ideas"
-    mode={:always_open}
-    text={@typed}
-    options={@candidates.value else []}
-    on.input={@typed = value}
-    on.pick={on.pick(value.id)}
+    value={edit @typed}
+    on.input={@list.start_over()}
+    on.keydown={_ = @list.press(event)}
+    on.keydown.escape={on.close()}
     autofocus
-  >
+  />
+  <combobox.Listbox list={@list} no_options={if @typed.is_empty() { "" } else { "No matches" }}>
     view row(candidate) {
       "{candidate.title} · {candidate.votes.with_noun("vote", "votes")}"
     }
-  </Combobox>
+  </combobox.Listbox>
 }
 
 // This asks for the other idea again, so that the preview follows any change to it.
