@@ -1,19 +1,24 @@
 // That nobody's text changes how the words around it read.
-import test_tabs { css }
+import calls { CallError }
+import test_tabs { BrowserTab, css, role }
 import server/scenarios { TestClient, anonymous, checkpoint, wait }
 import ./account { joined, mailed_code, signed_in }
+import ./comments
+import ./ideas { retitle }
 import ./main { play }
 import ./people
 import ./reset
 import ./roles { Role }
-import ./scenes { mark, post, vote }
+import ./scenes { mark, merge_into, post, seen, undo_merge, vote }
+import ./team
+import ./triage
 
 with scenarios, test_tabs
 
 // Signs in `{address}@example.com`, who has been invited under this name.
-fn named(name: Str, address: Str, role: Role = :customer) -> TestClient {
+fn named(name: Str, address: Str, rank: Role = :customer) -> TestClient {
   since = checkpoint()
-  signed_in("admin").send(Server.people.invite(name, "{address}@example.com", role))
+  signed_in("admin").send(Server.people.invite(name, "{address}@example.com", rank))
   anonymous().send(Server.reset.set_password(mailed_code(address, since), "a-password"))
   signed_in(address)
 }
@@ -50,5 +55,182 @@ test "figures stay in one piece, to the right of a Hebrew title or name" {
     expect tab.texts(css(".byline")) == ["דני כהן · 1 minute ago", "דני כהן · 1 minute ago"]
     lines = tab.bounding_boxes(css(".byline > span"))
     for i, time in tab.bounding_boxes(css(".byline time")) { expect time.x > lines[i].x + 20.0 }
+  })
+}
+
+// ## Any text, wherever it's shown
+
+// One character of each kind that Unicode's bidirectional algorithm (UAX #9) treats differently.
+// None is a small Latin letter, so those are all the board's own.
+table Piece            | char: Char {
+  latin                | 'X'
+  digit                | '7'
+  space                | ' '
+  hebrew               | '\u{5d0}'
+  arabic               | '\u{628}'
+  arabic_digit         | '\u{663}'
+  adlam                | '\u{1e900}'
+  right_mark           | '\u{200f}'
+  left_embedding       | '\u{202a}'
+  right_embedding      | '\u{202b}'
+  end_embedding        | '\u{202c}'
+  left_override        | '\u{202d}'
+  right_override       | '\u{202e}'
+  end_isolate          | '\u{2069}'
+  left_isolate         | '\u{2066}'
+  right_isolate        | '\u{2067}'
+  first_strong_isolate | '\u{2068}'
+  new_line             | '\n'
+  next_line            | '\u{85}'
+  new_paragraph        | '\u{2029}'
+}
+
+fn Piece.ends_paragraph(self) -> Bool { self is :new_line | :next_line | :new_paragraph }
+
+fn spelled(pieces: [Piece]) -> Text { pieces.map(piece => "{piece.char}").join("") }
+
+// No new title or name may have a line break.
+fn as_title(pieces: [Piece]) -> Text { "X{spelled(pieces.filter(it => not it.ends_paragraph()))}" }
+
+// The characters that are laid out with the board's words. An isolate hides what's in it, so it has
+// to end before the next of those, and before its paragraph does.
+fn outside_isolates(text: Str) -> List<Char> {
+  var outside = List<Char>(), depth = 0
+  for c in "{text}\n".chars {
+    piece = Piece.all.first_where(it => it.char == c)
+    if piece is some(:left_isolate | :right_isolate | :first_strong_isolate) {
+      depth += 1
+    } else if depth == 0 {
+      outside.push(c)
+    } else if piece == :end_isolate {
+      depth -= 1
+    } else {
+      expect c is not 'a'..='z' and piece?.ends_paragraph() != true
+    }
+  }
+
+  outside
+}
+
+// Those of them that could put the board's words out of order.
+fn strays(text: Str) -> List<Char> {
+  risky = Piece.all.filter(it => it is not :latin | :digit | :space and not it.ends_paragraph())
+  outside_isolates(text).filter(c => risky.any(it => it.char == c))
+}
+
+fn refusal(attempt: fn() fails CallError) -> Text {
+  attempt() catch e { return e.message }
+  panic("it wasn't refused")
+}
+
+test "no text can reorder a refusal or a mail" (pieces: [Piece; 6]) {
+  set_time_limit(2m)
+  play(() => {
+    (ann, admin, title) = (joined("ann"), signed_in("admin"), as_title(pieces))
+    (whole, piece, other) = (post(ann, title), post(ann, title), post(ann, title))
+    (since, late) = (checkpoint(), Server.triage.set_status(seen(admin, whole), :planned))
+    vote(ann, whole)
+    merge_into(admin, piece, whole)
+    admin.send(Server.triage.set_status(seen(admin, whole), :finished, spelled(pieces)))
+    refusals = [
+      refusal(() => vote(ann, whole)),
+      refusal(() => admin.send(late)),
+      refusal(() => merge_into(admin, piece, other)),
+      refusal(() => merge_into(admin, whole, other)),
+      refusal(() => undo_merge(admin, other)),
+    ]
+
+    undo_merge(admin, piece)
+    wait(11m)
+    [sent] = since.outgoing_calls("MAIL ann@example.com") else panic("she should have one mail")
+    for text in refusals[..] + [sent.body] { expect text.contains("X") and strays(text) == [] }
+  })
+}
+
+// A <bdi> is an isolate too, and a longer text is a paragraph of its own.
+fn expect_in_order(tab: BrowserTab) {
+  var text = tab.texts(css("body")).join("")
+  for paragraph in tab.texts(css("p.written, p.summary")) { text = text.replace(paragraph, "") }
+  var unexplained = strays(text)
+  for inside in tab.texts(css("bdi")) {
+    expect strays("\u{2068}{inside}\u{2069}") == []
+    for c in strays(inside) { _ = unexplained.remove(unexplained.find(c) else continue) }
+  }
+
+  expect (tab.address(), unexplained) == (tab.address(), [])
+}
+
+test "no text can reorder any screen or dialog" {
+  set_time_limit(2m)
+  play(() => {
+    words = "{as_title(each([Piece.hebrew], [:end_isolate, :right_override], Piece.all))} X"
+    longer = "Longer {words}"
+    (ann, sam) = (named(words, "א"), named(words, "sam", :staff))
+    for _ in 1..=5 { vote(ann, post(ann, words, longer)) }
+    ann.send(Server.comments.add(1, longer))
+    sam.send(Server.team.add_note(3, longer))
+    for (id, into) in [(1, 2), (2, 3), (4, 3)] { merge_into(sam, id, into) }
+    undo_merge(sam, 4)
+    sam.send(Server.triage.set_status(seen(sam, 5), :planned, longer))
+    sam.send(Server.people.invite(words, "cy@example.com", :customer))
+
+    tab = ann.open_tab("/new")
+    tab.type("Title", words)
+    wait(2s)
+    expect tab.count(css(".idea")) > 0
+    expect_in_order(tab)
+    for address in ["/", "/ideas/1", "/ideas/3", "/ideas/5", "/my-votes", "/updates", "/account"] {
+      tab.visit(address)
+      expect_in_order(tab)
+    }
+
+    for (address, presses) in staffs_ways {
+      office = sam.open_tab(address)
+      expect_in_order(office)
+      for target in presses {
+        office.click(target)
+        wait(1s)
+        expect_in_order(office)
+      }
+
+      office.close()
+    }
+  })
+}
+
+const staffs_ways: List<(Text, List<Text>)> = [
+  ("/ideas/3", ["Finished"]),
+  ("/ideas/3", ["Merge with a duplicate", css("[role=option]:first-of-type")]),
+  ("/ideas/3", [css(".part:last-child button")]),
+  ("/merges", [css(".pair:first-child button:last-child")]),
+  ("/people", ["Change א@example.com", "Set allowance"]),
+  ("/people", ["Change א@example.com", "Disable"]),
+]
+
+test "no text can reorder a notice that quotes it" {
+  play(() => {
+    words = "{as_title(each([Piece.hebrew], Piece.all))} X"
+    (bo, admin) = (joined("bo"), signed_in("admin"))
+    (spam, _) = (post(bo, "Spam"), post(bo, "Junk"))
+    tab = admin.open_tab("/ideas/{spam}")
+    tab.click("Edit")
+    tab.type("Title", "Mine")
+    retitle(bo, spam, words)
+    wait(5s)
+    tab.click("Save")
+    expect tab.has_text(css("form"), "while you were editing.")
+    expect_in_order(tab)
+    tab.click("Keep mine")
+    tab.click("Save")
+    expect tab.texts(css("h1")) == ["Mine"]
+
+    tab.type("Your comment", words)
+    tab.click("Merge with a duplicate")
+    tab.click(role(:option))
+    tab.click("Merge ideas")
+    expect tab.has_text(css("body"), "You had typed:")
+    expect_in_order(tab)
+    tab.click(css("button", text: "Dismiss"))
+    expect not tab.has_text(css("body"), "You had typed:")
   })
 }
