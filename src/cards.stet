@@ -1,6 +1,7 @@
 // An idea as every list shows it.
 import calls { Seen }
 import server/backend { User }
+import ../share/direction { isolated }
 import ../share/status { Status }
 import ./nesting { takes_votes }
 import ./state { State }
@@ -54,7 +55,8 @@ pub fn card(db: State, user: User, id: Int) -> Card {
 // Returns the id of the idea that a decision is about, or refuses if the idea has changed since.
 pub fn unchanged_id(db: State, seen: Seen<Version>) -> Int {
   id = seen.value.id
-  message = "“{db.idea(id).wording.title}” has changed since you saw it. Check it, and try again."
+  title = isolated(db.idea(id).wording.title)
+  message = "“{title}” has changed since you saw it. Check it, and try again."
   seen.check_unchanged(version(db, id), message)
   id
 }

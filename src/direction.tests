@@ -2,6 +2,7 @@
 import calls { CallError }
 import test_tabs { BrowserTab, css, role }
 import server/scenarios { TestClient, anonymous, checkpoint, wait }
+import ../share/direction { isolated }
 import ./account { joined, mailed_code, signed_in }
 import ./comments
 import ./ideas { retitle }
@@ -116,6 +117,16 @@ fn outside_isolates(text: Str) -> List<Char> {
 fn strays(text: Str) -> List<Char> {
   risky = Piece.all.filter(it => it is not :latin | :digit | :space and not it.ends_paragraph())
   outside_isolates(text).filter(c => risky.any(it => it.char == c))
+}
+
+test "isolating any text keeps its letters, even if it's old and has line breaks" (
+  pieces: List<Piece>,
+) {
+  shown = isolated(spelled(pieces))
+  expect strays("“{shown}” was merged") == []
+  for letter in [Piece.latin, :hebrew, :arabic, :arabic_digit, :adlam, :right_mark] {
+    expect shown.chars.list().count(c => c == letter.char) == pieces.count(it => it == letter)
+  }
 }
 
 fn refusal(attempt: fn() fails CallError) -> Text {

@@ -28,7 +28,8 @@ pub fn State.place_vote(edit self, edit tx: Tx, idea_id: Int) {
 
   idea = @idea(@home_of(idea_id))
   if not idea.status.is_active {
-    fail calls.invalid("“{idea.wording.title}” has been {idea.status.name}, so you keep your vote.")
+    title = isolated(idea.wording.title)
+    fail calls.invalid("“{title}” has been {idea.status.name}, so you keep your vote.")
   }
 
   wallet = @wallet_of(tx.user_id)

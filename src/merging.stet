@@ -144,7 +144,7 @@ pub fn State.merge(edit self, edit tx: Tx, id: Int, into: Int) {
 
 // Merging into a closed idea would give votes back, and then the merge couldn't be undone.
 fn check_can_merge(idea: Idea) {
-  title = idea.wording.title
+  title = isolated(idea.wording.title)
   if idea.merge is not none {
     fail calls.invalid("“{title}” is already merged into another idea.")
   }
@@ -176,7 +176,7 @@ pub fn State.undo_merge(edit self, edit tx: Tx, id: Int) {
   }
 
   idea = @idea(id)
-  merge = idea.merge else fail calls.invalid("“{idea.wording.title}” isn't merged into anything.")
+  merge = idea.merge else fail calls.invalid("“{isolated(idea.wording.title)}” isn't merged into anything.")
 
   earlier = copy self
   @ideas.put(id, Idea { ..idea, merge: none, revision: idea.revision + 1 })

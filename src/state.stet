@@ -16,6 +16,7 @@ import server/private_rows { Private }
 import server/saved_state { Tx }
 import server/store
 import ../share/allowance { Allowance }
+import ../share/direction { isolated }
 import ../share/status { Status }
 import ../share/wording { Details, Wording }
 import ./legibility { is_readable }

@@ -5,6 +5,7 @@ import time
 import server/jobs
 import server/mail
 import server/saved_state { Tx }
+import ../share/direction { isolated }
 import ./mail_settings { Mailer }
 import ./state { database, State }
 import ./updates { ShownUpdate }
@@ -80,11 +81,11 @@ fn entry(site_url: Href, update: ShownUpdate) -> Text {
   clock = time.time_of_day(update.at)
   var lines: List<Text> = [
     "{time.date(update.at)} {clock.hour.zero_pad(2)}:{clock.minute.zero_pad(2)} UTC",
-    "“{update.idea.title}” {predicate(update.news)}",
+    "“{isolated(update.idea.title)}” {predicate(update.news)}",
   ]
 
   if update.news is :marked(_, message, _) and not message.is_blank() {
-    lines += message.lines().map(line => "> {line}")
+    lines += message.lines().map(line => "> {isolated(line)}")
   }
 
   lines.push(link(site_url, update.idea.id))
@@ -97,7 +98,7 @@ fn predicate(news: updates.News) -> Text {
     :marked(status, _, 0) => "was marked as {status.name}."
     :marked(status, _, votes) =>
       "was marked as {status.name}. You got {votes.with_noun("vote", "votes")} back."
-    :merged(into, status) => "now belongs to “{into.title}”, which is {status.name}."
+    :merged(into, status) => "now belongs to “{isolated(into.title)}”, which is {status.name}."
     :separated(status) => "is a separate idea again, and is {status.name}."
   }
 }
