@@ -40,6 +40,7 @@
 ### Posting
 - A customer posts at most 20 ideas and, counted separately, 100 comments in any 24 hours. A removed comment still counts, and a refused post doesn't. Staff have no limit.
 - A new or changed title, or person's name, has a letter or a digit that isn't one of Unicode's default ignorable characters, and has no control character.
+- Nobody's text changes how the words and figures around it read, on a screen, in a refusal or in a mail, even if it's in older data.
 
 ### Updates
 - A saved decision gives exactly one update to each person who's due one, and none to anyone else. A refused decision gives none.
@@ -69,6 +70,7 @@
 - Posting an idea is free, so a customer with no spare votes can still post.
 - A post counts toward its author's limit for exactly 24 hours, even if they were on the staff when they made it.
 - In a title or a name, a digit is a decimal one, so ² and Ⅷ aren't enough. Tabs and Unicode's line and paragraph separators count as control characters, but joiners and direction marks don't.
+- Text is saved as it was typed. A title or a name is shown in the direction of its first letter, on one line, and without Unicode's hidden embeddings, overrides and isolates (U+202A to U+202E, and U+2066 to U+2069). So is each line of the staff's message in a mail. Direction marks and joiners stay.
 - A saved title or name that can't be read stays as it is. Such an idea can still be merged, closed and reworded, even in its details alone.
 - A vote counts even if the idea was reworded after the voter's screen showed it.
 - A planned idea keeps its votes, and takes more.

@@ -28,7 +28,7 @@ fn may_run_leftward(c: Char) -> Bool {
 }
 
 test isolated {
-  "Dark mode, 夜间模式"          => "Dark mode, 夜间模式"
+  "Dark mode, 夜间模式"      => "Dark mode, 夜间模式"
   "CSV\u{2069}\u{202e}"      => "CSV"
   "\u{5d0} iOS\u{200e}"      => "\u{2068}\u{5d0} iOS\u{200e}\u{2069}"
   "\u{fb50}\u{200c}\u{fe8d}" => "\u{2068}\u{fb50}\u{200c}\u{fe8d}\u{2069}"

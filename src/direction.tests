@@ -1,11 +1,12 @@
 // That nobody's text changes how the words around it read.
-import calls { CallError }
+import calls { CallError, Edit }
 import test_tabs { BrowserTab, css, role }
 import server/scenarios { TestClient, anonymous, checkpoint, wait }
 import ../share/direction { isolated }
+import ../share/wording { Wording }
 import ./account { joined, mailed_code, signed_in }
 import ./comments
-import ./ideas { retitle }
+import ./ideas
 import ./main { play }
 import ./people
 import ./reset
@@ -160,11 +161,11 @@ test "no text can reorder a refusal or a mail" (pieces: [Piece; 6]) {
 
 // A <bdi> is an isolate too, and a longer text is a paragraph of its own.
 fn expect_in_order(tab: BrowserTab) {
-  var text = tab.texts(css("body")).join("")
+  var text = tab.texts(css("body")).join("").replace("@example.com", "")
   for paragraph in tab.texts(css("p.written, p.summary")) { text = text.replace(paragraph, "") }
   var unexplained = strays(text)
   for inside in tab.texts(css("bdi")) {
-    expect strays("\u{2068}{inside}\u{2069}") == []
+    expect strays("\u{2068}{inside.upper_ascii()}\u{2069}") == []  // It may be "Admin".
     for c in strays(inside) { _ = unexplained.remove(unexplained.find(c) else continue) }
   }
 
@@ -218,30 +219,38 @@ const staffs_ways: List<(Text, List<Text>)> = [
   ("/people", ["Change א@example.com", "Disable"]),
 ]
 
-test "no text can reorder a notice that quotes it" {
+test "no text can reorder the question about someone else's rewording" {
   play(() => {
-    words = "{as_title(each([Piece.hebrew], Piece.all))} X"
+    words = "{as_title(each([Piece.hebrew], Piece.all))}” X"
     (bo, admin) = (joined("bo"), signed_in("admin"))
-    (spam, _) = (post(bo, "Spam"), post(bo, "Junk"))
+    spam = post(bo, "Spam")
     tab = admin.open_tab("/ideas/{spam}")
     tab.click("Edit")
-    tab.type("Title", "Mine")
-    retitle(bo, spam, words)
+    for field in ["Title", "Details"] { tab.type(field, "Mine") }
+    theirs = Wording { title: words, details: words.repeat(50) }  // The question cuts these short.
+    _ = bo.send(Server.ideas.reword(spam, Edit.of(Wording { title: "Spam" }, theirs)))
     wait(5s)
     tab.click("Save")
-    expect tab.has_text(css("form"), "while you were editing.")
+    expect tab.count(css(".field-error", showing: "” while you were editing.")) == 2
     expect_in_order(tab)
-    tab.click("Keep mine")
-    tab.click("Save")
-    expect tab.texts(css("h1")) == ["Mine"]
+    for _ in 0..2 {
+      tab.click(css("form > :nth-child(1 of :has(.field-error)) button", text: "Keep mine"))
+    }
 
-    tab.type("Your comment", words)
+    tab.click("Save")
+    expect bo.send(Server.ideas.one(spam)).wording == Wording { title: "Mine", details: "Mine" }
+  })
+}
+
+test "a warning of unsent text has no words after the text" {
+  play(() => {
+    admin = signed_in("admin")
+    (spam, _) = (post(admin, "Spam"), post(admin, "Junk"))
+    tab = admin.open_tab("/ideas/{spam}")
+    tab.type("Your comment", as_title(Piece.all))
     tab.click("Merge with a duplicate")
     tab.click(role(:option))
     tab.click("Merge ideas")
-    expect tab.has_text(css("body"), "You had typed:")
-    expect_in_order(tab)
-    tab.click(css("button", text: "Dismiss"))
-    expect not tab.has_text(css("body"), "You had typed:")
+    expect tab.texts(css("#notices span"))[0].ends_with("You had typed: “{as_title(Piece.all)}”")
   })
 }

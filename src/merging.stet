@@ -176,7 +176,8 @@ pub fn State.undo_merge(edit self, edit tx: Tx, id: Int) {
   }
 
   idea = @idea(id)
-  merge = idea.merge else fail calls.invalid("“{isolated(idea.wording.title)}” isn't merged into anything.")
+  merge = idea.merge
+    else fail calls.invalid("“{isolated(idea.wording.title)}” isn't merged into anything.")
 
   earlier = copy self
   @ideas.put(id, Idea { ..idea, merge: none, revision: idea.revision + 1 })

@@ -7,6 +7,7 @@ import widgets/relative_time { RelativeTime }
 import ../../src/comments { ShownComment, Thread }
 import ../../src/history { Event }
 import ./event_row { EventRow }
+import ./written { Written }
 
 type Entry = said(ShownComment) | decided(Event)
 
@@ -52,11 +53,11 @@ view CommentRow(comment: ShownComment, current: Int) {
     <Avatar name={comment.author}/>
     <div>
       <p class="author">
-        <b>{comment.author}</b>
+        <b><Written text={comment.author}/></b>
         if comment.is_from_staff { <span class="badge primary">"Staff"</span> }
         <small>
           <RelativeTime at={comment.at} is_past={true}/>
-          if comment.idea.id != current { ", on “{comment.idea.title}”" }
+          if comment.idea.id != current { ", on “" <Written text={comment.idea.title}/> "”" }
         </small>
       </p>
       <p class="written">{comment.text}</p>

@@ -3,6 +3,7 @@ import icons { Icon }
 import ../../src/history { Event, Link }
 import ./status_badge { StatusIcon }
 import ./time_ago { TimeAgo }
+import ./written { Written }
 
 // The idea whose id is `current` is called "this idea". The children go at the end of the row.
 pub view EventRow(entry: Event, current: Int? = none, children: view()) {
@@ -28,21 +29,26 @@ pub view EventRow(entry: Event, current: Int? = none, children: view()) {
 }
 
 view Sentence(entry: Event, current: Int?) {
+  <Written text={entry.actor}/>
   match entry.happening {
     :marked(status, _) => {
-      "{entry.actor} marked " <Mention idea={entry.idea} current={current}/> " as {status.name}"
+      " marked " <Mention idea={entry.idea} current={current}/> " as {status.name}"
     }
     :merged(into) => {
-      "{entry.actor} merged " <Mention idea={entry.idea} current={current}/>
+      " merged " <Mention idea={entry.idea} current={current}/>
       " into " <Mention idea={into} current={current}/>
     }
     :separated(from) => {
-      "{entry.actor} separated " <Mention idea={entry.idea} current={current}/>
+      " separated " <Mention idea={entry.idea} current={current}/>
       " from " <Mention idea={from} current={current}/>
     }
   }
 }
 
 view Mention(idea: Link, current: Int?) {
-  if current == idea.id { "this idea" } else { <a href="/ideas/{idea.id}">{idea.title}</a> }
+  if current == idea.id {
+    "this idea"
+  } else {
+    <a href="/ideas/{idea.id}"><Written text={idea.title}/></a>
+  }
 }

@@ -14,6 +14,7 @@ import ./layout { Field, Shell }
 import ./merged_parts { MergedParts }
 import ./staff_panel { StaffPanel }
 import ./voting { BalanceCard, VoteButtons, VoteTotal }
+import ./written { ChangedElsewhere, Written }
 
 view IdeaScreen(id: Int, edit page: Int? = none) at "/ideas/{id}" in Shell {
   live idea = await Server.ideas.one(id)
@@ -67,7 +68,7 @@ view Proposal(idea: IdeaPage, on.reword, children: view()) {
     <div class="heading">
       if idea.home is none { <VoteTotal card={@card}/> }
       <div>
-        <h1>{@card.title}</h1>
+        <h1><Written text={@card.title}/></h1>
         <Byline card={@card}/>
       </div>
       if idea.may_reword {
@@ -122,7 +123,9 @@ view WordingEditor(idea: IdeaPage, on.close) {
     }
   >
     <Field label="Title" value={edit @draft.title} required autofocus/>
+    <ChangedElsewhere field="title"/>
     <div><label>"Details" <textarea value={edit @draft.details}></textarea></label></div>
+    <ChangedElsewhere field="details"/>
     <footer>
       <button type="button" on.click={on.close()}>"Cancel"</button>
       <button class="primary">"Save"</button>

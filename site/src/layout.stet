@@ -10,6 +10,7 @@ import ../../src/account
 import ../../src/updates
 import ../../src/votes
 import ./sign_in { SignInAgain }
+import ./written { Written }
 
 // Goes around every screen, including the sign-in form.
 pub view Layout(children: view()) {
@@ -88,7 +89,7 @@ view AccountMenu(name: Str) {
   <menus.Menu class="ghost account-menu" aria-label="Account">
     view label() {
       <Avatar name={name}/>
-      <span class="name wide-only">{name}</span>
+      <span class="name wide-only"><Written text={name}/></span>
     }
     <menus.MenuLink href="/account">"Your account"</menus.MenuLink>
     <menus.MenuItem on.click={Server.sign_out("/")}>"Sign out"</menus.MenuItem>

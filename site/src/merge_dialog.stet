@@ -11,13 +11,14 @@ import ../../src/ideas
 import ../../src/merges
 import ./audience { Audience }
 import ./status_badge { StatusBadge }
+import ./written { Written }
 
 pub view MergeDialog(card: Card, seen: Seen<Version>, on.close) {
   var other_id: Int? = none
 
   <dialog.Dialog aria-label="Merge ideas" on.close={on.close()}>
     <div class="stack">
-      <h2>"Merge “{card.title}” with a duplicate"</h2>
+      <h2>"Merge “" <Written text={card.title}/> "” with a duplicate"</h2>
       if @other_id is some(id) {
         <PickedMerge card={card} seen={seen} other_id={id} on.close={on.close()}/>
       } else {
@@ -54,7 +55,9 @@ view Picker(id: Int, on.pick: Int, on.close) {
   />
   <combobox.Listbox list={@list} no_options={if @typed.is_empty() { "" } else { "No matches" }}>
     view row(candidate) {
-      "{candidate.title} · {candidate.votes.with_noun("vote", "votes")}"
+      <span>
+        <Written text={candidate.title}/> " · {candidate.votes.with_noun("vote", "votes")}"
+      </span>
     }
   </combobox.Listbox>
 }
@@ -116,7 +119,7 @@ pub view MergePreview(card: Card, seen: Seen<Version>, other: Card, on.merge: In
 
 view Side(label: Str, card: Card) {
   <li class="line">
-    <div><small>{label}</small><b>{card.title}</b></div>
+    <div><small>{label}</small><b><Written text={card.title}/></b></div>
     <StatusBadge status={card.status}/>
     <span>{card.votes.with_noun("vote", "votes")}</span>
   </li>

@@ -3,9 +3,11 @@ import calls
 import icons { Icon }
 import widgets/dialog
 import widgets/toasts
+import ../../share/direction { isolated }
 import ../../src/cards { Card }
 import ../../src/ideas { Part }
 import ../../src/merges
+import ./written { Written }
 
 // The first part is the idea itself.
 pub view MergedParts(whole: Card, parts: List<Part>, may_undo: Bool) {
@@ -15,10 +17,12 @@ pub view MergedParts(whole: Card, parts: List<Part>, may_undo: Bool) {
       for piece in parts key piece.card.id {
         <li class="line part">
           <div>
-            <a class="title" href="/ideas/{piece.card.id}">{piece.card.title}</a>
+            <a class="title" href="/ideas/{piece.card.id}"><Written text={piece.card.title}/></a>
             <small>
-              "Posted by {piece.card.author}"
-              if piece.by_way_of is some(title) { ", and merged by way of “{title}”" }
+              "Posted by " <Written text={piece.card.author}/>
+              if piece.by_way_of is some(title) {
+                ", and merged by way of “" <Written text={title}/> "”"
+              }
             </small>
           </div>
           if may_undo and piece.card.id != whole.id { <UndoButton card={piece.card}/> }
@@ -40,7 +44,7 @@ pub view UndoButton(card: Card) {
   live decision = calls.deciding_on(card.version)
 
   fn undo() {
-    question = "Make “{card.title}” a separate idea again?"
+    question = "Make “{isolated(card.title)}” a separate idea again?"
     if await dialog.confirm(question, detail: consequence(card), accept: "Separate it") {
       await Server.merges.undo(@decision.seen)
       toasts.show("The merge has been undone.", kind: :success)

@@ -9,6 +9,7 @@ import ./event_row { EventRow }
 import ./layout { Shell }
 import ./merge_dialog { MergePreview }
 import ./merged_parts { UndoButton }
+import ./written { Written }
 
 view MergesScreen() at "/merges" in Shell {
   live pairs = await Server.duplicates.pairs()
@@ -90,7 +91,7 @@ view PairRow(pair: Pair) {
 
 view Suspect(card: Card) {
   <span>
-    <a class="title" href="/ideas/{card.id}">{card.title}</a>
+    <a class="title" href="/ideas/{card.id}"><Written text={card.title}/></a>
     <small>" · {card.votes.with_noun("vote", "votes")}"</small>
   </span>
 }

@@ -6,6 +6,7 @@ import ./idea_row { IdeaRow }
 import ./layout { Shell }
 import ./time_ago { TimeAgo }
 import ./voting { Tokens, VoteButtons }
+import ./written { Written }
 
 view MyVotesScreen() at "/my-votes" in Shell {
   live balance = await Server.votes.balance()
@@ -61,7 +62,9 @@ view TrailRow(trail: Trail, is_active: Bool) {
     <Icon name={if trail.merged_at is none { icons.coins } else { icons.git_merge }}/>
     <p>
       if trail.merged_at is some(merged_at) {
-        "You backed " <a href="/ideas/{trail.id}">{trail.title}</a> ", which was merged "
+        "You backed "
+        <a href="/ideas/{trail.id}"><Written text={trail.title}/></a>
+        ", which was merged "
         <TimeAgo at={merged_at}/> " and belongs to this idea. "
       } else {
         "You backed this idea. "

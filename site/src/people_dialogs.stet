@@ -5,6 +5,7 @@ import ../../share/allowance { Allowance }
 import ../../src/people { Person }
 import ../../src/roles { Role }
 import ./layout { Field }
+import ./written { Written }
 
 pub view InviteDialog(is_admin: Bool, on.close) {
   <dialog.Dialog aria-label="Invitation" on.close={on.close()}>
@@ -49,7 +50,7 @@ pub view AllowanceDialog(person: Person, allowance: Allowance, on.close) {
         on.close()
       }
     >
-      <h2>"{person.name}'s allowance"</h2>
+      <h2><Written text={person.name}/> "'s allowance"</h2>
       <Field label="Votes in all" type="number" value={edit @draft} required/>
       <p class="muted">"They've placed {person.placed else 0}, so it can't be less than that."</p>
       <footer>

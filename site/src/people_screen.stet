@@ -4,11 +4,13 @@ import extra/data_table { DataTable, column }
 import widgets/dialog
 import widgets/menus
 import widgets/toasts
+import ../../share/direction { isolated }
 import ../../src/account
 import ../../src/people { Person }
 import ../../src/roles { Role }
 import ./layout { Shell }
 import ./people_dialogs { AllowanceDialog, EveryonesAllowanceDialog, InviteDialog }
+import ./written { Written }
 
 view PeopleScreen() at "/people" in Shell {
   live everyone = await Server.people.list()
@@ -46,6 +48,7 @@ view PeopleScreen() at "/people" in Shell {
         view cell(person, field) {
           match field {
             "name" => <Name person={person}/>
+            "email" => <Written text={person.email}/>
             "actions" => if person.may_change { <Actions person={person} is_admin={@me.is_admin}/> }
             else => "{@table.cell_text(person, field)}"
           }
@@ -66,7 +69,7 @@ view PeopleScreen() at "/people" in Shell {
 }
 
 view Name(person: Person) {
-  <b>{person.name}</b>
+  <b><Written text={person.name}/></b>
   if person.is_invited { " " <span class="badge">"Invited"</span> }
   if person.is_disabled { " " <span class="badge danger">"Disabled"</span> }
 }
@@ -77,7 +80,7 @@ view Actions(person: Person, is_admin: Bool) {
   fn disable() {
     placed = await Server.people.placed_by(person.id)
     if placed > 0 {
-      question = "Disable {person.email}?"
+      question = "Disable {isolated(person.email)}?"
       votes = placed.with_noun("vote", "votes")
       detail = "Their {votes} will come off the board. Enabling the account again won't undo that."
       if not await dialog.confirm(

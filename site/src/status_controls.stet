@@ -6,6 +6,7 @@ import ../../src/cards { Card, Version }
 import ../../src/triage
 import ./audience { Audience }
 import ./status_badge { StatusIcon }
+import ./written { Written }
 
 pub view StatusControls(card: Card) {
   live decision = calls.deciding_on(card.version)
@@ -36,7 +37,7 @@ view StatusDialog(card: Card, seen: Seen<Version>, status: Status, on.close) {
         on.close()
       }
     >
-      <h2>"Mark “{card.title}” as {status.name}?"</h2>
+      <h2>"Mark “" <Written text={card.title}/> "” as {status.name}?"</h2>
       <p>{consequence(card, status)}</p>
       <Audience id={card.id} status={status}/>
       <div>

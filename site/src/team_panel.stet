@@ -3,6 +3,7 @@ import icons { Icon }
 import widgets/dialog
 import widgets/relative_time { RelativeTime }
 import ../../src/team { ShownNote }
+import ./written { Written }
 
 pub view Backers(id: Int) {
   live backers = Server.team.backers(id)
@@ -14,7 +15,9 @@ pub view Backers(id: Int) {
         <p class="muted">"Nobody has votes on this."</p>
       } else {
         <ul class="backers">
-          for backer in everyone { <li><span>{backer.name}</span><b>"{backer.votes}"</b></li> }
+          for backer in everyone {
+            <li><span><Written text={backer.name}/></span><b>"{backer.votes}"</b></li>
+          }
         </ul>
       }
     }
@@ -55,7 +58,9 @@ view NoteRow(note: ShownNote) {
 
   <div class="note">
     <p class="written">{note.text}</p>
-    <small class="muted">"{note.author} · " <RelativeTime at={note.at} is_past={true}/></small>
+    <small class="muted">
+      <Written text={note.author}/> " · " <RelativeTime at={note.at} is_past={true}/>
+    </small>
     <button
       class="ghost icon small"
       aria-label="Remove {note.author}'s note"

@@ -6,6 +6,7 @@ import ../../src/updates { ShownUpdate }
 import ./layout { Shell }
 import ./status_badge { StatusIcon }
 import ./time_ago { TimeAgo }
+import ./written { Written }
 
 view UpdatesScreen(edit page: Int = 1) at "/updates" in Shell {
   live inbox = await Server.updates.list(@page)
@@ -83,6 +84,6 @@ view IdeaLink(idea: Link, update: ShownUpdate) {
     on.click={mark_read()}
     on.auxclick={if event.button == 1 { mark_read() }}
   >
-    {idea.title}
+    <Written text={idea.title}/>
   </a>
 }

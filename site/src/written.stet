@@ -1,0 +1,23 @@
+// Shows what someone wrote, so that it can't reorder the words around it.
+import notices { Notices }
+import ../../share/direction { confined, isolated }
+
+// For a title, a name or an address. A longer text goes in a paragraph of its own.
+pub view Written(text: Str) { <bdi>{confined(text)}</bdi> }
+
+// If someone else changes a field that's being edited, Stet's question quotes their text as it is.
+// This draws the question wherever that would matter, and leaves other notices to Stet.
+pub view ChangedElsewhere(field: Str) {
+  <Notices field={field}>
+    view show(notice) {
+      (opening, some(rest)) = notice.text.cut_text("“") else return
+      closing = rest.split_text("”").list().last() else return
+      quoted = rest.strip_suffix("”{closing}") else return
+      if isolated(quoted) != quoted {
+        <small class="field-error">
+          "{opening}“" <Written text={quoted}/> "”{closing} " <notices.Buttons notice={notice}/>
+        </small>
+      }
+    }
+  </Notices>
+}
