@@ -1,9 +1,12 @@
+import calls { Edit }
 import tasks
+import test_tabs
 import server/scenarios { anonymous, kill, start }
 import ./account { joined, signed_in }
 import ./main { play }
+import ./people
 import ./people { invited }
-import ./scenes { card_of, post, spare, vote }
+import ./scenes { card_of, merge_into, post, spare, vote }
 
 with scenarios
 
@@ -18,6 +21,31 @@ test "a customer spreads their allowance, and has to take a vote back to place a
     expect ann.send(Server.votes.balance())
       == Balance { allowance: 10, placed: 9, spare: 1, may_vote: true, has_backed: true }
     vote(ann, csv)
+  })
+}
+
+test "with no votes spare, Vote only gives advice that can be followed" with test_tabs {
+  play(() => {
+    (ann, bo, admin) = (joined("ann"), joined("bo"), signed_in("admin"))
+    (dark, night, offline) =
+      (post(bo, "Dark mode"), post(bo, "Night theme"), post(bo, "Offline mode"))
+    merge_into(admin, night, dark)
+    vote(ann, dark, 6)
+    vote(ann, night, 4)
+    vote(bo, dark, 9)
+    vote(bo, offline, 1)
+    _ = admin.send(Server.people.set_everyones_allowance(Edit.of(10, 0)))
+    for (customer, refusal) in [
+      (ann, "All your votes are already on this idea."),
+      (bo, "You have no spare votes. Take one back from another idea first."),
+      (joined("cy"), "Your allowance is 0, so you have no votes to place."),
+    ] {
+      tab = customer.open_tab("/")
+      tab.click("Vote for Dark mode")
+      expect tab.is_visible(refusal)
+    }
+
+    expect card_of(admin, dark).votes == 19
   })
 }
 
