@@ -73,6 +73,11 @@ fn expect_same(db: State, accounts: Members, model: Model) {
     model.expect_outcomes(customer, backed.outcomes(user, db))
     pages = List.filled_by(updates.list(user, db).page_count, i => updates.list(user, db, i + 1))
     expect words_in(customer, pages.flat_map(page => page.updates)) == model.words_for(customer)
+    for id in every_idea {
+      advice = model.advice(customer, id) else continue
+      var tried = copy db, tx = tx_for(:place(customer, id), accounts, Moment.epoch())
+      expect tried.place_vote(edit tx, id) fails e and e.message == advice
+    }
   }
 
   newcomer = votes.balance(fake_user("newcomer"), db)

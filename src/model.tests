@@ -195,6 +195,18 @@ pub fn Model.follow(edit self, step: Step) -> Bool {
 
 // ## What each screen should be sent
 
+// What a press on Vote tells someone who has none spare, or none if that isn't what stops them.
+pub fn Model.advice(self, customer: Customer, id: Int) -> Text? {
+  if @spare(customer) > 0 or not @takes_votes(id) { return none }
+  homes = @votes.filter(it => it.customer == customer).map(it => @outermost(it.idea))
+  if homes.any(home => home != @outermost(id)) {
+    return "You have no spare votes. Take one back from another idea first."
+  }
+
+  if homes.is_empty() { return "Your allowance is 0, so you have no votes to place." }
+  "All your votes are already on this idea."
+}
+
 pub fn Model.expect_balance(self, viewer: Customer, balance: Balance) {
   expect (balance.placed, balance.spare) == (@placed(viewer), @spare(viewer))
   expect balance.allowance == @allowances[Int(viewer)]
