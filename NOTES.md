@@ -55,6 +55,7 @@
 ## Other rules
 - New customers start with 10 votes until staff first set everyone's allowance. The People screen shows the number.
 - A customer may put any number of their votes on one idea.
+- With no votes spare, Vote says "Your allowance is 0, so you have no votes to place." if that's so, or "All your votes are already on this idea." if they're all on the combined idea that was pressed. Anyone else is told to take one back from another idea.
 - Each address that joins gets its own allowance, even one such as ann+2@example.com.
 - Staff can set a customer's allowance from 0 to 100, but not below what that customer has placed. That changes nobody else's.
 - Staff can set everyone's allowance, from 0 to 100. That covers invited and disabled customers, allowances that were set by hand, and staff who later become customers, even if the number is the same as last time. It makes no update, and sends no mail.

@@ -87,10 +87,7 @@ pub fn State.own_backings(self, user: User) -> List<Backing> {
   @backings.all_with_key(it => it.customer, user.id).values()
 }
 
-// The user's votes on this idea, and on everything that's merged into it.
-pub fn State.own_votes_on(self, user: User, idea_id: Int) -> Int {
-  @family_of(idea_id).sum(id => @backings.find(it => it.pair, (user.id, id))?.1.votes else 0)
-}
+pub fn State.own_votes_on(self, user: User, idea_id: Int) -> Int { @votes_by(user.id, idea_id) }
 
 // Everyone's backings of this idea, and of everything that's merged into it.
 pub fn State.backings_for_staff(self, _staff: Staff, idea_id: Int) -> List<Backing> {

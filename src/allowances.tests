@@ -33,7 +33,7 @@ test "only staff can set everyone's allowance, and only from 0 to 100" {
 
     allow_everyone(sam, 0)
     dark = post(ann, "Dark mode")
-    expect ann.send(Server.votes.place(dark)) fails e and e.message.contains("no spare votes")
+    expect ann.send(Server.votes.place(dark)) fails e and e.message.contains("allowance is 0")
     allow_everyone(sam, 100)
     expect spare(ann) == 100
   })

@@ -14,6 +14,11 @@ fn State.backings_of_idea(self, idea_id: Int) -> List<Backing> {
 // The votes that are placed on this very idea.
 pub fn State.votes_on(self, idea_id: Int) -> Size { @totals.get(idea_id) else 0 }
 
+// One customer's votes on this idea, and on everything that's merged into it.
+fn State.votes_by(self, customer_id: Str, idea_id: Int) -> Int {
+  @family_of(idea_id).sum(id => @backings.find(it => it.pair, (customer_id, id))?.1.votes else 0)
+}
+
 // Puts one of the caller's spare votes on an idea. If that has been merged, the vote is still kept
 // under it, and so counts toward the combined idea for as long as the merge lasts.
 pub fn State.place_vote(edit self, edit tx: Tx, idea_id: Int) {
@@ -33,7 +38,15 @@ pub fn State.place_vote(edit self, edit tx: Tx, idea_id: Int) {
   }
 
   wallet = @wallet_of(tx.user_id)
+  if wallet.allowance == 0 {
+    fail calls.invalid("Your allowance is 0, so you have no votes to place.")
+  }
+
   if wallet.spare == 0 {
+    if @votes_by(tx.user_id, @home_of(idea_id)) == wallet.allowance {
+      fail calls.invalid("All your votes are already on this idea.")
+    }
+
     fail calls.invalid("You have no spare votes. Take one back from another idea first.")
   }
 

@@ -83,7 +83,7 @@ test "of five votes that race for the last few, exactly that many are placed" {
     replies =
       simulate(only: [], () => tasks.map_index(5, _ => ann.post_call(Server.votes.place(dark))))
     expect replies.count(reply => reply.status() == 200) == left and spare(ann) == 0
-    expect replies.count(reply => reply.contains("You have no spare votes.")) == 5 - left
+    expect replies.count(reply => reply.contains("All your votes are already")) == 5 - left
     expect card_of(ann, dark).votes == 10
   })
 }
