@@ -1,7 +1,7 @@
 # Notes
 
 ## Open questions
-- What should "Set everyone's allowance" do to someone who has placed more than the new number? The ticket gives everyone that number, but spare votes are never below zero, and staff can't take votes off an open idea. For now those people keep their votes, with an allowance of just what they've placed, and everyone else gets the number. Refusing the whole save would let one customer block any lowering.
+None.
 
 ## Rules that always hold
 
@@ -59,7 +59,7 @@
 - Each address that joins gets its own allowance, even one such as ann+2@example.com.
 - Staff can set a customer's allowance from 0 to 100, but not below what that customer has placed. That changes nobody else's.
 - Staff can set everyone's allowance, from 0 to 100. That covers invited and disabled customers, allowances that were set by hand, and staff who later become customers, even if the number is the same as last time. It makes no update, and sends no mail.
-- Anyone who has placed more than that number gets an allowance of just what they've placed, and keeps it when those votes come back. The dialog says how many customers there are, and how many of them have placed more.
+- Anyone who has placed more than that number keeps their votes, and gets an allowance of just what they've placed. They keep that until staff set it again, even when those votes come back. The dialog says how many customers there are, and how many of them have placed more.
 - Saving everyone's allowance is refused if someone else has saved a different number since the dialog showed it.
 - An invitation belongs to whoever sent it last. Changing the invited person's role doesn't change that, and nor does their asking for a new link. Older data doesn't say who sent an invitation, so that one stays until it's withdrawn by hand or sent again.
 - When a demotion or a disabling withdraws any invitations, the People screen says how many. That counts expired ones, and those whose account was disabled.
