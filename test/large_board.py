@@ -33,9 +33,9 @@ class Client:
             self.headers["cookie"] = cookie.split(";")[0]
         return json.loads(body)
 
-    def timed(self, export, **arguments):
+    def timed(self, export, expected=200, **arguments):
         start = time.monotonic()
-        result = self.call(export, **arguments)
+        result = self.call(export, expected, **arguments)
         seconds = time.monotonic() - start
         print(f"{export}: {seconds * 1000:.0f} ms")
         assert seconds <= MAX_SECONDS, (export, seconds)
@@ -125,6 +125,18 @@ def check_limits(customer):
         assert f"up to {limit} " in customer.timed(export, expected=400, **arguments)["message"]
 
 
+def check_rewording(admin, customer):
+    id = customer.call("board/list", words="夜")["rows"][0]["card"]["id"]
+    was = customer.call("ideas/one", id=id)["wording"]
+    for number in range(6):
+        now = {"title": "א\u2069\u202e" * 33 + str(number), "details": "א" * 2000}
+        reply = customer.timed("ideas/reword", 200 if number < 5 else 403, id=id, change={"was": was, "now": now})
+        was = now
+    assert "5 times" in reply["message"]
+    refusal = admin.timed("merges/undo", expected=400, merged=admin.seen(id))["message"]
+    assert refusal == f"“\u2068{'א' * 33}4\u2069” isn't merged into anything."
+
+
 def check_disabling(admin, customer):
     [ann] = [person["id"] for person in admin.call("people/list") if person["name"] == "Ann"]
     admin.call("people/set_allowance", id=ann, change={"was": 10, "now": 100})
@@ -194,6 +206,20 @@ def check_allowances(admin):
         assert admin.call("people/starting_allowance") == now
 
 
+def check_withdrawal(admin):
+    admin.call("people/invite", name="Eve", email="eve@example.com", role="admin")
+    code = wait_for_log(r"(?s)eve@example\.com.*?/reset#[\w-]+").rpartition("#")[2]
+    eve = Client()
+    eve.call("reset/set_password", code=code, password=PASSWORD)
+    eve.call("account/sign_in", email="eve@example.com", password=PASSWORD)
+    before = admin.call("people/list")
+    for number in range(CUSTOMERS):
+        eve.call("people/invite", name="Eve2", email=f"eve{number}@example.com", role="admin")
+    [id] = [person["id"] for person in before if person["name"] == "Eve"]
+    assert admin.timed("people/set_role", id=id, role="staff") == CUSTOMERS
+    assert [person["id"] for person in admin.call("people/list")] == [person["id"] for person in before]
+
+
 settings = {"ADMIN_EMAIL": "admin@example.com", "ADMIN_PASSWORD": PASSWORD, "SMTP": "log"}
 with open("server.log", "w") as log:
     server = subprocess.Popen(os.environ["PROGRAM"], env=os.environ | settings, stdout=log, stderr=log)
@@ -207,9 +233,11 @@ try:
     check_discussion(admin)
     check_long_search(admin, customer)
     check_limits(customer)
+    check_rewording(admin, customer)
     check_followers(admin)
     check_disabling(admin, customer)
     check_allowances(admin)
+    check_withdrawal(admin)
 finally:
     server.terminate()
     server.wait()
