@@ -170,6 +170,7 @@ fn expect_in_order(tab: BrowserTab) {
   }
 
   expect (tab.address(), unexplained) == (tab.address(), [])
+  expect strays(tab.title()) == []  // A browser puts words of its own after this.
 }
 
 test "no text can reorder any screen or dialog" {

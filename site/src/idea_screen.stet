@@ -1,6 +1,7 @@
 // One idea, with all that's known about it.
 import editing { Draft }
 import icons { Icon }
+import ../../share/direction { isolated }
 import ../../src/account
 import ../../src/cards { Card }
 import ../../src/comments
@@ -24,7 +25,7 @@ view IdeaScreen(id: Int, edit page: Int? = none) at "/ideas/{id}" in Shell {
   live me = await Server.account.me()
   var is_editing = false
 
-  <title>{@idea.card.title}</title>
+  <title>{isolated(@idea.card.title)}</title>
   <main class="flow">
     <a class="back" href="/"><Icon name={icons.arrow_left}/>"All ideas"</a>
     <div class="with-sidebar">
