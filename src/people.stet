@@ -126,11 +126,30 @@ fn remove_invitee(staff: Staff, edit db: State, edit tx: Tx, id: Str) {
 // Whoever is demoted or disabled could otherwise come back by an invitation to another address of
 // theirs. Returns how many were withdrawn.
 fn withdraw_sent_by(staff: Staff, edit db: State, edit tx: Tx, sender_id: Str) -> Size {
+  // Each of theirs that's unaccepted goes, and no other.
+  claim if succeeds {
+    every id: Text {
+      if (old db).inviters.row(id) == sender_id and (old tx).members.get(id)?.invited == true {
+        db.inviters.row(id) is none
+      } else {
+        db.inviters.row(id) == (old db).inviters.row(id)
+      }
+    }
+  }
+
   claim before remove_invitee(_, _, _, invitee) { (old db).inviters.row(invitee) == sender_id }
 
   invitees = db.inviters.all_with_key(it => it.inviter, sender_id).keys()
   unaccepted = invitees.filter(id => tx.members.get(id)?.invited == true)
-  for id in unaccepted { remove_invitee(staff, edit db, edit tx, id) }
+  for done, invitee in unaccepted {
+    invariant every id: Text {
+      db.inviters.row(id)
+        == if unaccepted[..done].has(id) { none } else { (old db).inviters.row(id) }
+    }
+
+    remove_invitee(staff, edit db, edit tx, invitee)
+  }
+
   unaccepted.size
 }
 
