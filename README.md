@@ -27,7 +27,7 @@ A decision only saves rows, and the mail is sent in the background. Waits and wa
 - A mail that the relay already has can't be called back, so one may arrive just after its reader has turned mail off.
 
 ## What's proved, and what's tested
-Run `stet prove --thorough`, and then `stet test --thorough --scripts`.
+Run `stet prove --thorough`, and then `stet test --thorough --scripts`. A few of the tests need Chromium.
 
 **Proved for every change that the server saves** (src/rules.stet):
 - A customer's placed and spare votes add up to their allowance. The count that's kept for each idea matches the votes placed on that very idea.
@@ -38,6 +38,8 @@ Run `stet prove --thorough`, and then `stet test --thorough --scripts`.
 - No vote is left on a finished or declined idea, or on anything that's merged into one. While a combined idea is open or planned, only you can take your votes off it, unless your account is disabled. That it really is disabled isn't proved, but is checked on each call.
 - Only staff merge, undo, set a status, set one allowance or everyone's, or write team notes.
 - Once staff have changed an idea's title or details, no customer can. Saving the same words doesn't set that lock.
+- A customer changes an idea's words at most five times, not counting any in older data. Nothing else that they do changes its revision, its status or its merges. That those are all that can put a decision out of date is only tested.
+- An invitation's sender is only ever recorded as whoever on the staff is making the change. That sending one records it is only tested.
 - No new or changed title or name is saved unless it counts as readable. Which texts do (src/legibility.stet) is only tested.
 - A removed comment leaves a lasting record of who posted it, and when.
 - Nobody posts or comments in another's name, and no customer changes another's idea or removes their comment. No idea is deleted, and no line of the history is changed.
@@ -55,6 +57,8 @@ Each of those is also checked on every save. The proofs don't cover what an olde
 - An undo is accepted for any merged idea. That idea keeps its total and its own status. Whatever it was inside loses just that total, and no other total changes.
 - A status is accepted exactly when the idea exists, isn't merged and doesn't have it already. Finishing or declining an open or planned idea gives back every vote on all its parts, and records each backer's votes as returned. No change of status touches any other vote.
 - Disabling an account leaves it with no votes placed, and none of its updates waiting for mail. It records how many votes came off each idea, but doesn't count them as returned. It changes no allowance, no earlier refund and nobody else's votes. Only one request can disable an account, and it's proved to do all that.
+- Lowering someone's role, or disabling them, withdraws each unaccepted invitation that's recorded as theirs, and no other. Raising a role or enabling an account withdraws none. That its account is then gone isn't proved, but is checked on each call, and that its link stops working is only tested.
+- Saving an idea's words unchanged changes nothing, whoever does it. Saving other words raises its revision.
 - One customer's allowance is accepted exactly when it covers what's placed, and then changes only that customer's allowance and spare votes.
 - Setting everyone's allowance gives that number to every account, except that anyone who has placed more gets just what they've placed. It moves no placed vote, leaves nobody more spare than the number, and makes no update or mail.
 - The ranking has every open or planned idea that isn't merged, and no others, by their combined totals. A rank is the place of the first idea with that many votes.
@@ -77,9 +81,12 @@ No proof rules out a panic, or a call that never ends.
 - Races, such as a vote that's sent as its account is disabled. src/races.tests sends generated calls at the same time, and expects what the model gives for some order of them.
 - That customers can't learn who backed what, who was refunded, another's allowance or address, or that there's a team note, or what another follows or has read (src/access.tests).
 - What an update and its mail say, the dialogs' counts, who a mail goes to and when, and its retries (src/updates.tests and src/update_mail.tests). The model also says which updates each person should have, and what they follow.
+- Who an invitation belongs to, and the count of those withdrawn. src/invitations.tests compares them with a plain list over generated histories, and races invitations with their sender's removal.
+- That nobody's text reorders the words around it. src/direction.tests tries each kind of character in the screens, dialogs, refusals and mail, against a small model of Unicode's isolates. In a mail, that relies on the reader's program knowing those.
+- What Vote tells someone who has none spare, which the model also says, and that no search warns of unsaved text.
 - Decisions from old screens, the rest of when an author may reword, paging, search, suggested duplicates, lost replies, crashes, and all that the page shows.
 
-test/large_board.py runs 3,000 ideas, 2,000 comments, a very long search, the limits on posting, decisions with 100 followers, a disabling and a new allowance for 2,000 customers through the built server. slow/many_followers.sh does the same with 2,000 followers.
+test/large_board.py runs 3,000 ideas, 2,000 comments, a very long search, the limits on posting, decisions with 100 followers, the limit on rewording, a disabling, a new allowance for 2,000 customers and the withdrawal of 2,000 invitations through the built server. slow/many_followers.sh does the same with 2,000 followers.
 
 ## Stet's page parts
 The page uses the starter's look, data_table and its pagination, icons, avatar, and the dialog, toasts, tabs, menus, tooltips, combobox and relative_time widgets. In a sentence, it says "just now" in place of that last one's "now". The search for a duplicate puts the combobox's list under a search field of its own, since Stet would take what's typed in the widget's field for unsaved text. The page leaves out three parts that might seem to fit:

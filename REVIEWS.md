@@ -1,4 +1,5 @@
 # Reviews
+Bugs 1, 2, 4 and 5 have since been fixed, apart from the order of phrases within a Hebrew comment. The owner has settled the questions on a removed admin's invitations and on lowering everyone's allowance, as NOTES.md says. The rest still stand.
 
 ## 2027-01-08, at f97cd7a
 No vote was lost or miscounted, and nobody saw or changed what wasn't theirs. There are three bugs, of which only the first stops anyone's work.
