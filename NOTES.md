@@ -71,7 +71,7 @@ None.
 - Posting an idea is free, so a customer with no spare votes can still post.
 - A post counts toward its author's limit for exactly 24 hours, even if they were on the staff when they made it.
 - In a title or a name, a digit is a decimal one, so ² and Ⅷ aren't enough. Tabs and Unicode's line and paragraph separators count as control characters, but joiners and direction marks don't.
-- Text is saved as it was typed. A title or a name is shown in the direction of its first letter, on one line, and without Unicode's hidden embeddings, overrides and isolates (U+202A to U+202E, and U+2066 to U+2069). So is each line of the staff's message in a mail. Direction marks and joiners stay.
+- Text is saved as it was typed. A title or a name is shown in the direction of its first letter, with a space for any line break, and without Unicode's hidden embeddings, overrides and isolates (U+202A to U+202E, and U+2066 to U+2069). So is each line of the staff's message in a mail. Direction marks and joiners stay.
 - A saved title or name that can't be read stays as it is. Such an idea can still be merged, closed and reworded, even in its details alone.
 - A vote counts even if the idea was reworded after the voter's screen showed it.
 - A planned idea keeps its votes, and takes more.
