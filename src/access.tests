@@ -2,13 +2,13 @@ import calls { Edit, Seen }
 import server/access_test { Customer }
 import server/scenarios { TestClient, anonymous }
 import server/two_worlds
-import ./account { joined, signed_in }
+import ./account
 import ./cards { Version }
 import ./follows
 import ./main { play }
 import ./merges
-import ./people { id_of, invited }
-import ./scenes { mark, merge_into, post, seen, vote }
+import ./people
+import ./scenes { id_of, invited, joined, mark, merge_into, post, seen, signed_in, vote }
 import ./team
 import ./triage
 import ./updates

@@ -4,11 +4,9 @@ import tasks
 import test_tabs { BrowserTab, css }
 import server/scenarios { TestClient, anonymous, becomes_true, checkpoint, kill, start, wait }
 import ../share/allowance { Allowance }
-import ./account { joined, signed_in }
 import ./main { play }
-import ./people { id_of, invited }
-import ./scenes { board_of, mark, post, spare, vote }
-import ./updates { told }
+import ./people
+import ./scenes { board_of, invited, joined, mark, post, signed_in, spare, told, vote }
 import ./votes
 
 with scenarios

@@ -1,10 +1,8 @@
 import test_tabs { css }
 import server/scenarios { wait }
-import ./account { joined, signed_in }
-import ./board { listed }
 import ./main { play }
-import ./people { id_of }
-import ./scenes { mark, merge_into, post, undo_merge, vote }
+import ./people
+import ./scenes { id_of, joined, listed, mark, merge_into, post, signed_in, undo_merge, vote }
 import ./votes
 
 with scenarios

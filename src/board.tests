@@ -1,16 +1,9 @@
 import test_tabs { BrowserTab, css }
 import server/scenarios { becomes_true, wait }
-import ./account { joined, signed_in }
 import ./main { play }
-import ./scenes { mark, merge_into, post, spare, vote }
+import ./scenes { joined, listed, mark, merge_into, post, signed_in, spare, vote }
 
 with scenarios
-
-// Each idea on the screen, as "TITLE: VOTES".
-pub fn listed(tab: BrowserTab) -> List<Text> {
-  (titles, totals) = (tab.texts(css(".idea .title")), tab.texts(css(".idea .vote-total b")))
-  List.filled_by(titles.size, i => "{titles[i]}: {totals[i]}")
-}
 
 test "the board ranks ideas by everyone's votes, and shows each person their own" with test_tabs {
   play(() => {

@@ -1,11 +1,9 @@
 // Which changes to an idea stop a decision that was made from an older screen.
 import server/scenarios { TestClient }
-import ./account { joined, signed_in }
 import ./comments
-import ./ideas { retitle }
 import ./main { play }
 import ./merges
-import ./scenes { mark, merge_into, post, seen, undo_merge, vote }
+import ./scenes { joined, mark, merge_into, post, retitle, seen, signed_in, undo_merge, vote }
 import ./triage
 
 with scenarios

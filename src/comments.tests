@@ -1,8 +1,7 @@
 import test_tabs { css }
 import server/scenarios { wait }
-import ./account { joined, signed_in }
 import ./main { play }
-import ./scenes { card_of, merge_into, post, undo_merge }
+import ./scenes { card_of, joined, merge_into, post, signed_in, undo_merge }
 
 with scenarios
 

@@ -4,14 +4,13 @@ import test_tabs { BrowserTab, css, role }
 import server/scenarios { TestClient, anonymous, checkpoint, wait }
 import ../share/direction { isolated }
 import ../share/wording { Wording }
-import ./account { joined, mailed_code, signed_in }
 import ./comments
 import ./ideas
 import ./main { play }
 import ./people
 import ./reset
 import ./roles { Role }
-import ./scenes { mark, merge_into, post, seen, undo_merge, vote }
+import ./scenes { joined, mailed_code, mark, merge_into, post, seen, signed_in, undo_merge, vote }
 import ./team
 import ./triage
 

@@ -1,9 +1,7 @@
 import test_tabs { css }
 import server/scenarios { becomes_true }
-import ./account { joined, signed_in }
-import ./board { listed }
 import ./main { play }
-import ./scenes { board_of, mark, merge_into, post, undo_merge, vote }
+import ./scenes { board_of, joined, listed, mark, merge_into, post, signed_in, undo_merge, vote }
 
 with scenarios
 

@@ -1,11 +1,10 @@
 import test_tabs { css }
 import server/scenarios
-import ./account { joined, signed_in }
 import ./comments
 import ./follows
 import ./ideas
 import ./main { play }
-import ./scenes { count_and_backers, merge_into, post, spare, undo_merge, vote }
+import ./scenes { count_and_backers, joined, merge_into, post, signed_in, spare, undo_merge, vote }
 import ./votes
 
 with scenarios

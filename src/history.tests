@@ -1,8 +1,7 @@
 import test_tabs { css }
 import server/scenarios { wait }
-import ./account { joined, signed_in }
 import ./main { play }
-import ./scenes { merge_into, post, undo_merge }
+import ./scenes { joined, merge_into, post, signed_in, undo_merge }
 
 test "an idea's page tells what staff did to it, in order and with their reasons"
     with scenarios, test_tabs {

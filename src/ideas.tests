@@ -1,9 +1,10 @@
 import test_tabs { css, open_tab }
 import server/scenarios { TestClient, wait }
-import ./account { join_by_form, joined, signed_in }
-import ./board { listed }
 import ./main { play }
-import ./scenes { board_of, readable_samples, spare, unreadable_samples, vote }
+import ./scenes {
+  board_of, join_by_form, joined, listed, readable_samples, retitle, signed_in, spare,
+  unreadable_samples, vote,
+}
 
 with scenarios
 
@@ -43,11 +44,6 @@ test "posting takes no vote from someone who declines, or has none to give" with
     expect signed_in("admin").send(Server.ideas.post(Wording { title: "Ours" }, true)) fails e
       and e.kind is :forbidden
   })
-}
-
-pub fn retitle(person: TestClient, id: Int, title: Str) {
-  seen = person.send(Server.ideas.one(id)).wording
-  _ = person.send(Server.ideas.reword(id, Edit.of(seen, Wording { title })))
 }
 
 test "an author can reword their idea until someone else backs it" with test_tabs {

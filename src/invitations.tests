@@ -3,11 +3,12 @@ import tasks
 import test_tabs
 import test_tabs { css }
 import server/scenarios { TestClient, anonymous, checkpoint, kill, start, wait }
-import ./account { mailed_code, signed_in }
+import ./account
 import ./main { play }
-import ./people { id_of, invited }
+import ./people
 import ./reset
 import ./roles { Role }
+import ./scenes { id_of, invited, mailed_code, signed_in }
 
 with scenarios
 

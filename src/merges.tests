@@ -1,12 +1,12 @@
 import tasks
 import test_tabs { BrowserTab, css, role }
 import server/scenarios { TestClient, becomes_true, kill, start, wait }
-import ./account { joined, signed_in }
-import ./board { listed }
-import ./ideas { retitle }
 import ./main { play }
-import ./people { invited }
-import ./scenes { board_of, mark, merge_into, post, seen, spare, undo_merge, vote }
+import ./people
+import ./scenes {
+  board_of, invited, joined, listed, mark, merge_into, post, retitle, seen, signed_in, spare,
+  undo_merge, vote,
+}
 import ./votes
 
 with scenarios

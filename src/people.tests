@@ -2,27 +2,14 @@ import json
 import tasks
 import test_tabs { css }
 import server/scenarios { TestClient, anonymous, checkpoint, wait }
-import ./account { joined, mailed_code, signed_in }
-import ./board { listed }
 import ./main { play }
 import ./people
 import ./reset
-import ./roles { Role }
-import ./scenes { board_of, count_and_backers, mark, merge_into, post, spare, undo_merge, vote }
+import ./scenes {
+  board_of, count_and_backers, id_of, invited, joined, listed, mailed_code, mark, merge_into, post,
+  signed_in, spare, undo_merge, vote,
+}
 import ./votes
-
-// Returns someone whom the admin has invited, and their account's id.
-pub fn invited(name: Str, role: Role = :customer) -> (TestClient, Text) {
-  (admin, since) = (signed_in("admin"), checkpoint())
-  admin.send(Server.people.invite(name, "{name}@example.com", role))
-  anonymous().send(Server.reset.set_password(mailed_code(name, since), "a-password"))
-  (signed_in(name), id_of(admin, name))
-}
-
-pub fn id_of(staff: TestClient, name: Str) -> Text {
-  everyone = staff.send(Server.people.list())
-  copy (everyone.first_where(it => it.email == "{name}@example.com") else panic("not listed")).id
-}
 
 test "an admin invites someone as staff, demotes them, and disables them"
     with scenarios, test_tabs {

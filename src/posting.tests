@@ -2,13 +2,11 @@ import tasks
 import test_tabs
 import server/backend { fake_user }
 import server/scenarios { kill, move_clock, start, wait }
-import ./account { joined, signed_in }
 import ./board
 import ./comments
 import ./ideas
 import ./main { play }
-import ./people { invited }
-import ./scenes { card_of, post, spare, vote }
+import ./scenes { card_of, invited, joined, post, signed_in, spare, vote }
 
 const too_many_ideas = "You can post up to 20 ideas in any 24 hours. Try again later."
 const too_many_comments = "You can post up to 100 comments in any 24 hours. Try again later."

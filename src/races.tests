@@ -5,14 +5,13 @@ import tasks
 import server/scenarios { Reply, TestClient }
 import ../share/allowance { Allowance }
 import ../share/status { Status }
-import ./account { joined, signed_in }
 import ./follows
 import ./ideas
 import ./main { play }
 import ./merges
 import ./model { Customer, Model, Opening, Step, Word, every_idea, words_in }
-import ./people { id_of }
-import ./scenes { post, seen }
+import ./people
+import ./scenes { id_of, joined, post, seen, signed_in }
 import ./team
 import ./triage
 import ./updates

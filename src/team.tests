@@ -1,10 +1,9 @@
 import test_tabs { css }
 import server/scenarios { TestClient }
 import ../share/status { Status }
-import ./account { joined, signed_in }
 import ./backed
 import ./main { play }
-import ./scenes { count_and_backers, mark, merge_into, post, undo_merge, vote }
+import ./scenes { count_and_backers, joined, mark, merge_into, post, signed_in, undo_merge, vote }
 import ./votes
 
 with scenarios

@@ -3,13 +3,12 @@ import tasks
 import test_tabs { css }
 import server/scenarios { becomes_true, kill, start, wait }
 import ../share/wording { Wording }
-import ./account { joined, signed_in }
 import ./comments
 import ./follows
 import ./ideas
-import ./ideas { retitle }
+import ./ideas
 import ./main { play }
-import ./scenes { card_of, mark, post, seen, spare, vote }
+import ./scenes { card_of, joined, mark, post, retitle, seen, signed_in, spare, vote }
 import ./votes
 
 with scenarios

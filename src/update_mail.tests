@@ -2,14 +2,16 @@ import test_tabs
 import server/scenarios {
   Checkpoint, TestClient, anonymous, checkpoint, kill, move_clock, set_peer, start, wait,
 }
-import ./account { joined, mailed_code, signed_in }
 import ./main { play }
-import ./people { id_of }
+import ./people
 import ./reset
-import ./scenes { card_of, mark, merge_into, post, seen, spare, undo_merge, vote }
+import ./scenes {
+  card_of, id_of, joined, mailed_code, mark, merge_into, post, seen, signed_in, spare, told,
+  undo_merge, unread, vote,
+}
 import ./team
 import ./triage
-import ./updates { told, unread }
+import ./updates
 
 with scenarios
 

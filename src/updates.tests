@@ -1,32 +1,18 @@
 import test_tabs { css }
 import server/scenarios { TestClient, becomes_true, wait }
-import ./account { joined, signed_in }
 import ./comments
 import ./follows
-import ./ideas { retitle }
 import ./main { play }
-import ./people { id_of }
-import ./scenes { count_and_backers, mark, merge_into, post, seen, spare, undo_merge, vote }
+import ./people
+import ./scenes {
+  count_and_backers, id_of, joined, mark, merge_into, post, retitle, seen, signed_in, spare, told,
+  undo_merge, unread, vote,
+}
 import ./triage
 import ./updates
 import ./votes
 
 with scenarios
-
-// Someone's updates in a few words each, oldest first.
-pub fn told(person: TestClient) -> List<Text> {
-  person.send(Server.updates.list()).updates.reversed().map(update => {
-    title = update.idea.title
-    match update.news {
-      :marked(status, _, 0) => "{title} {status.name}"
-      :marked(status, _, votes) => "{title} {status.name}, {votes} back"
-      :merged(into, status) => "{title} into {into.title}, {status.name}"
-      :separated(status) => "{title} separate, {status.name}"
-    }
-  })
-}
-
-pub fn unread(person: TestClient) -> Int { person.send(Server.updates.unread_count()) }
 
 test "a merge or an undo tells the side that moves, and nothing changes what was said" {
   play(() => {

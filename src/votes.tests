@@ -2,11 +2,10 @@ import calls { Edit }
 import tasks
 import test_tabs
 import server/scenarios { anonymous, kill, start }
-import ./account { joined, signed_in }
 import ./main { play }
 import ./people
-import ./people { invited }
-import ./scenes { card_of, merge_into, post, spare, vote }
+import ./people
+import ./scenes { card_of, invited, joined, merge_into, post, signed_in, spare, vote }
 
 with scenarios
 
