@@ -38,7 +38,7 @@ test "each route keeps users apart" with scenarios {
 test "only staff can tell what a member's email address is" with scenarios {
   set_time_limit(5m)
   two_worlds.run(play, worlds => {
-    (admin, (bo, _)) = (signed_in("admin"), invited("bo"))
+    (admin, bo) = (signed_in("admin"), invited("bo"))
     _ = worlds.secretly_either(
       owner: admin,
       outsiders: [bo, anonymous()],
@@ -56,7 +56,7 @@ test "only staff can tell what a member's email address is" with scenarios {
 test "a customer can't tell who backed an idea, or what the team has noted" with scenarios {
   set_time_limit(5m)
   two_worlds.run(play, worlds => {
-    (ann, (bo, _), cy) = (joined("ann"), invited("bo"), joined("cy"))
+    (ann, bo, cy) = (joined("ann"), invited("bo"), joined("cy"))
     admin = signed_in("admin")
     (dark, csv) = (post(bo, "Dark mode"), post(bo, "CSV export"))
     _ = worlds.secretly_either(
@@ -80,7 +80,8 @@ test "a customer can't tell that there's a team note, or what another's allowanc
     with scenarios {
   set_time_limit(5m)
   two_worlds.run(play, worlds => {
-    (admin, (_, ann_id), (bo, _)) = (signed_in("admin"), invited("ann"), invited("bo"))
+    (admin, _, bo) = (signed_in("admin"), invited("ann"), invited("bo"))
+    ann_id = id_of(admin, "ann")
     dark = post(bo, "Dark mode")
     vote(bo, dark, 5)  // so that he has votes to try taking back
     _ = worlds.secretly(owner: admin, outsiders: [bo, anonymous()], () => {
@@ -104,7 +105,7 @@ fn try_deciding(outsiders: [TestClient], shown: Seen<Version>) {
 test "a customer can't tell who got votes back from a combined idea" with scenarios {
   set_time_limit(5m)
   two_worlds.run(play, worlds => {
-    (ann, (bo, _), cy) = (joined("ann"), invited("bo"), joined("cy"))
+    (ann, bo, cy) = (joined("ann"), invited("bo"), joined("cy"))
     admin = signed_in("admin")
     (dark, night) = (post(bo, "Dark"), post(bo, "Night"))
     _ = worlds.secretly_either(
@@ -124,7 +125,7 @@ test "a customer can't tell who got votes back from a combined idea" with scenar
 test "a customer can't tell what another follows" with scenarios {
   set_time_limit(5m)
   two_worlds.run(play, worlds => {
-    (ann, (bo, _)) = (joined("ann"), invited("bo"))
+    (ann, bo) = (joined("ann"), invited("bo"))
     dark = post(bo, "Dark mode")
     _ = worlds.secretly(owner: ann, outsiders: [bo, anonymous()], () => {
       ann.post_call(Server.follows.follow(dark))
@@ -135,7 +136,7 @@ test "a customer can't tell what another follows" with scenarios {
 test "a customer can't tell what another has read, or whether they get mail" with scenarios {
   set_time_limit(5m)
   two_worlds.run(play, worlds => {
-    (ann, (bo, _), admin) = (joined("ann"), invited("bo"), signed_in("admin"))
+    (ann, bo, admin) = (joined("ann"), invited("bo"), signed_in("admin"))
     dark = post(ann, "Dark mode")
     vote(bo, dark, 5)
     mark(admin, dark, :planned)
@@ -160,8 +161,8 @@ fn set_up_users(name: Str) -> Customer {
   joined(name).send(Server.account.change_password("a-password", "a-password"))
   (user, signed_out, admin) = (signed_in(name), joined("old-{name}"), signed_in("admin"))
   expect signed_out.post("/_calls/sign_out", "").status() == 204
-  ((clerk, _), (leaver, leaver_id)) =
-    (invited("clerk-{name}", :staff), invited("left-{name}", :staff))
+  (clerk, leaver) = (invited("clerk-{name}", :staff), invited("left-{name}", :staff))
+  leaver_id = id_of(admin, "left-{name}")
   idea = post(user, "An idea")
   vote(user, idea, 5)
   user.send(Server.votes.take_back(idea))

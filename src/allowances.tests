@@ -6,7 +6,10 @@ import server/scenarios { TestClient, anonymous, becomes_true, checkpoint, kill,
 import ../share/allowance { Allowance }
 import ./main { play }
 import ./people
-import ./scenes { board_of, invited, joined, mark, post, signed_in, spare, told, vote }
+import ./scenes {
+  board_of, disable, give_role, id_of, invite, invited, joined, mark, post, signed_in, spare, told,
+  vote,
+}
 import ./votes
 
 with scenarios
@@ -18,7 +21,7 @@ fn allow_everyone(staff: TestClient, allowance: Allowance) {
 
 test "only staff can set everyone's allowance, and only from 0 to 100" {
   play(() => {
-    (ann, (sam, _)) = (joined("ann"), invited("sam", :staff))
+    (ann, sam) = (joined("ann"), invited("sam", :staff))
     for (number, status) in [("10", 200), ("null", 400), ("-1", 400), ("2.5", 400), ("101", 400)] {
       change = `{"change": {"was": 10, "now": ` + number + "}}"
       expect sam.post("/_calls/people/set_everyones_allowance", change).status() == status
@@ -39,25 +42,25 @@ test "only staff can set everyone's allowance, and only from 0 to 100" {
 
 test "votes come back to the new allowance, which staff who become customers have too" {
   play(() => {
-    (admin, ann, (sam, sam_id)) = (signed_in("admin"), joined("ann"), invited("sam", :staff))
+    (admin, ann, sam) = (signed_in("admin"), joined("ann"), invited("sam", :staff))
     dark = post(ann, "Dark mode")
     vote(ann, dark, 4)
     allow_everyone(sam, 15)
     mark(sam, dark, :finished)
     expect told(ann) == ["Dark mode finished, 4 back"] and spare(ann) == 15
-    _ = admin.send(Server.people.set_role(sam_id, :customer))
+    give_role(admin, "sam", :customer)
     expect spare(sam) == 15
   })
 }
 
 test "someone who joined the staff with votes placed comes back to the new allowance" {
   play(() => {
-    (admin, (ann, ann_id)) = (signed_in("admin"), invited("ann"))
+    (admin, ann) = (signed_in("admin"), invited("ann"))
     vote(ann, post(ann, "Dark mode"), 4)
-    _ = admin.send(Server.people.set_role(ann_id, :staff))
+    give_role(admin, "ann", :staff)
     (allowance, left) = each((15, 11), (3, 0))
     allow_everyone(admin, allowance)
-    _ = admin.send(Server.people.set_role(ann_id, :customer))
+    give_role(admin, "ann", :customer)
     expect spare(ann) == left and board_of(ann) == ["Dark mode: 4"]
   })
 }
@@ -102,7 +105,7 @@ fn customers_on(office: BrowserTab) -> List<Text> {
 
 test "open screens show the new allowance, and nobody gets an update or a mail" with test_tabs {
   play(() => {
-    (admin, ann, bo, (sam, _)) =
+    (admin, ann, bo, sam) =
       (signed_in("admin"), joined("ann"), joined("bo"), invited("sam", :staff))
     vote(ann, post(ann, "Dark mode"), 3)
     (tab, other_office, since) = (ann.open_tab("/"), admin.open_tab("/people"), checkpoint())
@@ -129,12 +132,11 @@ test "an open screen shows the new allowance even if nobody has ever voted" with
 
 test "a save covers invited and disabled customers, and allowances set by hand" with test_tabs {
   play(() => {
-    (admin, ann, (_, bo_id), (_, di_id)) =
-      (signed_in("admin"), joined("ann"), invited("bo"), invited("di"))
+    (admin, ann, _, _) = (signed_in("admin"), joined("ann"), invited("bo"), invited("di"))
     vote(ann, post(ann, "Dark mode"), 2)
-    _ = admin.send(Server.people.set_allowance(bo_id, Edit.of(10, 25)))
-    admin.send(Server.people.invite("cy", "cy@example.com", :customer))
-    _ = admin.send(Server.people.set_disabled(di_id, true))
+    _ = admin.send(Server.people.set_allowance(id_of(admin, "bo"), Edit.of(10, 25)))
+    _ = invite(admin, "cy")
+    disable(admin, "di")
 
     office = admin.open_tab("/people")
     office.click("Set everyone's allowance")
@@ -156,7 +158,7 @@ test "new customers start with the saved number, even after a restart" with test
     office.click("Save")
     kill()
     start([])
-    expect spare(joined("ed")) == 20 and spare(invited("flo").0) == 20
+    expect spare(joined("ed")) == 20 and spare(invited("flo")) == 20
     office.reload()
     expect office.is_visible("New customers start with 20 votes.")
   })

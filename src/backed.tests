@@ -1,8 +1,9 @@
 import test_tabs { css }
 import server/scenarios { wait }
 import ./main { play }
-import ./people
-import ./scenes { id_of, joined, listed, mark, merge_into, post, signed_in, undo_merge, vote }
+import ./scenes {
+  disable, enable, joined, listed, mark, merge_into, post, signed_in, undo_merge, vote,
+}
 import ./votes
 
 with scenarios
@@ -94,9 +95,8 @@ test "every sentence says when in words that fit it, for as long as its page sta
     for id in [night, csv] { vote(ann, id) }
     merge_into(admin, night, dark)
     mark(admin, dark, :finished)
-    for is_disabled in [true, false] {
-      _ = admin.send(Server.people.set_disabled(id_of(admin, "ann"), is_disabled))
-    }
+    disable(admin, "ann")
+    enable(admin, "ann")
 
     wait(each(0s, 23s))
     (mine, history) = (signed_in("ann").open_tab("/my-votes"), admin.open_tab("/ideas/{dark}"))

@@ -7,22 +7,13 @@ import ../share/wording { Wording }
 import ./comments
 import ./ideas
 import ./main { play }
-import ./people
-import ./reset
-import ./roles { Role }
-import ./scenes { joined, mailed_code, mark, merge_into, post, seen, signed_in, undo_merge, vote }
+import ./scenes {
+  invite, invited, joined, mark, merge_into, post, seen, signed_in, undo_merge, vote,
+}
 import ./team
 import ./triage
 
 with scenarios, test_tabs
-
-// Signs in `{address}@example.com`, who has been invited under this name.
-fn named(name: Str, address: Str, rank: Role = :customer) -> TestClient {
-  since = checkpoint()
-  signed_in("admin").send(Server.people.invite(name, "{address}@example.com", rank))
-  anonymous().send(Server.reset.set_password(mailed_code(address, since), "a-password"))
-  signed_in(address)
-}
 
 test "a hidden character at the end of a title doesn't reverse its update, or the mail" {
   play(() => {
@@ -41,7 +32,7 @@ test "a hidden character at the end of a title doesn't reverse its update, or th
 
 test "figures stay in one piece, to the right of a Hebrew title or name" {
   play(() => {
-    dani = named("דני כהן", "dani")
+    dani = invited("dani", shown_as: "דני כהן")
     vote(dani, post(dani, "מצב כהה"), 3)
     vote(dani, post(dani, "מצב כהה בלילה"), 2)
     tab = signed_in("admin").open_tab("/merges")
@@ -177,14 +168,14 @@ test "no text can reorder any screen or dialog" {
   play(() => {
     words = "{as_title(each([Piece.hebrew], [:end_isolate, :right_override], Piece.all))} X"
     longer = "Longer {words}"
-    (ann, sam) = (named(words, "א"), named(words, "sam", :staff))
+    (ann, sam) = (invited("א", shown_as: words), invited("sam", :staff, shown_as: words))
     for _ in 1..=5 { vote(ann, post(ann, words, longer)) }
     ann.send(Server.comments.add(1, longer))
     sam.send(Server.team.add_note(3, longer))
     for (id, into) in [(1, 2), (2, 3), (4, 3)] { merge_into(sam, id, into) }
     undo_merge(sam, 4)
     sam.send(Server.triage.set_status(seen(sam, 5), :planned, longer))
-    sam.send(Server.people.invite(words, "cy@example.com", :customer))
+    _ = invite(sam, "cy", shown_as: words)
 
     tab = ann.open_tab("/new")
     tab.type("Title", words)

@@ -8,20 +8,9 @@ import ./main { play }
 import ./people
 import ./reset
 import ./roles { Role }
-import ./scenes { id_of, invited, mailed_code, signed_in }
+import ./scenes { accepts, disable, enable, give_role, id_of, invite, invited, signed_in }
 
 with scenarios
-
-// Returns the code in the link that they're mailed.
-fn invite(sender: TestClient, name: Str, role: Role = :customer) -> Text {
-  since = checkpoint()
-  sender.send(Server.people.invite(name, "{name}@example.com", role))
-  mailed_code(name, since)
-}
-
-fn accepts(code: Str) -> Bool {
-  anonymous().post_call(Server.reset.set_password(code, "a-password")).status() == 200
-}
 
 fn names(admin: TestClient) -> List<Text> {
   admin.send(Server.people.list()).map(person => person.name).sorted()
@@ -29,9 +18,9 @@ fn names(admin: TestClient) -> List<Text> {
 
 test "a demoted admin's invitations are withdrawn for good, and nobody else's" with test_tabs {
   play(() => {
-    (admin, (eve, _)) = (signed_in("admin"), invited("eve", :admin))
+    (admin, eve) = (signed_in("admin"), invited("eve", :admin))
     codes = [invite(eve, "eve2", :admin), invite(eve, "flo")]
-    _ = eve.post_call(Server.people.set_role(id_of(eve, "flo"), :admin))
+    give_role(eve, "flo", :admin)
     expect accepts(invite(eve, "gus"))
     hals_code = invite(admin, "hal")
     kill()
@@ -63,7 +52,7 @@ test "a demoted admin's invitations are withdrawn for good, and nobody else's" w
 
 test "disabling someone withdraws what they sent last, and promoting them doesn't" with test_tabs {
   play(() => {
-    (admin, (sam, _)) = (signed_in("admin"), invited("sam", :staff))
+    (admin, sam) = (signed_in("admin"), invited("sam", :staff))
     (cys_code, _) = (invite(sam, "cy"), invite(sam, "di"))
     dis_code = invite(admin, "di")
     office = admin.open_tab("/people")
@@ -85,7 +74,7 @@ test "disabling someone withdraws what they sent last, and promoting them doesn'
 
 test "the count is shown even if the sender's row has left the table" with test_tabs {
   play(() => {
-    (admin, (eve, _)) = (signed_in("admin"), invited("eve", :admin))
+    (admin, eve) = (signed_in("admin"), invited("eve", :admin))
     _ = invite(eve, "cy")
     office = admin.open_tab("/people")
     office.click("Filter by Role")
@@ -129,7 +118,7 @@ test "an invitation lasts just until it's accepted, or withdrawn, or its last se
       open_before = sent.size
       match step {
         :invite(sender, guest, role) => {
-          codes[guest] = invite(senders[Int(sender)].0, guest.name, role) catch _ { continue }
+          codes[guest] = invite(senders[Int(sender)], guest.name, role) catch _ { continue }
           sent = sent.filter(it => it.0 != guest) + [(guest, sender)]
         }
         :accept(guest) => if accepts(codes.get(guest) else continue) {
@@ -142,26 +131,24 @@ test "an invitation lasts just until it's accepted, or withdrawn, or its last se
           sent.retain(it => it.0 != guest)
         }
         :set_role(sender, role) => {
-          withdrawn = admin.send(Server.people.set_role(senders[Int(sender)].1, role))
+          withdrawn = give_role(admin, sender.name, role)
           if role.rank() < ranks[Int(sender)] { sent.retain(it => it.1 != sender) }
           expect withdrawn == open_before - sent.size
           ranks[Int(sender)] = role.rank()
         }
-        :set_disabled(sender, is_disabled) => {
-          withdrawn = admin.send(Server.people.set_disabled(senders[Int(sender)].1, is_disabled))
-          if is_disabled {
-            sent.retain(it => it.1 != sender)
-          } else {
-            senders[Int(sender)].0 = signed_in(sender.name)
-          }
-
-          expect withdrawn == open_before - sent.size
+        :set_disabled(sender, true) => {
+          sent.retain(it => it.1 != sender)
+          expect disable(admin, sender.name) == open_before - sent.size
+        }
+        :set_disabled(sender, false) => {
+          expect enable(admin, sender.name) == 0
+          senders[Int(sender)] = signed_in(sender.name)
         }
         :set_guests_role(guest, role) => if names(admin).has(guest.name) {
-          _ = admin.send(Server.people.set_role(id_of(admin, guest.name), role))
+          give_role(admin, guest.name, role)
         }
         :set_guest_disabled(guest, is_disabled) => if names(admin).has(guest.name) {
-          _ = admin.send(Server.people.set_disabled(id_of(admin, guest.name), is_disabled))
+          if is_disabled { disable(admin, guest.name) } else { enable(admin, guest.name) }
         }
         :restart => {
           kill()
@@ -179,7 +166,8 @@ test "an invitation lasts just until it's accepted, or withdrawn, or its last se
 
 test "no invitation that's sent as its sender is being removed outlasts her" {
   play(() => {
-    (admin, (eve, eve_id)) = (signed_in("admin"), invited("eve", :admin))
+    (admin, eve) = (signed_in("admin"), invited("eve", :admin))
+    eve_id = id_of(admin, "eve")
     (turn, disables) = (each(0..4), each(false, true))
     _ = simulate(only: [], () => tasks.map_index(4, i => {
       if i != turn {

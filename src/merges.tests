@@ -2,10 +2,9 @@ import tasks
 import test_tabs { BrowserTab, css, role }
 import server/scenarios { TestClient, becomes_true, kill, start, wait }
 import ./main { play }
-import ./people
 import ./scenes {
-  board_of, invited, joined, listed, mark, merge_into, post, retitle, seen, signed_in, spare,
-  undo_merge, vote,
+  board_of, give_role, invited, joined, listed, mark, merge_into, post, retitle, seen, signed_in,
+  spare, undo_merge, vote,
 }
 import ./votes
 
@@ -194,7 +193,7 @@ type Exit = click | tap | enter | escape | click_outside | reload | link_and_bac
 test "no search warns of unsaved text, however it's left" with test_tabs {
   set_time_limit(2m)
   play(() => {
-    (admin, (sam, sam_id)) = (signed_in("admin"), invited("sam", :staff))
+    (admin, sam) = (signed_in("admin"), invited("sam", :staff))
     for title in ["Dark mode", "Night theme"] { _ = post(admin, title) }
     (address, field, typed, result) = each(
       ("/ideas/{dark}", "Find the other idea", "night", role(:option)),
@@ -231,7 +230,7 @@ test "no search warns of unsaved text, however it's left" with test_tabs {
         tab.back()
         tab.forward()
       }
-      :lose_role => _ = admin.send(Server.people.set_role(sam_id, :customer))
+      :lose_role => give_role(admin, "sam", :customer)
     }
 
     wait(5s)

@@ -6,8 +6,8 @@ import ./main { play }
 import ./people
 import ./reset
 import ./scenes {
-  board_of, count_and_backers, id_of, invited, joined, listed, mailed_code, mark, merge_into, post,
-  signed_in, spare, undo_merge, vote,
+  board_of, count_and_backers, disable, enable, give_role, id_of, invited, joined, listed,
+  mailed_code, mark, merge_into, post, signed_in, spare, undo_merge, vote,
 }
 import ./votes
 
@@ -36,7 +36,7 @@ test "an admin invites someone as staff, demotes them, and disables them"
 
 test "staff can't give a role, or change their equals or an admin" with scenarios {
   play(() => {
-    ((ann, _), _) = (invited("ann", :staff), invited("bo", :staff))
+    (ann, _) = (invited("ann", :staff), invited("bo", :staff))
     inviting = Server.people.invite("cy", "cy@example.com", :staff)
     expect ann.send(inviting) fails e and e.kind is :forbidden
     for person in ann.send(Server.people.list()) {
@@ -47,18 +47,18 @@ test "staff can't give a role, or change their equals or an admin" with scenario
 
 test "an admin can disable another, even the first, but not themselves" with scenarios {
   play(() => {
-    ((ann, ann_id), first) = (invited("ann", :admin), signed_in("admin"))
-    _ = ann.send(Server.people.set_disabled(id_of(ann, "admin"), true))
+    (ann, first) = (invited("ann", :admin), signed_in("admin"))
+    disable(ann, "admin")
     expect first.send(Server.people.list()) fails e and e.kind is :signed_out
-    expect ann.send(Server.people.set_disabled(ann_id, true)) fails e and e.kind is :forbidden
+    expect disable(ann, "ann") fails e and e.kind is :forbidden
   })
 }
 
 test "staff change an allowance, but not to less than is placed" with scenarios, test_tabs {
   play(() => {
-    (ann, ann_id) = invited("ann")
+    (admin, ann) = (signed_in("admin"), invited("ann"))
     vote(ann, post(ann, "Dark mode"), 4)
-    office = signed_in("admin").open_tab("/people")
+    office = admin.open_tab("/people")
     office.click("Change ann@example.com")
     office.click("Set allowance")
     office.type("Votes in all", "3")
@@ -70,33 +70,35 @@ test "staff change an allowance, but not to less than is placed" with scenarios,
       == ["ann", "ann@example.com", "Customer", "4", "25"]
     expect spare(ann) == 21
 
-    raising = Server.people.set_allowance(ann_id, Edit.of(25, 100))
+    raising = Server.people.set_allowance(id_of(admin, "ann"), Edit.of(25, 100))
     expect ann.send(raising) fails e and e.kind is :forbidden
   })
 }
 
 test "an allowance is from 0 to 100, and only for a customer" with scenarios {
   play(() => {
-    (admin, (ann, ann_id)) = (signed_in("admin"), invited("ann"))
+    (admin, ann) = (signed_in("admin"), invited("ann"))
+    ann_id = id_of(admin, "ann")
     (allowance, is_allowed) = each((-1, false), (0, true), (100, true), (101, false))
     change = json.fill(`{"id": ?, "change": {"was": 10, "now": ?}}`, ann_id, allowance)
     reply = admin.post("/_calls/people/set_allowance", change)
     expect (reply.status(), spare(ann)) == if is_allowed { (200, allowance) } else { (400, 10) }
 
-    for_staff = Server.people.set_allowance(invited("sam", :staff).1, Edit.of(10, 20))
+    _ = invited("sam", :staff)
+    for_staff = Server.people.set_allowance(id_of(admin, "sam"), Edit.of(10, 20))
     expect admin.send(for_staff) fails e and e.message == "Only customers have an allowance."
   })
 }
 
 test "someone who joins the staff keeps their votes, until they're disabled" with scenarios {
   play(() => {
-    (admin, (ann, _), (bo, bo_id)) = (signed_in("admin"), invited("ann"), invited("bo"))
+    (admin, ann, bo) = (signed_in("admin"), invited("ann"), invited("bo"))
     dark = post(ann, "Dark mode")
     vote(ann, dark, 1)
     vote(bo, dark, 2)
-    _ = admin.send(Server.people.set_role(bo_id, each(:staff, :admin)))
+    give_role(admin, "bo", each(:staff, :admin))
     expect board_of(admin) == ["Dark mode: 3"]
-    _ = admin.send(Server.people.set_disabled(bo_id, true))
+    disable(admin, "bo")
     expect board_of(admin) == ["Dark mode: 1"]
   })
 }
@@ -104,8 +106,7 @@ test "someone who joins the staff keeps their votes, until they're disabled" wit
 test "a disabled account's votes come off merged ideas too, and nothing puts them back"
     with scenarios, test_tabs {
   play(() => {
-    (admin, (ann, ann_id), bo, cy) =
-      (signed_in("admin"), invited("ann"), joined("bo"), joined("cy"))
+    (admin, ann, bo, cy) = (signed_in("admin"), invited("ann"), joined("bo"), joined("cy"))
     (dark, night, csv) = (post(bo, "Dark mode"), post(bo, "Night mode"), post(cy, "CSV export"))
     vote(ann, dark, 3)
     vote(ann, night, 2)
@@ -114,13 +115,13 @@ test "a disabled account's votes come off merged ideas too, and nothing puts the
     merge_into(admin, night, dark)
     expect board_of(cy) == ["Dark mode: 6", "CSV export: 4"]
 
-    _ = admin.send(Server.people.set_disabled(ann_id, true))
+    disable(admin, "ann")
     expect board_of(cy) == ["CSV export: 4", "Dark mode: 1"]
     expect count_and_backers(admin, dark) == "1: bo 1"
 
     wait(125s)
     undo_merge(admin, night)
-    _ = admin.send(Server.people.set_disabled(ann_id, false))
+    enable(admin, "ann")
     expect board_of(cy) == ["CSV export: 4", "Night mode: 1", "Dark mode: 0"]
     tab = signed_in("ann").open_tab("/my-votes")
     expect tab.texts(css("dd")) == ["10", "0", "10"]
@@ -140,13 +141,13 @@ test "a disabled account's votes come off merged ideas too, and nothing puts the
 test "only an idea that was closed first counts a disabled account's votes as returned"
     with scenarios {
   play(() => {
-    (admin, (ann, ann_id), bo) = (signed_in("admin"), invited("ann"), joined("bo"))
+    (admin, ann, bo) = (signed_in("admin"), invited("ann"), joined("bo"))
     (offline, dark) = (post(bo, "Offline mode"), post(bo, "Dark mode"))
     vote(ann, offline, 2)
     mark(admin, offline, :finished)
     vote(ann, dark, 3)
     vote(bo, dark)
-    _ = admin.send(Server.people.set_disabled(ann_id, true))
+    disable(admin, "ann")
     mark(admin, dark, :finished)
     expect count_and_backers(admin, dark) == "1: bo 1"
     expect count_and_backers(admin, offline) == "2: ann 2"
@@ -155,14 +156,11 @@ test "only an idea that was closed first counts a disabled account's votes as re
 
 test "no vote that's sent as its account is being disabled stays placed" with scenarios {
   play(() => {
-    (admin, (ann, ann_id)) = (signed_in("admin"), invited("ann"))
+    (admin, ann) = (signed_in("admin"), invited("ann"))
     fax = post(ann, "Fax support")
+    disabling = Server.people.set_disabled(id_of(admin, "ann"), true)
     _ = simulate(only: [], () => tasks.map_index(4, i => {
-      if i == 1 {
-        return admin.post_call(Server.people.set_disabled(ann_id, true))
-      }
-
-      ann.post_call(Server.votes.place(fax))
+      if i == 1 { admin.post_call(disabling) } else { ann.post_call(Server.votes.place(fax)) }
     }))
 
     expect board_of(admin) == ["Fax support: 0"]
@@ -171,13 +169,13 @@ test "no vote that's sent as its account is being disabled stays placed" with sc
 
 test "staff are told how many votes will come off, and can cancel" with scenarios, test_tabs {
   play(() => {
-    (admin, (ann, ann_id), bo) = (signed_in("admin"), invited("ann"), joined("bo"))
+    (admin, ann, bo) = (signed_in("admin"), invited("ann"), joined("bo"))
     (dark, night) = (post(bo, "Dark mode"), post(bo, "Night mode"))
     vote(ann, dark, 3)
     vote(ann, night, 2)
     vote(bo, night)
     merge_into(admin, night, dark)
-    _ = admin.send(Server.people.set_role(ann_id, each(:customer, :staff)))
+    give_role(admin, "ann", each(:customer, :staff))
 
     office = admin.open_tab("/people")
     for (answer, votes_left) in [("Cancel", 6), ("Disable account", 1)] {

@@ -59,7 +59,7 @@ test "neither a removal nor a restart makes room for a 101st comment" with scena
 
 test "staff have no limit" with scenarios {
   play(() => {
-    (sam, _) = invited("sam", each(:staff, :admin))
+    sam = invited("sam", each(:staff, :admin))
     for number in 1..=21 { expect post(sam, "An idea") == number }
     for _ in 0..101 { sam.send(Server.comments.add(1, "Noted.")) }
     expect card_of(sam, 1).comment_count == 101

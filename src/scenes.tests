@@ -27,7 +27,7 @@ import ./votes
 
 // These steps know people by a short name, so "ann" is whoever has ann@example.com.
 pub fn joined(name: Str) -> TestClient {
-  if not anyone_may_join { return invited(name).0 }
+  if not anyone_may_join { return invited(name) }
   since = checkpoint()
   _ = post_join(name, none)
   as_user(name).with_login(post_join(name, mailed_code(name, since)))
@@ -76,17 +76,45 @@ pub fn sign_in_by_form(tab: BrowserTab, name: Str, password: Str) {
 
 // ## Changing accounts
 
-// Returns someone whom the admin has invited, and their account's id.
-pub fn invited(name: Str, role: Role = :customer) -> (TestClient, Text) {
-  (admin, since) = (signed_in("admin"), checkpoint())
-  admin.send(Server.people.invite(name, "{name}@example.com", role))
-  anonymous().send(Server.reset.set_password(mailed_code(name, since), "a-password"))
-  (signed_in(name), id_of(admin, name))
+// Returns the code in the link that they're mailed. The board shows their short name, unless
+// `shown_as` gives another.
+pub fn invite(
+  sender: TestClient,
+  name: Str,
+  role: Role = :customer,
+  shown_as: Str? = none,
+) -> Text {
+  since = checkpoint()
+  sender.send(Server.people.invite(shown_as else name, "{name}@example.com", role))
+  mailed_code(name, since)
+}
+
+pub fn accepts(code: Str) -> Bool {
+  anonymous().post_call(Server.reset.set_password(code, "a-password")).status() == 200
+}
+
+// Someone whom the admin has invited, and who has accepted and signed in.
+pub fn invited(name: Str, role: Role = :customer, shown_as: Str? = none) -> TestClient {
+  expect accepts(invite(signed_in("admin"), name, role, shown_as))
+  signed_in(name)
 }
 
 pub fn id_of(staff: TestClient, name: Str) -> Text {
   everyone = staff.send(Server.people.list())
   copy (everyone.first_where(it => it.email == "{name}@example.com") else panic("not listed")).id
+}
+
+// Returns how many of their invitations were withdrawn, as the next two do.
+pub fn give_role(admin: TestClient, name: Str, role: Role) -> ignorable Int {
+  admin.send(Server.people.set_role(id_of(admin, name), role))
+}
+
+pub fn disable(staff: TestClient, name: Str) -> ignorable Int {
+  staff.send(Server.people.set_disabled(id_of(staff, name), true))
+}
+
+pub fn enable(staff: TestClient, name: Str) -> ignorable Int {
+  staff.send(Server.people.set_disabled(id_of(staff, name), false))
 }
 
 // ## Ideas, votes and decisions

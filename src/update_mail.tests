@@ -3,11 +3,10 @@ import server/scenarios {
   Checkpoint, TestClient, anonymous, checkpoint, kill, move_clock, set_peer, start, wait,
 }
 import ./main { play }
-import ./people
 import ./reset
 import ./scenes {
-  card_of, id_of, joined, mailed_code, mark, merge_into, post, seen, signed_in, spare, told,
-  undo_merge, unread, vote,
+  card_of, disable, enable, joined, mailed_code, mark, merge_into, post, seen, signed_in, spare,
+  told, undo_merge, unread, vote,
 }
 import ./team
 import ./triage
@@ -206,12 +205,11 @@ test "the switch or a disabling drops a mail for good, whether it's waiting or h
     mark(admin, 1, :planned)
     wait(delay)
     is_by_switch = each(true, false)
-    for is_on in [false, true] {
-      if is_by_switch {
-        ann.send(Server.updates.set_mail(is_on))
-      } else {
-        _ = admin.send(Server.people.set_disabled(id_of(admin, "ann"), not is_on))
-      }
+    if is_by_switch {
+      for is_on in [false, true] { ann.send(Server.updates.set_mail(is_on)) }
+    } else {
+      disable(admin, "ann")
+      enable(admin, "ann")
     }
 
     set_peer("smtp", :ok)
@@ -241,7 +239,7 @@ test "a lost reply, an old screen, an outage and a restart each leave one update
     expect admin.send(late) fails e and e.message.contains("has changed since")
     expect told(ann) == ["Offline mode finished, 2 back"]
 
-    _ = admin.send(Server.people.set_disabled(id_of(admin, "bo"), true))
+    disable(admin, "bo")
     kill()
     start([])
     wait(1h)
@@ -250,7 +248,7 @@ test "a lost reply, an old screen, an outage and a restart each leave one update
     expect mailed(since, "ann") == ["Offline mode"]
 
     mark(admin, offline, :open)
-    _ = admin.send(Server.people.set_disabled(id_of(admin, "bo"), false))
+    enable(admin, "bo")
     wait(1h)
     expect told(signed_in("bo")) == ["Offline mode finished, 1 back"]
     expect mailed(since, "bo").is_empty()

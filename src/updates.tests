@@ -3,10 +3,9 @@ import server/scenarios { TestClient, becomes_true, wait }
 import ./comments
 import ./follows
 import ./main { play }
-import ./people
 import ./scenes {
-  count_and_backers, id_of, joined, mark, merge_into, post, retitle, seen, signed_in, spare, told,
-  undo_merge, unread, vote,
+  count_and_backers, disable, give_role, joined, mark, merge_into, post, retitle, seen, signed_in,
+  spare, told, undo_merge, unread, vote,
 }
 import ./triage
 import ./updates
@@ -86,7 +85,7 @@ test "whoever decides isn't told, even of their own votes, but the other staff a
     (ann, admin) = (joined("ann"), signed_in("admin"))
     dark = post(admin, "Dark mode")
     vote(ann, dark, 2)
-    _ = admin.send(Server.people.set_role(id_of(admin, "ann"), :staff))
+    give_role(admin, "ann", :staff)
     mark(signed_in("ann"), dark, :finished)
     expect told(signed_in("ann")).is_empty() and told(admin) == ["Dark mode finished"]
   })
@@ -129,7 +128,7 @@ test "a dialog counts those who would get votes back, and no disabled account" w
     dark = post(bo, "Dark mode")
     vote(ann, dark, 2)
     ann.send(Server.follows.unfollow(dark))
-    _ = admin.send(Server.people.set_disabled(id_of(admin, "bo"), true))
+    disable(admin, "bo")
     office = admin.open_tab("/ideas/{dark}")
     (button, said) = each(("Planned", "Nobody"), ("Declined", "1 person"))
     office.click(button)

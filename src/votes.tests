@@ -5,7 +5,7 @@ import server/scenarios { anonymous, kill, start }
 import ./main { play }
 import ./people
 import ./people
-import ./scenes { card_of, invited, joined, merge_into, post, signed_in, spare, vote }
+import ./scenes { card_of, give_role, invited, joined, merge_into, post, signed_in, spare, vote }
 
 with scenarios
 
@@ -63,10 +63,10 @@ test "nobody votes as a visitor, as staff or for a missing idea, or takes back a
 
 test "someone who joins the staff can take their votes back, but can't place more" {
   play(() => {
-    (ann, ann_id) = invited("ann")
+    ann = invited("ann")
     dark = post(ann, "Dark mode")
     vote(ann, dark, 2)
-    _ = signed_in("admin").send(Server.people.set_role(ann_id, :staff))
+    give_role(signed_in("admin"), "ann", :staff)
     expect vote(ann, dark) fails e and e.kind is :forbidden
     ann.send(Server.votes.take_back(dark))
     expect spare(ann) == 9
