@@ -1,8 +1,6 @@
 import json
-import test_tabs { BrowserTab, open_tab }
-import server/scenarios {
-  Checkpoint, Reply, TestClient, anonymous, as_user, becomes_true, checkpoint, last_as_reply,
-}
+import test_tabs { open_tab }
+import server/scenarios { Reply, anonymous, checkpoint }
 import ./main { play }
 import ./people
 import ./scenes {

@@ -1,5 +1,5 @@
 // Which changes to an idea stop a decision that was made from an older screen.
-import server/scenarios { TestClient }
+import server/scenarios
 import ./comments
 import ./main { play }
 import ./merges

@@ -1,7 +1,7 @@
 // That nobody's text changes how the words around it read.
 import calls { CallError, Edit }
 import test_tabs { BrowserTab, css, role }
-import server/scenarios { TestClient, anonymous, checkpoint, wait }
+import server/scenarios { checkpoint, wait }
 import ../share/direction { isolated }
 import ../share/wording { Wording }
 import ./comments

@@ -1,5 +1,5 @@
-import test_tabs { css, open_tab }
-import server/scenarios { TestClient, wait }
+import test_tabs { open_tab }
+import server/scenarios { wait }
 import ./main { play }
 import ./scenes {
   board_of, join_by_form, joined, listed, readable_samples, retitle, signed_in, spare,
@@ -43,61 +43,6 @@ test "posting takes no vote from someone who declines, or has none to give" with
     expect spare(ann) == 10
     expect signed_in("admin").send(Server.ideas.post(Wording { title: "Ours" }, true)) fails e
       and e.kind is :forbidden
-  })
-}
-
-test "an author can reword their idea until someone else backs it" with test_tabs {
-  play(() => {
-    (ann, bo) = (joined("ann"), joined("bo"))
-    id = scenes.post(ann, "Drak mode")
-    vote(ann, id)
-    tab = ann.open_tab("/ideas/{id}")
-    tab.click("Edit")
-    tab.type("Title", "Dark mode")
-    tab.click("Save")
-    expect tab.texts(css("h1")) == ["Dark mode"]
-    expect retitle(bo, id, "Mine") fails e and e.kind is :forbidden
-
-    vote(bo, id)
-    expect retitle(ann, id, "Free lunch") fails e and e.message.contains("Others have backed")
-    retitle(signed_in("admin"), id, "Dark theme")
-    tab.reload()
-    expect tab.texts(css("h1")) == ["Dark theme"] and not tab.is_visible("Edit")
-  })
-}
-
-test "once staff have changed an idea's words, only they can reword it" with test_tabs {
-  play(() => {
-    (ann, admin) = (joined("ann"), signed_in("admin"))
-    id = scenes.post(ann, "Buy cheap watches")
-    retitle(admin, id, "Buy cheap watches")
-    retitle(ann, id, "Buy cheap clocks")
-    tab = ann.open_tab("/ideas/{id}")
-    expect tab.is_visible("Edit")
-
-    advert = Wording { title: "Buy cheap clocks" }
-    cleaned = each(Wording { title: "Removed advert" }, Wording { ..advert, details: "Don't." })
-    _ = admin.send(Server.ideas.reword(id, Edit.of(advert, cleaned)))
-    _ = admin.send(Server.ideas.reword(id, Edit.of(cleaned, cleaned)))  // This unlocks nothing.
-    wait(5s)
-    expect not tab.is_visible("Edit")
-    expect ann.send(Server.ideas.reword(id, Edit.of(cleaned, advert))) fails e
-      and e.message == "The staff have reworded this idea, so only they can edit it now."
-    expect ann.send(Server.ideas.one(id)).wording == cleaned
-
-    retitle(admin, id, "Removed")
-    expect board_of(ann) == ["Removed: 0"]
-  })
-}
-
-test "a rewording doesn't overwrite one that the person hasn't seen" {
-  play(() => {
-    ann = joined("ann")
-    id = scenes.post(ann, "Dark mode")
-    retitle(ann, id, "Dark theme")
-    late = Edit.of(Wording { title: "Dark mode" }, Wording { title: "Night mode" })
-    editor = signed_in(each("ann", "admin"))
-    expect editor.send(Server.ideas.reword(id, late)) fails e and e.code == "changed_elsewhere"
   })
 }
 

@@ -1,7 +1,7 @@
 import json
 import tasks
 import test_tabs { css }
-import server/scenarios { TestClient, anonymous, checkpoint, wait }
+import server/scenarios { anonymous, checkpoint, wait }
 import ./main { play }
 import ./people
 import ./reset

@@ -1,7 +1,7 @@
 import tasks
 import test_tabs
 import server/backend { fake_user }
-import server/scenarios { kill, move_clock, start, wait }
+import server/scenarios { kill, move_clock, start }
 import ./board
 import ./comments
 import ./ideas
