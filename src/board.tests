@@ -107,6 +107,19 @@ test "a long board has pages, and a search finds a combined idea by any part's w
   })
 }
 
+test "a page that's out of range shows the nearest one" with test_tabs {
+  play(() => {
+    admin = signed_in("admin")
+    for number in 1..=40 { _ = post(admin, "Idea {number}") }
+    for (page, first) in [(-1, 1), (0, 1), (3, 21)] {
+      expect listed(admin.open_tab("/?page={page}"))
+        == List.filled_by(20, i => "Idea {first + i}: 0")
+    }
+
+    expect admin.open_tab("/?show=planned&page=3").is_visible("Nothing is planned right now.")
+  })
+}
+
 test "a row stays under the pointer while it's being voted for, and then moves up" with test_tabs {
   play(() => {
     ann = joined("ann")

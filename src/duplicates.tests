@@ -1,5 +1,5 @@
 import test_tabs { css }
-import server/scenarios { becomes_true }
+import server/scenarios { becomes_true, wait }
 import ./main { play }
 import ./scenes { board_of, joined, listed, mark, merge_into, post, signed_in, undo_merge, vote }
 
@@ -21,6 +21,21 @@ test "someone who is posting sees similar ideas, and can back one instead" with 
     )
     tab.click("Vote for Dark mode")
     expect board_of(ann) == ["Dark mode: 1", "Shift planner with a calendar: 0", "Webhooks: 0"]
+  })
+}
+
+test "the four likeliest are shown, even one that's finished and takes no votes" with test_tabs {
+  play(() => {
+    admin = signed_in("admin")
+    for format in ["CSV", "PDF", "XML", "JSON", "Excel"] { _ = post(admin, "Export to {format}") }
+    mark(admin, 1, :finished)
+    tab = joined("ann").open_tab("/new")
+    tab.type("Title", "Export")
+    wait(2s)
+    expect tab.texts(css(".idea .title"))
+      == ["Export to CSV", "Export to PDF", "Export to XML", "Export to JSON"]
+    expect tab.texts(css(".idea:first-child .badge")) == ["Finished"]
+    expect not tab.is_visible("Vote for Export to CSV") and tab.count(css(".idea button")) == 3
   })
 }
 

@@ -166,6 +166,46 @@ test "the arrow keys and Enter pick a duplicate" with test_tabs {
   })
 }
 
+test "a planned idea that's merged into an open one is planned again after the undo"
+    with test_tabs {
+  play(() => {
+    (ann, admin) = (joined("ann"), signed_in("admin"))
+    for title in ["Dark mode", "Night theme"] { vote(ann, post(admin, title), 2) }
+    mark(admin, dark, :planned)
+    office = admin.open_tab("/ideas/{dark}")
+    office.click("Merge with a duplicate")
+    office.click(role(:option))
+    expect office.texts(css("dialog small")) == ["The duplicate", "Becomes part of"]
+    expect office.texts(css("dialog b")) == ["Dark mode", "Night theme"]
+    expect office.has_text(css("dialog"), "The combined idea will have 4 votes, and will be open.")
+    office.click("Merge ideas")
+    expect ann.open_tab("/?show=planned").is_visible("Nothing is planned right now.")
+
+    office.click("Undo merge of Dark mode")
+    expect office.is_visible("It will leave with 2 votes.")
+    office.click("Separate it")
+    expect listed(ann.open_tab("/?show=planned")) == ["Dark mode: 2"]
+  })
+}
+
+test "Recent merges has the latest 30, and an older one is undone from its own page"
+    with test_tabs {
+  play(() => {
+    admin = signed_in("admin")
+    for number in 1..=32 { _ = post(admin, "Idea {number}") }
+    for id in 2..=32 { merge_into(admin, id, 1) }
+    mark(admin, 1, :planned)
+    office = admin.open_tab("/merges")
+    expect office.texts(css(".event .sentence"))
+      == List.filled_by(30, i => "Admin merged Idea {32 - i} into Idea 1 just now")
+
+    office.visit("/ideas/2")
+    office.click("Undo merge of Idea 2")
+    office.click("Separate it")
+    expect board_of(admin) == ["Idea 1: 0", "Idea 2: 0"]
+  })
+}
+
 test "a combined idea shows where its votes came from, and staff can undo a part" with test_tabs {
   play(() => {
     (ann, _, admin) = set_up()

@@ -45,6 +45,20 @@ test "staff can't give a role, or change their equals or an admin" with scenario
   })
 }
 
+test "People only offers a menu on the rows that its reader may change" with scenarios, test_tabs {
+  play(() => {
+    sam = invited("sam", :staff)
+    _ = (invited("tom", :staff), invited("eve", :admin), joined("ann"))
+    everyone = ["admin", "ann", "eve", "sam", "tom"]
+    (sams, admins) = (sam.open_tab("/people"), signed_in("admin").open_tab("/people"))
+    expect everyone.filter(name => sams.is_visible("Change {name}@example.com")) == ["ann"]
+    expect everyone.filter(name => admins.is_visible("Change {name}@example.com")) == everyone[1..]
+
+    sams.click("Change ann@example.com")
+    expect sams.texts(test_tabs.role(:menuitem)) == ["Set allowance", "Disable"]
+  })
+}
+
 test "an admin can disable another, even the first, but not themselves" with scenarios {
   play(() => {
     (ann, first) = (invited("ann", :admin), signed_in("admin"))

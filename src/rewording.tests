@@ -7,7 +7,9 @@ import ./comments
 import ./follows
 import ./ideas
 import ./main { play }
-import ./scenes { board_of, card_of, joined, mark, merge_into, post, retitle, signed_in, vote }
+import ./scenes {
+  board_of, card_of, joined, mark, merge_into, post, retitle, signed_in, undo_merge, vote,
+}
 import ./votes
 
 with scenarios
@@ -76,6 +78,26 @@ test "an author can't reword either side of a merge" {
     merge_into(signed_in("admin"), black, dark)
     expect retitle(ann, dark, "Free lunch") fails e and e.kind is :forbidden
     expect retitle(bo, black, "Free lunch") fails e and e.kind is :forbidden
+  })
+}
+
+test "an undo lets an author reword again, but a vote that's taken back doesn't" {
+  play(() => {
+    (ann, bo, admin) = (joined("ann"), joined("bo"), signed_in("admin"))
+    (dark, night) = (post(ann, "Dark mode"), post(ann, "Night theme"))
+    vote(bo, dark)
+    bo.send(Server.votes.take_back(dark))
+    merge_into(admin, night, dark)
+    expect retitle(ann, night, "Night mode") fails e
+      and e.message
+        == "The staff have acted on this idea as it stands, so only they can edit it now."
+
+    undo_merge(admin, night)
+    retitle(ann, night, "Night mode")
+    expect retitle(ann, dark, "Dark theme") fails e
+      and e.message
+        == "Others have backed this idea as it stands, so only the staff can edit it now."
+    expect board_of(ann) == ["Dark mode: 0", "Night mode: 0"]
   })
 }
 

@@ -34,6 +34,28 @@ test "a planned idea keeps its votes, and a finished one gives them back" with t
   })
 }
 
+test "each status's dialog says what will become of the votes" with test_tabs {
+  play(() => {
+    ann = joined("ann")
+    dark = post(ann, "Dark mode")
+    vote(ann, dark, 3)
+    office = signed_in("admin").open_tab("/ideas/{dark}")
+    for (status, consequence) in [
+      (Status.planned, "It keeps its 3 votes, and can get more."),
+      (:finished, "Its 3 votes will be given back. Reopening it later won't restore them."),
+      (:declined, "Its votes have already been given back."),
+      (:open, "It will return to the board with no votes, since those were given back."),
+      (:finished, "It will stop taking votes."),
+    ] {
+      office.click(status.label)
+      expect office.is_visible(consequence)
+      office.click("Mark as {status.name}")
+    }
+
+    expect card_of(ann, dark).status is :finished and spare(ann) == 10
+  })
+}
+
 test "a closed idea takes no votes, and starts from none if it's reopened" {
   play(() => {
     (ann, admin) = (joined("ann"), signed_in("admin"))
