@@ -1,5 +1,9 @@
 #!/usr/bin/env python3
-"""Fills the built server with a large board, checks its answers, and their size and speed."""
+"""Fills the built server with a large board, checks its answers, and their size and speed.
+
+The steps share one server, and run in the order that's at the end of this file. Each needs `fill`,
+and says if it also relies on what another step has done, or hasn't done yet.
+"""
 import http.client
 import json
 import os
@@ -63,6 +67,7 @@ def join():
 
 
 def fill(admin):
+    """Posts the longest ideas there can be, and merges the first of them into a chain."""
     words = random.Random(1)
 
     def text(size):
@@ -74,7 +79,11 @@ def fill(admin):
         admin.call("merges/merge", duplicate=admin.seen(id), into=admin.seen(id + 1))
 
 
-def check(admin, customer):
+def check_ranking_and_search(admin, customer):
+    """A vote on the far end of the chain counts for all of it, and searches cover the whole board.
+
+    Needs no other ideas or votes yet. Leaves Ann's vote on idea 1.
+    """
     customer.timed("votes/place", id=1)
     board = customer.timed("board/list")
     assert board["total"] == IDEAS - CHAIN + 1
@@ -83,6 +92,13 @@ def check(admin, customer):
     assert customer.timed("board/list", words="missing")["total"] == 0
     assert len(customer.timed("duplicates/similar", title="word1 word2 word3")) == 4
     assert admin.timed("duplicates/pairs") == []
+
+
+def check_finishing_and_undoing(admin, customer):
+    """Finishing the chain gives its vote back, and an undo splits it in half.
+
+    Needs Ann's vote from check_ranking_and_search. Leaves the first half open.
+    """
     admin.timed("triage/set_status", seen=admin.seen(CHAIN), status="finished")
     assert customer.call("votes/balance")["spare"] == 10
 
@@ -93,11 +109,13 @@ def check(admin, customer):
 
 
 def returned(admin):
+    """The votes that the finished chain says it gave back, and those of each of its Backers."""
     count = admin.timed("ideas/one", id=CHAIN)["card"]["votes"]
     return count, [backer["votes"] for backer in admin.call("team/backers", id=CHAIN)]
 
 
 def check_discussion(admin):
+    """An idea's page still opens when it has many long comments."""
     for _ in range(COMMENTS):
         admin.call("comments/add", id=CHAIN, text="\x01" * 2000)  # Each takes six bytes in JSON.
     for export in ["ideas/one", "history/of_idea", "comments/of_idea", "team/backers", "team/notes"]:
@@ -105,6 +123,7 @@ def check_discussion(admin):
 
 
 def check_long_search(admin, customer):
+    """A very long search is still answered. Adds 400 ideas."""
     details = "".join(random.Random(1).choices("ab", k=2000))
     for _ in range(400):
         admin.call("ideas/post", wording={"title": "Noise", "details": details})
@@ -116,7 +135,11 @@ def check_long_search(admin, customer):
     assert len(admin.timed("duplicates/candidates", id=IDEAS, typed=typed)) == 8
 
 
-def check_limits(customer):
+def check_posting_limits(customer):
+    """The 21st idea and the 101st comment are refused.
+
+    Needs Ann to have posted nothing yet. Leaves her 20 ideas.
+    """
     idea = {"wording": {"title": "夜" * 100, "details": "夜" * 2000}}
     comment = {"id": IDEAS, "text": "夜" * 2000}
     for export, limit, arguments in [("ideas/post", 20, idea), ("comments/add", 100, comment)]:
@@ -126,6 +149,10 @@ def check_limits(customer):
 
 
 def check_rewording(admin, customer):
+    """A sixth rewording is refused, and a refusal isolates a right-to-left title.
+
+    Needs one of Ann's ideas from check_posting_limits.
+    """
     id = customer.call("board/list", words="夜")["rows"][0]["card"]["id"]
     was = customer.call("ideas/one", id=id)["wording"]
     for number in range(6):
@@ -137,22 +164,8 @@ def check_rewording(admin, customer):
     assert refusal == f"“\u2068{'א' * 33}4\u2069” isn't merged into anything."
 
 
-def check_disabling(admin, customer):
-    [ann] = [person["id"] for person in admin.call("people/list") if person["name"] == "Ann"]
-    admin.call("people/set_allowance", id=ann, change={"was": 10, "now": 100})
-
-    # She backs every open idea in turn, and leaves her votes on the last hundred.
-    for id in range(CHAIN + 1, IDEAS + 1):
-        customer.call("votes/place", id=id)
-        if id <= IDEAS - 100:
-            customer.call("votes/take_back", id=id)
-    assert admin.timed("people/placed_by", id=ann) == 100
-    admin.timed("people/set_disabled", id=ann, is_disabled=True)
-    assert admin.call("people/placed_by", id=ann) == 0
-    assert admin.call("board/list")["rows"][0]["card"]["votes"] == 0
-
-
 def invite_many(admin):
+    """Invites the followers, and yields a client that is signed in as each in turn."""
     for number in range(FOLLOWERS):
         admin.call("people/invite", name="Fan", email=f"fan{number}@example.com", role="customer")
     wait_for_log(f"fan{FOLLOWERS - 1}@example.com")
@@ -170,7 +183,11 @@ def invite_many(admin):
 
 
 def check_followers(admin):
-    # The first half of the chain is still open, and its followers are spread over its parts.
+    """Decisions reach followers who are spread over many parts, and fill two pages of updates.
+
+    Needs the open half from check_finishing_and_undoing, which Ann follows too, so she can't be
+    disabled yet. Needs no earlier invitation in the log. Leaves no votes placed.
+    """
     home = CHAIN // 2
     for number, fan in enumerate(invite_many(admin)):
         fan.call("votes/place", id=1 + number % home)
@@ -188,11 +205,34 @@ def check_followers(admin):
     assert admin.call("triage/audience_size", id=home, status="planned") == FOLLOWERS
 
 
+def check_disabling(admin, customer):
+    """Disabling someone who has backed nearly every idea takes all their votes off.
+
+    Needs nobody to have votes placed. Leaves Ann disabled, so no later step can use her.
+    """
+    [ann] = [person["id"] for person in admin.call("people/list") if person["name"] == "Ann"]
+    admin.call("people/set_allowance", id=ann, change={"was": 10, "now": 100})
+
+    # She backs every open idea in turn, and leaves her votes on the last hundred.
+    for id in range(CHAIN + 1, IDEAS + 1):
+        customer.call("votes/place", id=id)
+        if id <= IDEAS - 100:
+            customer.call("votes/take_back", id=id)
+    assert admin.timed("people/placed_by", id=ann) == 100
+    admin.timed("people/set_disabled", id=ann, is_disabled=True)
+    assert admin.call("people/placed_by", id=ann) == 0
+    assert admin.call("board/list")["rows"][0]["card"]["votes"] == 0
+
+
 def customers(admin):
     return [person for person in admin.timed("people/list") if person["role"] == "customer"]
 
 
 def check_allowances(admin):
+    """Setting everyone's allowance reaches every customer.
+
+    Needs no votes placed, as check_disabling leaves it. Invites many people, and leaves all at 0.
+    """
     for number in range(CUSTOMERS - len(customers(admin))):
         admin.call("people/invite", name="Guest", email=f"guest{number}@example.com", role="customer")
 
@@ -207,6 +247,7 @@ def check_allowances(admin):
 
 
 def check_withdrawal(admin):
+    """Demoting an admin withdraws all of her many invitations, and nobody else's."""
     admin.call("people/invite", name="Eve", email="eve@example.com", role="admin")
     code = wait_for_log(r"(?s)eve@example\.com.*?/reset#[\w-]+").rpartition("#")[2]
     eve = Client()
@@ -229,10 +270,11 @@ try:
     admin.call("account/sign_in", email="admin@example.com", password=PASSWORD)
     fill(admin)
     customer = join()
-    check(admin, customer)
+    check_ranking_and_search(admin, customer)
+    check_finishing_and_undoing(admin, customer)
     check_discussion(admin)
     check_long_search(admin, customer)
-    check_limits(customer)
+    check_posting_limits(customer)
     check_rewording(admin, customer)
     check_followers(admin)
     check_disabling(admin, customer)
