@@ -1,6 +1,8 @@
 // These tests break each rule on purpose. The mutations never do, so nothing else would notice if a
 // rule were weakened or removed. Each names the rule that has to object, since a bad change often
 // breaks several.
+//
+// A rule's test has the rule's sentence as its title, and they're in the order of rules.stet.
 import calls { Edit }
 import server/backend { fake_user }
 import ../share/wording { Title }
@@ -41,6 +43,37 @@ fn allows_edit(before: State, user_id: Str, id: Int, change: fn(edit Idea)) -> B
   allows(before, user_id, db => { _ = db.ideas.update(id, idea => change(edit idea)) })
 }
 
+fn reword(edit db: State, user_id: Str, title: Title) {
+  db.reword(1, Wording { title }, user_id == "sam") catch e { panic("{e}") }
+}
+
+fn place(edit db: State, customer_id: Str, id: Int) {
+  var tx = tx_of(customer_id)
+  db.place_vote(edit tx, id) catch e { panic("{e}") }
+}
+
+fn take_back(edit db: State, customer_id: Str, id: Int) {
+  db.take_back_vote(tx_of(customer_id), id) catch e { panic("{e}") }
+}
+
+fn finish(edit db: State, id: Int) {
+  var tx = tx_of("sam")
+  db.set_status(edit tx, id, :finished) catch e { panic("{e}") }
+}
+
+fn force_merge(edit db: State, id: Int, into: Int) {
+  _ = db.ideas.update(id, idea => { idea.merge = Merge { into, at: Moment.epoch() } })
+}
+
+// Bo has two votes on idea 1.
+fn backed_by_bo() -> State {
+  var db = three_ideas()
+  for _ in 0..2 { place(edit db, "bo", 1) }
+  db
+}
+
+// ## Names and invitations
+
 test "only staff can set someone else's name" {
   rule = "only staff can set someone else's name"
   expect allows(State {}, each("ann", "sam"), db => db.names.put("ann", "Ann"))
@@ -62,7 +95,9 @@ test "an invitation's sender is known for as long as its account lasts" {
     == "an invitation's sender is known for as long as its account lasts"
 }
 
-test "an idea stays on the board, in the name of whoever posted it" {
+// ## Ideas and their words
+
+test "an idea stays, in its author's name" {
   rule = "an idea stays, in its author's name"
   wording = Wording { title: "Export" }
   expect allows(State {}, "bo", db => { _ = db.post(tx_of("bo"), wording) })
@@ -77,10 +112,6 @@ test "only its author or the staff can change an idea" {
   editor = each("ann", "sam")
   expect allows(three_ideas(), editor, db => reword(edit db, editor, "Export"))
   expect edit_breaks(rule, three_ideas(), "bo", 1, idea => { idea.wording = wording })
-}
-
-fn reword(edit db: State, user_id: Str, title: Title) {
-  db.reword(1, Wording { title }, user_id == "sam") catch e { panic("{e}") }
 }
 
 test "the staff's rewording stands" {
@@ -145,16 +176,80 @@ test "an idea whose saved title can't be read can still be merged, reworded and 
   expect tx.broken_rule is none
 }
 
-fn place(edit db: State, customer_id: Str, id: Int) {
-  var tx = tx_of(customer_id)
-  db.place_vote(edit tx, id) catch e { panic("{e}") }
+// ## Decisions and merges
+
+test "only staff decide about ideas" {
+  rule = "only staff decide about ideas"
+  expect allows_edit(three_ideas(), "sam", 1, idea => { idea.status = :planned })
+  expect edit_breaks(rule, three_ideas(), "ann", 1, idea => { idea.status = :planned })
+  expect allows(three_ideas(), "sam", db => force_merge(edit db, 1, 2))
+  expect breaks(rule, three_ideas(), "ann", db => force_merge(edit db, 1, 2))
+  expect breaks(rule, three_ideas(), "ann", db => db.keep_apart(1, 2, Moment.epoch()))
 }
 
-// Bo has two votes on idea 1.
-fn backed_by_bo() -> State {
-  var db = three_ideas()
-  for _ in 0..2 { place(edit db, "bo", 1) }
-  db
+test "the history is signed, and never rewritten" {
+  rule = "the history is signed, and never rewritten"
+  forged = Decision { idea_id: 1, staff_id: "ann", at: Moment.epoch(), ruling: :merged(2) }
+  expect breaks(rule, three_ideas(), "sam", db => db.decisions.put("1", forged))
+  expect broken_by(three_ideas(), "ann", db => db.decisions.put("1", forged))
+    == "only staff decide about ideas"
+
+  var finished = three_ideas()
+  finish(edit finished, 1)
+  expect breaks(
+    rule,
+    finished,
+    "sam",
+    db => db.decisions.remove(finished.decisions.all().keys()[0]),
+  )
+}
+
+const merge_rule = "a merge joins two separate ideas that are open or planned"
+
+test "a merge joins two separate ideas that are open or planned" {
+  rule = merge_rule
+  var before = three_ideas()
+  force_merge(edit before, 2, 3)
+  expect breaks(rule, before, "sam", db => force_merge(edit db, 1, each(2, 99)))
+  finish(edit before, 3)
+  expect breaks(rule, before, "sam", db => force_merge(edit db, 1, 3))
+}
+
+test "merging and undoing move no votes" {
+  rule = "merging and undoing move no votes"
+  expect breaks(rule, backed_by_bo(), "sam", db => {
+    force_merge(edit db, 2, 3)
+    finish(edit db, 1)
+  })
+}
+
+// ## Allowances and votes
+
+test "only staff set an allowance" {
+  rule = "only staff set an allowance"
+  bigger = Wallet { allowance: 20, spare: 20 }
+  expect allows(State {}, "sam", db => db.wallets.put("bo", bigger))
+  expect breaks(rule, State {}, "bo", db => db.wallets.put("bo", bigger))
+
+  before = each(State {}, backed_by_bo())
+  expect allows(before, "sam", db => db.set_everyones_allowance(20))
+  expect breaks(rule, before, each("bo", ""), db => db.set_everyones_allowance(20))
+}
+
+test "moving votes changes no allowance" {
+  rule = "moving votes changes no allowance"
+
+  // Bo's wallet still adds up, but his two votes were lost, or came back twice.
+  votes = each(8, 12)
+  expect breaks(rule, backed_by_bo(), "sam", db => {
+    finish(edit db, 1)
+    db.wallets.put("bo", Wallet { allowance: votes, spare: votes })
+  })
+
+  expect breaks(rule, backed_by_bo(), "sam", db => {
+    finish(edit db, 1)
+    db.starting_allowance = votes
+  })
 }
 
 fn edit_backings(edit db: State, change: fn(edit Backing)) {
@@ -185,10 +280,6 @@ test "only customers vote, and nobody else spends their votes" {
   expect breaks(rule, backed_by_bo(), "ann", db => take_back(edit db, "bo", 1))
 }
 
-fn take_back(edit db: State, customer_id: Str, id: Int) {
-  db.take_back_vote(tx_of(customer_id), id) catch e { panic("{e}") }
-}
-
 test "votes only leave by a take-back, a closing or a disabled account" {
   rule = "votes only leave by a take-back, a closing or a disabled account"
   expect allows(backed_by_bo(), "bo", db => take_back(edit db, "bo", 1))
@@ -210,125 +301,22 @@ test "staff can only release the votes of the very account that's disabled" {
   expect (tx.broken_rule is none) == (owner_id == bo.id)
 }
 
-test "placed and spare votes add up to the allowance" {
-  rule = "placed and spare votes add up to the allowance"
-  wallet = Wallet { allowance: 10, spare: each(7, 9) }
-  expect breaks(rule, backed_by_bo(), each("bo", "sam"), db => db.wallets.put("bo", wallet))
-}
+// ## Comments, notes and the limits on posting
 
-test "an idea's total is the votes placed on it" {
-  rule = "an idea's total is the votes placed on it"
-  expect breaks(rule, backed_by_bo(), each("bo", "sam"), db => db.totals.put(1, 3))
-}
-
-test "only staff decide about ideas" {
-  rule = "only staff decide about ideas"
-  expect allows_edit(three_ideas(), "sam", 1, idea => { idea.status = :planned })
-  expect edit_breaks(rule, three_ideas(), "ann", 1, idea => { idea.status = :planned })
-  expect allows(three_ideas(), "sam", db => force_merge(edit db, 1, 2))
-  expect breaks(rule, three_ideas(), "ann", db => force_merge(edit db, 1, 2))
-  expect breaks(rule, three_ideas(), "ann", db => db.keep_apart(1, 2, Moment.epoch()))
-}
-
-fn finish(edit db: State, id: Int) {
-  var tx = tx_of("sam")
-  db.set_status(edit tx, id, :finished) catch e { panic("{e}") }
-}
-
-test "a finished or declined idea holds no votes" {
-  rule = "a finished or declined idea holds no votes"
-  closed = each(Status.finished, Status.declined)
-  expect allows(backed_by_bo(), "sam", db => finish(edit db, 1))
-  expect edit_breaks(rule, backed_by_bo(), "sam", 1, idea => { idea.status = closed })
-  expect breaks(merge_rule, backed_by_bo(), "sam", db => {
-    finish(edit db, 2)
-    force_merge(edit db, 1, 2)
-  })
-
-  var merged = backed_by_bo()
-  force_merge(edit merged, 1, 2)
-  expect edit_breaks(rule, merged, "sam", 2, idea => { idea.status = closed })
-
-  // This vote gets onto a part of a closed idea by way of a moment in which that's open.
-  finish(edit merged, 2)
-  expect breaks(rule, merged, "bo", db => {
-    _ = db.ideas.update(2, idea => { idea.status = :open })
-    place(edit db, "bo", 1)
-    _ = db.ideas.update(2, idea => { idea.status = :finished })
+fn add_comment(edit db: State, id: Str, at: Moment = Moment.epoch()) {
+  db.comments.put(id, Comment {
+    idea_id: 1,
+    author_id: "bo",
+    is_from_staff: false,
+    at,
+    text: "Yes",
   })
 }
 
-const merge_rule = "a merge joins two separate ideas that are open or planned"
-
-fn force_merge(edit db: State, id: Int, into: Int) {
-  _ = db.ideas.update(id, idea => { idea.merge = Merge { into, at: Moment.epoch() } })
-}
-
-test "an idea never ends up inside itself" {
-  rule = "an idea never ends up inside itself"
-  expect breaks(merge_rule, three_ideas(), "sam", db => force_merge(edit db, 1, 1))
-  expect breaks(merge_rule, three_ideas(), "sam", db => {
-    for id in 1..=3 { force_merge(edit db, id, id % 3 + 1) }
-  })
-
-  // No change can make a circle, so the invariant is for rows that came from somewhere else.
-  var circular = three_ideas()
-  for id in 1..=3 { force_merge(edit circular, id, id % 3 + 1) }
-  expect edit_breaks(rule, circular, "sam", 1, idea => { idea.revision += 1 })
-}
-
-test "a server starts on valid rows" {
-  expect backed_by_bo().has_valid_rows()
-
-  var circular = three_ideas(), stranded = backed_by_bo()
-  force_merge(edit circular, 3, 3)
-  force_merge(edit stranded, 1, 2)
-  _ = stranded.ideas.update(2, idea => { idea.status = :finished })
-  expect not circular.has_valid_rows() and not stranded.has_valid_rows()
-}
-
-test "only staff set an allowance" {
-  rule = "only staff set an allowance"
-  bigger = Wallet { allowance: 20, spare: 20 }
-  expect allows(State {}, "sam", db => db.wallets.put("bo", bigger))
-  expect breaks(rule, State {}, "bo", db => db.wallets.put("bo", bigger))
-
-  before = each(State {}, backed_by_bo())
-  expect allows(before, "sam", db => db.set_everyones_allowance(20))
-  expect breaks(rule, before, each("bo", ""), db => db.set_everyones_allowance(20))
-}
-
-test "moving votes changes no allowance" {
-  rule = "moving votes changes no allowance"
-
-  // Bo's wallet still adds up, but his two votes were lost, or came back twice.
-  votes = each(8, 12)
-  expect breaks(rule, backed_by_bo(), "sam", db => {
-    finish(edit db, 1)
-    db.wallets.put("bo", Wallet { allowance: votes, spare: votes })
-  })
-
-  expect breaks(rule, backed_by_bo(), "sam", db => {
-    finish(edit db, 1)
-    db.starting_allowance = votes
-  })
-}
-
-test "only staff add to the history, and nobody rewrites it" {
-  rule = "the history is signed, and never rewritten"
-  forged = Decision { idea_id: 1, staff_id: "ann", at: Moment.epoch(), ruling: :merged(2) }
-  expect breaks(rule, three_ideas(), "sam", db => db.decisions.put("1", forged))
-  expect broken_by(three_ideas(), "ann", db => db.decisions.put("1", forged))
-    == "only staff decide about ideas"
-
-  var finished = three_ideas()
-  finish(edit finished, 1)
-  expect breaks(
-    rule,
-    finished,
-    "sam",
-    db => db.decisions.remove(finished.decisions.all().keys()[0]),
-  )
+fn remove_comment(edit db: State, id: Str) {
+  comment = db.comments.get(id) else panic("no such comment")
+  db.comments.remove(id)
+  db.removed_comments.put((comment.author_id, comment.at, id), comment.idea_id)
 }
 
 test "a comment is its author's, and only they or staff remove it" {
@@ -356,22 +344,6 @@ test "a comment is its author's, and only they or staff remove it" {
     ..comment,
     text: "No",
   }))
-}
-
-fn remove_comment(edit db: State, id: Str) {
-  comment = db.comments.get(id) else panic("no such comment")
-  db.comments.remove(id)
-  db.removed_comments.put((comment.author_id, comment.at, id), comment.idea_id)
-}
-
-fn add_comment(edit db: State, id: Str, at: Moment = Moment.epoch()) {
-  db.comments.put(id, Comment {
-    idea_id: 1,
-    author_id: "bo",
-    is_from_staff: false,
-    at,
-    text: "Yes",
-  })
 }
 
 test "a removed comment still counts as posted" {
@@ -404,22 +376,7 @@ test "only staff write the team's notes" {
   expect breaks(rule, three_ideas(), "ann", db => db.notes.put((1, "1"), note))
 }
 
-test "a merge joins two separate ideas that are open or planned" {
-  rule = merge_rule
-  var before = three_ideas()
-  force_merge(edit before, 2, 3)
-  expect breaks(rule, before, "sam", db => force_merge(edit db, 1, each(2, 99)))
-  finish(edit before, 3)
-  expect breaks(rule, before, "sam", db => force_merge(edit db, 1, 3))
-}
-
-test "merging and undoing move no votes" {
-  rule = "merging and undoing move no votes"
-  expect breaks(rule, backed_by_bo(), "sam", db => {
-    force_merge(edit db, 2, 3)
-    finish(edit db, 1)
-  })
-}
+// ## Following and updates
 
 test "only you choose what you follow" {
   rule = "only you choose what you follow"
@@ -444,6 +401,14 @@ test "an update comes with its decision, and says what that gave back" {
   expect breaks(rule, finished, "sam", db => db.updates.put(("cy", id), Update { votes_back: 0 }))
 }
 
+// Bo has been told that idea 1 is finished, and his mail is waiting.
+fn told_bo() -> (State, (Text, Text)) {
+  var db = backed_by_bo()
+  finish(edit db, 1)
+  key = ("bo", last_decision(db))
+  (db, key)
+}
+
 test "an update stays as it is, until its reader marks it as read" {
   rule = "an update stays as it is, until its reader marks it as read"
   var (before, key) = told_bo()
@@ -455,13 +420,7 @@ test "an update stays as it is, until its reader marks it as read" {
   expect breaks(rule, before, "bo", db => db.updates.remove(key))
 }
 
-// Bo has been told that idea 1 is finished, and his mail is waiting.
-fn told_bo() -> (State, (Text, Text)) {
-  var db = backed_by_bo()
-  finish(edit db, 1)
-  key = ("bo", last_decision(db))
-  (db, key)
-}
+// ## Mail
 
 test "only a new update joins the outbox, and a read one leaves it" {
   rule = "only a new update joins the outbox, and a read one leaves it"
@@ -493,4 +452,63 @@ test "a wait for mail is ten minutes, and is never put off" {
   expect allows(before, "", db => db.end_mail_wait("bo"))
   ends_at = Moment.epoch() + 11m
   expect breaks(rule, before, "sam", db => db.mail_waits.put(each("bo", "cy"), ends_at))
+}
+
+// ## Invariants
+
+test "placed and spare votes add up to the allowance" {
+  rule = "placed and spare votes add up to the allowance"
+  wallet = Wallet { allowance: 10, spare: each(7, 9) }
+  expect breaks(rule, backed_by_bo(), each("bo", "sam"), db => db.wallets.put("bo", wallet))
+}
+
+test "an idea's total is the votes placed on it" {
+  rule = "an idea's total is the votes placed on it"
+  expect breaks(rule, backed_by_bo(), each("bo", "sam"), db => db.totals.put(1, 3))
+}
+
+test "an idea never ends up inside itself" {
+  rule = "an idea never ends up inside itself"
+  expect breaks(merge_rule, three_ideas(), "sam", db => force_merge(edit db, 1, 1))
+  expect breaks(merge_rule, three_ideas(), "sam", db => {
+    for id in 1..=3 { force_merge(edit db, id, id % 3 + 1) }
+  })
+
+  // No change can make a circle, so the invariant is for rows that came from somewhere else.
+  var circular = three_ideas()
+  for id in 1..=3 { force_merge(edit circular, id, id % 3 + 1) }
+  expect edit_breaks(rule, circular, "sam", 1, idea => { idea.revision += 1 })
+}
+
+test "a finished or declined idea holds no votes" {
+  rule = "a finished or declined idea holds no votes"
+  closed = each(Status.finished, Status.declined)
+  expect allows(backed_by_bo(), "sam", db => finish(edit db, 1))
+  expect edit_breaks(rule, backed_by_bo(), "sam", 1, idea => { idea.status = closed })
+  expect breaks(merge_rule, backed_by_bo(), "sam", db => {
+    finish(edit db, 2)
+    force_merge(edit db, 1, 2)
+  })
+
+  var merged = backed_by_bo()
+  force_merge(edit merged, 1, 2)
+  expect edit_breaks(rule, merged, "sam", 2, idea => { idea.status = closed })
+
+  // This vote gets onto a part of a closed idea by way of a moment in which that's open.
+  finish(edit merged, 2)
+  expect breaks(rule, merged, "bo", db => {
+    _ = db.ideas.update(2, idea => { idea.status = :open })
+    place(edit db, "bo", 1)
+    _ = db.ideas.update(2, idea => { idea.status = :finished })
+  })
+}
+
+test "a server starts on valid rows" {
+  expect backed_by_bo().has_valid_rows()
+
+  var circular = three_ideas(), stranded = backed_by_bo()
+  force_merge(edit circular, 3, 3)
+  force_merge(edit stranded, 1, 2)
+  _ = stranded.ideas.update(2, idea => { idea.status = :finished })
+  expect not circular.has_valid_rows() and not stranded.has_valid_rows()
 }
