@@ -1,5 +1,6 @@
-// Setting everyone's allowance at once.
+// Setting one customer's allowance, and everyone's at once.
 import calls { Edit }
+import json
 import tasks
 import test_tabs { BrowserTab, css }
 import server/scenarios { TestClient, anonymous, becomes_true, checkpoint, kill, start, wait }
@@ -13,6 +14,46 @@ import ./scenes {
 import ./votes
 
 with scenarios
+
+// ## One customer's
+
+test "staff change an allowance, but not to less than is placed" with test_tabs {
+  play(() => {
+    (admin, ann) = (signed_in("admin"), invited("ann"))
+    vote(ann, post(ann, "Dark mode"), 4)
+    office = admin.open_tab("/people")
+    office.click("Change ann@example.com")
+    office.click("Set allowance")
+    office.type("Votes in all", "3")
+    office.click("Save")
+    expect office.is_visible("They've already placed 4, so their allowance can't be 3.")
+    office.type("Votes in all", "25")
+    office.click("Save")
+    expect office.texts(css("tbody tr:last-child > *"))[..5]
+      == ["ann", "ann@example.com", "Customer", "4", "25"]
+    expect spare(ann) == 21
+
+    raising = Server.people.set_allowance(id_of(admin, "ann"), Edit.of(25, 100))
+    expect ann.send(raising) fails e and e.kind is :forbidden
+  })
+}
+
+test "an allowance is from 0 to 100, and only for a customer" {
+  play(() => {
+    (admin, ann) = (signed_in("admin"), invited("ann"))
+    ann_id = id_of(admin, "ann")
+    (allowance, is_allowed) = each((-1, false), (0, true), (100, true), (101, false))
+    change = json.fill(`{"id": ?, "change": {"was": 10, "now": ?}}`, ann_id, allowance)
+    reply = admin.post("/_calls/people/set_allowance", change)
+    expect (reply.status(), spare(ann)) == if is_allowed { (200, allowance) } else { (400, 10) }
+
+    _ = invited("sam", :staff)
+    for_staff = Server.people.set_allowance(id_of(admin, "sam"), Edit.of(10, 20))
+    expect admin.send(for_staff) fails e and e.message == "Only customers have an allowance."
+  })
+}
+
+// ## Everyone's
 
 fn allow_everyone(staff: TestClient, allowance: Allowance) {
   change = Edit.of(staff.send(Server.people.starting_allowance()), allowance)
@@ -87,7 +128,7 @@ test "someone who joins or is invited during a save has the new allowance" {
   })
 }
 
-// ## The People screen
+// ## Everyone's, on the People screen
 
 const votes_each = "Votes each, from 0 to 100"
 

@@ -1,4 +1,3 @@
-import json
 import tasks
 import test_tabs { css }
 import server/scenarios { anonymous, checkpoint, wait }
@@ -65,42 +64,6 @@ test "an admin can disable another, even the first, but not themselves" with sce
     disable(ann, "admin")
     expect first.send(Server.people.list()) fails e and e.kind is :signed_out
     expect disable(ann, "ann") fails e and e.kind is :forbidden
-  })
-}
-
-test "staff change an allowance, but not to less than is placed" with scenarios, test_tabs {
-  play(() => {
-    (admin, ann) = (signed_in("admin"), invited("ann"))
-    vote(ann, post(ann, "Dark mode"), 4)
-    office = admin.open_tab("/people")
-    office.click("Change ann@example.com")
-    office.click("Set allowance")
-    office.type("Votes in all", "3")
-    office.click("Save")
-    expect office.is_visible("They've already placed 4, so their allowance can't be 3.")
-    office.type("Votes in all", "25")
-    office.click("Save")
-    expect office.texts(css("tbody tr:last-child > *"))[..5]
-      == ["ann", "ann@example.com", "Customer", "4", "25"]
-    expect spare(ann) == 21
-
-    raising = Server.people.set_allowance(id_of(admin, "ann"), Edit.of(25, 100))
-    expect ann.send(raising) fails e and e.kind is :forbidden
-  })
-}
-
-test "an allowance is from 0 to 100, and only for a customer" with scenarios {
-  play(() => {
-    (admin, ann) = (signed_in("admin"), invited("ann"))
-    ann_id = id_of(admin, "ann")
-    (allowance, is_allowed) = each((-1, false), (0, true), (100, true), (101, false))
-    change = json.fill(`{"id": ?, "change": {"was": 10, "now": ?}}`, ann_id, allowance)
-    reply = admin.post("/_calls/people/set_allowance", change)
-    expect (reply.status(), spare(ann)) == if is_allowed { (200, allowance) } else { (400, 10) }
-
-    _ = invited("sam", :staff)
-    for_staff = Server.people.set_allowance(id_of(admin, "sam"), Edit.of(10, 20))
-    expect admin.send(for_staff) fails e and e.message == "Only customers have an allowance."
   })
 }
 
