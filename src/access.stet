@@ -4,6 +4,8 @@ part of state
 
 pub fn is_staff(user: User) -> Bool { user.role >= Role.staff.rank() }
 
+pub fn is_admin(user: User) -> Bool { user.role >= Role.admin.rank() }
+
 pub fn State.name_of(self, user_id: Str) -> Text { @names.get(user_id) else "" }
 
 // Everyone who is signed in may read every idea.
@@ -60,6 +62,19 @@ pub fn State.reword_refusal(self, user: User, id: Int) -> Text? {
 
 pub fn may_remove(user: User, comment: Comment) -> Bool {
   comment.author_id == user.id or is_staff(user)
+}
+
+// ## Accounts
+
+// Whether People offers a menu for this account. Staff can change those of a lower rank, and admins
+// can also change each other. The calls themselves are held to that by `members.as_staff`.
+pub fn may_change(staff: Staff, member: members.Member) -> Bool {
+  is_peer = member.role == staff.role and member.id != staff.id
+  member.role < staff.role or (is_peer and is_admin(User.of_staff(staff)))
+}
+
+pub fn check_may_give_roles(staff: Staff) {
+  if not is_admin(User.of_staff(staff)) { fail calls.forbidden("You aren't allowed to do that.") }
 }
 
 // ## Votes

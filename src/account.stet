@@ -4,7 +4,6 @@ import server/backend { Password, Session, User }
 import ../share/joining { anyone_may_join }
 import ./account_mail
 import ./legibility { check_readable }
-import ./roles { Role }
 import ./rows
 import ./state { database, State }
 
@@ -13,11 +12,7 @@ pub type UserName = rows.UserName
 pub data Me { name: Text, is_staff: Bool, is_admin: Bool }
 
 export query me(user: User, db: State) -> Me {
-  Me {
-    name: db.name_of(user.id),
-    is_staff: state.is_staff(user),
-    is_admin: user.role >= Role.admin.rank(),
-  }
+  Me { name: db.name_of(user.id), is_staff: state.is_staff(user), is_admin: state.is_admin(user) }
 }
 
 // The page calls this twice: the first call mails a code, and the second brings it. Without that, a

@@ -60,10 +60,7 @@ export query list(staff: Staff) -> List<Person> {
       role,
       is_invited: member.invited,
       is_disabled: member.disabled,
-      may_change: member.role < staff.role
-        or (member.role == staff.role
-          and staff.role >= Role.admin.rank()
-          and member.id != staff.id),
+      may_change: state.may_change(staff, member),
       allowance: if role is :customer { wallet.allowance } else { none },
       placed: if role is :customer { wallet.placed() } else { none },
     }
@@ -76,7 +73,7 @@ export mutation set_role(staff: Staff, edit db: State, edit tx: Tx, id: Text, ro
   claim if succeeds and demotes { withdraw_sent_by(sender_id: id) returned _ }
   claim before withdraw_sent_by(_, _, _, sender) { demotes and sender == id }
 
-  roles.check_at_least(staff.role, :admin)
+  state.check_may_give_roles(staff)
   is_demotion = tx.members.get(id) is some(earlier) and role.rank() < earlier.role
   members.set_role(edit tx, id, role.rank(), members.as_staff(staff), database)
   if is_demotion { withdraw_sent_by(staff, edit db, edit tx, id) } else { 0 }
