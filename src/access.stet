@@ -13,6 +13,9 @@ pub fn State.idea(self, id: Int) -> Idea {
   @ideas.get(id) else fail calls.not_found("There's no such idea.")
 }
 
+// Refuses a call that names an idea that isn't there.
+pub fn State.check_idea_exists(self, id: Int) { _ = @idea(id) }
+
 pub fn State.check_may_post(self, user: User, now: Moment) {
   if is_staff(user) { return }
   check_has_room(@recent_ideas(user.id, now), max_recent_ideas, "ideas")
@@ -116,16 +119,20 @@ pub fn State.is_following(self, user: User, idea_id: Int) -> Bool {
   @family_of(@home_of(idea_id)).any(member => @follows(user.id, member))
 }
 
-// Staff learn how many would be told of a decision, but not who.
-pub fn State.audience_size(
+// Staff learn how many would be told of a change of status or a merge, but not who.
+pub fn State.status_audience_size(
   self,
   staff: Staff,
   id: Int,
-  status: Status?,
+  status: Status,
   accounts: members.Members,
 ) -> Int {
-  closes = @idea(id).status.is_active and status?.is_active == false
-  @audience(id, closes, staff.id, accounts).size
+  @audience(id, is_closing(@idea(id).status, status), staff.id, accounts).size
+}
+
+pub fn State.merge_audience_size(self, staff: Staff, id: Int, accounts: members.Members) -> Int {
+  @check_idea_exists(id)
+  @audience(id, false, staff.id, accounts).size
 }
 
 pub fn State.own_update_count(self, user: User) -> Int { @updates.count_under(user.id) }

@@ -50,7 +50,7 @@ fn shown(db: State, user: User, id: Str) -> ShownComment {
 }
 
 export mutation add(user: User, edit db: State, edit tx: Tx, id: Int, text: Message) {
-  _ = db.idea(id)
+  db.check_idea_exists(id)
   db.check_may_comment(user, tx.now)
   is_from_staff = state.is_staff(user)
   comment = Comment { idea_id: id, author_id: tx.user_id, is_from_staff, at: tx.now, text }

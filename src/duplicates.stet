@@ -102,6 +102,7 @@ fn closest(newer: Keyed, older_ideas: [Keyed], apart: Set<(Int, Int)>) -> Int? {
 }
 
 export mutation keep_apart(_: Staff, edit db: State, edit tx: Tx, id: Int, other_id: Int) {
-  _ = (db.idea(id), db.idea(other_id))
+  db.check_idea_exists(id)
+  db.check_idea_exists(other_id)
   db.keep_apart(id, other_id, tx.now)
 }

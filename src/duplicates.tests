@@ -66,6 +66,15 @@ test "staff merge one suggested pair and dismiss another, and an undone one isn'
   })
 }
 
+test "an idea that doesn't exist can't be kept apart" {
+  play(() => {
+    admin = signed_in("admin")
+    dark = post(admin, "Dark mode")
+    (id, other_id) = each((dark, 99), (99, dark))
+    expect admin.send(Server.duplicates.keep_apart(id, other_id)) fails e and e.kind is :not_found
+  })
+}
+
 test "staff are shown at most ten pairs, and only for the 100 newest ideas" {
   play(() => {
     admin = signed_in("admin")

@@ -7,16 +7,13 @@ spec fn State.is_follower(self, user_id: Str, idea_id: Int) -> Bool {
   if @follow_choices.row((idea_id, user_id)) is some(choice) {
     choice
   } else {
-    @ideas.row(idea_id)?.author_id == user_id or @is_backer(user_id, idea_id, 0)
+    @ideas.row(idea_id)?.author_id == user_id or @has_ever_backed(user_id, idea_id)
   }
 }
 
-spec fn State.is_backer(self, user_id: Str, idea_id: Int, least_votes: Int) -> Bool {
+spec fn State.has_ever_backed(self, user_id: Str, idea_id: Int) -> Bool {
   any key: Text {
-    @backings.row(key) is some(held)
-      and held.customer_id == user_id
-      and held.idea_id == idea_id
-      and held.votes >= least_votes
+    @backings.row(key) is some(held) and held.customer_id == user_id and held.idea_id == idea_id
   }
 }
 
@@ -32,7 +29,7 @@ fn State.follows(self, user_id: Str, idea_id: Int) -> Bool {
 fn State.followers_of(self, idea_id: Int) -> List<Text> {
   claim every user_id: Text { result.has(user_id) == @is_follower(user_id, idea_id) }
 
-  var people = @choosers_of(idea_id) + @backers_of(idea_id)
+  var people = @choosers_of(idea_id) + @all_time_backers_of(idea_id)
   if @ideas.get(idea_id) is some(idea) { people.push(idea.author_id) }
   people.filter(user_id => @follows(user_id, idea_id))
 }
@@ -45,15 +42,13 @@ fn State.choosers_of(self, idea_id: Int) -> List<Text> {
   @follow_choices.all().under(idea_id).keys().map(key => key.1)
 }
 
-// Everyone who has ever backed this very idea, and has at least that many votes on it now.
-fn State.backers_of(self, idea_id: Int, least_votes: Int = 0) -> List<Text> {
-  claim every user_id: Text {
-    result.has(user_id) == @is_backer(user_id, idea_id, least_votes)
-  }
+// This includes those whose votes have since gone.
+fn State.all_time_backers_of(self, idea_id: Int) -> List<Text> {
+  claim every user_id: Text { result.has(user_id) == @has_ever_backed(user_id, idea_id) }
 
   rows = @backings.all_with_key(it => it.idea, idea_id).to_list()
   prove every (key, held) in rows { @backings.row(key) == held and held.idea_id == idea_id }
-  rows.filter(((_, held)) => held.votes >= least_votes).map(((_, held)) => held.customer_id)
+  rows.map(((_, held)) => held.customer_id)
 }
 
 // Like a vote, a follow is kept under the idea that was pressed, even if that has been merged.
@@ -62,7 +57,7 @@ pub fn State.follow(edit self, tx: Tx, idea_id: Int) {
   claim if succeeds { @is_follower(tx.user_id, idea_id) }
   claim @follow_choices.differs_only_at(old @follow_choices, (idea_id, tx.user_id))
 
-  _ = @idea(idea_id)
+  @check_idea_exists(idea_id)
   @follow_choices.put((idea_id, tx.user_id), true)
 }
 
@@ -77,7 +72,7 @@ pub fn State.unfollow(edit self, tx: Tx, idea_id: Int) {
     }
   }
 
-  _ = @idea(idea_id)
+  @check_idea_exists(idea_id)
   for member in @family_of(@home_of(idea_id)) {
     if @follows(tx.user_id, member) { @follow_choices.put((member, tx.user_id), false) }
   }

@@ -114,6 +114,10 @@ pub fn State.reword(edit self, id: Int, wording: Wording, by_staff: Bool) {
   proof nesting.editing(old @ideas, @ideas, id)
 }
 
+// Whether this change of status closes an idea, and so gives its votes back. Going from finished to
+// declined doesn't, since it's closed already.
+fn is_closing(from: Status, to: Status) -> Bool { from.is_active and not to.is_active }
+
 pub fn State.set_status(edit self, edit tx: Tx, id: Int, status: Status, reason: Details = "") {
   spec closes = is_on_board(old @ideas, id) and status is :finished | :declined
   claim succeeds
@@ -152,8 +156,8 @@ pub fn State.set_status(edit self, edit tx: Tx, id: Int, status: Status, reason:
   }
 
   earlier = copy self
-  is_closing = idea.status.is_active and not status.is_active
-  if is_closing {
+  gives_back = is_closing(idea.status, status)
+  if gives_back {
     family = @family_of(id)
     for done, member in family {
       invariant if has_no_circle(old @ideas) {
@@ -171,7 +175,7 @@ pub fn State.set_status(edit self, edit tx: Tx, id: Int, status: Status, reason:
   }
 
   @ideas.put(id, Idea { ..idea, status, decided_at: tx.now, revision: idea.revision + 1 })
-  @record(edit tx, earlier, id, :marked(status, reason), closes: is_closing)
+  @record(edit tx, earlier, id, :marked(status, reason), closes: gives_back)
   proof if closes { nesting.closing(old @ideas, @ideas, id) }
   proof nesting.editing(old @ideas, @ideas, id)
 }

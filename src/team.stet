@@ -39,7 +39,7 @@ export query notes(staff: Staff, db: State, id: Int) -> List<ShownNote> {
 }
 
 export mutation add_note(_: Staff, edit db: State, edit tx: Tx, id: Int, text: Message) {
-  _ = db.idea(id)
+  db.check_idea_exists(id)
   note = Note { author_id: tx.user_id, at: tx.now, text }
   db.notes.insert((id, tx.new_id()), Private(state.the_team, note))
 }

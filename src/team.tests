@@ -62,6 +62,7 @@ test "staff keep notes on an idea, which even its author can't read" with test_t
   play(() => {
     (ann, admin) = (joined("ann"), signed_in("admin"))
     (dark, night) = (post(ann, "Dark"), post(ann, "Night"))
+    expect admin.send(Server.team.add_note(99, "Lost")) fails e and e.kind is :not_found
     admin.send(Server.team.add_note(night, "Acme may leave."))
     merge_into(admin, night, dark)
     office = admin.open_tab("/ideas/{dark}")

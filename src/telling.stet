@@ -1,5 +1,12 @@
 // Telling people about a decision. What it says is saved once, in the history, and each person who
 // is told gets a small row that points there.
+//
+// A change of status, a merge and an undo all take the same path, within one change:
+// 1. The export, in triage.stet or merges.stet, refuses it if the person saw an older version.
+// 2. `set_status`, `merge` or `undo_merge` keeps a copy of the State, and then carries it out.
+// 3. `record` adds it to the history, and asks that copy for its `audience`, since a closing has
+//    just removed the votes that show who was backing it.
+// 4. `give_updates` saves an update for each of them, and `hold_for_mail` puts it in the outbox.
 part of state
 
 // Whether someone is due an update about a decision that's about to be made on this idea.
@@ -20,7 +27,16 @@ spec fn State.is_due(
 spec fn State.cares(self, user_id: Str, idea_id: Int, closes: Bool) -> Bool {
   opaque
 
-  @is_follower(user_id, idea_id) or (closes and @is_backer(user_id, idea_id, 1))
+  @is_follower(user_id, idea_id) or (closes and @has_votes_on(user_id, idea_id))
+}
+
+spec fn State.has_votes_on(self, user_id: Str, idea_id: Int) -> Bool {
+  any key: Text {
+    @backings.row(key) is some(held)
+      and held.customer_id == user_id
+      and held.idea_id == idea_id
+      and held.votes > 0
+  }
 }
 
 // Since `earlier`, one decision has been saved, with an unread update for each person who was due
@@ -66,10 +82,18 @@ fn State.those_who_care(self, idea_id: Int, closes: Bool) -> List<Text> {
   claim every user_id: Text { result.has(user_id) == @cares(user_id, idea_id, closes) }
 
   if closes {
-    @followers_of(idea_id) + @backers_of(idea_id, least_votes: 1)
+    @followers_of(idea_id) + @current_backers_of(idea_id)
   } else {
     @followers_of(idea_id)
   }
+}
+
+fn State.current_backers_of(self, idea_id: Int) -> List<Text> {
+  claim every user_id: Text { result.has(user_id) == @has_votes_on(user_id, idea_id) }
+
+  rows = @backings.all_with_key(it => it.idea, idea_id).to_list()
+  prove every (key, held) in rows { @backings.row(key) == held and held.idea_id == idea_id }
+  rows.filter(((_, held)) => held.votes > 0).map(((_, held)) => held.customer_id)
 }
 
 // Adds a decision that has just been carried out to the history, and gives out its updates.
@@ -117,6 +141,8 @@ fn State.give_updates(edit self, earlier: State, id: Str, readers: Set<Text>, no
         or ((old @mail_waits).row(user_id) is none and @mail_waits.row(user_id) == now + mail_wait)
     }
 
+    // A decision changes no allowance, so the spare votes that they've gained are just those that
+    // it gave back, from however many parts. Their refunds can't say, as some may be from earlier.
     votes_back = @wallet_of(reader_id).spare - earlier.wallet_of(reader_id).spare
     @updates.insert((reader_id, id), Update { votes_back })
     @hold_for_mail(reader_id, id, now)

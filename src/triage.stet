@@ -18,8 +18,12 @@ export mutation set_status(
   db.set_status(edit tx, unchanged_id(db, seen), status, reason)
 }
 
-// How many people would be told if the idea were given this status, or with none, if it were merged
-// into another.
+// How many people would be told of a decision. The status dialog and the merge dialog share this
+// call, and the second has no status to send.
 export query audience_size(staff: Staff, id: Int, status: Status?) -> Int {
-  database.state().audience_size(staff, id, status, database.members())
+  (db, accounts) = (database.state(), database.members())
+  match status {
+    some(proposed) => db.status_audience_size(staff, id, proposed, accounts)
+    none => db.merge_audience_size(staff, id, accounts)
+  }
 }

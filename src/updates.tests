@@ -151,6 +151,13 @@ test "the merge dialog counts the followers of whichever idea would move" with t
   })
 }
 
+test "there's no count for an idea that doesn't exist, whether it's for a status or a merge" {
+  play(() => {
+    counting = Server.triage.audience_size(1, each(some(Status.finished), none))
+    expect signed_in("admin").send(counting) fails e and e.kind is :not_found
+  })
+}
+
 // ## The Updates screen
 
 test "the screen says what happened, newest first, and the link counts what's unread"
