@@ -8,4 +8,8 @@ pub table Shelf | label: Str {
   declined      | "Declined"
 }
 
+// No screen names this, but it can't move to src/: the page's call of `board.rows_of` takes a
+// PageOfIds, so the page is built with that type's `where`.
 pub const page_size = 20
+
+pub type PageOfIds = List<Int> where it.size <= page_size

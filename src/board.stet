@@ -1,9 +1,10 @@
 // The lists of ideas on the first screen.
 import server/backend { User }
-import ../share/shelf { Shelf, page_size }
+import ../share/shelf { PageOfIds, Shelf, page_size }
 import ../share/status { Status }
 import ./cards { Card, card }
 import ./nesting { is_on_board }
+import ./paging { Page, nearest_page }
 import ./ranking { Tally }
 import ./search
 import ./state { State }
@@ -13,7 +14,6 @@ pub data Row { rank: Int?, card: Card }
 
 pub data Listing { rows: List<Row>, total: Size, page: Size, page_count: Size }
 
-// A page number that's out of range, as from an old link, gives the nearest page.
 export query list(
   user: User,
   db: State,
@@ -28,14 +28,10 @@ export query list(
     ids.retain(id => found.has(id))
   }
 
-  page_count = max(1, ids.size.ceil_div(page_size))
-  shown_page = page.clamp(1, page_count)
-  start = (shown_page - 1) * page_size
-  rows = ids[start..min(start + page_size, ids.size)].map(id => ranked(card(db, user, id), tallies))
-  Listing { rows, total: ids.size, page: shown_page, page_count }
+  Page { number, page_count, start, end } = nearest_page(page, ids.size, page_size)
+  rows = ids[start..end].map(id => ranked(card(db, user, id), tallies))
+  Listing { rows, total: ids.size, page: number, page_count }
 }
-
-pub type PageOfIds = List<Int> where it.size <= page_size
 
 export query rows_of(user: User, db: State, ids: PageOfIds) -> List<Row> {
   if ids.is_empty() { return [] }  // Most calls are like this, and needn't rank the board.

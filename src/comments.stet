@@ -4,6 +4,7 @@ import calls
 import server/backend { Tx, User }
 import ../share/wording { Message }
 import ./history { Link }
+import ./paging { Page, nearest_page }
 import ./rows { Comment }
 import ./state { State }
 
@@ -29,11 +30,10 @@ export query of_idea(user: User, db: State, id: Int, page: Int? = none) -> Threa
   ids = db.family_of(id)
     .flat_map(member => db.comments.all_with_key(it => it.idea, member).keys())
     .sorted()
-  page_count = max(1, ids.size.ceil_div(page_size))
-  shown_page = (page else page_count).clamp(1, page_count)
-  start = (shown_page - 1) * page_size
-  comments = ids[start..min(start + page_size, ids.size)].map(it => shown(db, user, it))
-  Thread { comments, page: shown_page, page_count }
+  asked = page else Int.max_value()
+  Page { number, page_count, start, end } = nearest_page(asked, ids.size, page_size)
+  comments = ids[start..end].map(it => shown(db, user, it))
+  Thread { comments, page: number, page_count }
 }
 
 fn shown(db: State, user: User, id: Str) -> ShownComment {

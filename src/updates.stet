@@ -2,6 +2,7 @@
 import server/backend { Tx, User }
 import ../share/status { Status }
 import ./history { Link }
+import ./paging { Page, nearest_page }
 import ./rows { Update }
 import ./state { State }
 
@@ -18,13 +19,11 @@ pub data Inbox { updates: List<ShownUpdate>, page: Size, page_count: Size, newes
 
 const page_size = 50
 
-// The pages go from newest to oldest. A number that's out of range gives the nearest page.
+// The pages go from newest to oldest.
 export query list(user: User, db: State, page: Int = 1) -> Inbox {
-  page_count = max(1, db.own_update_count(user).ceil_div(page_size))
-  shown_page = page.clamp(1, page_count)
-  latest = db.own_latest_updates(user, shown_page * page_size)
-  updates = latest[(shown_page - 1) * page_size..].map(((id, update)) => shown(db, id, update))
-  Inbox { updates, page: shown_page, page_count, newest_unread: db.own_newest_unread(user) }
+  Page { number, page_count, start, end } = nearest_page(page, db.own_update_count(user), page_size)
+  updates = db.own_latest_updates(user, end)[start..].map(((id, update)) => shown(db, id, update))
+  Inbox { updates, page: number, page_count, newest_unread: db.own_newest_unread(user) }
 }
 
 pub fn shown(db: State, id: Str, update: Update) -> ShownUpdate {
