@@ -1,31 +1,30 @@
 // One thing that staff did, as a sentence.
-import icons { Icon }
-import ../../src/history { Event, Link }
-import ./status_badge { StatusIcon }
+import ../../src/history { Event, Happening, Link }
+import ./decision_parts { DecisionIcon, DecisionKind, StaffMessage }
 import ./time_ago { TimeAgo }
 import ./written { Written }
 
 // The idea whose id is `current` is called "this idea". The children go at the end of the row.
 pub view EventRow(entry: Event, current: Int? = none, children: view()) {
   <li class="line event">
-    <span class="mark">
-      match entry.happening {
-        :marked(status, _) => <StatusIcon status={status}/>
-        :merged(_) => <Icon name={icons.git_merge}/>
-        :separated(_) => <Icon name={icons.undo_2}/>
-      }
-    </span>
+    <DecisionIcon kind={kind_of(entry.happening)}/>
     <div>
       <p class="sentence">
         <Sentence entry={entry} current={current}/> " "
         <TimeAgo at={entry.at}/>
       </p>
-      if entry.happening is :marked(_, reason) and not reason.is_blank() {
-        <p class="written reason">{reason}</p>
-      }
+      if entry.happening is :marked(_, reason) { <StaffMessage text={reason}/> }
     </div>
     children()
   </li>
+}
+
+fn kind_of(happening: Happening) -> DecisionKind {
+  match happening {
+    :marked(status, _) => :marked(status)
+    :merged(_) => :merged
+    :separated(_) => :separated
+  }
 }
 
 view Sentence(entry: Event, current: Int?) {

@@ -2,9 +2,9 @@
 import icons { Icon }
 import extra/data_table/pagination { Pagination }
 import ../../src/history { Link }
-import ../../src/updates { ShownUpdate }
+import ../../src/updates { News, ShownUpdate }
+import ./decision_parts { DecisionIcon, DecisionKind, StaffMessage }
 import ./layout { Shell }
-import ./status_badge { StatusIcon }
 import ./time_ago { TimeAgo }
 import ./written { Written }
 
@@ -41,13 +41,7 @@ view UpdatesScreen(edit page: Int = 1) at "/updates" in Shell {
 
 view UpdateRow(update: ShownUpdate) {
   <li class="line update" class.unread={not update.is_read}>
-    <span class="mark">
-      match update.news {
-        :marked(status, _, _) => <StatusIcon status={status}/>
-        :merged(_, _) => <Icon name={icons.git_merge}/>
-        :separated(_) => <Icon name={icons.undo_2}/>
-      }
-    </span>
+    <DecisionIcon kind={kind_of(update.news)} is_unread={not update.is_read}/>
     <div>
       <p class="sentence">
         <IdeaLink idea={update.idea} update={update}/>
@@ -66,11 +60,17 @@ view UpdateRow(update: ShownUpdate) {
         <TimeAgo at={update.at}/>
         if not update.is_read { " " <span class="badge primary">"Unread"</span> }
       </small>
-      if update.news is :marked(_, message, _) and not message.is_blank() {
-        <p class="written message">{message}</p>
-      }
+      if update.news is :marked(_, message, _) { <StaffMessage text={message}/> }
     </div>
   </li>
+}
+
+fn kind_of(news: News) -> DecisionKind {
+  match news {
+    :marked(status, _, _) => :marked(status)
+    :merged(_, _) => :merged
+    :separated(_) => :separated
+  }
 }
 
 // A middle click opens the link in another tab, which is opening it too.
