@@ -6,7 +6,7 @@ import ./backed
 import ./board
 import ./duplicates
 import ./ideas
-import ./model { Customer, Model, Opening, Step, every_idea, words_in }
+import ./model { Customer, Model, Opening, Step, every_idea, in_model_terms }
 import ./updates
 import ./votes
 
@@ -72,7 +72,8 @@ fn expect_same(db: State, accounts: Members, model: Model) {
     model.expect_balance(customer, votes.balance(user, db))
     model.expect_outcomes(customer, backed.outcomes(user, db))
     pages = List.filled_by(updates.list(user, db).page_count, i => updates.list(user, db, i + 1))
-    expect words_in(customer, pages.flat_map(page => page.updates)) == model.words_for(customer)
+    expect in_model_terms(customer, pages.flat_map(page => page.updates))
+      == model.updates_for(customer)
     for id in every_idea {
       advice = model.advice(customer, id) else continue
       var tried = copy db, tx = tx_for(:place(customer, id), accounts, Moment.epoch())
@@ -106,7 +107,7 @@ test "in older data, people follow what they posted or ever backed, and have no 
     expect take_step(edit db, edit tx, step)
   }
 
-  // The last build had only these tables, and its decisions had no snapshot.
+  // Before there were updates, no follow or update was saved, and a decision had no snapshot.
   db = State { ideas: db.ideas, backings: db.backings, wallets: db.wallets, totals: db.totals }
   _ = db.ideas.update(1, idea => { idea.status = :planned })
   planned = Decision { idea_id: 1, staff_id: "sam", at: now, ruling: :marked(:planned, "") }
@@ -121,7 +122,7 @@ test "in older data, people follow what they posted or ever backed, and have no 
 }
 
 test "in older data, allowances stay as they were, and new customers start with 10" {
-  // The last build saved no starting allowance.
+  // Before staff could set everyone's allowance, no starting allowance was saved.
   var db = State {}
   db.wallets.put("ann", Wallet { allowance: 10, spare: 6 })
   db.wallets.put("bo", Wallet { allowance: 25, spare: 25 })
@@ -143,7 +144,7 @@ test "any history agrees with the model, and breaks no rule" (opening: Opening, 
     now += 1s
     var after = copy db, tx = tx_for(step, accounts, now)
     is_accepted = take_step(edit after, edit tx, step)
-    expect is_accepted == model.follow(step)
+    expect is_accepted == model.take_step(step)
     if not is_accepted { continue }
 
     saved_state.run_rules(db, after, edit tx)

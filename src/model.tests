@@ -51,7 +51,7 @@ pub type Reason = closed(Status) | account_disabled
 pub data Returned { vote: Vote, reason: Reason }
 
 // What an update says. `into` is none unless it's about a merge.
-pub data Word { reader: Customer, idea: Int, into: Int?, status: Status, votes_back: Int }
+pub data ModelUpdate { reader: Customer, idea: Int, into: Int?, status: Status, votes_back: Int }
 
 pub data Model {
   votes: List<Vote> = [],
@@ -60,13 +60,13 @@ pub data Model {
   statuses: List<Status> = List.filled(idea_count + 1, Status.open),
   allowances: List<Int> = [10, 10, 10],
   starting_allowance: Int = 10,
-  decided: List<Int> = [],  // the ideas that have been given a status, latest first
+  decided: List<Int> = [],         // the ideas that have been given a status, latest first
   last_returned: List<Vote> = [],  // what each idea gave back the last time that it was closed
-  told: List<Returned> = [],  // what customers got back from ideas that they haven't backed since
+  refunds: List<Returned> = [],    // what came back from ideas that its owner hasn't backed since
   separated: List<(Int, Int)> = [],
   disabled: List<Customer> = [],
   follows: List<(Customer, Int)> = [],
-  words: List<Word> = [],  // oldest first
+  updates: List<ModelUpdate> = [],  // oldest first
 }
 
 pub fn Model.outermost(self, id: Int) -> Int { @inside[id].last() else never }
@@ -100,19 +100,20 @@ pub fn Model.shuts_out(self, step: Step) -> Bool {
   step.customer() is some(customer) and @disabled.has(customer)
 }
 
-// Call this after a decision about the idea. `leaving` is the votes that it gave back.
+// Adds the updates for a decision that has just been made. `leaving` is the votes that it gave
+// back.
 fn Model.tell(edit self, idea: Int, into: Int? = none, leaving: [Vote] = []) {
   for reader in Customer.all {
     votes_back = leaving.count(it => it.customer == reader)
     is_follower = @parts(idea).any(it => @follows.has((reader, it)))
     if (is_follower or votes_back > 0) and not @disabled.has(reader) {
-      @words.push(Word { reader, idea, into, status: @status(idea), votes_back })
+      @updates.push(ModelUpdate { reader, idea, into, status: @status(idea), votes_back })
     }
   }
 }
 
 // Returns whether the step is accepted.
-pub fn Model.follow(edit self, step: Step) -> Bool {
+pub fn Model.take_step(edit self, step: Step) -> Bool {
   if @shuts_out(step) { return false }
   match step {
     :place(customer, idea) => {
@@ -120,7 +121,7 @@ pub fn Model.follow(edit self, step: Step) -> Bool {
       @votes.push(Vote { customer, idea })
       @ever_placed.push(Vote { customer, idea })
       @follows.push((customer, idea))
-      @told.retain(it => it.vote != Vote { customer, idea })
+      @refunds.retain(it => it.vote != Vote { customer, idea })
     }
     :take_back(customer, idea) => {
       preferred = @ever_placed + [Vote { customer, idea }]
@@ -156,7 +157,7 @@ pub fn Model.follow(edit self, step: Step) -> Bool {
       if @takes_votes(id) and status is :finished | :declined {
         leaving = @votes.filter(it => @outermost(it.idea) == id)
         @last_returned = @last_returned.filter(it => @outermost(it.idea) != id) + leaving
-        @told += leaving.map(vote => Returned { vote, reason: :closed(status) })
+        @refunds += leaving.map(vote => Returned { vote, reason: :closed(status) })
       }
 
       @statuses[id] = status
@@ -178,7 +179,7 @@ pub fn Model.follow(edit self, step: Step) -> Bool {
     }
     :disable(customer) => {
       leaving = @votes.filter(it => it.customer == customer)
-      @told += leaving.map(vote => Returned { vote, reason: :account_disabled })
+      @refunds += leaving.map(vote => Returned { vote, reason: :account_disabled })
       @votes.retain(it => it.customer != customer)
       @disabled.push(customer)
     }
@@ -260,7 +261,7 @@ pub fn Model.expect_outcomes(self, viewer: Customer, outcomes: [Outcome]) {
       expect (trail.merged_at is none) == (trail.id == outcome.card.id)
       vote = Vote { customer: viewer, idea: trail.id }
       held = @votes.count(it => it == vote)
-      reasons = @told.filter(it => it.vote == vote).map(it => it.reason)
+      reasons = @refunds.filter(it => it.vote == vote).map(it => it.reason)
       expect match trail.fate {
         :placed(count) => count == held and held > 0
         :given_back(count, status, _) =>
@@ -272,20 +273,20 @@ pub fn Model.expect_outcomes(self, viewer: Customer, outcomes: [Outcome]) {
   }
 }
 
-// The words in a page of updates, oldest first.
-pub fn words_in(reader: Customer, updates: [ShownUpdate]) -> List<Word> {
-  updates.reversed().map(update => {
+// The updates that a screen was sent, as the model keeps them, oldest first.
+pub fn in_model_terms(reader: Customer, shown: [ShownUpdate]) -> List<ModelUpdate> {
+  shown.reversed().map(update => {
     idea = update.idea.id
     match update.news {
-      :marked(status, _, votes_back) => Word { reader, idea, into: none, status, votes_back }
-      :merged(into, status) => Word { reader, idea, into: into.id, status, votes_back: 0 }
-      :separated(status) => Word { reader, idea, into: none, status, votes_back: 0 }
+      :marked(status, _, votes_back) => ModelUpdate { reader, idea, into: none, status, votes_back }
+      :merged(into, status) => ModelUpdate { reader, idea, into: into.id, status, votes_back: 0 }
+      :separated(status) => ModelUpdate { reader, idea, into: none, status, votes_back: 0 }
     }
   })
 }
 
-pub fn Model.words_for(self, reader: Customer) -> List<Word> {
-  @words.filter(word => word.reader == reader)
+pub fn Model.updates_for(self, reader: Customer) -> List<ModelUpdate> {
+  @updates.filter(update => update.reader == reader)
 }
 
 // Every title is the same, so each idea is paired with the oldest that it could join without

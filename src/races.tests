@@ -9,7 +9,7 @@ import ./follows
 import ./ideas
 import ./main { play }
 import ./merges
-import ./model { Customer, Model, Opening, Step, Word, every_idea, words_in }
+import ./model { Customer, Model, ModelUpdate, Opening, Step, every_idea, in_model_terms }
 import ./people
 import ./scenes { id_of, joined, post, seen, signed_in }
 import ./team
@@ -60,14 +60,14 @@ fn answer(reply: Reply) -> Answer {
   }
 }
 
-// `backers`, `balances` and `words` have an item for each customer. A balance is placed and spare
+// `backers`, `balances` and `updates` have an item for each customer. A balance is placed and spare
 // votes.
 data IdeaSummary { home: Int, status: Status, votes: Int, backers: List<Int> }
 
 data Summary {
   ideas: List<IdeaSummary>,
   balances: List<(Int, Int)>,
-  words: List<List<Word>>,
+  updates: List<List<ModelUpdate>>,
   starting_allowance: Int,
 }
 
@@ -88,8 +88,8 @@ fn Everyone.summary(self) -> Summary {
       balance = customer.send(Server.votes.balance())
       (balance.placed, balance.spare)
     }),
-    words: Customer.all.map(
-      who => words_in(who, @customers[Int(who)].send(Server.updates.list()).updates)
+    updates: Customer.all.map(
+      who => in_model_terms(who, @customers[Int(who)].send(Server.updates.list()).updates)
     ),
     starting_allowance: @admin.send(Server.people.starting_allowance()),
   }
@@ -104,7 +104,7 @@ fn summary_of(model: Model) -> Summary {
       backers: Customer.all.map(who => Int(model.shown(id).count(it => it.customer == who))),
     }),
     balances: Customer.all.map(who => (model.placed(who), model.spare(who))),
-    words: Customer.all.map(who => model.words_for(who)),
+    updates: Customer.all.map(who => model.updates_for(who)),
     starting_allowance: model.starting_allowance,
   }
 }
@@ -117,8 +117,8 @@ fn endings(model: Model, calls_left: [(Step, Answer)], has_decided: Bool = false
     var next = copy model
     is_decision = step.customer() is none
     fits = match given {
-      :accepted => next.follow(step)
-      :refused => not model.shuts_out(step) and not next.follow(step)
+      :accepted => next.take_step(step)
+      :refused => not model.shuts_out(step) and not next.take_step(step)
       :out_of_date => is_decision and has_decided
       :shut_out => model.shuts_out(step)
     }
@@ -147,7 +147,7 @@ test "any five calls that race end as they would have in some order" (
     var model = Model {}
     for step in opening.steps() + earlier {
       refusal: Answer = if model.shuts_out(step) { :shut_out } else { :refused }
-      expect answer(everyone.send(step)) == if model.follow(step) { :accepted } else { refusal }
+      expect answer(everyone.send(step)) == if model.take_step(step) { :accepted } else { refusal }
       if step is :enable(customer) { everyone.customers[Int(customer)] = signed_in(customer.name) }
     }
 

@@ -3,7 +3,7 @@
 
 pub type Role = customer | staff | admin
 
-// The gap is for roles that you add later, since a saved rank can't change its meaning.
+// These numbers are in saved accounts, so they can't be changed, even to close the gap.
 pub table Role.rank(self) -> Int {
   :customer => 0
   :staff    => 1

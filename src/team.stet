@@ -7,8 +7,8 @@ import ./state { State }
 
 pub data Backer { key id: Text, name: Text, votes: Int }
 
-// For an idea that has been closed, these are the votes that it gave back, so staff know whom to
-// tell.
+// Whose votes make up an idea's figure, so that staff can see who is behind it. For an idea that
+// has been closed, these are the votes that it gave back.
 export query backers(staff: Staff, db: State, id: Int) -> List<Backer> {
   is_active = db.status_of(id).is_active
   var by_customer = Map<Text, Int>()

@@ -7,6 +7,10 @@ pub view Written(text: Str) { <bdi>{confined(text)}</bdi> }
 
 // If someone else changes a field that's being edited, Stet's question quotes their text as it is.
 // This draws the question wherever that would matter, and leaves other notices to Stet.
+//
+// It takes their text to be what's between the notice's first “ and its last ”. If a later Stet
+// words the notice without those marks, this draws nothing, so Stet's own question shows with the
+// text not isolated. direction.tests then fails, at the question about someone else's rewording.
 pub view ChangedElsewhere(field: Str) {
   <Notices field={field}>
     view show(notice) {
