@@ -1,14 +1,82 @@
 # Feature Request Board
 
-Customers post ideas, and spread a small allowance of votes among them. Staff merge duplicates, undo mistaken merges, and mark ideas as planned, finished or declined. Votes follow their ideas through all of it, and each customer has a page that says what became of everything they backed. People who follow an idea get an update, and a mail, when staff decide about it. NOTES.md has the rules.
+Product teams get the same request in a dozen wordings. On this board, customers post ideas and spread a small allowance of votes among them. Staff merge the duplicates, undo mistaken merges, and mark ideas as planned, finished or declined. Votes follow their ideas through all of that, so the ranking shows what's wanted most.
+
+Each customer has a page that says what became of everything they backed. People who follow an idea get an update, and a mail, when staff decide about it. SPEC.md is the owner's brief, and NOTES.md has the rules.
+
+## Try it
+You need Stet, and Node 22.15 or later. Start the server from this folder. It saves in data/, and the figures below are for an empty board.
 
     ADMIN_EMAIL=you@example.com ADMIN_PASSWORD=a-long-password stet run --watch
 
-Then open http://127.0.0.1:8081. That needs Node 22.15 or later. Anyone can join as a customer, with a mailed code, which `stet run` prints. To let people in by invitation only, edit share/joining.stet. Admins give roles on the People screen, and can demote or disable each other.
+1. **Join.** Once the terminal says "Open http://127.0.0.1:8081", go there and press "Create an account". Enter `ann@example.com`, `Ann` and `a-long-password`, and press Join. The terminal prints the mail with her code. Enter that, and press Join again. The top of the page says "10 spare".
+2. **Post and vote.** Press "Post an idea", and post `Dark mode`, leaving "Put one of my votes on it" ticked. Press + twice on its page. Go back to the board, post `Night theme` in the same way, and press + once. The board now has Dark mode with 3 votes and Night theme with 2, and Ann has 5 spare.
+3. **Merge.** In a private window, sign in as `you@example.com` with `a-long-password`. Open Dark mode, press "Merge with a duplicate", and pick Night theme. The dialog says "The combined idea will have 5 votes, and will be open." Press "Merge ideas". The board has just Dark mode, with 5 votes, and Ann still has 5 spare.
+4. **Undo.** As the admin, go to Merges and press "Undo merge". The dialog says "It will leave with 2 votes." Press "Separate it", and the board has 3 and 2 again.
+5. **Finish.** Open Dark mode from the board, and press Finished. The dialog says "Its 3 votes will be given back." Press "Mark as finished". Ann's "My votes" shows 8 spare and 2 placed, of an allowance of 10. She has three updates, and the newest says "Dark mode was marked as finished. You got 3 votes back."
+
+## Running a board
+Anyone can join as a customer. To let people in by invitation only, edit share/joining.stet. On the People screen, staff invite customers, set allowances and disable accounts. Admins also give roles there, and can demote or disable each other.
 
 **After you demote or disable someone, look over People.** The invitations that they sent and that nobody has accepted are withdrawn for you. But accepted accounts stay, and so do invitations in older data, whose sender isn't known.
 
 **The board can't tell when two addresses are one person,** so ann+2@example.com gets an allowance and a posting limit of its own. If a total looks rigged, staff can see who is under the idea's Backers, and look up their addresses on the People screen. Disabling an account there takes all its votes off the board. That person can still join with another address, unless the board is by invitation only.
+
+Mail about updates is sent in the background, and whatever is waiting survives a restart.
+- **If the relay is down, a mail is tried for three days** from its first failure, at most ten minutes apart.
+- **If the relay refuses a mail, its reply decides.** A code for a bad address or message, such as 550 or 552, ends the tries at once. After any other, such as `554 5.7.1` for spam, the mail is tried every five minutes for three days.
+- A mail that's given up is logged, and its updates that are still unread go in that person's next mail.
+- **A mail can come twice** if the relay takes it but its confirmation is lost, or the server stops before it has saved that, or a backup is restored. A second copy with the same updates has the same Message-ID, so many mailboxes hide it.
+- **With no mail set up,** people still get their updates on the screen. Whatever is still unread is mailed once the server starts with the settings, in one mail to each person.
+- A mail that the relay already has can't be called back, so one may arrive just after its reader has turned mail off.
+
+## What's proved, and what's only tested
+Run `stet prove --thorough`, and then `stet test --thorough --scripts`. A few of the tests need Chromium.
+
+### The promises in SPEC.md
+- **It's proved that a customer's placed and spare votes always add up to their allowance,** and that moving votes never changes an allowance.
+- **It's proved that finished ideas give their votes back,** as declined ones do. Every vote on every part returns to its owner, and no other vote is touched.
+- **It's proved that undoing a merge returns votes to their original ideas.** A vote never changes its idea, and any merge can be undone. The idea leaves with its total, and whatever it was inside loses just that.
+- **It's proved that a vote for an idea since merged counts toward the combined idea.** It adds one to the idea that was pressed and to each idea that contains it, and to no other.
+- **It's proved that the ranking goes by combined votes,** counts each vote once, and has just the open and planned ideas that aren't merged. What each of the board's tabs is then sent is only tested.
+- **Each customer's page is only tested,** against a plain model, over generated histories.
+
+### The rest, by subject
+**Votes and allowances.** It's proved that a vote is accepted exactly when the customer has one spare and the combined idea is open or planned. Only you can place your votes, and they only come off if you take them back, their idea is closed or your account is disabled. Disabling takes them all. Only staff set an allowance, and that moves no placed vote. It's only tested that a newcomer gets the saved allowance, and that a closed idea's returned count matches its Backers.
+
+**Decisions.** It's proved that only staff merge, undo or set a status, and that a merge is accepted exactly when its two ideas are different, unmerged, and open or planned. No idea ends up inside itself or is deleted, and no saved line of the history is changed. Refusing a decision from an old screen, and suggesting duplicates, are only tested.
+
+**Posting and rewording.** It's proved that nobody posts in another's name, and that no customer changes another's idea or removes their comment. No customer rewords an idea that someone else has backed or that staff have reworded, or does so more than five times. Saving the same words changes nothing. The other locks on rewording, the limits on posting, and which titles and names count as readable are only tested.
+
+**Updates and mail.** It's proved that a decision saves one update for each person who's due one and for nobody else, with exactly the votes that they got back. Only you can press Follow or Unfollow, mark an update as read or turn off mail in your name. An update stops waiting for mail once it's read, or mail is turned off, or its reader is disabled. What an update or a mail says, and that the mail is sent, are only tested.
+
+**Accounts and privacy.** It's proved that demoting or disabling someone withdraws each unaccepted invitation that's recorded as theirs, and no other, and that only staff write or open a team note. Recording an invitation's sender, and ending its link, are only tested. So are joining, signing in, who may change an account, and that no customer learns of a note or of another's votes, address or updates.
+
+**Everything that the page shows is only tested,** and so are searches, which items are on each page, races, lost replies and crashes. So is keeping anyone's text from reordering the words around it, which in a mail relies on the reader's program knowing Unicode's isolates.
+
+### What the proofs leave out
+The rules in src/rules.stet are checked on every save, and those that are proved hold for every change, whichever request makes it. The other claims are each about the one function that does the job. That a request reaches that function, with the right idea, is only tested, and "accepted" above takes it that the person's screen was up to date. That an account is really disabled before its votes come off, and really gone once its invitation is withdrawn, is checked on each call.
+
+The proofs take each person's account and role as given, and trust Stet's store. None rules out a panic, or a call that never ends. Nor do they cover what an older build saved, though a new build checks as it starts that votes add up, that no idea is inside itself, and that no closed idea holds votes.
+
+test/large_board.py runs 3,000 ideas, 2,000 customers and 100 followers through the built server, and slow/many_followers.sh does the same with 2,000 followers.
+
+## Known limits
+These faults are known, and haven't been fixed.
+- A mail that the relay rejects as spam can be sent again and again for three days, as described above.
+- A title, a name or a comment with many stacked accents is drawn over the rows above it.
+- If a colleague merges or closes the other idea while the merge dialog is open, the preview can count votes twice, or count returned ones. The merge itself is refused.
+- A Hebrew comment with English words in it has its phrases laid out from left to right, in the wrong order.
+- After staff undo a merge on the combined idea's page, their next change of status there is refused once, as if someone else had changed the idea.
+
+The owner hasn't settled these seven questions.
+1. If the relay won't take one update's message, that person's later mail is refused with it, for as long as the update is unread. Should it be left out?
+2. A new update can join a mail that's about to be given up, so a short outage can cost it its mail. Should it start the three days again?
+3. An author can turn an idea into another after others have commented on it or followed it. Should a comment lock the words, as a vote does?
+4. A customer can join as "Admin", nobody can change a name, and only comments have a Staff badge. Should staff be able to rename someone, and should their ideas have the badge?
+5. An idea's history shows today's titles, so rewording one idea can change what another's history says. Should it show them as they were, as an update does?
+6. A click outside the status dialog throws away the message to customers. Should it be kept?
+7. Duplicates aren't suggested in languages that have no spaces, such as Chinese, Japanese and Thai. Does the board need those?
 
 ## How it works
 A vote is always saved under the idea that it was placed on. A merge only points one idea at another, and totals are added up along those pointers. So a late vote needs no special handling, and an undo has nothing to put back.
@@ -17,76 +85,7 @@ A wallet is only saved once someone votes or is given an allowance of their own.
 
 People follow what they posted or ever backed, so only a press on Follow or Unfollow is saved. A decision saves its updates in the same change as itself. Each is a small row that points at the decision's line in the history, which keeps the titles as they were.
 
-Start with src/rows.stet and src/state.stet, and then that module's parts: ledger (votes), merging, posting (its limits), following, telling (updates), outbox (their mail), access and rules. Most other files in src/ export what the screens in site/src/ call. src/nesting.stet defines the words that the claims use, such as an idea's parts and its total.
-
-## Mail about updates
-A decision only saves rows, and the mail is sent in the background. Waits and waiting mail survive a restart.
-- **If the relay is down, a mail is tried for three days** from its first failure, at most ten minutes apart. If the relay refuses the address or the message, it isn't tried again. Either way that's logged, and its updates that are still unread go in that person's next mail.
-- **A mail can come twice** if the relay takes it but its confirmation is lost, or the server stops before it has saved that, or a backup is restored. A second copy with the same updates has the same Message-ID, so many mailboxes hide it.
-- **With no mail set up,** people still get their updates on the screen. Whatever is still unread is mailed once the server starts with the settings, in one mail to each person.
-- A mail that the relay already has can't be called back, so one may arrive just after its reader has turned mail off.
-
-## What's proved, and what's tested
-Run `stet prove --thorough`, and then `stet test --thorough --scripts`. A few of the tests need Chromium.
-
-**Proved for every change that the server saves** (src/rules.stet):
-- A customer's placed and spare votes add up to their allowance. The count that's kept for each idea matches the votes placed on that very idea.
-- Placing votes, taking them back and refunding them change no allowance, so each vote that leaves an idea is spare again.
-- A vote never changes its owner or its idea. Only its customer can place it, and staff can't place any.
-- Merging and undoing move no votes. A merge only goes into an idea that's open or planned, and isn't merged itself.
-- No idea ends up inside itself.
-- No vote is left on a finished or declined idea, or on anything that's merged into one. While a combined idea is open or planned, only you can take your votes off it, unless your account is disabled. That it really is disabled isn't proved, but is checked on each call.
-- Only staff merge, undo, set a status, set one allowance or everyone's, or write team notes.
-- Once staff have changed an idea's title or details, no customer can. Saving the same words doesn't set that lock.
-- A customer changes an idea's words at most five times, not counting any in older data. Nothing else that they do changes its revision, its status or its merges. That those are all that can put a decision out of date is only tested.
-- An invitation's sender is only ever recorded as whoever on the staff is making the change. That sending one records it is only tested.
-- No new or changed title or name is saved unless it counts as readable. Which texts do (src/legibility.stet) is only tested.
-- A removed comment leaves a lasting record of who posted it, and when.
-- Nobody posts or comments in another's name, and no customer changes another's idea or removes their comment. No idea is deleted, and no line of the history is changed.
-- Only you can save a Follow or an Unfollow of yours, mark your updates as read, or turn your mail off or on.
-- An update is only made with a new decision, and never for whoever decided or for a disabled account. It records exactly how many votes that decision gave back to its reader. It's never removed, and only changes by being read.
-- An update only starts waiting for mail as it's made, and only if its reader's mail is on. It stops waiting when it's read, and never starts again. A wait is set to end in ten minutes, and is never put off. That a mail is then sent is only tested.
-
-Each of those is also checked on every save. The proofs don't cover what an older build saved. As the server starts, it checks that those votes add up, that no idea is inside itself, and that no closed idea holds votes. NOTES.md says where older data follows other rules.
-
-**Proved for the one function that does it.** That each request reaches the right function, with the right idea, is only tested. So is the check that comes first, which refuses a merge, an undo, a status or an allowance if what the person saw is out of date. "Accepted" below takes it that this check has passed.
-- An idea's parts are exactly the ideas whose merges lead to it, and it belongs to just one combined idea. Its total counts each part's votes once, and that's the figure on its card while it's open or planned.
-- A vote is accepted exactly when the customer has one spare, and the combined idea is open or planned. It uses one spare vote, and adds one to the idea that was pressed and to each idea that contains it, and to no other total.
-- A vote can be taken back exactly when the customer has one in that combined idea, and that frees one. It comes from the idea that was pressed, or else from the part that they backed most recently.
-- A merge is accepted exactly when its two ideas are different, unmerged, and open or planned. It adds one's total to the other's, and changes no other total.
-- An undo is accepted for any merged idea. That idea keeps its total and its own status. Whatever it was inside loses just that total, and no other total changes.
-- A status is accepted exactly when the idea exists, isn't merged and doesn't have it already. Finishing or declining an open or planned idea gives back every vote on all its parts, and records each backer's votes as returned. No change of status touches any other vote.
-- Disabling an account leaves it with no votes placed, and none of its updates waiting for mail. It records how many votes came off each idea, but doesn't count them as returned. It changes no allowance, no earlier refund and nobody else's votes. Only one request can disable an account, and it's proved to do all that.
-- Lowering someone's role, or disabling them, withdraws each unaccepted invitation that's recorded as theirs, and no other. Raising a role or enabling an account withdraws none. That its account is then gone isn't proved, but is checked on each call, and that its link stops working is only tested.
-- Saving an idea's words unchanged changes nothing, whoever does it. Saving other words raises its revision.
-- One customer's allowance is accepted exactly when it covers what's placed, and then changes only that customer's allowance and spare votes.
-- Setting everyone's allowance gives that number to every account, except that anyone who has placed more gets just what they've placed. It moves no placed vote, leaves nobody more spare than the number, and makes no update or mail.
-- The ranking has every open or planned idea that isn't merged, and no others, by their combined totals. A rank is the place of the first idea with that many votes.
-- No customer is allowed to reword an idea if someone else has backed any part of it. A request to reword is proved to check that first, for the same idea.
-- An idea's page is sent at most 100 comments, and a search has a limit on its words. Which comments and words are kept, and that the limit is 50, are only tested.
-- A change of status, a merge or an undo saves one decision, with one unread update for each person who's due one, and adds or changes no other. Those are the followers of the idea and its parts, and for a closing, whoever has votes on them, apart from whoever decided and disabled accounts.
-- After a vote or Follow, you follow the idea that you pressed. Unfollow ends your follow on every part of the combined idea, and on no other idea.
-- "Mark all as read" touches no update that's later than the one that it names. That the page names the right one, and that the rest are marked, are only tested.
-- Turning mail off leaves none of your updates waiting for mail.
-- Only one function can open a team note, and it can only be called for someone on the staff. That a note's text never reaches a customer is only tested.
-
-No proof rules out a panic, or a call that never ends.
-
-**Only tested:**
-- Joining, signing in, and who may invite someone, disable them or give them a role (src/account.tests and src/people.tests). The proofs above take each person's account and role as given.
-- What's sent for the board's tabs, an idea's page and My votes, and which pairs are suggested after an undo. src/ledger.tests compares those with a plain model, over generated histories.
-- That a closed idea's count of returned votes matches its Backers. Both add up the same refunds, but neither sum is proved.
-- That whoever joins or is invited starts with the saved allowance, even after a restart, and the counts in the dialog that sets it (src/allowances.tests).
-- The limits on posting. They're also checked on every save, but by the same counts that the exports use. src/posting.tests compares those with a plain list of posts.
-- Races, such as a vote that's sent as its account is disabled. src/races.tests sends generated calls at the same time, and expects what the model gives for some order of them.
-- That customers can't learn who backed what, who was refunded, another's allowance or address, or that there's a team note, or what another follows or has read (src/access.tests).
-- What an update and its mail say, the dialogs' counts, who a mail goes to and when, and its retries (src/updates.tests and src/update_mail.tests). The model also says which updates each person should have, and what they follow.
-- Who an invitation belongs to, and the count of those withdrawn. src/invitations.tests compares them with a plain list over generated histories, and races invitations with their sender's removal.
-- That nobody's text reorders the words around it. src/direction.tests tries each kind of character in the screens, dialogs, refusals and mail, against a small model of Unicode's isolates. In a mail, that relies on the reader's program knowing those.
-- What Vote tells someone who has none spare, which the model also says, and that no search warns of unsaved text.
-- Decisions from old screens, the rest of when an author may reword, paging, search, suggested duplicates, lost replies, crashes, and all that the page shows.
-
-test/large_board.py runs 3,000 ideas, 2,000 comments, a very long search, the limits on posting, decisions with 100 followers, the limit on rewording, a disabling, a new allowance for 2,000 customers and the withdrawal of 2,000 invitations through the built server. slow/many_followers.sh does the same with 2,000 followers.
+Start with src/rows.stet and src/state.stet, and then that module's parts: ledger (votes), merging, posting (its limits), following, telling (a decision's path, and its updates), outbox (their mail), access and rules. Most other files in src/ export what the screens in site/src/ call. src/nesting.stet defines the words that the claims use, such as an idea's parts and its total. AGENTS.md says how to make a change.
 
 ## Stet's page parts
 The page uses the starter's look, data_table and its pagination, icons, avatar, and the dialog, toasts, tabs, menus, tooltips, combobox and relative_time widgets. In a sentence, it says "just now" in place of that last one's "now". The search for a duplicate puts the combobox's list under a search field of its own, since Stet would take what's typed in the widget's field for unsaved text. The page leaves out three parts that might seem to fit:

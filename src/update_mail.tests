@@ -153,6 +153,23 @@ test "a mail is tried for three days, and then its updates wait for the next" {
   })
 }
 
+test "a refused mail is tried again, unless the relay's code says that it never could go" {
+  play(() => {
+    (ann, admin) = (joined("ann"), signed_in("admin"))
+    follow_three(admin, [ann])
+    since = checkpoint()
+    (code, mails) = each((554, "One | Two"), (550, "One, Two"), (552, "One, Two"))
+    set_peer("smtp", :status(code))
+    mark(admin, 1, :planned)
+    wait(30m)
+    set_peer("smtp", :ok)
+    wait(6m)
+    mark(admin, 2, :planned)
+    wait(11m)
+    expect mailed(since, "ann").join(" | ") == mails
+  })
+}
+
 test "no message can stop a mail" {
   play(() => {
     (ann, admin) = (joined("ann"), signed_in("admin"))
