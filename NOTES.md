@@ -3,7 +3,8 @@
 ## Rules that always hold
 
 ### Who may do what
-- A visitor sees nothing until they sign in. Everyone who is signed in can read every idea, post ideas and comment, under their own name only.
+- A visitor sees nothing until they sign in. Anyone with an email address can join, as a customer.
+- Everyone who is signed in can read every idea, post ideas and comment, under their own name only.
 - Only customers vote. Nobody else can spend your votes.
 - Only you and the staff can see what you backed, and how many votes you have. Other customers see only totals.
 - Only staff merge ideas, undo merges, change an idea's status, set allowances, read or write the team's notes, or see email addresses. Admins can do all that, and also give roles.
@@ -43,7 +44,7 @@
 ## Other rules
 
 ### Allowances
-- Staff can set one customer's allowance, or everyone's, from 0 to 100. One customer's is refused if it's less than they've placed. If everyone's is, that customer keeps their votes, and gets an allowance of just what they've placed. They keep that until staff set it again, even when those votes come back.
+- Staff can set one customer's allowance, or everyone's, from 0 to 100. One customer's can't be less than they've placed. Anyone who has placed more than everyone's number keeps their votes, and gets an allowance of just what they've placed. They keep that until staff set it again, even when those votes come back.
 - Everyone's allowance covers invited and disabled customers, allowances that were set by hand, and staff who later become customers, even if the number is the same as last time. It makes no update, and sends no mail.
 - People shows that number, and its dialog says how many customers there are, and how many have placed more. Saving is refused if someone else has saved a different number since the dialog showed it.
 
